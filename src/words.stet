@@ -65,3 +65,14 @@ fn word_end(text: [u8], start: Int, is_last: Bool) -> Int? {
 
   if is_last { end } else { none }
 }
+
+pub fn is_one_word(text: Str) -> Bool {
+  var is_whole = false
+  _ = scan(text, true, token => {
+    if token is :word(word) { is_whole = word.size == text.size }
+  }) catch _ {
+    panic("a Str is UTF-8")
+  }
+
+  is_whole
+}

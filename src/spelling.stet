@@ -1,0 +1,30 @@
+// When two forms have the same spelling, and the alphabetical order of spellings.
+import unicode
+import ./words
+
+// Returns a form's spelling, which ignores case, the style of an apostrophe, invisible joiners,
+// ligatures, and how an accent was typed. The accents themselves count.
+pub fn of(form: Str) -> Text {
+  if form.is_ascii() { return form.lower_ascii() }
+  var visible = ""
+  for char in form.chars {
+    if words.is_invisible_joiner(char) { continue }
+    visible.push_char(if char == '’' { '\'' } else { char })
+  }
+
+  unicode.nfkc(unicode.lower(unicode.nfkc(visible)))
+}
+
+// Returns bytes that sort alphabetically: by the bare letters, and then by the whole spelling. If
+// those differ, the key has both, with a zero byte between them.
+pub fn sort_key(spelling: Str) -> List<u8> {
+  if spelling.is_ascii() and not spelling.has('\'') { return copy spelling.bytes }
+  var bare = ""
+  for char in unicode.nfd(unicode.fold_full(spelling)).chars {
+    if char is not '\'' | '\u{300}'..='\u{36f}' { bare.push_char(char) }
+  }
+
+  if bare == spelling { bare.into_bytes() } else { concat([bare, "\0", spelling]) }
+}
+
+pub fn from_sort_key(key: [u8]) -> [u8] { key.cut(0).1 else key }

@@ -1,0 +1,28 @@
+test "differences that a reader wouldn't call spelling are ignored" {
+  expect of("LOVE") == "love"
+  expect of("O’er") == "o'er"
+  expect of("CAFE\u{301}") == "café"
+  expect of("con\u{ad}cord") == "concord"
+  expect of("ﬁrſt") == "first"
+  expect of("ΛΌΓΟΣ") == "λόγος"
+}
+
+test "accents, apostrophes and a sharp s still count" {
+  expect of("Résumé") == "résumé"
+  expect of("We'll") == "we'll"
+  expect of("Maße") == "maße"
+}
+
+test "accents and apostrophes only break ties in the order" {
+  in_order = [
+    "2nd", "masse", "maße", "mast", "resume", "résumé", "resumed", "we", "weld", "well", "we'll",
+    "wells", "zeal", "ἄλφα", "βῆτα", "ὦ",
+  ]
+
+  expect in_order.reversed().sorted_by(word => sort_key(word)) == in_order
+}
+
+test "a key gives its spelling back" (word: Text) {
+  if word.has('\0') { return }  // It separates words, so no spelling has one.
+  expect from_sort_key(sort_key(word)) == word.bytes
+}
