@@ -1,0 +1,53 @@
+// Gathers the counted forms under their headwords, in alphabetical order.
+import ./editorial { Editorial }
+import ./spelling
+import ./strings { Strings }
+import ./tally
+
+// Headwords are numbered from 0, in alphabetical order.
+pub type Headword = u32
+
+pub data Vocabulary {
+  headwords: Strings,
+  counts: List<Size>,            // by headword
+  headword_of: List<Headword?>,  // by form, and none if the form is left out
+}
+
+pub fn Vocabulary.of(take counted: tally.Counts, editorial: Editorial) -> Vocabulary {
+  tally.Counts { forms, counts: form_counts } = take counted
+  (keys, order) = sorted_forms(forms, editorial)
+
+  // The forms of one headword have the same key, so they're now side by side.
+  var headwords = Strings(), counts = List<Size>()
+  var headword_of = List<Headword?>.filled(form_counts.size, none)
+  for position, form in order {
+    if position == 0 or keys.at(form) != keys.at(order[position - 1]) {
+      headwords.push(spelling.from_sort_key(keys.at(form)))
+      counts.push(0)
+    }
+
+    headword = counts.size - 1
+    counts[headword] += form_counts[form]
+    headword_of[form] = Headword(headword)
+  }
+
+  Vocabulary { headwords, counts, headword_of }
+}
+
+// Returns the sort key of each form's headword, and the included forms in the order of their keys.
+// This is the program's only comparison sort, and it sees no occurrences.
+fn sorted_forms(take forms: Strings, editorial: Editorial) -> (Strings, List<tally.Form>) {
+  var keys = Strings(), order = List<tally.Form>()
+  for form in 0..forms.count() {
+    text = forms.at(form).utf8() else panic("the scanner only finds words that are UTF-8")
+    if editorial.headword_of(text) is some(headword) {
+      keys.push(spelling.sort_key(headword))
+      order.push(tally.Form(form))
+    } else {
+      keys.push("")
+    }
+  }
+
+  order.sort_with((first, second) => keys.at(first).less(keys.at(second)))
+  (keys, order)
+}

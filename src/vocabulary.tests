@@ -1,0 +1,25 @@
+fn vocabulary_of(text: Str, editorial: Editorial) -> Vocabulary {
+  var counter = tally.Tally()
+  for word in text.words() { _ = counter.add(word) }
+  Vocabulary.of(counter.finish(), editorial)
+}
+
+fn Vocabulary.names(self) -> List<Text> {
+  List.filled_by(@headwords.count(), index => @headwords.at(index).utf8_lossy())
+}
+
+test "a headword's count is the sum of its included forms' counts" {
+  var editorial = Editorial.from_table("love: loue\nunused: vnused\nzeal: ardour")
+  editorial.exclude("the")
+  found = vocabulary_of("Loue the Élan loue ardour Loue élan The face", editorial)
+  expect found.names() == ["élan", "face", "love", "zeal"]
+  expect found.counts == [2, 1, 3, 1]
+  expect found.headword_of == [2, none, 0, 2, 3, 0, none, 1]
+}
+
+test "spellings with the same bare letters stay apart" {
+  found = vocabulary_of("we'll well We’ll Well", Editorial())
+  expect found.names() == ["well", "we'll"] and found.counts == [2, 2]
+}
+
+test "no text has no headwords" { expect vocabulary_of("", Editorial()).names() == [] }
