@@ -1,0 +1,54 @@
+// Packs a volume, a page and a line into one number, called a place.
+//
+// Counting finds how large each of the three gets, so each field is only as wide as the edition
+// needs. That leaves room above them for a headword, while an occurrence is on its way to a load.
+
+pub type Place = u64
+
+// All three count from 1.
+pub data Reference { volume: Size, page: Size, line: Size }
+
+const max_place_bits = 63
+
+pub type Bit = Int where 0 <= it <= max_place_bits
+
+// From the lowest bit, a place has the line, the page and the volume.
+pub type Layout { page_start: Bit, volume_start: Bit, pub readonly bits: Bit }
+  where page_start <= volume_start <= bits
+
+// Returns the narrowest layout for references whose fields are at most those of `largest`, or none
+// if there isn't one.
+pub fn Layout.fitting(largest: Reference) -> Layout? {
+  claim if result is some(layout) { layout.fits(largest) }
+
+  page_start = u64(largest.line).bit_width()
+  volume_start = page_start + u64(largest.page).bit_width()
+  bits = volume_start + u64(largest.volume).bit_width()
+  if bits > max_place_bits { none } else { Layout { page_start, volume_start, bits } }
+}
+
+pub inline fn Layout.fits(self, reference: Reference) -> Bool {
+  u64(reference.line) >> @page_start == 0
+    and u64(reference.page) >> (@volume_start - @page_start) == 0
+    and u64(reference.volume) >> (@bits - @volume_start) == 0
+}
+
+pub inline fn Layout.pack(self, reference: Reference) -> Place {
+  require @fits(reference)
+  tested claim @unpack(result) == reference
+  tested claim result >> @bits == 0
+
+  (u64(reference.volume) << @volume_start)
+    | (u64(reference.page) << @page_start)
+    | u64(reference.line)
+}
+
+pub inline fn Layout.unpack(self, place: Place) -> Reference {
+  Reference {
+    volume: Size(place >> @volume_start),
+    page: Size(low_bits(place, @volume_start) >> @page_start),
+    line: Size(low_bits(place, @page_start)),
+  }
+}
+
+pub inline fn low_bits(number: u64, count: Bit) -> u64 { number & ((u64(1) << count) - 1) }
