@@ -52,3 +52,16 @@ pub inline fn Layout.unpack(self, place: Place) -> Reference {
 }
 
 pub inline fn low_bits(number: u64, count: Bit) -> u64 { number & ((u64(1) << count) - 1) }
+
+pub type Break = line | page | volume
+
+// Reading begins here, with a break that starts the first volume.
+pub const before_first_volume = Reference { volume: 0, page: 0, line: 0 }
+
+pub inline fn Reference.after(self, break_kind: Break) -> Reference {
+  match break_kind {
+    :line => Reference { ..self, line: @line + 1 }
+    :page => Reference { volume: @volume, page: @page + 1, line: 1 }
+    :volume => Reference { volume: @volume + 1, page: 1, line: 1 }
+  }
+}

@@ -19,7 +19,7 @@ expect_text() {
 }
 
 printf 'a\nb\n' > in
-printf 'a\nb\n' > expected
+printf 'a (1)\nb (1)\n' > expected
 expect_exit 0 "$PROGRAM" in
 diff expected out
 

@@ -1,0 +1,47 @@
+import file_changes
+import system { FakeDisk }
+
+with Fs, Disk, FileInfo, FileControl = FakeDisk.new()
+
+fn census_of(volumes: [[u8]]) -> Census {
+  var counter = Counter(file_changes.create_unnamed("."))
+  for volume in volumes {
+    io.save("volume", volume)
+    counter.add_volume(io.reader("volume"))
+  }
+
+  counter.finish()
+}
+
+fn Census.replayed(self) -> List<Text> {
+  var found = List<Text>()
+  @transcript.replay(entry => match entry {
+    :start_of(kind) => found.push("<{kind.name}>")
+    :word(form) => found.push(@counts.forms.at(form).utf8_lossy())
+  })
+
+  found
+}
+
+test "the transcript has every word and break, and no word runs on into the next volume" {
+  census = census_of(["a b\n\na\u{c}a", "", "b"])
+  expect census.replayed().join(" ") == "<volume> a b <line> <line> a <page> a <volume> <volume> b"
+  expect census.counts.counts == [3, 2]
+  expect census.largest == Reference { volume: 3, page: 2, line: 3 }
+}
+
+test "a word that crosses the end of a piece is counted once" {
+  padding = " ".repeat(scratch.piece_bytes - each(0..=9))
+  expect census_of([padding + "né’er x"]).replayed() == ["<volume>", "né’er", "x"]
+}
+
+test "a word can be longer than a piece" {
+  long = "a".repeat(2 * scratch.piece_bytes + 1)
+  expect census_of(["b {long} c"]).replayed() == ["<volume>", "b", long, "c"]
+}
+
+test "text that isn't UTF-8 is refused, with its reference" {
+  expect census_of(["a", concat(["\u{c}\n\nb", [u8(0xe9)]])]) fails NotUtf8 {
+    at: Reference { volume: 2, page: 2, line: 3 },
+  }
+}
