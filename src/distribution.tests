@@ -1,0 +1,51 @@
+import file_changes
+import system { FakeDisk }
+import ./places { Reference }
+
+with Fs, Disk, FileInfo, FileControl = FakeDisk.new()
+
+type SmallForm = u32 where it <= 4
+type Slots = Int where 1 <= it <= 12
+
+// Forms 0 and 3 share a headword, and form 2 is left out.
+const headwords: List<Headword?> = [2, 0, none, 2, 1]
+
+// Each form is on a line of its own. The widest layout leaves one bit for a list's number.
+test "each load gets its own occurrences, in reading order" (
+  forms: List<SmallForm>,
+  slots: Slots,
+  is_widest: Bool,
+) {
+  layout = Layout.fitting(Reference {
+    volume: 1,
+    page: if is_widest { 1 << 45 } else { 1 },
+    line: 65_535,
+  }) else panic("it fits")
+
+  var transcript = Transcript(file_changes.create_unnamed("."))
+  var expected = List.filled(3, List<Reference>())
+  transcript.add_break(:volume)
+  for index, form in forms {
+    transcript.add_word(form)
+    transcript.add_break(:line)
+    if headwords[form] is some(headword) {
+      expected[headword].push(Reference { volume: 1, page: 1, line: index + 1 })
+    }
+  }
+
+  transcript.flush()
+  limits = plan.Limits { slots, headwords: headwords_per_load(layout) }
+  loads = plan.divide(expected.map(list => Size(list.size)), limits)
+  file = file_changes.create_unnamed(".")
+  dealt = Distribution.of(transcript, headwords, loads, layout, slots, file)
+
+  var found = List.filled(3, List<Reference>())
+  for index, load in loads {
+    dealt.each_occurrence(
+      index,
+      (list, place) => found[load.first + list].push(layout.unpack(place)),
+    )
+  }
+
+  expect found == expected
+}
