@@ -2,31 +2,75 @@
 import cli
 import file_changes
 import io
+import settings
+import system
+import ./concordance { Concordance }
 import ./counting
 import ./editorial { Editorial }
-import ./vocabulary { Vocabulary }
+import ./lists
 
-// Counts the words of an edition.
-data Options { volumes: Volumes }
+// Lists every word of an edition, with the volume, page and line of each occurrence. Each VOLUME is
+// a UTF-8 text, in which a form feed ends a page.
+data Options {
+  volumes: Volumes,
+  memory: Memory = Memory { bytes: 8 << 20 },  // the memory for occurrences, such as 512K or 64M
+}
 
-Options is cli.Cli { volumes as "VOLUME" }
+Options is cli.Cli { volumes as "VOLUME", memory as "-m --memory SIZE" }
 
 type Volumes = List<cli.File> where it.size > 0
 
-fn run(options: Options) {
-  var counter = counting.Counter(file_changes.create_unnamed(io.temp_folder()))
-  for volume in options.volumes { counter.add_volume(io.reader(volume.path())) }
-  found = Vocabulary.of(counter.finish().counts, Editorial())
-  for headword, count in found.counts {
-    Console.print("{found.headwords.at(headword).utf8_lossy()} ({count})")
+data Memory { bytes: Size }
+
+Memory is Shown {
+  fn text(self) -> Text {
+    if @bytes % (1 << 20) == 0 { "{@bytes >> 20}M" } else { "{@bytes}" }
   }
+}
+
+Memory is FromText {
+  misfit = "must be a size of at least 8 bytes, such as 512K or 64M"
+
+  fn read(text: Str) -> Memory? {
+    bytes = try Size.of(try settings.SizeBase.binary.parse_size(text))
+    if bytes < lists.slot_bytes { none } else { Memory { bytes } }
+  }
+}
+
+// Something is wrong in one of the editor's files.
+data BadInput { message: Text }
+
+fn count(volumes: [cli.File], take scratch_file: io.File) -> counting.Census {
+  var counter = counting.Counter(scratch_file)
+  for volume in volumes {
+    counter.add_volume(io.reader(volume.path())) catch counting.NotUtf8 { at } {
+      fail BadInput { message: "{volume}: page {at.page}, line {at.line}: the text isn't UTF-8" }
+    }
+  }
+
+  counter.finish()
+}
+
+fn run(options: Options) {
+  scratch = io.temp_folder()
+  census = count(options.volumes, file_changes.create_unnamed(scratch))
+  prepared = Concordance.prepare(
+    census,
+    Editorial(),
+    options.memory.bytes,
+    file_changes.create_unnamed(scratch),
+  )
+
+  io.with_stdout(write => prepared.write(write))
 }
 
 fn main() -> u8 {
   options = cli.read<Options>("concord") catch e { return cli.report(e) }
   run(options) catch failure {
     return match failure {
-      counting.NotUtf8(_) => io.report(1, "concord: the text isn't UTF-8")
+      BadInput(bad) => io.report(1, "concord: {system.unquoted_line(bad.message)}")
+      concordance.ReferencesTooLarge(_) =>
+        io.report(1, "concord: the largest volume, page and line numbers need more than 63 bits")
       io.Error(error) => io.report(3, "concord: {error}")
     }
   }

@@ -19,7 +19,7 @@ expect_text() {
 }
 
 printf 'a\nb\n' > in
-printf 'a (1)\nb (1)\n' > expected
+printf 'a (1): 1.1.1\nb (1): 1.1.2\n' > expected
 expect_exit 0 "$PROGRAM" in
 diff expected out
 
