@@ -6,17 +6,24 @@ import settings
 import system
 import ./concordance { Concordance }
 import ./counting
-import ./editorial { Editorial }
+import ./editorial { BadLine, Editorial }
 import ./lists
 
 // Lists every word of an edition, with the volume, page and line of each occurrence. Each VOLUME is
 // a UTF-8 text, in which a form feed ends a page.
 data Options {
   volumes: Volumes,
+  spellings: cli.File?,  // a table of equivalent spellings, with lines like "love: loue, luv"
+  exclude: cli.File?,  // a list of words to leave out
   memory: Memory = Memory { bytes: 8 << 20 },  // the memory for occurrences, such as 512K or 64M
 }
 
-Options is cli.Cli { volumes as "VOLUME", memory as "-m --memory SIZE" }
+Options is cli.Cli {
+  volumes as "VOLUME"
+  spellings as "-s --spellings FILE"
+  exclude as "-x --exclude FILE"
+  memory as "-m --memory SIZE"
+}
 
 type Volumes = List<cli.File> where it.size > 0
 
@@ -40,6 +47,25 @@ Memory is FromText {
 // Something is wrong in one of the editor's files.
 data BadInput { message: Text }
 
+fn bad_line(file: cli.File, line: BadLine) -> BadInput {
+  BadInput { message: "{file}: line {line.number}: {line.problem}" }
+}
+
+fn read_editorial(options: Options) -> Editorial {
+  var decisions = Editorial()
+  if options.spellings is some(file) {
+    decisions = Editorial.from_table(io.read(file.path())) catch BadLine(line) {
+      fail bad_line(file, line)
+    }
+  }
+
+  if options.exclude is some(file) {
+    decisions.exclude(io.read(file.path())) catch BadLine(line) { fail bad_line(file, line) }
+  }
+
+  decisions
+}
+
 fn count(volumes: [cli.File], take scratch_file: io.File) -> counting.Census {
   var counter = counting.Counter(scratch_file)
   for volume in volumes {
@@ -52,11 +78,12 @@ fn count(volumes: [cli.File], take scratch_file: io.File) -> counting.Census {
 }
 
 fn run(options: Options) {
+  decisions = read_editorial(options)
   scratch = io.temp_folder()
   census = count(options.volumes, file_changes.create_unnamed(scratch))
   prepared = Concordance.prepare(
     census,
-    Editorial(),
+    decisions,
     options.memory.bytes,
     file_changes.create_unnamed(scratch),
   )

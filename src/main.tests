@@ -28,6 +28,100 @@ test "a concordance worked by hand, whatever the memory" with scenarios {
   })
 }
 
+test "the editor's table and exclusions" with scenarios {
+  with_tool(() => {
+    write_file("table", "ego: I\nbe: bee\nnor: or, not")
+    write_file("stop", "to")
+    expect run_command("one two -s table -x stop") == CommandResult {
+      stdout: "be (2): 1.1.1 1.1.2\nego (3): 1.2.1 2.3.2 2.3.2\nnor (3): 1.1.1 1.1.1 1.2.1\n",
+    }
+
+    write_file("stop", "to be or not I")
+    expect run_command("one two -x stop") == CommandResult {}
+  })
+}
+
+test "a mistake in the table or the exclusions is reported with its line" with scenarios {
+  with_tool(() => {
+    write_file("table", "than: then\nthem: then")
+    expect run_command("one -s table") == CommandResult {
+      exit_code: 1,
+      stderr: "concord: table: line 2: \"then\" can't be under both \"than\" and \"them\"\n",
+    }
+
+    write_file("stop", "to-day")
+    expect run_command("one -x stop") == CommandResult {
+      exit_code: 1,
+      stderr: "concord: stop: line 1: \"to-day\" isn't one word\n",
+    }
+  })
+}
+
+// What the editor would say of each of these, given `sample_table` and with "the" left out.
+table Word | form: Str      | headword: Str? {
+  love     | "love"         | "love"
+  loue     | "Loue"         | "love"
+  lovers   | "lovers"       | "lovers"
+  the      | "The"          | none
+  ye       | "ye"           | none
+  ardour   | "ardour"       | "zeal"
+  oer      | "o’er"         | "over"
+  elan     | "ÉLAN"         | "élan"
+  long     | "Handkerchief" | "handkerchief"
+}
+
+const sample_table = "love: loue\nthe: ye\nzeal: ardour\nover: o'er"
+const alphabetical = ["élan", "handkerchief", "love", "lovers", "over", "zeal"]
+
+table Gap | text: Str {
+  space   | " "
+  dash    | "—"
+  quote   | "’ "
+  line    | "\n"
+  crlf    | ".\r\n"
+  page    | "\u{c}"
+}
+
+type Volume = List<(Word, Gap)>
+type Edition = List<Volume> where 1 <= it.size <= 4
+type SmallMemory = Int where 8 <= it <= 200
+
+// Reads through the whole edition once for each headword.
+fn plain_concordance(edition: Edition) -> Text {
+  var output = ""
+  for headword in alphabetical {
+    var references = List<Text>()
+    for index, volume in edition {
+      var page = 1, line = 1
+      for (word, gap) in volume {
+        if word.headword == headword { references.push("{index + 1}.{page}.{line}") }
+        if gap is :line | :crlf { line += 1 }
+        if gap is :page { (page, line) = (page + 1, 1) }
+      }
+    }
+
+    if not references.is_empty() {
+      output.add("{headword} ({references.size}): {references.join(" ")}\n")
+    }
+  }
+
+  output
+}
+
+test "it matches a plain concordance" (edition: Edition, memory: SmallMemory) with scenarios {
+  with_tool(() => {
+    write_file("table", sample_table)
+    write_file("stop", "the")
+    var arguments = "-s table -x stop -m {memory}"
+    for index, volume in edition {
+      write_file("v{index}", volume.map(((word, gap)) => word.form + gap.text).join(""))
+      arguments.add(" v{index}")
+    }
+
+    expect run_command(arguments) == CommandResult { stdout: plain_concordance(edition) }
+  })
+}
+
 test "an edition with no words has an empty concordance" with scenarios {
   with_tool(() => { expect run_command("empty") == CommandResult {} })
 }
