@@ -3,6 +3,7 @@ import cli
 import file_changes
 import io
 import settings
+import sockets
 import system
 import ./concordance { Concordance }
 import ./counting
@@ -16,6 +17,8 @@ data Options {
   spellings: cli.File?,  // a table of equivalent spellings, with lines like "love: loue, luv"
   exclude: cli.File?,  // a list of words to leave out
   memory: Memory = Memory { bytes: 8 << 20 },  // the memory for occurrences, such as 512K or 64M
+  out: cli.File?,  // save the concordance here, instead of printing it
+  scratch: cli.File?,  // the folder for scratch files, instead of $TMPDIR or /tmp
 }
 
 Options is cli.Cli {
@@ -23,6 +26,8 @@ Options is cli.Cli {
   spellings as "-s --spellings FILE"
   exclude as "-x --exclude FILE"
   memory as "-m --memory SIZE"
+  out as "-o --out FILE"
+  scratch as "--scratch FOLDER"
 }
 
 type Volumes = List<cli.File> where it.size > 0
@@ -46,6 +51,14 @@ Memory is FromText {
 
 // Something is wrong in one of the editor's files.
 data BadInput { message: Text }
+
+data OutputIsInput {}
+
+fn is_an_input(out: Path, options: Options) -> Bool {
+  options.volumes.any(volume => io.is_same_file(out, volume.path()))
+    or (options.spellings is some(table) and io.is_same_file(out, table.path()))
+    or (options.exclude is some(list) and io.is_same_file(out, list.path()))
+}
 
 fn bad_line(file: cli.File, line: BadLine) -> BadInput {
   BadInput { message: "{file}: line {line.number}: {line.problem}" }
@@ -77,30 +90,40 @@ fn count(volumes: [cli.File], take scratch_file: io.File) -> counting.Census {
   counter.finish()
 }
 
-fn run(options: Options) {
+fn build(options: Options) {
+  out = options.out?.path()
+  if out is some(path) and is_an_input(path, options) { fail OutputIsInput {} }
   decisions = read_editorial(options)
-  scratch = io.temp_folder()
-  census = count(options.volumes, file_changes.create_unnamed(scratch))
-  prepared = Concordance.prepare(
-    census,
-    decisions,
-    options.memory.bytes,
-    file_changes.create_unnamed(scratch),
-  )
+  scratch = options.scratch?.path() else io.temp_folder()
 
-  io.with_stdout(write => prepared.write(write))
+  // The output is opened first, so that a mistake in its name doesn't waste a long run.
+  io.save_or_print(out, write => {
+    census = count(options.volumes, file_changes.create_unnamed(scratch))
+    loads_file = file_changes.create_unnamed(scratch)
+    Concordance.prepare(census, decisions, options.memory.bytes, loads_file).write(write)
+  })
 }
 
-fn main() -> u8 {
-  options = cli.read<Options>("concord") catch e { return cli.report(e) }
-  run(options) catch failure {
+fn run(options: Options) -> u8 {
+  build(options) catch failure {
     return match failure {
       BadInput(bad) => io.report(1, "concord: {system.unquoted_line(bad.message)}")
       concordance.ReferencesTooLarge(_) =>
         io.report(1, "concord: the largest volume, page and line numbers need more than 63 bits")
+      OutputIsInput(_) => cli.report(cli.invalid("concord", "--out is one of the inputs"))
       io.Error(error) => io.report(3, "concord: {error}")
     }
   }
 
   0
+}
+
+fn main() -> u8 {
+  options = cli.read<Options>("concord") catch e { return cli.report(e) }
+  if options.out is none { return run(options) }
+
+  // A signal cancels the run, so that the unfinished output's temporary file is removed.
+  (exit_code, received) = sockets.until_signal([:int, :term, :hup], 5s, () => run(options))
+  if received is some(signal) { Signals.exit_with_signal(signal) }
+  exit_code
 }

@@ -1,5 +1,7 @@
 // These tests run the real main on a simulated machine.
-import server/scenarios { CommandResult, run_command, start_command, write_file }
+import server/scenarios {
+  CommandResult, check_all_or_nothing, main_host, read_file, run_command, start_command, write_file,
+}
 
 fn with_tool(scene: fn()) {
   files: List<(Str, [u8])> = [
@@ -153,5 +155,55 @@ test "a reader that goes away ends the tool with 141" with scenarios {
     process = start_command("one")
     process.close_output()
     expect process.wait_for_exit(1m) == 141
+  })
+}
+
+test "--out replaces a file only with a whole concordance" with scenarios {
+  with_tool(() => {
+    write_file("out", "last year's")
+    expect run_command("one lost -o out").exit_code == 3
+    expect read_file("out") == "last year's"
+    expect run_command("one empty two -o out") == CommandResult {}
+    expect read_file("out") == listed
+  })
+}
+
+test "--out can't be one of the inputs" with scenarios {
+  with_tool(() => {
+    write_file("table", "be: bee")
+    write_file("stop", "to")
+    out = each("two", "./table", "stop")
+    before = read_file(out)
+    expect run_command("one two -s table -x stop -o {out}") == CommandResult {
+      exit_code: 2,
+      stderr: "concord: --out is one of the inputs (see --help)\n",
+    }
+
+    expect read_file(out) == before
+  })
+}
+
+test "whatever fails, the output is the old one or the new one" with scenarios {
+  with_tool(() => {
+    write_file("out", "last year's")
+    check_all_or_nothing("one two -m 24 -o out")
+  })
+}
+
+test "--scratch names the folder for scratch files" with scenarios {
+  with_tool(() => {
+    expect run_command("one empty two --scratch .") == CommandResult { stdout: listed }
+    result = run_command("one --scratch lost")
+    expect result.exit_code == 3 and result.stderr.contains("lost") and result.stdout == ""
+  })
+}
+
+// The transcript takes 4 bytes for each word and each break, and then the loads take 8 a word.
+test "a scratch disk that fills up in either pass fails the run" with scenarios {
+  with_tool(() => {
+    free_bytes = each(0, 40, 80, 120)
+    main_host().edit_disk(disk => { disk.free_bytes = free_bytes })
+    result = run_command("one empty two -m 24")
+    expect result.exit_code == 3 and result.stdout == ""
   })
 }
