@@ -15,8 +15,8 @@ pub fn of(form: Str) -> Text {
   unicode.nfkc(unicode.lower(unicode.nfkc(visible)))
 }
 
-// Returns bytes that sort alphabetically: by the bare letters, and then by the whole spelling. If
-// those differ, the key has both, with a zero byte between them.
+// Returns bytes that sort alphabetically, by the bare letters. A spelling that has more than those
+// follows them after a zero byte, so "well" comes just before "we'll".
 pub fn sort_key(spelling: Str) -> List<u8> {
   if spelling.is_ascii() and not spelling.has('\'') { return copy spelling.bytes }
   var bare = ""

@@ -28,3 +28,27 @@ expect_text err 'no such file or folder'
 
 expect_exit 0 "$PROGRAM" --help
 expect_text out usage
+
+# A volume can be a pipe, since it's read only once.
+mkfifo pipe
+cat in > pipe &
+expect_exit 0 "$PROGRAM" pipe
+diff expected out
+
+if [ -w /dev/full ] && "$PROGRAM" in > /dev/full 2> err; then
+  echo "lost output went unnoticed"
+  exit 1
+fi
+
+# A run that's stopped leaves the old output, and no temporary or scratch files.
+mkdir work
+echo old > work/saved
+"$PROGRAM" pipe -o work/saved --scratch work 2> err &
+exec 3> pipe
+echo "the first line" >&3
+sleep 1
+kill -TERM $!
+code=0
+wait $! || code=$?
+exec 3>&-
+[ "$code $(ls -A work) $(cat work/saved)" = "143 saved old" ] || { echo "$code"; ls -A work; exit 1; }

@@ -1,0 +1,97 @@
+#!/usr/bin/env python3
+"""Compares the built program with a plain concordance on a large edition, and checks its memory."""
+import filecmp
+import itertools
+import os
+import random
+import re
+import subprocess
+import unicodedata
+
+PROGRAM = os.environ["PROGRAM"]
+GAPS = [" "] * 30 + [", ", ". ", "—", " “", "” ", "-", "' ", " '"] + ["\n"] * 3 + ["\r\n"]
+WORD = re.compile(r"\w(?:['’]?[\w\u0300-\u036f])*")
+ALPHABETS = ["etaoinshrdlu"] * 8 + ["etaoéñ2", "αβγδεςῆ"]
+
+
+def make_word(rng):
+    alphabet = rng.choice(ALPHABETS)
+    word = "".join(rng.choices(alphabet, k=rng.randint(1, rng.choice([5, 9, 20]))))
+    return word + rng.choice([""] * 20 + ["'s", "’d"])
+
+
+def spelling(form):
+    return unicodedata.normalize("NFC", form.lower().replace("’", "'"))
+
+
+def alphabetical(headword):
+    bare = re.sub("['\u0300-\u036f]", "", unicodedata.normalize("NFD", headword.casefold()))
+    return bare, headword != bare, headword
+
+
+def plain_concordance(volumes, headwords, excluded):
+    lists = {}
+    for volume, text in enumerate(volumes, 1):
+        for page, page_text in enumerate(text.split("\f"), 1):
+            for line, line_text in enumerate(page_text.split("\n"), 1):
+                reference = f"{volume}.{page}.{line}"
+                for form in WORD.findall(line_text):
+                    word = spelling(form)
+                    lists.setdefault(headwords.get(word, word), []).append(reference)
+
+    return "".join(
+        f"{headword} ({len(lists[headword])}): {' '.join(lists[headword])}\n"
+        for headword in sorted(lists.keys() - excluded, key=alphabetical)
+    )
+
+
+def write(name, text):
+    with open(name, "w", encoding="utf-8", newline="") as file:
+        file.write(text)
+
+
+def check_against_plain_concordance():
+    rng = random.Random(1)
+    words = list(dict.fromkeys(spelling(make_word(rng)) for _ in range(40_000)))
+    headwords = {words[i]: words[i + 1] for i in range(4, 2000, 7)}
+    excluded = {words[1], words[12], words[500]} - headwords.keys()
+    weights = list(itertools.accumulate(1 / rank for rank in range(1, len(words) + 1)))
+
+    # Among the volumes are one of very short pages, and one that's a single very long page.
+    volumes = []
+    for page_odds in [0.002] * 9 + [0.2, 0]:
+        volumes.append("".join(
+            (word.capitalize() if rng.random() < 0.1 else word)
+            + ("\f" if rng.random() < page_odds else rng.choice(GAPS))
+            for word in rng.choices(words, cum_weights=weights, k=150_000)
+        ))
+
+    names = [f"volume{index}" for index in range(len(volumes))]
+    for name, text in zip(names, volumes):
+        write(name, text)
+    write("table", "".join(f"{headword}: {variant}\n" for variant, headword in headwords.items()))
+    write("stop", " ".join(excluded))
+    write("expected", plain_concordance(volumes, headwords, excluded))
+
+    for memory in ["1K", "100K", "1M", "1G"]:
+        subprocess.run([PROGRAM, *names, "-s", "table", "-x", "stop", "-m", memory, "-o", "out"], check=True)
+        assert filecmp.cmp("expected", "out", shallow=False), f"the concordance differs with -m {memory}"
+
+
+def check_memory():
+    """The list of "a" alone would take 80 MB, and all the lists 160 MB."""
+    write("page", "".join(f"a w{line}\n" for line in range(100)) * 1000)
+    with subprocess.Popen([PROGRAM, *["page"] * 100, "-m", "1M"], stdout=subprocess.PIPE) as process:
+        assert process.stdout.read(13) == b"a (10000000):"
+        references = peak_kb = 0
+        while piece := process.stdout.read(1 << 22):
+            references += piece.count(b".") / 2
+            with open(f"/proc/{process.pid}/status") as status:
+                peak_kb = max([peak_kb] + [int(line.split()[1]) for line in status if "VmHWM" in line])
+
+    assert process.returncode == 0 and references == 20_000_000, references
+    assert 0 < peak_kb < 16 * 1024, f"the peak was {peak_kb} KB"
+
+
+check_against_plain_concordance()
+check_memory()
