@@ -19,6 +19,10 @@ pub type Counter {
   transcript: Transcript,
   at: Reference = places.before_first_volume,
   largest: Reference = places.before_first_volume,
+
+  // These hold the current piece's words.
+  tokens: words.Tokens = words.Tokens {},
+  forms: List<tally.Form> = [],
 }
 
 pub fn Counter.new(take scratch_file: io.File) -> Counter {
@@ -42,13 +46,35 @@ pub fn Counter.add_volume(edit self, take reader: io.Reader) {
 }
 
 fn Counter.add_piece(edit self, piece: [u8], is_last: Bool) -> Size {
-  words.scan(piece, is_last, token => match token {
-    :word(word) => @transcript.add_word(@tally.add(word))
-    :line_end => @add_break(:line)
-    :page_end => @add_break(:page)
-  }) catch _ {
-    fail NotUtf8 { at: @at }
+  covered = words.scan(piece, is_last, edit @tokens) catch words.NotUtf8 { offset } {
+    fail NotUtf8 { at: reference_after(piece[..offset], @at) }
   }
+
+  @forms.clear()
+  for word in 0..@tokens.edges.size / 2 {
+    @forms.push(@tally.add(piece[@tokens.edges[2 * word]..@tokens.edges[2 * word + 1]]))
+  }
+
+  var written: Size = 0
+  for index in 0..@tokens.breaks.size {
+    (words_before, kind) = @tokens.breaks[index]
+    @transcript.add_words(@forms[written..words_before])
+    @add_break(kind)
+    written = words_before
+  }
+
+  @transcript.add_words(@forms[written..])
+  covered
+}
+
+fn reference_after(text: [u8], start: Reference) -> Reference {
+  var at = start
+  for byte in text {
+    if byte == '\n' { at = at.after(:line) }
+    if byte == words.form_feed { at = at.after(:page) }
+  }
+
+  at
 }
 
 inline fn Counter.add_break(edit self, kind: Break) {

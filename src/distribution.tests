@@ -26,7 +26,7 @@ test "each load gets its own occurrences, in reading order" (
   var expected = List.filled(3, List<Reference>())
   transcript.add_break(:volume)
   for index, form in forms {
-    transcript.add_word(form)
+    transcript.add_words([form])
     transcript.add_break(:line)
     if headwords[form] is some(headword) {
       expected[headword].push(Reference { volume: 1, page: 1, line: index + 1 })

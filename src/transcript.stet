@@ -18,8 +18,8 @@ pub type Transcript { file: io.File, size: Size = 0, pending: List<u8> = [] }
 
 pub fn Transcript.new(take file: io.File) -> Transcript { Transcript { file } }
 
-pub inline fn Transcript.add_word(edit self, form: Form) {
-  @pending.put_le32(first_form_code + form)
+pub inline fn Transcript.add_words(edit self, forms: [Form]) {
+  for form in forms { @pending.put_le32(first_form_code + form) }
 }
 
 pub inline fn Transcript.add_break(edit self, kind: Break) { @pending.put_le32(u32(Int(kind))) }

@@ -1,14 +1,34 @@
-fn shown(token: Token) -> Text {
-  match token {
-    :word(word) => word.utf8_lossy()
-    :line_end => "<line>"
-    :page_end => "<page>"
-  }
+fn Tokens.shown(self, text: [u8]) -> List<Text> {
+  var found =
+    List.filled_by(@edges.size / 2, i => text[@edges[2 * i]..@edges[2 * i + 1]].utf8_lossy())
+  for (words_before, kind) in reverse @breaks { found.insert(words_before, "<{kind.name}>") }
+  found
 }
 
 fn tokens(text: [u8]) -> Text {
-  var found = List<Text>()
-  _ = scan(text, true, token => found.push(shown(token)))
+  var found = Tokens {}
+  covered = scan(text, true, edit found)
+  expect covered == text.size
+  found.shown(text).join(" ")
+}
+
+// The plain version, which takes a character at a time.
+fn plain_tokens(text: Str) -> Text {
+  var found = List<Text>(), word = "", joiner = ""
+  for char in "{text} ".chars {
+    match role(char) {
+      :letter | :mark if not word.is_empty() => (word, joiner) = ("{word}{joiner}{char}", "")
+      :letter => word = "{char}"
+      :joiner if not word.is_empty() and joiner.is_empty() => joiner = "{char}"
+      else => {
+        if not word.is_empty() { found.push(word) }
+        (word, joiner) = ("", "")
+        if char == '\n' { found.push("<line>") }
+        if char == '\u{c}' { found.push("<page>") }
+      }
+    }
+  }
+
   found.join(" ")
 }
 
@@ -35,9 +55,9 @@ test "only a line feed ends a line, and only a form feed ends a page" {
 }
 
 test "text that isn't UTF-8 is refused" {
-  expect tokens([0xff, 0xfe]) fails NotUtf8 {}
-  expect tokens(['a', 0xe9, 'b']) fails NotUtf8 {}
-  expect tokens(['a', 0xc3]) fails NotUtf8 {}
+  expect tokens([0xff, 0xfe]) fails NotUtf8 { offset: 0 }
+  expect tokens(['a', 0xe9, 'b']) fails NotUtf8 { offset: 1 }
+  expect tokens(['a', 0xc3]) fails NotUtf8 { offset: 1 }
 }
 
 table Fragment | text: Str {
@@ -54,11 +74,52 @@ table Fragment | text: Str {
   page         | "\u{c}"
 }
 
-test "a text has the same tokens wherever it's cut in two" (fragments: List<Fragment>, cut: u16) {
-  text = fragments.map(fragment => fragment.text).join("")
-  var found = List<Text>()
-  first_piece = text.bytes[..Int(cut) % (text.size + 1)]
-  covered = scan(first_piece, false, token => found.push(shown(token)))
-  _ = scan(text.bytes[covered..], true, token => found.push(shown(token)))
-  expect found.join(" ") == tokens(text)
+// The indent moves the fragments across the end of a block.
+type Indent = Int where 0 <= it <= block_size
+
+fn text_of(indent: Indent, fragments: [Fragment]) -> Text {
+  " ".repeat(indent) + fragments.map(fragment => fragment.text).join("")
+}
+
+test "it matches the plain version wherever the text is cut in two" (
+  indent: Indent,
+  fragments: List<Fragment>,
+  cut: u16,
+) {
+  text = text_of(indent, fragments)
+  expect tokens(text) == plain_tokens(text)
+
+  var found = Tokens {}
+  covered = scan(text.bytes[..text.size - Int(cut) % (text.size + 1)], false, edit found)
+  first_part = found.shown(text)
+  _ = scan(text.bytes[covered..], true, edit found)
+  expect (first_part + found.shown(text.bytes[covered..])).join(" ") == plain_tokens(text)
+}
+
+test "every three fragments match the plain version, all across the end of a block" {
+  for indent in block_size - 9..=block_size {
+    for first in Fragment.all {
+      for second in Fragment.all {
+        for third in Fragment.all {
+          text = text_of(indent, [first, second, third])
+          expect tokens(text) == plain_tokens(text)
+        }
+      }
+    }
+  }
+}
+
+test "each ASCII character matches the plain version" {
+  text = "a{Char(u8(each(0..128)))}b"
+  expect tokens(text) == plain_tokens(text)
+}
+
+test "any bytes are refused exactly if they aren't UTF-8" (indent: Indent, tail: List<u8>) {
+  text = concat([" ".repeat(indent), tail])
+  if text.find_invalid_utf8() is some(offset) {
+    var found = Tokens {}
+    expect (scan(text, true, edit found) catch NotUtf8(bad) { bad.offset }) == offset
+  } else {
+    expect tokens(text) == plain_tokens(text.utf8_lossy())
+  }
 }
