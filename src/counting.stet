@@ -51,9 +51,7 @@ fn Counter.add_piece(edit self, piece: [u8], is_last: Bool) -> Size {
   }
 
   @forms.clear()
-  for word in 0..@tokens.edges.size / 2 {
-    @forms.push(@tally.add(piece[@tokens.edges[2 * word]..@tokens.edges[2 * word + 1]]))
-  }
+  @tally.add_words(piece, @tokens.edges, edit @forms)
 
   var written: Size = 0
   for index in 0..@tokens.breaks.size {

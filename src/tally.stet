@@ -9,7 +9,14 @@ pub type Form = u32
 
 pub data Counts { forms: Strings, counts: List<Size> }
 
-type Entry { key: u64, count: Size }
+// A short word is its own key, which saves reading its text. No word has a zero byte, so the
+// padding can't make two of them equal. A long word's key is its hash, and is told apart by a `low`
+// of 0.
+data Key { low: u64, high: u64 }
+
+const short_word_size = 16
+
+type Entry { key: Key, count: Size }
 
 // A hash table with linear probing, which is never more than half full.
 pub type Tally {
@@ -20,21 +27,56 @@ pub type Tally {
 
 pub fn Tally.new() -> Tally { Tally {} }
 
-const short_word_size = 8
+inline fn key_of(text: [u8], start: Size, end: Size) -> Key {
+  size = end - start
+  if size > short_word_size { return Key { low: 0, high: xxh.xxh64(text[start..end]) } }
+  if start + short_word_size > text.size {
+    return Key {
+      low: text[start..end].load_le64_padded(),
+      high: text[min(start + 8, end)..end].load_le64_padded(),
+    }
+  }
 
-// A short word is its own key, which saves comparing its bytes. No word has a zero byte, so the
-// padding can't make two of them equal, and a long word's key is told apart by its low byte of 0.
-inline fn key_of(word: [u8]) -> u64 {
-  if word.size <= short_word_size { word.load_le64_padded() } else { xxh.xxh64(word) <<% 8 }
+  // Reading past the word and masking the rest needs no branch on its size.
+  mask = key_masks[size]
+  Key { low: text.load_le64(start) & mask.low, high: text.load_le64(start + 8) & mask.high }
 }
 
-inline fn first_bucket(key: u64, bucket_count: Size) -> Int {
-  Int((key *% 0x9e37_79b9_7f4a_7c15).mul_high(u64(bucket_count)))
+const key_masks: List<Key> = List.filled_by(short_word_size + 1, size => Key {
+  low: List.filled(size, u8(0xff)).load_le64_padded(),
+  high: List.filled(max(size - 8, 0), u8(0xff)).load_le64_padded(),
+})
+
+inline fn first_bucket(key: Key, bucket_count: Size) -> Int {
+  mixed = key.low ^ (key.high *% 0xc2b2_ae3d_27d4_eb4f)
+  Int(((mixed ^ (mixed >> 29)) *% 0x9e37_79b9_7f4a_7c15).mul_high(u64(bucket_count)))
 }
 
-// Counts one occurrence of a word, and returns the number of its form.
-pub inline fn Tally.add(edit self, word: [u8]) -> Form {
-  key = key_of(word)
+const batch_size = 64
+
+// Counts the text's words, and appends the number of each one's form to `found`. `edges` has the
+// offsets at which each word starts and ends, in turn.
+//
+// A rare word misses the cache twice, for its bucket and for its entry. So each of those is
+// prefetched for a whole batch of words before any is needed, and the waits overlap.
+pub simd fn Tally.add_words(edit self, text: [u8], edges: [Size], edit found: List<Form>) {
+  var keys = [Key { low: 0, high: 0 }; batch_size], buckets = [0; batch_size]
+  for batch in edges.chunks(2 * batch_size) {
+    count = batch.size / 2
+    for i in 0..count {
+      keys[i] = key_of(text, batch[2 * i], batch[2 * i + 1])
+      buckets[i] = first_bucket(keys[i], @buckets.size)
+      @buckets.prefetch(buckets[i])
+    }
+
+    for i in 0..count { @entries.prefetch(Int(@buckets[buckets[i]]) - 1) }
+    for i in 0..count {
+      found.push(@add(text[batch[2 * i]..batch[2 * i + 1]], keys[i]))
+    }
+  }
+}
+
+inline fn Tally.add(edit self, word: [u8], key: Key) -> Form {
   var bucket = first_bucket(key, @buckets.size)
   while @buckets[bucket] != 0 {
     form = @buckets[bucket] - 1
@@ -49,7 +91,7 @@ pub inline fn Tally.add(edit self, word: [u8]) -> Form {
   @add_new(word, key)
 }
 
-fn Tally.add_new(edit self, word: [u8], key: u64) -> Form {
+fn Tally.add_new(edit self, word: [u8], key: Key) -> Form {
   form = Form(@entries.size)
   @forms.push(word)
   @entries.push(Entry { key, count: 1 })

@@ -1,10 +1,24 @@
+// Counts the words as one text, with a space after each.
+fn Tally.add_all(edit self, words: [Text]) -> List<Form> {
+  var text = "", edges = List<Size>(), found = List<Form>()
+  for word in words {
+    edges.extend([text.size, text.size + word.size])
+    text.add("{word} ")
+  }
+
+  @add_words(text, edges, edit found)
+  found
+}
+
 fn expect_same_as_a_map(words: [Text]) {
   var tally = Tally(), model = Map<Text, (Int, Int)>()
-  for word in words {
+  found = tally.add_all(words)
+  expect found.size == words.size
+  for index, word in words {
     next_form = model.size
     edit entry = model.get_or_insert(word, (next_form, 0))
     entry.1 += 1
-    expect tally.add(word) == entry.0
+    expect found[index] == entry.0
   }
 
   counted = tally.finish()
@@ -14,15 +28,19 @@ fn expect_same_as_a_map(words: [Text]) {
   }
 }
 
-// These lie on both sides of the size at which a word stops being its own key.
-table Sample | text: Str {
-  one        | "a"
-  capital    | "A"
-  seven      | "abcdefg"
-  eight      | "abcdefgh"
-  nine       | "abcdefghi"
-  other_nine | "abcdefghj"
-  greek      | "ἄνθρωπος"
+// These lie on both sides of the sizes at which a word fills half of its key, and all of it.
+table Sample      | text: Str {
+  one             | "a"
+  capital         | "A"
+  seven           | "abcdefg"
+  eight           | "abcdefgh"
+  nine            | "abcdefghi"
+  other_nine      | "abcdefghj"
+  sixteen         | "abcdefghijklmnop"
+  other_sixteen   | "abcdefghijklmnoq"
+  seventeen       | "abcdefghijklmnopq"
+  other_seventeen | "abcdefghijklmnopr"
+  greek           | "ἄνθρωπος"
 }
 
 test "a tally agrees with a map" (samples: List<Sample>) {
@@ -36,6 +54,7 @@ test "forms keep their numbers as the table grows" {
 
 test "two long words with the same key are still two forms" {
   var tally = Tally()
-  _ = tally.add_new("something else", key_of("Constantinople"))
-  expect tally.add("Constantinople") == 1
+  long = "honorificabilitudinitatibus"
+  _ = tally.add_new("something else", key_of(long, 0, long.size))
+  expect tally.add_all([long, long]) == [1, 1]
 }

@@ -1,6 +1,9 @@
+import ./words
+
 fn vocabulary_of(text: Str, editorial: Editorial) -> Vocabulary {
-  var counter = tally.Tally()
-  for word in text.words() { _ = counter.add(word) }
+  var tokens = words.Tokens {}, counter = tally.Tally(), forms = List<tally.Form>()
+  _ = words.scan(text, true, edit tokens)
+  counter.add_words(text, tokens.edges, edit forms)
   Vocabulary.of(counter.finish(), editorial)
 }
 
