@@ -76,9 +76,9 @@ fn Concordance.stream_load(
   write: fn([u8]) fails io.Error,
 ) {
   headword = @loads[index].first
-  output.begin_entry(@headwords.at(headword), @counts[headword])
+  output.begin_entry(@headwords.at(headword), @counts[headword], write)
   @distribution.each_occurrence(index, (_, place) => output.add(place, write))
-  output.end_entry()
+  output.end_entry(write)
 }
 
 fn Concordance.fill_load(self, index: Size, edit memory: Lists) {
@@ -95,8 +95,8 @@ fn Concordance.list_load(
   write: fn([u8]) fails io.Error,
 ) {
   for headword in load.first..load.end {
-    output.begin_entry(@headwords.at(headword), @counts[headword])
+    output.begin_entry(@headwords.at(headword), @counts[headword], write)
     for place in memory.finished(headword - load.first) { output.add(place, write) }
-    output.end_entry()
+    output.end_entry(write)
   }
 }
