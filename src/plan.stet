@@ -39,6 +39,9 @@ pub fn divide(counts: [Size], limits: Limits) -> List<Load> {
   claim every load in result { has_counted_size(load, counts) }
   claim every load in result { load.end - load.first <= limits.headwords }
 
+  // Every occurrence has a slot, and no slot is spare.
+  claim result.sum(load => load.size) == counts.sum()
+
   // Only a headword that's by itself can be too large for memory.
   claim every load in result { load.size <= limits.slots or load.end == load.first + 1 }
 
@@ -48,6 +51,8 @@ pub fn divide(counts: [Size], limits: Limits) -> List<Load> {
   var loads = List<Load>(), first: Size = 0
   while first < counts.size {
     invariant first <= counts.size and covers(loads, first)
+
+    invariant loads.sum(done => done.size) == counts[..first].sum()
 
     load = longest_load(counts, first, limits)
     loads.push(load)

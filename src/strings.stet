@@ -1,5 +1,5 @@
-// A list of byte strings that lie end to end in one buffer. A vocabulary takes about a third of the
-// memory that it would with an allocation for each word.
+// A list of byte strings that lie end to end in one buffer. A vocabulary takes far less memory
+// this way than with an allocation for each word.
 pub type Strings { bytes: List<u8>, bounds: List<Size> }
 
 pub fn Strings.new() -> Strings { Strings { bytes: [], bounds: [0] } }
