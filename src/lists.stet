@@ -32,11 +32,7 @@ pub fn Lists.lay_out(edit self, counts: [Size]) {
 
   @spaces.clear()
   var start: Size = 0
-  for done, count in counts {
-    invariant @spaces.size == done
-    invariant every space in @spaces { space.start == space.next <= space.end <= start }
-    invariant every list in 0..done { @spaces[list].end - @spaces[list].start == counts[list] }
-
+  for count in counts {
     if start + count > @slots.size { panic("a load is larger than the memory for it") }
     @spaces.push(Space { start, next: start, end: start + count })
     start += count

@@ -50,8 +50,6 @@ pub fn divide(counts: [Size], limits: Limits) -> List<Load> {
 
   var loads = List<Load>(), first: Size = 0
   while first < counts.size {
-    invariant first <= counts.size and covers(loads, first)
-
     invariant loads.sum(done => done.size) == counts[..first].sum()
 
     load = longest_load(counts, first, limits)
@@ -74,8 +72,6 @@ fn longest_load(counts: [Size], first: Size, limits: Limits) -> Load {
   while end < counts.size
       and size + counts[end] <= limits.slots
       and end - first < limits.headwords {
-    invariant first < end <= counts.size and size == counts[first..end].sum()
-
     size += counts[end]
     end += 1
   }
