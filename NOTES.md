@@ -19,3 +19,25 @@ SPEC.md is a brief, so these were decided here. The press may want other answers
 5. No load is larger than the memory allowed. A word too frequent for one is streamed by itself.
 6. The concordance is the same whatever the memory allowed.
 7. A run that fails never passes for a finished one, and never harms the editor's files.
+
+## Other rules
+- A word is a run of letters and digits in any script, with their accents. Private-use characters
+  count as letters. A script that's written without spaces isn't divided into words.
+- One apostrophe (' or ’), soft hyphen or zero-width joiner inside a word belongs to it. An apostrophe
+  at either end doesn't, so "'tis" is listed under "tis".
+- Case, the style of an apostrophe, invisible joiners, ligatures, the long s and the way an accent
+  was typed make no difference to a spelling. Accents do. Headwords are printed in lower case.
+- Headwords are ordered by the code points of their letters, ignoring accents and apostrophes except
+  to break a tie, in which the bare word comes first. So digits come before a, and æ and þ after z.
+- Only a line feed ends a line. Blank lines count, and a page's first line begins right after its
+  form feed. Empty pages and volumes keep their numbers.
+- A word that occurs twice on a line has that reference twice.
+- The table may give a headword several lines. It's refused if it puts a spelling under two
+  headwords, or a headword under another. A headword that never occurs isn't listed.
+- Each item of the table and the exclusions has to be one word, or the file is refused.
+- Excluding any spelling of a word excludes its headword, with all of its spellings.
+- Text that isn't UTF-8 is refused, with its page and line, before anything is printed.
+- `--out` can't be one of the inputs.
+- `--memory` is at least 8 bytes, and its units are powers of 1,024. While occurrences are being
+  distributed, each load gets room for at least one, even if that's more than `--memory` in all.
+- An edition is refused if its largest volume, page and line numbers need more than 63 bits together.

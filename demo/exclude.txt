@@ -1,0 +1,1 @@
+and, but, his, is, it, the, when, which, with

@@ -1,0 +1,1 @@
+Love looks not with the eyes, but with the mind,
