@@ -21,7 +21,8 @@ pub type Counter {
   largest: Reference = places.before_first_volume,
 
   // These hold the current piece's words.
-  tokens: words.Tokens = words.Tokens {},
+  window: Box<words.Window> = Box.of(words.Window()),
+  edges: List<Size> = [],
   forms: List<tally.Form> = [],
 }
 
@@ -31,34 +32,59 @@ pub fn Counter.new(take scratch_file: io.File) -> Counter {
 
 pub fn Counter.add_volume(edit self, take reader: io.Reader) {
   @add_break(:volume)
-  var piece_size = scratch.piece_bytes
   loop {
-    is_last = reader.fill(piece_size) < piece_size
-    piece = reader.buffered().first_items(piece_size)
-    covered = @add_piece(piece, is_last)
+    is_last = reader.fill(words.window_bytes) < words.window_bytes
+    covered = @add_piece(reader.buffered().first_items(words.window_bytes), is_last)
+    reader.skip(covered)
+    if covered == 0 and not is_last { @add_long_word(edit reader) }
     @transcript.flush()
     if is_last { return }
+  }
+}
 
-    // A word that was cut off is scanned again. Doubling keeps that cheap for a very long one.
-    piece_size = max(scratch.piece_bytes, 2 * (piece.size - covered))
-    reader.skip(covered)
+// Counts a word that's too long for a window.
+fn Counter.add_long_word(edit self, edit reader: io.Reader) {
+  var wanted = 2 * words.window_bytes
+  loop {
+    is_last = reader.fill(wanted) < wanted
+    if words.first_word_size(reader.buffered(), is_last) is some(size) {
+      @forms.clear()
+      @tally.add_words(reader.buffered()[..size].lower_ascii(), [0, size], edit @forms)
+      @transcript.add_words(@forms)
+      reader.skip(size)
+      return
+    }
+
+    wanted *= 2
   }
 }
 
 fn Counter.add_piece(edit self, piece: [u8], is_last: Bool) -> Size {
-  covered = words.scan(piece, is_last, edit @tokens) catch words.NotUtf8 { offset } {
+  covered = @window.value.scan(piece, is_last) catch words.NotUtf8 { offset } {
     fail NotUtf8 { at: reference_after(piece[..offset], @at) }
   }
 
-  @forms.clear()
-  @tally.add_words(piece, @tokens.edges, edit @forms)
+  @edges.clear()
+  for word in 0..@window.value.word_count {
+    (start, end) = @window.value.bounds(word)
+    @edges.extend([Size(start), Size(end)])
+  }
 
-  var written: Size = 0
-  for index in 0..@tokens.breaks.size {
-    (words_before, kind) = @tokens.breaks[index]
-    @transcript.add_words(@forms[written..words_before])
-    @add_break(kind)
-    written = words_before
+  @forms.clear()
+  @tally.add_words(@window.value.text, @edges, edit @forms)
+
+  var written: Size = 0, pages: Size = 0
+  for number in 0..@window.value.breaks.count {
+    first = written
+    while written < @forms.size
+        and @window.value.breaks_before(u16(@edges[2 * written])) == number {
+      written += 1
+    }
+
+    @transcript.add_words(@forms[first..written])
+    ends_page = @window.value.breaks.page_ends.get(pages) == number
+    @add_break(if ends_page { :page } else { :line })
+    pages += Int(ends_page)
   }
 
   @transcript.add_words(@forms[written..])

@@ -31,7 +31,7 @@ test "the transcript has every word and break, and no word runs on into the next
 }
 
 test "a word that crosses the end of a piece is counted once" {
-  padding = " ".repeat(scratch.piece_bytes - each(0..=9))
+  padding = " ".repeat(words.window_bytes - each(0..=9))
   expect census_of([padding + "né’er x"]).replayed() == ["<volume>", "né’er", "x"]
 }
 

@@ -65,3 +65,6 @@ pub inline fn Reference.after(self, break_kind: Break) -> Reference {
     :volume => Reference { volume: @volume + 1, page: 1, line: 1 }
   }
 }
+
+// The ends of the lines in a stretch of text. They're numbered from 0, and some end a page too.
+pub data Breaks { count: Size = 0, page_ends: List<Size> = [] }

@@ -1,9 +1,6 @@
-import ./words
-
 fn vocabulary_of(text: Str, editorial: Editorial) -> Vocabulary {
-  var tokens = words.Tokens {}, counter = tally.Tally(), forms = List<tally.Form>()
-  _ = words.scan(text, true, edit tokens)
-  counter.add_words(text, tokens.edges, edit forms)
+  var counter = tally.Tally(), forms = List<tally.Form>()
+  for word in text.words() { counter.add_words(word, [0, word.size], edit forms) }
   Vocabulary.of(counter.finish(), editorial)
 }
 

@@ -2,9 +2,10 @@
 //
 // A word begins with a letter or a digit, and goes on through letters, digits and combining marks.
 // One joiner, such as an apostrophe, belongs to the word if the word goes on after it.
+import hint
 import masks
 import unicode
-import ./places { Break }
+import ./places { Breaks }
 
 pub data NotUtf8 { offset: Size }
 
@@ -28,44 +29,129 @@ fn role(char: Char) -> Role {
   }
 }
 
-// What a piece of text has. It's passed to each `scan`, so that its memory is used again.
-pub data Tokens {
-  edges: List<Size> = [],            // the offsets at which each word starts and ends, in turn
-  breaks: List<(Size, Break)> = [],  // each with the number of words that come before it
+// The most that's scanned at a time. It's small, so that its words stay in the processor's cache.
+pub const window_bytes = 16 * 1024
+
+// A block is judged from a view that goes on past it, far enough for a joiner and the next letter.
+const block_size = 56
+const view_size = 64
+const block_bits = (u64(1) << block_size) - 1
+const judged_bits = (u64(1) << (block_size + "’".size)) - 1
+
+// What a stretch of text has. It's used for each stretch in turn.
+pub type Window {
+  // The text, with its ASCII letters in lower case, and then spaces. It's long enough for a wide
+  // load at any u16, so that reading a word needs no guard.
+  pub readonly text: [u8; 65_536 + view_size] = [0; 65_536 + view_size],
+  pub readonly word_count: Size = 0,
+  pub readonly breaks: Breaks = Breaks {},
+
+  edges: [u16; window_bytes + 2 * view_size] = [0; window_bytes + 2 * view_size],
+  break_bits: [u8; 65_536 / 8] = [0; 65_536 / 8],         // a bit for each byte of the text
+  earlier_breaks: [u16; 65_536 / 64] = [0; 65_536 / 64],  // the number before every 64th byte
 }
 
-const block_size = 64
+pub fn Window.new() -> Window { Window {} }
 
-// Replaces `tokens` with those of the piece, and returns the number of bytes that they cover.
-// Unless `is_last`, that leaves out a word or a character that may go on in the next piece of the
-// text.
-//
-// It finds a bit for each byte of a block that's inside a word, and the edges are where those bits
-// change. So no branch depends on the size of a word.
-pub simd fn scan(piece: [u8], is_last: Bool, edit tokens: Tokens) -> Size {
+// Returns the offsets at which a word starts and ends.
+pub inline fn Window.bounds(self, word: Size) -> (u16, u16) {
+  (@edges[2 * word], @edges[2 * word + 1])
+}
+
+// Returns the number of line feeds and form feeds that come before an offset.
+pub inline fn Window.breaks_before(self, offset: u16) -> Size {
+  group = Int(offset >> 6)
+  bits = places.low_bits(@break_bits.load_le64(8 * group), Int(offset & 63))
+  Int(@earlier_breaks[group]) + bits.count_ones()
+}
+
+// Finds the piece's words and breaks, and returns the number of bytes that they cover. Unless
+// `is_last`, that leaves out a word or a character that may go on in the next piece of the text.
+pub fn Window.scan(edit self, piece: [u8], is_last: Bool) -> Size {
+  require piece.size <= window_bytes
+
   text = if is_last { piece } else { piece.trim_partial_char() }
-  tokens.edges.clear()
-  tokens.breaks.clear()
-  var decoded = Decoded { end: 0, is_in_word: false }
-  for start in 0..text.size by block_size {
-    block = classify_block(text[start..])
-    was_in_word = u64(tokens.edges.size % 2)
-    in_word = add_decoded(text, start, is_last, block, was_in_word, edit decoded)
-    edges = in_word ^ ((in_word <<% 1) | was_in_word)
+  @load(text)
+  @find_edges(text.size)
+  if is_last or @word_count == 0 { return text.size }
+  (start, end) = @bounds(@word_count - 1)
+  if not is_at_most_a_joiner(text[end..]) { return text.size }
+  @word_count -= 1
+  start
+}
 
-    each_set_bit(block.breaks, bit => {
-      edges_before = tokens.edges.size + (edges & (u64.max_value() >> (63 - bit))).count_ones()
-      tokens.breaks.push((edges_before / 2, if text[start + bit] == '\n' { :line } else { :page }))
-    })
+fn is_at_most_a_joiner(text: [u8]) -> Bool {
+  text.is_empty()
+    or (text.decode_char(0) is some((char, size)) and size == text.size and role(char) is :joiner)
+}
 
-    each_set_bit(edges, bit => tokens.edges.push(start + bit))
+simd fn Window.load(edit self, text: [u8]) {
+  require text.size <= window_bytes
+
+  for i, byte in text {
+    @text[i] = if byte -% 'A' < 26 { byte | 0x20 } else { byte }
   }
 
-  if tokens.edges.size % 2 == 1 { tokens.edges.push(text.size) }
-  if is_last or tokens.edges.last() != text.size { return text.size }
-  unfinished = tokens.edges[tokens.edges.size - 2]
-  tokens.edges.truncate(tokens.edges.size - 2)
-  unfinished
+  @text[text.size..text.size + view_size].fill(' ')
+}
+
+// For each byte of a mask, the positions of its set bits.
+const bit_positions: [[u16; 8]; 256] = position_table()
+
+fn position_table() -> [[u16; 8]; 256] {
+  var rows = [[u16(0); 8]; 256]
+  for byte in 0..256 {
+    for found, bit in List.filled_by(8, bit => bit).filter(bit => (byte >> bit) & 1 == 1) {
+      rows[byte][found] = u16(bit)
+    }
+  }
+
+  rows
+}
+
+// Finds a bit for each byte of a block that's inside a word, and the edges are where those bits
+// change. So no branch depends on the size of a word.
+simd fn Window.find_edges(edit self, size: Size) {
+  require size <= window_bytes
+
+  @breaks.page_ends.clear()
+  var before = Judged { in_word: 0, characters: 0 }, edge_count: Size = 0
+  for block in 0..=size / block_size {
+    start = block * block_size
+    var view = [u8(0); view_size]
+    for k in 0..view_size { view[k] = @text[start + k] }
+    classes = classify(view)
+    carry = before.carry()
+    before = judge_common(classes, carry) else judge_any(@text[..size], start, classes, carry)
+
+    edges = before.in_word ^ ((before.in_word <<% 1) | carry.follows_word)
+    for part in 0..block_size / 8 {
+      byte = u8.wrap(edges >> (8 * part))
+      edit row = @edges[edge_count..edge_count + 8]
+      for k in 0..8 { row[k] = bit_positions[byte][k] +% u16(start + 8 * part) }
+      edge_count += byte.count_ones()
+    }
+
+    @break_bits.store_le64(block * (block_size / 8), classes.line_feeds | classes.form_feeds)
+    each_set_bit(classes.form_feeds & block_bits, bit => @breaks.page_ends.push(start + bit))
+  }
+
+  @word_count = edge_count / 2
+  @number_breaks(size)
+}
+
+// Counts the breaks, and turns each page end's offset into its number among them.
+inline fn Window.number_breaks(edit self, size: Size) {
+  var count: Size = 0
+  for group in 0..=size / 64 {
+    @earlier_breaks[group] = u16(count)
+    count += @break_bits.load_le64(8 * group).count_ones()
+  }
+
+  @breaks.count = @breaks_before(u16(size))
+  for i in 0..@breaks.page_ends.size {
+    @breaks.page_ends[i] = @breaks_before(u16(@breaks.page_ends[i]))
+  }
 }
 
 inline fn each_set_bit(mask: u64, visit: fn(masks.Lane64)) {
@@ -76,73 +162,116 @@ inline fn each_set_bit(mask: u64, visit: fn(masks.Lane64)) {
   }
 }
 
-// Each has a bit for each byte of a block.
-data Block {
-  letters: u64,    // ASCII letters and digits
-  breaks: u64,     // line feeds and form feeds
-  to_decode: u64,  // apostrophes, and all that isn't ASCII
+// Each has a bit for each byte of a view. A character of several bytes has the bit of its first.
+data Classes {
+  letters: u64,  // ASCII letters and digits
+  apostrophes: u64,
+  line_feeds: u64,
+  form_feeds: u64,
+  not_ascii: u64,
+  latin_letters: u64,  // nearly all of U+00C0 to U+027F, which take two bytes
+  punctuation: u64,    // U+2010 to U+2027, the dashes and curly quotes, which take three
+  curly_apostrophes: u64,
 }
 
-// Classifies the text's first block, padded with spaces if it's short.
-inline fn classify_block(text: [u8]) -> Block {
-  var bytes = [u8(' '); block_size]
-  if text.size >= block_size {
-    for k in 0..block_size { bytes[k] = text[k] }
-  } else {
-    bytes[..text.size].copy_from(text)
-  }
+inline fn classify(view: [u8; view_size]) -> Classes {
+  // The signs × and ÷ are among the Latin letters, and end with 0x97 and 0xb7.
+  ends_letter =
+    masks.bitmask_x64(k => view[k] -% 0x80 < 0x40) & ~masks.bitmask_x64(k => view[k] | 0x20 == 0xb7)
+  punctuation = masks.bitmask_x64(k => view[k] == 0xe2)
+    & (masks.bitmask_x64(k => view[k] == 0x80) >> 1)
+    & (masks.bitmask_x64(k => view[k] -% 0x90 < 0x18) >> 2)
 
-  Block {
-    letters: masks.bitmask_x64(k => ((bytes[k] | 0x20) -% 'a' < 26) | (bytes[k] -% '0' < 10)),
-    breaks: masks.bitmask_x64(k => (bytes[k] == '\n') | (bytes[k] == form_feed)),
-    to_decode: masks.bitmask_x64(k => (bytes[k] >= 0x80) | (bytes[k] == '\'')),
+  Classes {
+    letters: masks.bitmask_x64(k => (view[k] -% 'a' < 26) | (view[k] -% '0' < 10)),
+    apostrophes: masks.bitmask_x64(k => view[k] == '\''),
+    line_feeds: masks.bitmask_x64(k => view[k] == '\n'),
+    form_feeds: masks.bitmask_x64(k => view[k] == form_feed),
+    not_ascii: masks.bitmask_x64(k => view[k] >= 0x80),
+    latin_letters: masks.bitmask_x64(k => view[k] -% 0xc3 < 7) & (ends_letter >> 1),
+    punctuation,
+    curly_apostrophes: punctuation & (masks.bitmask_x64(k => view[k] == 0x99) >> 2),
   }
 }
 
-// The last character that was decoded, which may reach into the next block.
-data Decoded { end: Size, is_in_word: Bool }
+// The bytes of a block that are in words, and those of the longer characters that begin in it.
+data Judged { in_word: u64, characters: u64 }
 
-// Returns the bits of the block's bytes that are in words: its letters, and those that it decodes.
-inline fn add_decoded(
-  text: [u8],
-  start: Size,
-  is_last: Bool,
-  block: Block,
-  was_in_word: u64,
-  edit last: Decoded,
-) -> u64 {
-  carried = (u64(1) << max(last.end - start, 0)) - 1
-  var in_word = block.letters | if last.is_in_word { carried } else { 0 }
-  var rest = block.to_decode & ~carried
+// What a block needs from the one before: whether that ended in a word, and the bytes of a
+// character that it began.
+data Carry { follows_word: u64, bytes: u64, in_word: u64 }
+
+inline fn Judged.carry(self) -> Carry {
+  Carry {
+    follows_word: (@in_word >> (block_size - 1)) & 1,
+    bytes: @characters >> block_size,
+    in_word: (@in_word & @characters) >> block_size,
+  }
+}
+
+inline fn two_bytes(firsts: u64) -> u64 { firsts | (firsts <<% 1) }
+inline fn three_bytes(firsts: u64) -> u64 { two_bytes(firsts) | (firsts <<% 2) }
+
+// Judges a block by its classes alone. Returns none if it has a character that isn't in any, or if
+// one of those could follow its last joiner.
+inline fn judge_common(classes: Classes, carry: Carry) -> Judged? {
+  characters =
+    two_bytes(classes.latin_letters & block_bits) | three_bytes(classes.punctuation & block_bits)
+  known = carry.bytes | two_bytes(classes.latin_letters) | three_bytes(classes.punctuation)
+  if classes.not_ascii & ~known & judged_bits != 0 { return none }
+
+  letters = classes.letters | two_bytes(classes.latin_letters) | carry.in_word
+  follows_word = (letters <<% 1) | carry.follows_word
+  joiners = (classes.apostrophes & follows_word & (letters >> 1))
+    | three_bytes(classes.curly_apostrophes & follows_word & (letters >> 3))
+  Judged { in_word: letters | joiners, characters }
+}
+
+// Judges a block by decoding its apostrophes, and all that isn't ASCII.
+inline fn judge_any(text: [u8], start: Size, classes: Classes, carry: Carry) -> Judged {
+  to_decode = (classes.not_ascii | classes.apostrophes) & block_bits & ~carry.bytes
+  decode(text, start, to_decode, classes.letters | carry.in_word, carry.follows_word)
+}
+
+fn decode(text: [u8], start: Size, to_decode: u64, letters: u64, was_in_word: u64) -> Judged {
+  hint.no_inline()
+  var judged = Judged { in_word: letters, characters: 0 }, rest = to_decode
   while rest != 0 {
     bit = rest.trailing_zeros()
     (char, size) = text.decode_char(start + bit) else fail NotUtf8 { offset: start + bit }
-    end = start + bit + size
-    follows_word = (((in_word <<% 1) | was_in_word) >> bit) & 1 == 1
-    is_in_word = match role(char) {
-      :letter => true
-      :mark => follows_word
-      :joiner => follows_word and may_go_on(text, end, is_last)
-      :separator => false
-    }
-
-    char_bits = ((u64(1) << size) - 1) <<% bit
-    if is_in_word { in_word |= char_bits }
+    follows_word = (((judged.in_word <<% 1) | was_in_word) >> bit) & 1 == 1
+    char_bits = ((u64(1) << size) - 1) << bit
+    if is_in_word(char, follows_word, text[start + bit + size..]) { judged.in_word |= char_bits }
+    judged.characters |= char_bits
     rest &= ~char_bits
-    last = Decoded { end, is_in_word }
   }
 
-  in_word
+  judged
 }
 
-// Whether a word goes on at this offset, or might do so in the next piece.
-fn may_go_on(text: [u8], at: Size, is_last: Bool) -> Bool {
-  if at == text.size { return not is_last }
-  text.decode_char(at) is some((char, _)) and role(char) is :letter | :mark
+inline fn is_in_word(char: Char, follows_word: Bool, after: [u8]) -> Bool {
+  match role(char) {
+    :letter => true
+    :mark => follows_word
+    :joiner =>
+      follows_word and after.decode_char(0) is some((next, _)) and role(next) is :letter | :mark
+    :separator => false
+  }
+}
+
+// Returns the size of the word that begins the piece, however long it is, or none if it may go on
+// in the next piece.
+pub fn first_word_size(piece: [u8], is_last: Bool) -> Size? {
+  text = if is_last { piece } else { piece.trim_partial_char() }
+  var end: Size = 0
+  while text.decode_char(end) is some((char, size))
+      and is_in_word(char, end > 0, text[end + size..]) {
+    end += size
+  }
+
+  if not is_last and is_at_most_a_joiner(text[end..]) { none } else { end }
 }
 
 pub fn is_one_word(text: Str) -> Bool {
-  var tokens = Tokens {}
-  _ = scan(text, true, edit tokens) catch _ { panic("a Str is UTF-8") }
-  tokens.edges == [0, text.size]
+  not text.is_empty() and first_word_size(text, true) == text.size
 }

@@ -1,13 +1,25 @@
-fn Tokens.shown(self, text: [u8]) -> List<Text> {
-  var found =
-    List.filled_by(@edges.size / 2, i => text[@edges[2 * i]..@edges[2 * i + 1]].utf8_lossy())
-  for (words_before, kind) in reverse @breaks { found.insert(words_before, "<{kind.name}>") }
+// Returns the window's words and breaks in order, with the words as they're written in the text.
+fn Window.shown(self, text: [u8]) -> List<Text> {
+  var found = List<Text>(), breaks_shown = 0
+  for word in 0..=@word_count {
+    breaks_due = if word == @word_count { @breaks.count } else { @breaks_before(@bounds(word).0) }
+    for number in breaks_shown..breaks_due {
+      found.push(if @breaks.page_ends.has(number) { "<page>" } else { "<line>" })
+    }
+
+    breaks_shown = breaks_due
+    if word == @word_count { break }
+    (start, end) = @bounds(word)
+    expect @text[start..end] == text[start..end].lower_ascii()
+    found.push(text[start..end].utf8_lossy())
+  }
+
   found
 }
 
 fn tokens(text: [u8]) -> Text {
-  var found = Tokens {}
-  covered = scan(text, true, edit found)
+  var found = Window()
+  covered = found.scan(text, true)
   expect covered == text.size
   found.shown(text).join(" ")
 }
@@ -89,10 +101,10 @@ test "it matches the plain version wherever the text is cut in two" (
   text = text_of(indent, fragments)
   expect tokens(text) == plain_tokens(text)
 
-  var found = Tokens {}
-  covered = scan(text.bytes[..text.size - Int(cut) % (text.size + 1)], false, edit found)
+  var found = Window()
+  covered = found.scan(text.bytes[..text.size - Int(cut) % (text.size + 1)], false)
   first_part = found.shown(text)
-  _ = scan(text.bytes[covered..], true, edit found)
+  _ = found.scan(text.bytes[covered..], true)
   expect (first_part + found.shown(text.bytes[covered..])).join(" ") == plain_tokens(text)
 }
 
@@ -114,11 +126,44 @@ test "each ASCII character matches the plain version" {
   expect tokens(text) == plain_tokens(text)
 }
 
+test "each character in or near a class matches the plain version" {
+  for (first, end) in [(0x80, 0x2c0), (0x1fc0, 0x2080)] {
+    for code in first..end {
+      char = Char.of(u32(code)) else panic("it isn't a surrogate")
+      text = "a{char}b {char} a'{char} {char}’a"
+      expect tokens(text) == plain_tokens(text)
+    }
+  }
+}
+
+test "a word of any size ends where the plain version ends it" (
+  fragments: List<Fragment>,
+  cut: u16,
+) {
+  text = "a" + text_of(0, fragments)
+  size = plain_tokens(text).cut(' ').0.size
+  expect first_word_size(text, true) == size
+  piece = text.bytes[..1 + Int(cut) % text.size]
+  expect first_word_size(piece, false) == size
+    or (first_word_size(piece, false) is none and piece.size < size + "’𝔞".size)
+}
+
+test "a common character that's cut short is refused" {
+  cut_short = each("é".bytes[..1], "é".bytes[1..], "’".bytes[..2], "’".bytes[1..])
+  indent = each(block_size - 3..=view_size)
+  expect tokens(concat(["a".repeat(indent), cut_short, "a"])) fails NotUtf8 { offset: indent }
+}
+
+test "a full window can have a word or a break in every other byte" {
+  text = each("a ", "\na", "\u{c}\n").repeat(window_bytes / 2)
+  expect tokens(text) == plain_tokens(text)
+}
+
 test "any bytes are refused exactly if they aren't UTF-8" (indent: Indent, tail: List<u8>) {
   text = concat([" ".repeat(indent), tail])
   if text.find_invalid_utf8() is some(offset) {
-    var found = Tokens {}
-    expect (scan(text, true, edit found) catch NotUtf8(bad) { bad.offset }) == offset
+    var found = Window()
+    expect (found.scan(text, true) catch NotUtf8(bad) { bad.offset }) == offset
   } else {
     expect tokens(text) == plain_tokens(text.utf8_lossy())
   }
