@@ -29,9 +29,9 @@ pub fn Concordance.prepare(
   memory: Size,
   take scratch_file: io.File,
 ) -> Concordance {
-  Census { counts: form_counts, largest, transcript } = take census
+  Census { forms, counts: form_counts, largest, transcript } = take census
   layout = Layout.fitting(largest) else fail ReferencesTooLarge {}
-  Vocabulary { headwords, counts, headword_of } = Vocabulary.of(form_counts, editorial)
+  Vocabulary { headwords, counts, headword_of } = Vocabulary.of(forms, form_counts, editorial)
   limits = Limits {
     slots: memory / lists.slot_bytes,
     headwords: distribution.headwords_per_load(layout),

@@ -7,7 +7,7 @@ with Fs, Disk, FileInfo, FileControl = FakeDisk.new()
 // Real volumes with such numbers would be too large for a test, so the census is overstated.
 fn concordance_with_largest(largest: Reference) -> Text {
   io.save("volume", "c b a\nb\u{c}d c")
-  var counter = counting.Counter(file_changes.create_unnamed("."))
+  var counter = counting.Counter([], file_changes.create_unnamed("."))
   counter.add_volume(io.reader("volume"))
   var census = counter.finish()
   census.largest = largest

@@ -1,44 +1,45 @@
 // The first pass, which reads each volume once, counts its words and transcribes it.
 import io
-import ./places { Break, Reference }
-import ./scratch
-import ./tally { Tally }
+import ./finding { Finder }
+import ./lexicon { Forms, Lexicon }
+import ./places { Breaks, Reference }
 import ./transcript { Transcript }
-import ./words
+import ./words { Window }
 
 pub data NotUtf8 { at: Reference }
 
 pub data Census {
-  counts: tally.Counts,
+  forms: Forms,
+  counts: List<Size>,  // by form
   largest: Reference,  // the largest volume, page and line, which needn't occur together
   transcript: Transcript,
 }
 
 pub type Counter {
-  tally: Tally = Tally(),
+  lexicon: Lexicon,
+  counts: List<Size> = [],
   transcript: Transcript,
   at: Reference = places.before_first_volume,
   largest: Reference = places.before_first_volume,
+  begins_volume: Bool = false,  // whether the next passage does
 
-  // These hold the current piece's words.
-  window: Box<words.Window> = Box.of(words.Window()),
-  edges: List<Size> = [],
-  forms: List<tally.Form> = [],
+  window: Box<Window> = Box.of(Window()),
+  finder: Box<Finder> = Box.of(Finder()),
 }
 
-pub fn Counter.new(take scratch_file: io.File) -> Counter {
-  Counter { transcript: Transcript(scratch_file) }
+pub fn Counter.new(leaving_out: [Text], take scratch_file: io.File) -> Counter {
+  Counter { lexicon: Lexicon(leaving_out), transcript: Transcript(scratch_file) }
 }
 
 pub fn Counter.add_volume(edit self, take reader: io.Reader) {
-  @add_break(:volume)
+  @at = @at.after(:volume)
+  @begins_volume = true
   loop {
     is_last = reader.fill(words.window_bytes) < words.window_bytes
     covered = @add_piece(reader.buffered().first_items(words.window_bytes), is_last)
-    reader.skip(covered)
-    if covered == 0 and not is_last { @add_long_word(edit reader) }
-    @transcript.flush()
     if is_last { return }
+    reader.skip(covered)
+    if covered == 0 { @add_long_word(edit reader) }
   }
 }
 
@@ -48,9 +49,10 @@ fn Counter.add_long_word(edit self, edit reader: io.Reader) {
   loop {
     is_last = reader.fill(wanted) < wanted
     if words.first_word_size(reader.buffered(), is_last) is some(size) {
-      @forms.clear()
-      @tally.add_words(reader.buffered()[..size].lower_ascii(), [0, size], edit @forms)
-      @transcript.add_words(@forms)
+      form = @lexicon.add_word(reader.buffered()[..size].lower_ascii())
+      @counts.grow_to(@lexicon.count(), 0)
+      @counts[form] += 1
+      @transcript.add(false, Breaks {}, 1, @counts.size, _ => (form, 0))
       reader.skip(size)
       return
     }
@@ -59,35 +61,29 @@ fn Counter.add_long_word(edit self, edit reader: io.Reader) {
   }
 }
 
-fn Counter.add_piece(edit self, piece: [u8], is_last: Bool) -> Size {
-  covered = @window.value.scan(piece, is_last) catch words.NotUtf8 { offset } {
+simd fn Counter.add_piece(edit self, piece: [u8], is_last: Bool) -> Size {
+  edit window = @window.value
+  covered = window.scan(piece, is_last) catch words.NotUtf8 { offset } {
     fail NotUtf8 { at: reference_after(piece[..offset], @at) }
   }
 
-  @edges.clear()
-  for word in 0..@window.value.word_count {
-    (start, end) = @window.value.bounds(word)
-    @edges.extend([Size(start), Size(end)])
-  }
+  found = @finder.value.find(window, edit @lexicon)
+  @counts.grow_to(@lexicon.count(), 0)
+  edit counts = @counts[..]
+  @transcript.add(@begins_volume, window.breaks, found.size, counts.size, i => {
+    counts[found[i].form] += 1
+    (found[i].form, window.breaks_before(found[i].start))
+  })
 
-  @forms.clear()
-  @tally.add_words(@window.value.text, @edges, edit @forms)
-
-  var written: Size = 0, pages: Size = 0
-  for number in 0..@window.value.breaks.count {
-    first = written
-    while written < @forms.size
-        and @window.value.breaks_before(u16(@edges[2 * written])) == number {
-      written += 1
+  @begins_volume = false
+  @at = window.breaks.each_page(@at, (first, lines) => {
+    @largest = Reference {
+      volume: first.volume,
+      page: max(@largest.page, first.page),
+      line: max(@largest.line, first.line + lines - 1),
     }
+  })
 
-    @transcript.add_words(@forms[first..written])
-    ends_page = @window.value.breaks.page_ends.get(pages) == number
-    @add_break(if ends_page { :page } else { :line })
-    pages += Int(ends_page)
-  }
-
-  @transcript.add_words(@forms[written..])
   covered
 }
 
@@ -101,17 +97,9 @@ fn reference_after(text: [u8], start: Reference) -> Reference {
   at
 }
 
-inline fn Counter.add_break(edit self, kind: Break) {
-  @transcript.add_break(kind)
-  @at = @at.after(kind)
-  @largest = Reference {
-    volume: @at.volume,
-    page: max(@largest.page, @at.page),
-    line: max(@largest.line, @at.line),
-  }
-}
-
 pub fn Counter.finish(take self) -> Census {
-  Counter { tally, transcript, largest, .. } = take self
-  Census { counts: tally.finish(), largest, transcript }
+  var counter = self
+  counter.transcript.flush()
+  Counter { lexicon, counts, transcript, largest, .. } = take counter
+  Census { forms: lexicon.finish(), counts, largest, transcript }
 }

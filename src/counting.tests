@@ -1,10 +1,11 @@
 import file_changes
 import system { FakeDisk }
+import ./scratch
 
 with Fs, Disk, FileInfo, FileControl = FakeDisk.new()
 
 fn census_of(volumes: [[u8]]) -> Census {
-  var counter = Counter(file_changes.create_unnamed("."))
+  var counter = Counter([], file_changes.create_unnamed("."))
   for volume in volumes {
     io.save("volume", volume)
     counter.add_volume(io.reader("volume"))
@@ -15,9 +16,17 @@ fn census_of(volumes: [[u8]]) -> Census {
 
 fn Census.replayed(self) -> List<Text> {
   var found = List<Text>()
-  @transcript.replay(entry => match entry {
-    :start_of(kind) => found.push("<{kind.name}>")
-    :word(form) => found.push(@counts.forms.at(form).utf8_lossy())
+  @transcript.replay(passage => {
+    var lines = List.filled(passage.breaks.count + 1, List<Text>())
+    passage.each_word((form, line) => lines[line].push(@forms.at(form).utf8_lossy()))
+    if passage.begins_volume() { found.push("<volume>") }
+    for number, line in lines {
+      if number > 0 {
+        found.push(if passage.breaks.page_ends.has(number - 1) { "<page>" } else { "<line>" })
+      }
+
+      found.extend(line)
+    }
   })
 
   found
@@ -26,7 +35,7 @@ fn Census.replayed(self) -> List<Text> {
 test "the transcript has every word and break, and no word runs on into the next volume" {
   census = census_of(["a b\n\na\u{c}a", "", "b"])
   expect census.replayed().join(" ") == "<volume> a b <line> <line> a <page> a <volume> <volume> b"
-  expect census.counts.counts == [3, 2]
+  expect census.counts == [0, 3, 2]
   expect census.largest == Reference { volume: 3, page: 2, line: 3 }
 }
 

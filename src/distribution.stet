@@ -3,7 +3,7 @@
 // The counts give each load's size, so all the loads share one scratch file, in which each has an
 // exact region. Occurrences are dealt in reading order, so each region is in reading order too.
 import io
-import ./places { Layout, Place }
+import ./places { Layout, Place, Reference }
 import ./plan { Load }
 import ./scratch
 import ./transcript { Transcript }
@@ -38,15 +38,19 @@ pub fn Distribution.of(
   routes = headword_of.map(found => found.map(headword => route_of(headword, loads)))
 
   var bins = Bins(bounds, bin_slots(slots, loads.size))
-  var at = places.before_first_volume, place = Place(0)
-  transcript.replay(entry => match entry {
-    :start_of(kind) => {
-      at = at.after(kind)
-      place = layout.pack(at)
-    }
-    :word(form) => if routes[form] is some(route) {
-      bins.add(route.load, (u64(route.list) << layout.bits) | place, file)
-    }
+  var at = places.before_first_volume, lines = List<Place>()
+  transcript.replay(passage => {
+    if passage.begins_volume() { at = at.after(:volume) }
+    lines.clear()
+    at = passage.breaks.each_page(at, (first, count) => {
+      for line in first.line..first.line + count {
+        lines.push(layout.pack(Reference { ..first, line }))
+      }
+    })
+
+    passage.each_word((form, line) => if routes[form] is some(route) {
+      bins.add(route.load, (u64(route.list) << layout.bits) | lines[line], file)
+    })
   })
 
   for load in 0..loads.size {

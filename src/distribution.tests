@@ -1,6 +1,6 @@
 import file_changes
 import system { FakeDisk }
-import ./places { Reference }
+import ./places { Breaks }
 
 with Fs, Disk, FileInfo, FileControl = FakeDisk.new()
 
@@ -24,10 +24,8 @@ test "each load gets its own occurrences, in reading order" (
 
   var transcript = Transcript(file_changes.create_unnamed("."))
   var expected = List.filled(3, List<Reference>())
-  transcript.add_break(:volume)
   for index, form in forms {
-    transcript.add_words([form])
-    transcript.add_break(:line)
+    transcript.add(index == 0, Breaks { count: 1 }, 1, headwords.size, _ => (form, 0))
     if headwords[form] is some(headword) {
       expected[headword].push(Reference { volume: 1, page: 1, line: index + 1 })
     }

@@ -63,6 +63,17 @@ pub fn Editorial.headword_of(self, form: Str) -> Text? {
   if @excluded.has(headword) { none } else { headword }
 }
 
+// Returns the spellings that are left out, so that counting can pass over them. They needn't be all
+// the forms that are, since `headword_of` has the last word.
+pub fn Editorial.excluded_spellings(self) -> List<Text> {
+  var spellings = @excluded.keys()
+  for variant, headword in @headwords {
+    if variant != headword and @excluded.has(headword) { spellings.push(variant) }
+  }
+
+  spellings.filter(spelled => @headword_of(spelled) is none)
+}
+
 // Passes on each line that has more than a comment, which begins with #.
 fn each_line(file: [u8], handle: fn(Str) fails Problem) {
   for index, bytes in (file.strip_prefix("\u{feff}") else file).lines() {

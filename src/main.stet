@@ -79,8 +79,8 @@ fn read_editorial(options: Options) -> Editorial {
   decisions
 }
 
-fn count(volumes: [cli.File], take scratch_file: io.File) -> counting.Census {
-  var counter = counting.Counter(scratch_file)
+fn count(volumes: [cli.File], decisions: Editorial, take scratch_file: io.File) -> counting.Census {
+  var counter = counting.Counter(decisions.excluded_spellings(), scratch_file)
   for volume in volumes {
     counter.add_volume(io.reader(volume.path())) catch counting.NotUtf8 { at } {
       fail BadInput { message: "{volume}: page {at.page}, line {at.line}: the text isn't UTF-8" }
@@ -98,7 +98,7 @@ fn build(options: Options) {
 
   // The output is opened first, so that a mistake in its name doesn't waste a long run.
   io.save_or_print(out, write => {
-    census = count(options.volumes, file_changes.create_unnamed(scratch))
+    census = count(options.volumes, decisions, file_changes.create_unnamed(scratch))
     loads_file = file_changes.create_unnamed(scratch)
     Concordance.prepare(census, decisions, options.memory.bytes, loads_file).write(write)
   })

@@ -68,3 +68,16 @@ pub inline fn Reference.after(self, break_kind: Break) -> Reference {
 
 // The ends of the lines in a stretch of text. They're numbered from 0, and some end a page too.
 pub data Breaks { count: Size = 0, page_ends: List<Size> = [] }
+
+// Visits the part of each page that the stretch has, with its first line and its number of lines.
+// Returns the reference of the stretch's last line, given that of its first.
+pub inline fn Breaks.each_page(self, start: Reference, visit: fn(Reference, Size)) -> Reference {
+  var at = start, passed: Size = 0
+  for page_end in @page_ends {
+    visit(at, page_end + 1 - passed)
+    (at, passed) = (at.after(:page), page_end + 1)
+  }
+
+  visit(at, @count + 1 - passed)
+  Reference { ..at, line: at.line + @count - passed }
+}

@@ -26,3 +26,15 @@ test "a key gives its spelling back" (word: Text) {
   if word.has('\0') { return }  // It separates words, so no spelling has one.
   expect from_sort_key(sort_key(word)) == word.bytes
 }
+
+// Counting relies on this, since it puts ASCII in lower case before it knows a word's spelling.
+test "an ASCII capital has its small letter's spelling, whatever mark follows it" {
+  for letter in "ABCDEFGHIJKLMNOPQRSTUVWXYZ".chars {
+    for code in 0x300..0x370 {
+      mark = Char.of(u32(code)) else panic("it isn't a surrogate")
+      for form in ["{letter}{mark}", "{letter}{mark}\u{307}Σ"] {
+        expect of(form.lower_ascii()) == of(form)
+      }
+    }
+  }
+}

@@ -1,46 +1,134 @@
-// The whole edition in a scratch file, as a 32-bit code for each word and each break.
+// The edition in a scratch file, as a passage for each window of its text.
 //
 // The second pass reads this and not the volumes. So no word is scanned or looked up twice, a
 // volume can be a pipe, and the passes can't disagree because a volume changed between them.
 import io
-import ./places { Break }
+import ./lexicon { Form }
+import ./places { Breaks }
 import ./scratch
-import ./tally { Form }
 
-const code_bytes = 4
+// A passage has a header, two bytes for each page end, and then a code for each word. A code is the
+// word's form, above the number of breaks that come before it in the passage.
+const header_bytes = 8
 
-// A break's code is its position among the kinds of break, and the forms' codes follow those.
-const first_form_code = u32(Break.all.size)
+pub data Header {
+  begins_volume: Bool,
+  word_count: u16,
+  break_count: u16,
+  page_count: u16,
+  is_wide: Bool,
+}
 
-pub type Entry = word(Form) | start_of(Break)
+fn Header.read(bytes: [u8]) -> Header {
+  Header {
+    begins_volume: bytes[0] == 1,
+    is_wide: bytes[1] == 1,
+    word_count: bytes.load_le16(2),
+    break_count: bytes.load_le16(4),
+    page_count: bytes.load_le16(6),
+  }
+}
 
-pub type Transcript { file: io.File, size: Size = 0, pending: List<u8> = [] }
+fn Header.write(self, edit bytes: [u8]) {
+  bytes[0] = u8(Int(@begins_volume))
+  bytes[1] = u8(Int(@is_wide))
+  bytes.store_le16(2, @word_count)
+  bytes.store_le16(4, @break_count)
+  bytes.store_le16(6, @page_count)
+}
+
+fn line_bits(break_count: Size) -> places.Bit { u16(break_count).bit_width() }
+fn Header.codes_start(self) -> Size { header_bytes + 2 * Int(@page_count) }
+
+fn Header.end(self) -> Size {
+  @codes_start() + Int(@word_count) * if @is_wide { 8 } else { 4 }
+}
+
+// The bytes `..pending` of the buffer are waiting to be written.
+pub type Transcript { file: io.File, size: Size = 0, buffer: List<u8> = [], pending: Size = 0 }
 
 pub fn Transcript.new(take file: io.File) -> Transcript { Transcript { file } }
 
-pub inline fn Transcript.add_words(edit self, forms: [Form]) {
-  for form in forms { @pending.put_le32(first_form_code + form) }
+// Adds a passage. `word_at` gives each word's form, which is below `form_count`, and the number of
+// breaks before it.
+pub inline fn Transcript.add(
+  edit self,
+  begins_volume: Bool,
+  breaks: Breaks,
+  word_count: Size,
+  form_count: Size,
+  word_at: fn(Size) -> (Form, Size),
+) {
+  bits = line_bits(breaks.count)
+  header = Header {
+    begins_volume,
+    word_count: u16(word_count),
+    break_count: u16(breaks.count),
+    page_count: u16(breaks.page_ends.size),
+    is_wide: form_count > 1 << (32 - bits),
+  }
+
+  @buffer.grow_to(@pending + header.end(), 0)
+  edit passage = @buffer[@pending..@pending + header.end()]
+  header.write(edit passage)
+  for i, page_end in breaks.page_ends { passage.store_le16(header_bytes + 2 * i, u16(page_end)) }
+  edit codes = passage[header.codes_start()..]
+  if header.is_wide {
+    for i in 0..word_count { codes.store_le64(8 * i, code_of(word_at(i), bits)) }
+  } else {
+    for i in 0..word_count { codes.store_le32(4 * i, u32(code_of(word_at(i), bits))) }
+  }
+
+  @pending += header.end()
+  if @pending >= scratch.piece_bytes { @write(@pending.round_down(scratch.piece_bytes)) }
 }
 
-pub inline fn Transcript.add_break(edit self, kind: Break) { @pending.put_le32(u32(Int(kind))) }
-
-pub fn Transcript.flush(edit self) {
-  @file.write_at(@size, @pending)
-  @size += @pending.size
-  @pending.clear()
+inline fn code_of(word: (Form, Size), bits: places.Bit) -> u64 {
+  (u64(word.0) << bits) | u64(word.1)
 }
 
-pub inline fn Transcript.replay<E>(self, visit: fn(Entry) fails E) {
-  require @pending.is_empty()
+pub fn Transcript.flush(edit self) { @write(@pending) }
 
-  scratch.each_piece(@file, 0, @size, piece => {
-    for index in 0..piece.size / code_bytes {
-      code = piece.load_le32(index * code_bytes)
-      if code >= first_form_code {
-        visit(:word(code - first_form_code))
-      } else {
-        visit(:start_of(Break.all[code]))
-      }
+// Whole pieces are the quickest for the system to store.
+fn Transcript.write(edit self, size: Size) {
+  @file.write_at(@size, @buffer[..size])
+  @size += size
+  @pending -= size
+  @buffer.copy_items(size, 0, @pending)
+}
+
+pub type Passage { header: Header, pub readonly breaks: Breaks, codes: [u8] }
+
+pub fn Passage.begins_volume(self) -> Bool { @header.begins_volume }
+
+// Visits each word's form, with the number of breaks before it.
+pub inline fn Passage.each_word<E>(self, visit: fn(Form, Size) fails E) {
+  bits = line_bits(@breaks.count)
+  if @header.is_wide {
+    for i in 0..@codes.size / 8 {
+      code = @codes.load_le64(8 * i)
+      visit(Form(code >> bits), Size(places.low_bits(code, bits)))
     }
-  })
+  } else {
+    for i in 0..@codes.size / 4 {
+      code = u64(@codes.load_le32(4 * i))
+      visit(Form(code >> bits), Size(places.low_bits(code, bits)))
+    }
+  }
+}
+
+pub fn Transcript.replay<E>(self, visit: fn(Passage) fails E) {
+  require @pending == 0
+
+  var reader = @file.reader(0, @size)
+  while reader.position() < @size {
+    if reader.fill(header_bytes) < header_bytes { fail @file.error(:changed) }
+    header = Header.read(reader.buffered())
+    if reader.fill(header.end()) < header.end() { fail @file.error(:changed) }
+    bytes = reader.buffered()[..header.end()]
+    page_ends = bytes[header_bytes..header.codes_start()].load_le16s(number => Size(number))
+    breaks = Breaks { count: header.break_count, page_ends }
+    visit(Passage { header, breaks, codes: bytes[header.codes_start()..] })
+    reader.skip(header.end())
+  }
 }

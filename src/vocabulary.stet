@@ -2,7 +2,7 @@
 import ./editorial { Editorial }
 import ./spelling
 import ./strings { Strings }
-import ./tally
+import ./lexicon { Form, Forms }
 
 // Headwords are numbered from 0, in alphabetical order.
 pub type Headword = u32
@@ -13,8 +13,11 @@ pub data Vocabulary {
   headword_of: List<Headword?>,  // by form, and none if the form is left out
 }
 
-pub fn Vocabulary.of(take counted: tally.Counts, editorial: Editorial) -> Vocabulary {
-  tally.Counts { forms, counts: form_counts } = take counted
+pub fn Vocabulary.of(
+  take forms: Forms,
+  take form_counts: List<Size>,
+  editorial: Editorial,
+) -> Vocabulary {
   (keys, order) = sorted_forms(forms, editorial)
 
   // The forms of one headword have the same key, so they're now side by side.
@@ -36,13 +39,14 @@ pub fn Vocabulary.of(take counted: tally.Counts, editorial: Editorial) -> Vocabu
 
 // Returns the sort key of each form's headword, and the included forms in the order of their keys.
 // This is the program's only comparison sort, and it sees no occurrences.
-fn sorted_forms(take forms: Strings, editorial: Editorial) -> (Strings, List<tally.Form>) {
-  var keys = Strings(), order = List<tally.Form>()
-  for form in 0..forms.count() {
-    text = forms.at(form).utf8() else panic("the scanner only finds words that are UTF-8")
+fn sorted_forms(take forms: Forms, editorial: Editorial) -> (Strings, List<Form>) {
+  var keys = Strings(), order = List<Form>()
+  keys.push("")
+  for form in 1..forms.count() {
+    text = forms.at(Form(form)).utf8() else panic("the scanner only finds words that are UTF-8")
     if editorial.headword_of(text) is some(headword) {
       keys.push(spelling.sort_key(headword))
-      order.push(tally.Form(form))
+      order.push(Form(form))
     } else {
       keys.push("")
     }

@@ -1,7 +1,12 @@
 fn vocabulary_of(text: Str, editorial: Editorial) -> Vocabulary {
-  var counter = tally.Tally(), forms = List<tally.Form>()
-  for word in text.words() { counter.add_words(word, [0, word.size], edit forms) }
-  Vocabulary.of(counter.finish(), editorial)
+  var known = lexicon.Lexicon([]), counts: List<Size> = [0]
+  for word in text.words() {
+    form = known.add_word(word)
+    counts.grow_to(known.count(), 0)
+    counts[form] += 1
+  }
+
+  Vocabulary.of(known.finish(), counts, editorial)
 }
 
 fn Vocabulary.names(self) -> List<Text> {
@@ -14,7 +19,7 @@ test "a headword's count is the sum of its included forms' counts" {
   found = vocabulary_of("Loue the Élan loue ardour Loue élan The face", editorial)
   expect found.names() == ["élan", "face", "love", "zeal"]
   expect found.counts == [2, 1, 3, 1]
-  expect found.headword_of == [2, none, 0, 2, 3, 0, none, 1]
+  expect found.headword_of == [none, 2, none, 0, 2, 3, 0, none, 1]
 }
 
 test "spellings with the same bare letters stay apart" {

@@ -1,0 +1,177 @@
+// Numbers the forms in a text. A form is a word as it's written, but with its ASCII letters in
+// lower case. The rest of its spelling and the editor's table are applied later, once to each form,
+// which keeps them out of the loop that runs for each occurrence.
+import arrays
+import xxh
+import ./strings { Strings }
+
+// Forms are numbered from 1, in the order that they're added.
+pub type Form = u32
+
+// Stands for any word that's known to be left out.
+pub const left_out: Form = 0
+
+// A short word is its own key, padded with zeros. No word has a zero byte, so the padding can't
+// make two of them equal. A long word's key is its hash, and is told apart by a first byte of 0.
+pub data Key { low: u64, high: u64 }
+
+pub const key_bytes = 16
+
+// For each size of word, the bits of a key that it fills.
+pub const key_masks: [Key; key_bytes + 1] = arrays.filled_by(size => Key {
+  low: List.filled(size, u8(0xff)).load_le64_padded(),
+  high: List.filled(max(size - 8, 0), u8(0xff)).load_le64_padded(),
+})
+
+// The word at `start..end` of a text, and then its form, once that's found.
+pub data Query { start: Size, end: Size, key: Key, form: Form? = none }
+
+// The text has to go on for `key_bytes` after `start`, even if the word doesn't. Reading past the
+// word and masking the rest needs no branch on its size.
+pub inline fn Query.of(text: [u8], start: Size, end: Size) -> Query {
+  if end - start > key_bytes {
+    return Query { start, end, key: Key { low: 0, high: xxh.xxh64(text[start..end]) } }
+  }
+
+  mask = key_masks[end - start]
+  low = text.load_le64(start) & mask.low
+  Query { start, end, key: Key { low, high: text.load_le64(start + 8) & mask.high } }
+}
+
+// The text of each form. A short form's is in its key. A long form's key has its index in
+// `long_words`, above the first byte.
+pub type Forms { keys: List<u8> = List.filled(key_bytes, u8(0)), long_words: Strings = Strings() }
+
+// Returns the number of forms, with `left_out`.
+pub inline fn Forms.count(self) -> Size { @keys.size / key_bytes }
+
+pub fn Forms.at(self, form: Form) -> [u8] {
+  require form != left_out
+
+  key = @keys.chunk(form, key_bytes)
+  if key[0] == 0 { @long_words.at(Int(key.load_le64(0) >> 8)) } else { key.cut(0).0 }
+}
+
+inline fn Forms.key(self, form: Form) -> Key {
+  key = @keys.chunk(form, key_bytes)
+  Key { low: key.load_le64(0), high: key.load_le64(8) }
+}
+
+inline fn Forms.matches(self, form: Form, text: [u8], query: Query) -> Bool {
+  key = @key(form)
+  if query.key.low != 0 {
+    return (key.low == query.key.low) & (key.high == query.key.high)
+  }
+
+  key.high == query.key.high and @at(form) == text[query.start..query.end]
+}
+
+fn Forms.push(edit self, word: [u8], key: Key) {
+  if key.low == 0 {
+    @keys.put_le64(u64(@long_words.count()) << 8)
+    @long_words.push(word)
+  } else {
+    @keys.put_le64(key.low)
+  }
+
+  @keys.put_le64(key.high)
+}
+
+// A hash table with linear probing, which is never more than half full.
+pub type Lexicon {
+  forms: Forms = Forms {},
+  buckets: List<Form> = List.filled(16, empty),
+  first_included: Size = 1,  // the forms before this one are reported as `left_out`
+}
+
+const empty: Form = 0
+
+pub fn Lexicon.new(leaving_out: [Text]) -> Lexicon {
+  var lexicon = Lexicon {}
+  for word in leaving_out { _ = lexicon.add_word(word) }
+  lexicon.first_included = lexicon.forms.count()
+  lexicon
+}
+
+pub fn Lexicon.count(self) -> Size { @forms.count() }
+
+// Frees the hash table, and keeps the forms.
+pub fn Lexicon.finish(take self) -> Forms { take @forms }
+
+// A long form's index isn't part of its hash.
+inline fn first_bucket(key: Key, bucket_count: Size) -> Int {
+  mixed = (if key.low & 0xff == 0 { 0 } else { key.low }) ^ (key.high *% 0xc2b2_ae3d_27d4_eb4f)
+  Int(((mixed ^ (mixed >> 29)) *% 0x9e37_79b9_7f4a_7c15).mul_high(u64(bucket_count)))
+}
+
+const batch_size = 128
+
+// Answers the queries whose words are known, and returns whether they all were.
+//
+// A rare word misses the processor's cache twice, for its bucket and for its key. So each of those
+// is prefetched for a whole batch of words before any is needed, and the waits overlap.
+pub simd fn Lexicon.find(self, text: [u8], edit queries: [Query]) -> Bool {
+  var buckets = [0; batch_size], found_all = true
+  for first in 0..queries.size by batch_size {
+    edit batch = queries[first..min(first + batch_size, queries.size)]
+    for i in 0..batch.size {
+      buckets[i] = first_bucket(batch[i].key, @buckets.size)
+      @buckets.prefetch(buckets[i])
+    }
+
+    for i in 0..batch.size { @forms.keys.prefetch(key_bytes * Int(@buckets[buckets[i]])) }
+    for i in 0..batch.size {
+      form = @buckets[@probe(buckets[i], text, batch[i])]
+      if form == empty { found_all = false } else { batch[i].form = @reported(form) }
+    }
+  }
+
+  found_all
+}
+
+// Answers the rest of the queries, adding the words that are new.
+pub fn Lexicon.add(edit self, text: [u8], edit queries: [Query]) {
+  for edit query in queries {
+    if query.form is none { query.form = @reported(@find_or_insert(text, query)) }
+  }
+}
+
+pub fn Lexicon.add_word(edit self, word: [u8]) -> Form {
+  text = concat([word, [u8(0); key_bytes]])
+  @reported(@find_or_insert(text, Query.of(text, 0, word.size)))
+}
+
+inline fn Lexicon.reported(self, form: Form) -> Form {
+  if form < @first_included { left_out } else { form }
+}
+
+// Returns the bucket that has the word, or else the empty one where it belongs.
+inline fn Lexicon.probe(self, first: Int, text: [u8], query: Query) -> Int {
+  var bucket = first
+  while @buckets[bucket] != empty and not @forms.matches(@buckets[bucket], text, query) {
+    bucket = (bucket + 1) & (@buckets.size - 1)
+  }
+
+  bucket
+}
+
+fn Lexicon.find_or_insert(edit self, text: [u8], query: Query) -> Form {
+  bucket = @probe(first_bucket(query.key, @buckets.size), text, query)
+  if @buckets[bucket] != empty { return @buckets[bucket] }
+  form = Form(@forms.count())
+  @forms.push(text[query.start..query.end], query.key)
+  @buckets[bucket] = form
+  if @forms.count() * 2 > @buckets.size { @grow() }
+  form
+}
+
+fn Lexicon.grow(edit self) {
+  size = @buckets.size * 2
+  @buckets = []  // The old buckets are freed before the new ones are made.
+  @buckets = List.filled(size, empty)
+  for form in 1..@forms.count() {
+    var bucket = first_bucket(@forms.key(Form(form)), size)
+    while @buckets[bucket] != empty { bucket = (bucket + 1) & (size - 1) }
+    @buckets[bucket] = Form(form)
+  }
+}

@@ -1,0 +1,31 @@
+import file_changes
+import system { FakeDisk }
+
+with Fs, Disk, FileInfo, FileControl = FakeDisk.new()
+
+// A code needs more than 32 bits if there are many forms and many breaks.
+test "passages read back as they were added" (passages: List<(Bool, u16, List<(Form, u16)>)>) {
+  var transcript = Transcript(file_changes.create_unnamed("."))
+  expected = passages.map(
+    ((begins_volume, count, words)) => (
+      begins_volume,
+      Breaks { count, page_ends: if count > 1 { [0, count - 1] } else { [] } },
+      words.map(((form, line)) => (form, Size(min(line, count)))),
+    )
+  )
+
+  for (begins_volume, breaks, words) in expected {
+    form_count = Int(words.map(word => word.0).max() else 0) + 1
+    transcript.add(begins_volume, breaks, words.size, form_count, i => words[i])
+  }
+
+  transcript.flush()
+  var found = List<(Bool, Breaks, List<(Form, Size)>)>()
+  transcript.replay(passage => {
+    var words = List<(Form, Size)>()
+    passage.each_word((form, line) => words.push((form, line)))
+    found.push((passage.begins_volume(), passage.breaks, words))
+  })
+
+  expect found == expected
+}
