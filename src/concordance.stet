@@ -4,18 +4,20 @@ import io
 import ./counting { Census }
 import ./distribution { Distribution }
 import ./editorial { Editorial }
-import ./listing { Listing }
-import ./lists { Lists }
+import ./listing
+import ./lists { Extent, Lists }
 import ./places { Layout }
 import ./plan { Limits, Load }
+import ./scratch
 import ./strings { Strings }
+import ./tally { Total }
 import ./vocabulary { Vocabulary }
 
 pub data ReferencesTooLarge {}
 
 pub type Concordance {
   headwords: Strings,
-  counts: List<Size>,
+  totals: List<Total>,
   layout: Layout,
   limits: Limits,
   loads: List<Load>,
@@ -29,31 +31,33 @@ pub fn Concordance.prepare(
   memory: Size,
   take scratch_file: io.File,
 ) -> Concordance {
-  Census { forms, counts: form_counts, largest, transcript } = take census
+  Census { forms, tally: form_totals, largest, transcript } = take census
   layout = Layout.fitting(largest) else fail ReferencesTooLarge {}
-  Vocabulary { headwords, counts, headword_of } = Vocabulary.of(forms, form_counts, editorial)
-  limits = Limits {
-    slots: memory / lists.slot_bytes,
-    headwords: distribution.headwords_per_load(layout),
-  }
-
-  loads = plan.divide(counts, limits)
-  dealt = Distribution.of(transcript, headword_of, loads, layout, limits.slots, scratch_file)
-  Concordance { headwords, counts, layout, limits, loads, distribution: dealt }
+  Vocabulary { headwords, totals, headword_of } = Vocabulary.of(forms, form_totals, editorial)
+  limits = Limits { slots: memory, headwords: distribution.headwords_per_load(layout) }
+  sizes = List.filled_by(totals.size, index => extent_of(headwords.at(index), totals[index]).size())
+  loads = plan.divide(sizes, limits)
+  counts = loads.map(load => Size(totals[load.first..load.end].sum(total => total.count)))
+  dealt = Distribution.of(transcript, headword_of, loads, counts, layout, memory, scratch_file)
+  Concordance { headwords, totals, layout, limits, loads, distribution: dealt }
 }
 
+fn extent_of(headword: [u8], total: Total) -> Extent {
+  Extent { heading: listing.heading_size(headword, total.count), list: total.bytes }
+}
+
+// A streamed list passes through the memory in pieces of this extent.
+const streamed_piece = Extent { heading: 6, list: 4 * scratch.piece_bytes }
+
 pub fn Concordance.write(self, write: fn([u8]) fails io.Error) {
-  var memory = Lists(slots_needed(@loads, @limits)), output = Listing(@layout)
+  var memory = Lists(max(slots_needed(@loads, @limits), streamed_piece.size()))
   for index, load in @loads {
     if load.is_streamed(@limits) {
-      @stream_load(index, edit output, write)
+      @stream_load(index, edit memory, write)
     } else {
-      @fill_load(index, edit memory)
-      @list_load(load, memory, edit output, write)
+      @fill_load(index, edit memory, write)
     }
   }
-
-  output.flush(write)
 }
 
 fn slots_needed(loads: [Load], limits: Limits) -> Size {
@@ -69,34 +73,50 @@ fn slots_needed(loads: [Load], limits: Limits) -> Size {
 }
 
 // The load has one headword, so its occurrences are already that headword's list.
-fn Concordance.stream_load(
+simd fn Concordance.stream_load(
   self,
   index: Size,
-  edit output: Listing,
+  edit memory: Lists,
   write: fn([u8]) fails io.Error,
 ) {
   headword = @loads[index].first
-  output.begin_entry(@headwords.at(headword), @counts[headword], write)
-  @distribution.each_occurrence(index, (_, place) => output.add(place, write))
-  output.end_entry(write)
+  var heading = List.filled(extent_of(@headwords.at(headword), @totals[headword]).heading, u8(0))
+  listing.write_heading(edit heading, @headwords.at(headword), @totals[headword].count)
+  write(heading)
+
+  memory.lay_out([streamed_piece])
+  layout = @layout
+  @distribution.each_occurrence(index, (_, place) => {
+    listing.put_reference(edit memory, 0, layout.unpack(place))
+    if memory.held(0).size > streamed_piece.list - listing.longest_reference {
+      write(memory.held(0))
+      memory.lay_out([streamed_piece])
+    }
+  })
+
+  write(memory.held(0))
+  write("\n")
 }
 
-fn Concordance.fill_load(self, index: Size, edit memory: Lists) {
-  load = @loads[index]
-  memory.lay_out(@counts[load.first..load.end])
-  @distribution.each_occurrence(index, (list, place) => memory.put(list, place))
-}
-
-fn Concordance.list_load(
+simd fn Concordance.fill_load(
   self,
-  load: Load,
-  memory: Lists,
-  edit output: Listing,
+  index: Size,
+  edit memory: Lists,
   write: fn([u8]) fails io.Error,
 ) {
-  for headword in load.first..load.end {
-    output.begin_entry(@headwords.at(headword), @counts[headword], write)
-    for place in memory.finished(headword - load.first) { output.add(place, write) }
-    output.end_entry(write)
-  }
+  Load { first, end, .. } = @loads[index]
+  memory.lay_out(
+    List.filled_by(
+      end - first,
+      list => extent_of(@headwords.at(first + list), @totals[first + list]),
+    )
+  )
+  layout = @layout
+  @distribution.each_occurrence(index, (list, place) => {
+    listing.put_reference(edit memory, list, layout.unpack(place))
+  })
+
+  write(memory.finish((list, edit heading) => {
+    listing.write_heading(edit heading, @headwords.at(first + list), @totals[first + list].count)
+  }))
 }

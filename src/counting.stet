@@ -2,7 +2,9 @@
 import io
 import ./finding { Finder }
 import ./lexicon { Forms, Lexicon }
+import ./listing
 import ./places { Breaks, Reference }
+import ./tally { Tally }
 import ./transcript { Transcript }
 import ./words { Window }
 
@@ -10,14 +12,14 @@ pub data NotUtf8 { at: Reference }
 
 pub data Census {
   forms: Forms,
-  counts: List<Size>,  // by form
+  tally: Tally,
   largest: Reference,  // the largest volume, page and line, which needn't occur together
   transcript: Transcript,
 }
 
 pub type Counter {
   lexicon: Lexicon,
-  counts: List<Size> = [],
+  tally: Tally = Tally(),
   transcript: Transcript,
   at: Reference = places.before_first_volume,
   largest: Reference = places.before_first_volume,
@@ -25,6 +27,7 @@ pub type Counter {
 
   window: Box<Window> = Box.of(Window()),
   finder: Box<Finder> = Box.of(Finder()),
+  line_totals: List<tally.Packed> = [],  // what an occurrence adds, for each line of the window
 }
 
 pub fn Counter.new(leaving_out: [Text], take scratch_file: io.File) -> Counter {
@@ -50,9 +53,9 @@ fn Counter.add_long_word(edit self, edit reader: io.Reader) {
     is_last = reader.fill(wanted) < wanted
     if words.first_word_size(reader.buffered(), is_last) is some(size) {
       form = @lexicon.add_word(reader.buffered()[..size].lower_ascii())
-      @counts.grow_to(@lexicon.count(), 0)
-      @counts[form] += 1
-      @transcript.add(false, Breaks {}, 1, @counts.size, _ => (form, 0))
+      @tally.make_room(@lexicon.count())
+      @tally.add(form, tally.one_of_size(listing.reference_size(@at)))
+      @transcript.add(false, Breaks {}, 1, @lexicon.count(), _ => (form, 0))
       reader.skip(size)
       return
     }
@@ -62,29 +65,44 @@ fn Counter.add_long_word(edit self, edit reader: io.Reader) {
 }
 
 simd fn Counter.add_piece(edit self, piece: [u8], is_last: Bool) -> Size {
-  edit window = @window.value
-  covered = window.scan(piece, is_last) catch words.NotUtf8 { offset } {
+  covered = @window.value.scan(piece, is_last) catch words.NotUtf8 { offset } {
     fail NotUtf8 { at: reference_after(piece[..offset], @at) }
   }
 
+  @pass_lines()
+  window = @window.value
   found = @finder.value.find(window, edit @lexicon)
-  @counts.grow_to(@lexicon.count(), 0)
-  edit counts = @counts[..]
-  @transcript.add(@begins_volume, window.breaks, found.size, counts.size, i => {
-    counts[found[i].form] += 1
-    (found[i].form, window.breaks_before(found[i].start))
+  @tally.make_room(@lexicon.count())
+  @transcript.add(@begins_volume, window.breaks, found.size, @lexicon.count(), i => {
+    if i + 16 < found.size { @tally.prefetch(found[i + 16].form) }
+    line = window.breaks_before(found[i].start)
+    @tally.add(found[i].form, @line_totals[line])
+    (found[i].form, line)
   })
 
   @begins_volume = false
-  @at = window.breaks.each_page(@at, (first, lines) => {
+  covered
+}
+
+fn Counter.pass_lines(edit self) {
+  @line_totals.clear()
+  @at = @window.value.breaks.each_page(@at, (first, lines) => {
+    end = first.line + lines
     @largest = Reference {
       volume: first.volume,
       page: max(@largest.page, first.page),
-      line: max(@largest.line, first.line + lines - 1),
+      line: max(@largest.line, end - 1),
+    }
+
+    // A reference's size only changes where a line's number gains a digit.
+    var line = first.line
+    while line < end {
+      next = min(end, 10.pow(listing.digits(line)))
+      size = listing.reference_size(Reference { ..first, line })
+      @line_totals.grow_by(next - line, tally.one_of_size(size))
+      line = next
     }
   })
-
-  covered
 }
 
 fn reference_after(text: [u8], start: Reference) -> Reference {
@@ -100,6 +118,6 @@ fn reference_after(text: [u8], start: Reference) -> Reference {
 pub fn Counter.finish(take self) -> Census {
   var counter = self
   counter.transcript.flush()
-  Counter { lexicon, counts, transcript, largest, .. } = take counter
-  Census { forms: lexicon.finish(), counts, largest, transcript }
+  Counter { lexicon, tally: totals, transcript, largest, .. } = take counter
+  Census { forms: lexicon.finish(), tally: totals, largest, transcript }
 }

@@ -35,7 +35,8 @@ fn Census.replayed(self) -> List<Text> {
 test "the transcript has every word and break, and no word runs on into the next volume" {
   census = census_of(["a b\n\na\u{c}a", "", "b"])
   expect census.replayed().join(" ") == "<volume> a b <line> <line> a <page> a <volume> <volume> b"
-  expect census.counts == [0, 3, 2]
+  expect census.tally.total(1) == tally.Total { count: 3, bytes: " 1.1.1 1.1.3 1.2.1".size }
+  expect census.tally.total(2) == tally.Total { count: 2, bytes: " 1.1.1 3.1.1".size }
   expect census.largest == Reference { volume: 3, page: 2, line: 3 }
 }
 
@@ -53,4 +54,10 @@ test "text that isn't UTF-8 is refused, with its reference" {
   expect census_of(["a", concat(["\u{c}\n\nb", [u8(0xe9)]])]) fails NotUtf8 {
     at: Reference { volume: 2, page: 2, line: 3 },
   }
+}
+
+test "a reference's size is counted as its numbers gain digits" {
+  census = census_of([" a\n".repeat(10_001) + "\u{c}a".repeat(100)])
+  lines = List.filled_by(10_001, i => " 1.1.{i + 1}") + List.filled_by(100, i => " 1.{i + 2}.1")
+  expect census.tally.total(1) == tally.Total { count: lines.size, bytes: lines.join("").size }
 }

@@ -24,20 +24,22 @@ pub type Distribution {
 // Where a form's occurrences go.
 data Route { load: u32, list: u32 }
 
-// Holds at most `slots` records in memory, or one for each load if that's more.
+// `counts` has the number of occurrences in each load. Holds at most `memory` bytes of records, or
+// one for each load if that's more.
 pub fn Distribution.of(
   transcript: Transcript,
   headword_of: [Headword?],
   loads: [Load],
+  counts: [Size],
   layout: Layout,
-  slots: Size,
+  memory: Size,
   take file: io.File,
 ) -> Distribution {
   var bounds: List<Size> = [0]
-  for index, load in loads { bounds.push(bounds[index] + load.size * record_bytes) }
+  for index, count in counts { bounds.push(bounds[index] + count * record_bytes) }
   routes = headword_of.map(found => found.map(headword => route_of(headword, loads)))
 
-  var bins = Bins(bounds, bin_slots(slots, loads.size))
+  var bins = Bins(bounds, bin_slots(memory / record_bytes, loads.size))
   var at = places.before_first_volume, lines = List<Place>()
   transcript.replay(passage => {
     if passage.begins_volume() { at = at.after(:volume) }

@@ -34,8 +34,9 @@ test "each load gets its own occurrences, in reading order" (
   transcript.flush()
   limits = plan.Limits { slots, headwords: headwords_per_load(layout) }
   loads = plan.divide(expected.map(list => Size(list.size)), limits)
+  counts = loads.map(load => load.size)
   file = file_changes.create_unnamed(".")
-  dealt = Distribution.of(transcript, headwords, loads, layout, slots, file)
+  dealt = Distribution.of(transcript, headwords, loads, counts, layout, slots * record_bytes, file)
 
   var found = List.filled(3, List<Reference>())
   for index, load in loads {

@@ -1,76 +1,46 @@
-// Writes the concordance's text, which has a line such as "love (2): 1.4.17 3.120.2" for each
-// headword. A line can be far larger than memory, so it's passed to `write` in pieces.
-import io
-import ./places { Layout, Place }
-import ./scratch
+// The concordance's text, which has a line such as "love (2): 1.4.17 3.120.2" for each headword.
+import arrays
+import ./lists { Lists, Snippet }
+import ./places { Reference }
 
-// Beyond a piece, the buffer has room for the longest reference, and for a wide store at its end.
-const buffer_bytes = scratch.piece_bytes + 3 * " {Int.max_value()}".size + 8
+pub const longest_reference = 3 * " {1 << 56}".size
 
-// The bytes `..size` are waiting to be written. Between calls, they're less than a piece.
-pub type Listing { layout: Layout, buffer: List<u8>, size: Size = 0 }
+pub inline fn digits(number: Size) -> Size { u64(number | 1).ilog10() + 1 }
 
-pub fn Listing.new(layout: Layout) -> Listing {
-  Listing { layout, buffer: List.filled(buffer_bytes, u8(0)) }
+pub inline fn reference_size(reference: Reference) -> Size {
+  3 + digits(reference.volume) + digits(reference.page) + digits(reference.line)
 }
 
-pub fn Listing.begin_entry(edit self, headword: [u8], count: Size, write: fn([u8]) fails io.Error) {
-  @add_text(headword, write)
-  @add_text(" ({count}):", write)
+pub fn heading_size(headword: [u8], count: Size) -> Size {
+  headword.size + " ():".size + digits(count)
 }
 
-pub inline fn Listing.add(edit self, place: Place, write: fn([u8]) fails io.Error) {
-  reference = @layout.unpack(place)
-  var at = store_field(edit @buffer, @size, ' ', reference.volume)
-  at = store_field(edit @buffer, at, '.', reference.page)
-  @size = store_field(edit @buffer, at, '.', reference.line)
-  if @size >= scratch.piece_bytes { @flush(write) }
+pub fn write_heading(edit heading: [u8], headword: [u8], count: Size) {
+  require heading.size == heading_size(headword, count)
+
+  heading[..headword.size].copy_from(headword)
+  heading[headword.size..].copy_from(" ({count}):")
 }
 
-pub fn Listing.end_entry(edit self, write: fn([u8]) fails io.Error) { @add_text("\n", write) }
+// Numbers are written four digits at a time, from tables.
+const group_limit = 10_000
+const after_space: [Snippet; group_limit] = arrays.filled_by(number => Snippet(" {number}"))
+const after_dot: [Snippet; group_limit] = arrays.filled_by(number => Snippet(".{number}"))
+const padded: [Snippet; group_limit] = arrays.filled_by(number => Snippet(number.zero_pad(4)))
 
-pub fn Listing.flush(edit self, write: fn([u8]) fails io.Error) {
-  write(@buffer[..@size])
-  @size = 0
-}
-
-fn Listing.add_text(edit self, text: [u8], write: fn([u8]) fails io.Error) {
-  if @size + text.size >= scratch.piece_bytes {
-    @flush(write)
-    write(text)
+pub inline fn put_reference(edit lists: Lists, list: Size, reference: Reference) {
+  Reference { volume, page, line } = reference
+  if volume < group_limit and page < group_limit and line < group_limit {
+    lists.put(list, [after_space[volume], after_dot[page], after_dot[line]])
   } else {
-    @buffer[@size..@size + text.size].copy_from(text)
-    @size += text.size
+    put_number(edit lists, list, after_space, volume)
+    put_number(edit lists, list, after_dot, page)
+    put_number(edit lists, list, after_dot, line)
   }
 }
 
-// Numbers are written four digits at a time, from a table.
-const group_limit = 10_000
-
-// A number's four digits, with any leading zeros, and how many are left without those.
-data Group { digits: u32, size: u8 }
-
-const groups: List<Group> = List.filled_by(group_limit, number => Group {
-  digits: number.zero_pad(4).bytes.load_le32(0),
-  size: u8("{number}".size),
-})
-
-// Stores a separator and a number, and returns where they end. It may overwrite a few bytes more.
-inline fn store_field(edit buffer: [u8], at: Size, separator: u8, number: Size) -> Size {
-  if number >= group_limit { return store_long_field(edit buffer, at, separator, number) }
-  store_short_field(edit buffer, at, separator, number)
-}
-
-inline fn store_short_field(edit buffer: [u8], at: Size, separator: u8, number: Size) -> Size {
-  group = groups[number]
-  digits = u64(group.digits) >> (8 * (4 - Int(group.size)))
-  buffer.store_le64(at, (digits << 8) | u64(separator))
-  at + 1 + group.size
-}
-
-fn store_long_field(edit buffer: [u8], at: Size, separator: u8, number: Size) -> Size {
-  if number < group_limit { return store_short_field(edit buffer, at, separator, number) }
-  end = store_long_field(edit buffer, at, separator, number / group_limit)
-  buffer.store_le32(end, groups[number % group_limit].digits)
-  end + 4
+fn put_number(edit lists: Lists, list: Size, first_groups: [Snippet; group_limit], number: Size) {
+  if number < group_limit { return lists.put(list, [first_groups[number]]) }
+  put_number(edit lists, list, first_groups, number / group_limit)
+  lists.put(list, [padded[number % group_limit]])
 }

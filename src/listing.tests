@@ -1,19 +1,17 @@
-import ./places { Reference }
-
 // Lists the same entry several times over, and compares that with plain formatting.
 fn expect_plain_text(headword: Str, reference: Reference, count: Size, entries: Size) {
-  layout = Layout.fitting(reference) else panic("it fits")
-  var listing = Listing(layout), written = List<u8>()
-  for _ in 0..entries {
-    listing.begin_entry(headword, count, piece => written.extend(piece))
-    for _ in 0..count {
-      listing.add(layout.pack(reference), piece => written.extend(piece))
-    }
-
-    listing.end_entry(piece => written.extend(piece))
+  extent = lists.Extent {
+    heading: heading_size(headword, count),
+    list: count * reference_size(reference),
   }
 
-  listing.flush(piece => written.extend(piece))
+  var memory = Lists(entries * extent.size())
+  memory.lay_out(List.filled(entries, extent))
+  for _ in 0..count {
+    for list in reverse 0..entries { put_reference(edit memory, list, reference) }
+  }
+
+  written = memory.finish((_, edit heading) => write_heading(edit heading, headword, count))
   references = " {reference.volume}.{reference.page}.{reference.line}".repeat(count)
   expect written.utf8_lossy() == "{headword} ({count}):{references}\n".repeat(entries)
 }
@@ -27,7 +25,7 @@ test "numbers of every size are written in full" {
   expect_plain_text("love", Reference { volume: 1, page: 1, line }, 1, 1)
 }
 
-test "a headword or a reference may cross the end of a piece" {
-  headword = "a".repeat(scratch.piece_bytes - each(-1..=32))
+test "a headword may be of any size" {
+  headword = "a".repeat(each(1, 2, 65_537))
   expect_plain_text(headword, Reference { volume: 12, page: 3, line: 1 << 55 }, 3, 2)
 }

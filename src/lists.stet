@@ -1,62 +1,108 @@
-// The lists of one load, in memory. Each has exactly the slots that were counted for it, so an
-// occurrence goes straight into its final slot, and nothing is compared or moved.
-import ./places { Place }
+// The lists of one load, in memory, as the text that will be written. Each has exactly the bytes
+// that were counted for it, so an occurrence goes straight into its final slot, and nothing is
+// compared or moved.
 
-pub const slot_bytes = 8
+// Up to seven bytes of text, with their number in an eighth, so that one store places them.
+pub type Snippet { bits: u64 }
 
-// A list has the slots `start..end`, and has filled those before `next`.
+pub fn Snippet.new(text: [u8]) -> Snippet {
+  require 1 <= text.size <= 7
+
+  Snippet { bits: text.load_le64_padded() | (u64(text.size - 1) << 61) }
+}
+
+pub inline fn Snippet.size(self) -> Int { Int(@bits >> 61) + 1 }
+pub spec fn Snippet.text(self) -> List<u8> { copy @bits.le_bytes()[..@size()] }
+
+// A list's line has a heading, the list and a line feed. The shortest heading is like "a (1):".
+pub data Extent { heading: Size where it >= 6, list: Size }
+
+pub fn Extent.size(self) -> Size { @heading + @list + 1 }
+
+// A store may overwrite this many bytes after a list's end. Those are a line feed and a heading, so
+// they're written last.
+const least_gap = 7
+
+// A list has the bytes `start..end`, and has filled those before `next`.
 data Space { start: Size, next: Size, end: Size }
 
-pub type Lists { slots: List<Place>, spaces: List<Space> }
-  claim every space in @spaces { space.start <= space.next <= space.end <= @slots.size }
+pub type Lists { text: List<u8>, spaces: List<Space> }
+  claim every space in @spaces {
+    space.start <= space.next <= space.end and space.end + least_gap <= @text.size
+  }
   claim every later in 0..@spaces.size {
-    every earlier in 0..later { @spaces[earlier].end <= @spaces[later].start }
+    every earlier in 0..later { @spaces[earlier].end + least_gap <= @spaces[later].start }
   }
 
 pub spec fn Lists.count(self) -> Int { @spaces.size }
 pub spec fn Lists.counted(self, list: Int) -> Int { @spaces[list].end - @spaces[list].start }
 
-pub spec fn Lists.held(self, list: Int) -> [Place] {
-  @slots[@spaces[list].start..@spaces[list].next]
+pub fn Lists.held(self, list: Int) -> [u8] { @text[@spaces[list].start..@spaces[list].next] }
+
+// The memory is allocated once, and used by each load in turn.
+pub fn Lists.new(size: Size) -> Lists {
+  Lists { text: List.filled(size + least_gap, u8(0)), spaces: [] }
 }
 
-// The slots are allocated once, and used by each load in turn.
-pub fn Lists.new(slot_count: Size) -> Lists {
-  Lists { slots: List.filled(slot_count, Place(0)), spaces: [] }
-}
-
-// Starts a load, with an empty list for each count. The counts have to fit in the slots.
-pub fn Lists.lay_out(edit self, counts: [Size]) {
-  claim @count() == counts.size
-  claim every list in 0..counts.size { @counted(list) == counts[list] and @held(list).is_empty() }
+// Starts a load, with an empty list for each extent. They have to fit in the memory.
+pub fn Lists.lay_out(edit self, extents: [Extent]) {
+  tested claim @count() == extents.size
+  tested claim every list in 0..extents.size {
+    @counted(list) == extents[list].list and @held(list).is_empty()
+  }
 
   @spaces.clear()
-  var start: Size = 0
-  for count in counts {
-    if start + count > @slots.size { panic("a load is larger than the memory for it") }
-    @spaces.push(Space { start, next: start, end: start + count })
-    start += count
+  var line_start: Size = 0
+  for extent in extents {
+    start = line_start + extent.heading
+    end = start + extent.list
+    if end + least_gap > @text.size { panic("a load is larger than the memory for it") }
+    @spaces.push(Space { start, next: start, end })
+    line_start = end + 1
   }
 }
 
-// Adds an occurrence to the end of its list.
-pub inline fn Lists.put(edit self, list: Size, place: Place) {
-  claim @count() == (old self).count() and list < @count()
-  claim @held(list) == (old self).held(list) + [place]
-  claim every other in 0..@count() { other == list or @held(other) == (old self).held(other) }
-  claim every any_list in 0..@count() { @counted(any_list) == (old self).counted(any_list) }
+// Adds an occurrence's text to the end of its list.
+pub inline fn Lists.put<n>(edit self, list: Size, snippets: [Snippet; n]) {
+  tested claim @count() == (old self).count() and list < @count()
+  tested claim @held(list) == (old self).held(list) + snippets.flat_map(snippet => snippet.text())
+  tested claim every other in 0..@count() {
+    other == list or @held(other) == (old self).held(other)
+  }
+
+  tested claim every any_list in 0..@count() { @counted(any_list) == (old self).counted(any_list) }
 
   edit space = @spaces[list]
-  if space.next == space.end { panic("a list has more occurrences than were counted") }
-  @slots[space.next] = place
-  space.next += 1
+  var size = 0
+  for k in 0..n { size += snippets[k].size() }
+  if space.next + size > space.end { panic("a list has more occurrences than were counted") }
+
+  var at = space.next
+  space.next += size
+  for k in 0..n {
+    @text.store_le64(at, snippets[k].bits)
+    at += snippets[k].size()
+  }
 }
 
 // Returns a list that has been filled.
-pub fn Lists.finished(self, list: Size) -> [Place] {
+fn Lists.finished(self, list: Size) -> [u8] {
   claim result == @held(list) and result.size == @counted(list)
 
   space = @spaces[list]
   if space.next != space.end { panic("a list has fewer occurrences than were counted") }
-  @slots[space.start..space.end]
+  @text[space.start..space.end]
+}
+
+// Once the lists are full, adds their headings and line feeds, and returns the load's whole text.
+pub inline fn Lists.finish(edit self, write_heading: fn(Size, edit [u8])) -> edit [u8] {
+  var line_start: Size = 0
+  for list, space in @spaces {
+    end = space.start + @finished(list).size
+    write_heading(list, edit @text[line_start..space.start])
+    @text[end] = '\n'
+    line_start = end + 1
+  }
+
+  @text[..line_start]
 }

@@ -8,7 +8,6 @@ import system
 import ./concordance { Concordance }
 import ./counting
 import ./editorial { BadLine, Editorial }
-import ./lists
 
 // Lists every word of an edition, with the volume, page and line of each occurrence. Each VOLUME is
 // a UTF-8 text, in which a form feed ends a page.
@@ -45,7 +44,7 @@ Memory is FromText {
 
   fn read(text: Str) -> Memory? {
     bytes = try Size.of(try settings.SizeBase.binary.parse_size(text))
-    if bytes < lists.slot_bytes { none } else { Memory { bytes } }
+    if bytes < 8 { none } else { Memory { bytes } }
   }
 }
 

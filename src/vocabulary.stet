@@ -2,6 +2,7 @@
 import ./editorial { Editorial }
 import ./spelling
 import ./strings { Strings }
+import ./tally { Tally, Total }
 import ./lexicon { Form, Forms }
 
 // Headwords are numbered from 0, in alphabetical order.
@@ -9,32 +10,29 @@ pub type Headword = u32
 
 pub data Vocabulary {
   headwords: Strings,
-  counts: List<Size>,            // by headword
+  totals: List<Total>,           // by headword
   headword_of: List<Headword?>,  // by form, and none if the form is left out
 }
 
-pub fn Vocabulary.of(
-  take forms: Forms,
-  take form_counts: List<Size>,
-  editorial: Editorial,
-) -> Vocabulary {
+pub fn Vocabulary.of(take forms: Forms, take tally: Tally, editorial: Editorial) -> Vocabulary {
+  form_count = forms.count()
   (keys, order) = sorted_forms(forms, editorial)
 
   // The forms of one headword have the same key, so they're now side by side.
-  var headwords = Strings(), counts = List<Size>()
-  var headword_of = List<Headword?>.filled(form_counts.size, none)
+  var headwords = Strings(), totals = List<Total>()
+  var headword_of = List<Headword?>.filled(form_count, none)
   for position, form in order {
     if position == 0 or keys.at(form) != keys.at(order[position - 1]) {
       headwords.push(spelling.from_sort_key(keys.at(form)))
-      counts.push(0)
+      totals.push(Total {})
     }
 
-    headword = counts.size - 1
-    counts[headword] += form_counts[form]
+    headword = totals.size - 1
+    totals[headword] = totals[headword].plus(tally.total(form))
     headword_of[form] = Headword(headword)
   }
 
-  Vocabulary { headwords, counts, headword_of }
+  Vocabulary { headwords, totals, headword_of }
 }
 
 // Returns the sort key of each form's headword, and the included forms in the order of their keys.

@@ -1,13 +1,15 @@
 fn vocabulary_of(text: Str, editorial: Editorial) -> Vocabulary {
-  var known = lexicon.Lexicon([]), counts: List<Size> = [0]
+  var known = lexicon.Lexicon([]), counted = Tally()
   for word in text.words() {
     form = known.add_word(word)
-    counts.grow_to(known.count(), 0)
-    counts[form] += 1
+    counted.make_room(known.count())
+    counted.add(form, tally.one_of_size(6))
   }
 
-  Vocabulary.of(known.finish(), counts, editorial)
+  Vocabulary.of(known.finish(), counted, editorial)
 }
+
+fn Vocabulary.counts(self) -> List<Size> { @totals.map(total => total.count) }
 
 fn Vocabulary.names(self) -> List<Text> {
   List.filled_by(@headwords.count(), index => @headwords.at(index).utf8_lossy())
@@ -18,13 +20,13 @@ test "a headword's count is the sum of its included forms' counts" {
   editorial.exclude("the")
   found = vocabulary_of("Loue the Élan loue ardour Loue élan The face", editorial)
   expect found.names() == ["élan", "face", "love", "zeal"]
-  expect found.counts == [2, 1, 3, 1]
+  expect found.counts() == [2, 1, 3, 1]
   expect found.headword_of == [none, 2, none, 0, 2, 3, 0, none, 1]
 }
 
 test "spellings with the same bare letters stay apart" {
   found = vocabulary_of("we'll well We’ll Well", Editorial())
-  expect found.names() == ["well", "we'll"] and found.counts == [2, 2]
+  expect found.names() == ["well", "we'll"] and found.counts() == [2, 2]
 }
 
 test "no text has no headwords" { expect vocabulary_of("", Editorial()).names() == [] }

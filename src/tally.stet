@@ -1,0 +1,68 @@
+// Counts each form's occurrences, and the bytes that their references will take in the concordance.
+import hint
+import ./lexicon { Form }
+import ./listing
+
+pub data Total { count: Size = 0, bytes: Size = 0 }
+
+pub fn Total.plus(self, other: Total) -> Total {
+  Total { count: @count + other.count, bytes: @bytes + other.bytes }
+}
+
+// A small total, with its count above its bytes, so that one addition counts both. The count is
+// always the first to overflow.
+pub type Packed = u32
+
+const byte_bits = 19
+expect (1 << (32 - byte_bits)) * listing.longest_reference < 1 << byte_bits
+
+// Returns the total for one occurrence.
+pub inline fn one_of_size(bytes: Size) -> Packed {
+  require bytes <= listing.longest_reference
+
+  (1 << byte_bits) | Packed(bytes)
+}
+
+fn unpack(packed: Packed) -> Total {
+  Total { count: packed >> byte_bits, bytes: packed & ((1 << byte_bits) - 1) }
+}
+
+pub type Tally {
+  recent: List<Packed> = [],          // by form
+  earlier: Map<Form, Total> = Map(),  // what the few frequent forms had when `recent` overflowed
+}
+
+pub fn Tally.new() -> Tally { Tally {} }
+
+pub fn Tally.make_room(edit self, form_count: Size) { @recent.grow_to(form_count, 0) }
+
+pub inline fn Tally.prefetch(self, form: Form) { @recent.prefetch(form) }
+
+pub inline fn Tally.add(edit self, form: Form, one: Packed) {
+  edit recent = @recent[form]
+  recent = recent.checked_add(one) else set_aside(edit @earlier, form, recent, one)
+}
+
+// Returns what's left to be counted as recent.
+fn set_aside(edit earlier: Map<Form, Total>, form: Form, full: Packed, one: Packed) -> Packed {
+  hint.no_inline()
+  edit total = earlier.get_or_insert(form, Total {})
+  total = total.plus(unpack(full))
+  one
+}
+
+pub fn Tally.total(self, form: Form) -> Total {
+  unpack(@recent.get(form) else 0).plus(@earlier.get(form) else Total {})
+}
+
+test "a total is exact however often it overflows" {
+  size = each(6, listing.longest_reference)
+  var tally = Tally()
+  tally.make_room(3)
+  for count in 1..=20_000 {
+    tally.add(1, one_of_size(size))
+    expect tally.total(1) == Total { count, bytes: count * size }
+  }
+
+  expect tally.total(2) == Total {} and tally.total(3) == Total {}
+}
