@@ -2,12 +2,13 @@
 // occurrences among them, and then fills and lists one load at a time.
 import io
 import ./counting { Census }
-import ./distribution { Distribution }
+import ./distribution { Distribution, Regions }
 import ./editorial { Editorial }
 import ./listing
 import ./lists { Extent, Lists }
 import ./places { Layout }
 import ./plan { Limits, Load }
+import ./routing { Routes }
 import ./scratch
 import ./strings { Strings }
 import ./tally { Total }
@@ -21,6 +22,8 @@ pub type Concordance {
   layout: Layout,
   limits: Limits,
   loads: List<Load>,
+  file: read io.File,
+  regions: Regions,
   distribution: Distribution,
 }
 
@@ -29,17 +32,17 @@ pub fn Concordance.prepare(
   take census: Census,
   editorial: Editorial,
   memory: Size,
-  take scratch_file: io.File,
+  file: io.File,
 ) -> Concordance {
   Census { forms, tally: form_totals, largest, transcript } = take census
   layout = Layout.fitting(largest) else fail ReferencesTooLarge {}
   Vocabulary { headwords, totals, headword_of } = Vocabulary.of(forms, form_totals, editorial)
-  limits = Limits { slots: memory, headwords: distribution.headwords_per_load(layout) }
   sizes = List.filled_by(totals.size, index => extent_of(headwords.at(index), totals[index]).size())
-  loads = plan.divide(sizes, limits)
+  (loads, limits, format) = routing.divide(sizes, memory, layout)
   counts = loads.map(load => Size(totals[load.first..load.end].sum(total => total.count)))
-  dealt = Distribution.of(transcript, headword_of, loads, counts, layout, memory, scratch_file)
-  Concordance { headwords, totals, layout, limits, loads, distribution: dealt }
+  regions = Regions.of(counts, format, memory)
+  dealt = Distribution.of(transcript, file, Routes.of(headword_of, loads, format), layout, regions)
+  Concordance { headwords, totals, layout, limits, loads, file, regions, distribution: dealt }
 }
 
 fn extent_of(headword: [u8], total: Total) -> Extent {
@@ -86,7 +89,8 @@ simd fn Concordance.stream_load(
 
   memory.lay_out([streamed_piece])
   layout = @layout
-  @distribution.each_occurrence(index, (_, place) => {
+  var buffer = List<u8>()
+  @distribution.each_occurrence(@file, @regions, index, edit buffer, (_, place) => {
     listing.put_reference(edit memory, 0, layout.unpack(place))
     if memory.held(0).size > streamed_piece.list - listing.longest_reference {
       write(memory.held(0))
@@ -112,7 +116,8 @@ simd fn Concordance.fill_load(
     )
   )
   layout = @layout
-  @distribution.each_occurrence(index, (list, place) => {
+  var buffer = List<u8>()
+  @distribution.each_occurrence(@file, @regions, index, edit buffer, (list, place) => {
     listing.put_reference(edit memory, list, layout.unpack(place))
   })
 

@@ -7,13 +7,14 @@ with Fs, Disk, FileInfo, FileControl = FakeDisk.new()
 // Real volumes with such numbers would be too large for a test, so the census is overstated.
 fn concordance_with_largest(largest: Reference) -> Text {
   io.save("volume", "c b a\nb\u{c}d c")
-  var counter = counting.Counter([], file_changes.create_unnamed("."))
+  file = file_changes.create_unnamed(".")
+  var counter = counting.Counter([], file)
   counter.add_volume(io.reader("volume"))
   var census = counter.finish()
   census.largest = largest
 
   var written = List<u8>()
-  prepared = Concordance.prepare(census, Editorial(), 1024, file_changes.create_unnamed("."))
+  prepared = Concordance.prepare(census, Editorial(), 1024, file)
   prepared.write(piece => written.extend(piece))
   written.utf8_lossy()
 }

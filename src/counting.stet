@@ -18,9 +18,10 @@ pub data Census {
 }
 
 pub type Counter {
+  file: read io.File,  // the transcript's
   lexicon: Lexicon,
   tally: Tally = Tally(),
-  transcript: Transcript,
+  transcript: Transcript = Transcript(),
   at: Reference = places.before_first_volume,
   largest: Reference = places.before_first_volume,
   begins_volume: Bool = false,  // whether the next passage does
@@ -30,8 +31,8 @@ pub type Counter {
   line_totals: List<tally.Packed> = [],  // what an occurrence adds, for each line of the window
 }
 
-pub fn Counter.new(leaving_out: [Text], take scratch_file: io.File) -> Counter {
-  Counter { lexicon: Lexicon(leaving_out), transcript: Transcript(scratch_file) }
+pub fn Counter.new(leaving_out: [Text], scratch_file: io.File) -> Counter {
+  Counter { file: scratch_file, lexicon: Lexicon(leaving_out) }
 }
 
 pub fn Counter.add_volume(edit self, take reader: io.Reader) {
@@ -55,7 +56,7 @@ fn Counter.add_long_word(edit self, edit reader: io.Reader) {
       form = @lexicon.add_word(reader.buffered()[..size].lower_ascii())
       @tally.make_room(@lexicon.count())
       @tally.add(form, tally.one_of_size(listing.reference_size(@at)))
-      @transcript.add(false, Breaks {}, 1, @lexicon.count(), _ => (form, 0))
+      @transcript.add(@file, false, Breaks {}, 1, @lexicon.count(), _ => (form, 0))
       reader.skip(size)
       return
     }
@@ -73,7 +74,7 @@ simd fn Counter.add_piece(edit self, piece: [u8], is_last: Bool) -> Size {
   window = @window.value
   found = @finder.value.find(window, edit @lexicon)
   @tally.make_room(@lexicon.count())
-  @transcript.add(@begins_volume, window.breaks, found.size, @lexicon.count(), i => {
+  @transcript.add(@file, @begins_volume, window.breaks, found.size, @lexicon.count(), i => {
     if i + 16 < found.size { @tally.prefetch(found[i + 16].form) }
     line = window.breaks_before(found[i].start)
     @tally.add(found[i].form, @line_totals[line])
@@ -117,7 +118,7 @@ fn reference_after(text: [u8], start: Reference) -> Reference {
 
 pub fn Counter.finish(take self) -> Census {
   var counter = self
-  counter.transcript.flush()
+  counter.transcript.flush(counter.file)
   Counter { lexicon, tally: totals, transcript, largest, .. } = take counter
   Census { forms: lexicon.finish(), tally: totals, largest, transcript }
 }

@@ -1,11 +1,11 @@
-import file_changes
 import system { FakeDisk }
 import ./scratch
 
 with Fs, Disk, FileInfo, FileControl = FakeDisk.new()
 
 fn census_of(volumes: [[u8]]) -> Census {
-  var counter = Counter([], file_changes.create_unnamed("."))
+  file = io.open_to_write("scratch")
+  var counter = Counter([], file)
   for volume in volumes {
     io.save("volume", volume)
     counter.add_volume(io.reader("volume"))
@@ -16,9 +16,9 @@ fn census_of(volumes: [[u8]]) -> Census {
 
 fn Census.replayed(self) -> List<Text> {
   var found = List<Text>()
-  @transcript.replay(passage => {
+  @transcript.replay(io.open("scratch"), passage => {
     var lines = List.filled(passage.breaks.count + 1, List<Text>())
-    passage.each_word((form, line) => lines[line].push(@forms.at(form).utf8_lossy()))
+    passage.each_word(_ => {}, (form, line) => lines[line].push(@forms.at(form).utf8_lossy()))
     if passage.begins_volume() { found.push("<volume>") }
     for number, line in lines {
       if number > 0 {

@@ -1,118 +1,141 @@
 // The second pass, which deals the occurrences out among the loads.
 //
-// The counts give each load's size, so all the loads share one scratch file, in which each has an
-// exact region. Occurrences are dealt in reading order, so each region is in reading order too.
+// The counts give each load's size, so each has a region of its own in the scratch space.
+// Occurrences are dealt in reading order, so each region is in reading order too.
+import hint
 import io
 import ./places { Layout, Place, Reference }
-import ./plan { Load }
-import ./scratch
+import ./routing { Format, Routes }
+import ./scratch { Overlay }
 import ./transcript { Transcript }
-import ./vocabulary { Headword }
 
-// A record has a place in its low bits, and above those the number of a list within its load.
-const record_bytes = 8
-
-// Returns the most headwords that one load's records can tell apart.
-pub fn headwords_per_load(layout: Layout) -> Size { 1 << min(64 - layout.bits, 32) }
-
-pub type Distribution {
-  file: io.File,
-  layout: Layout,
-  bounds: List<Size>,  // where each region starts in the file, and then where the last one ends
+// Where the loads go. Their records are written a bin at a time, and a page is a whole number of
+// bins, so no write crosses the end of one.
+pub type Regions {
+  counts: List<Size>,  // the number of occurrences in each load
+  starts: List<Size>,  // where each region starts, and then where the last one ends
+  bin_bytes: Size,
 }
 
-// Where a form's occurrences go.
-data Route { load: u32, list: u32 }
+const least_page_bytes = scratch.piece_bytes / 2
 
-// `counts` has the number of occurrences in each load. Holds at most `memory` bytes of records, or
-// one for each load if that's more.
-pub fn Distribution.of(
-  transcript: Transcript,
-  headword_of: [Headword?],
-  loads: [Load],
-  counts: [Size],
-  layout: Layout,
-  memory: Size,
-  take file: io.File,
-) -> Distribution {
-  var bounds: List<Size> = [0]
-  for index, count in counts { bounds.push(bounds[index] + count * record_bytes) }
-  routes = headword_of.map(found => found.map(headword => route_of(headword, loads)))
-
-  var bins = Bins(bounds, bin_slots(memory / record_bytes, loads.size))
-  var at = places.before_first_volume, lines = List<Place>()
-  transcript.replay(passage => {
-    if passage.begins_volume() { at = at.after(:volume) }
-    lines.clear()
-    at = passage.breaks.each_page(at, (first, count) => {
-      for line in first.line..first.line + count {
-        lines.push(layout.pack(Reference { ..first, line }))
-      }
-    })
-
-    passage.each_word((form, line) => if routes[form] is some(route) {
-      bins.add(route.load, (u64(route.list) << layout.bits) | lines[line], file)
-    })
-  })
-
-  for load in 0..loads.size {
-    bins.flush(load, file)
-    if bins.bins[load].file_at != bounds[load + 1] { panic("a load didn't get its counted size") }
+// The bins hold at most `memory` bytes of records, or one for each load if that's more.
+pub fn Regions.of(take counts: List<Size>, format: Format, memory: Size) -> Regions {
+  bin_bytes = bin_slots(memory / format.record_bytes, counts.size) * format.record_bytes
+  var starts: List<Size> = [0]
+  for load, count in counts {
+    starts.push(starts[load] + (count * format.record_bytes).round_up(bin_bytes))
   }
 
-  Distribution { file, layout, bounds }
-}
-
-// Visits a load's occurrences in reading order, each with the number of its list within the load.
-pub inline fn Distribution.each_occurrence<E>(self, load: Size, visit: fn(Size, Place) fails E) {
-  place_bits = @layout.bits
-  scratch.each_piece(@file, @bounds[load], @bounds[load + 1], piece => {
-    for index in 0..piece.size / record_bytes {
-      record = piece.load_le64(index * record_bytes)
-      visit(Size(record >> place_bits), places.low_bits(record, place_bits))
-    }
-  })
-}
-
-fn route_of(headword: Headword, loads: [Load]) -> Route {
-  load = loads.partition_point(earlier => earlier.end <= headword)
-  Route { load: u32(load), list: u32(headword - loads[load].first) }
+  Regions { counts, starts, bin_bytes }
 }
 
 // The loads share the memory equally. A bin that's larger than a piece would be no faster.
 fn bin_slots(slots: Size, load_count: Size) -> Size {
   claim result >= 1 and result * load_count <= max(slots, load_count)
 
-  (slots / max(load_count, 1)).clamp(1, scratch.piece_bytes / record_bytes)
+  (slots / max(load_count, 1)).clamp(1, scratch.piece_bytes / 8)
 }
 
-// A bin collects one load's records in `start..end` of the buffer, until they're worth a write.
-data Bin { start: Size, next: Size, end: Size, file_at: Size }
+pub type Distribution {
+  format: Format,
+  overlay: Overlay,
+  ends: List<Size>,  // how far each region has been written
+}
 
-type Bins { buffer: List<u8>, bins: List<Bin> }
+// Overwrites the transcript, which is in `file`.
+pub simd fn Distribution.of(
+  transcript: Transcript,
+  file: io.File,
+  routes: Routes,
+  layout: Layout,
+  regions: Regions,
+) -> Distribution {
+  load_count = regions.counts.size
+  page_bytes = least_page_bytes.round_up(regions.bin_bytes)
+  overlay = Overlay(regions.starts[load_count], page_bytes, transcript.size)
+  format = routes.format
+  var dealt = Distribution { format, overlay, ends: copy regions.starts[..load_count] }
+  var bins = Bins(load_count + 1, regions.bin_bytes)
+  var at = places.before_first_volume, lines = List<u64>()
+  transcript.replay(file, passage => {
+    if passage.begins_volume() { at = at.after(:volume) }
+    lines.clear()
+    at = passage.breaks.each_page(at, (first, count) => {
+      // The line is a place's lowest field, so the places of a page's lines count up by one.
+      last = layout.pack(Reference { ..first, line: first.line + count - 1 })
+      for back in reverse 0..count { lines.push(format.place_part(last - u64(back))) }
+    })
 
-fn Bins.new(bounds: [Size], slots_each: Size) -> Bins {
-  size = slots_each * record_bytes
-  bins = List.filled_by(bounds.size - 1, load => Bin {
-    start: load * size,
-    next: load * size,
-    end: (load + 1) * size,
-    file_at: bounds[load],
+    dealt.overlay.release(passage.end)
+    passage.each_word(
+      form => routes.prefetch(form),
+      (form, line) => {
+        (load, list) = routes.at(form)
+        bins.add(load, lines[line] | list, format, records => dealt.store(file, load, records))
+      },
+    )
   })
 
-  Bins { buffer: List.filled(bins.size * size, u8(0)), bins }
+  for load in 0..load_count {
+    dealt.store(file, load, bins.held(load))
+    size = dealt.ends[load] - regions.starts[load]
+    if size != regions.counts[load] * format.record_bytes {
+      panic("a load didn't get its counted size")
+    }
+  }
+
+  dealt
 }
 
-inline fn Bins.add(edit self, load: Size, record: u64, file: io.File) {
+fn Distribution.store(edit self, file: io.File, load: Size, records: [u8]) {
+  hint.no_inline()
+  if load == @ends.size { return }  // These are the words that are left out.
+  @overlay.write_at(file, @ends[load], records)
+  @ends[load] += records.size
+}
+
+// Visits a load's occurrences in reading order, each with the number of its list within the load.
+pub inline fn Distribution.each_occurrence<E>(
+  self,
+  file: io.File,
+  regions: Regions,
+  load: Size,
+  edit buffer: List<u8>,
+  visit: fn(Size, Place) fails E,
+) {
+  format = @format
+  @overlay.each_piece(file, regions.starts[load], @ends[load], edit buffer, piece => {
+    var at: Size = 0
+    while at < piece.size - scratch.load_bytes {
+      (list, place) = format.unpack(piece.load_le64(at))
+      visit(list, place)
+      at += format.record_bytes
+    }
+  })
+}
+
+// A bin collects one load's records before `end` of the buffer, until they're worth a write.
+data Bin { next: Size, end: Size }
+
+type Bins { buffer: List<u8>, bins: List<Bin>, bin_bytes: Size }
+
+// A record is stored as eight bytes, however few it has, so each bin has that many to spare.
+fn Bins.new(count: Size, bin_bytes: Size) -> Bins {
+  stride = bin_bytes + 8
+  bins = List.filled_by(count, load => Bin { next: load * stride, end: load * stride + bin_bytes })
+  Bins { buffer: List.filled(count * stride, u8(0)), bins, bin_bytes }
+}
+
+fn Bins.held(self, load: Size) -> [u8] { @buffer[@bins[load].end - @bin_bytes..@bins[load].next] }
+
+inline fn Bins.add<E>(edit self, load: Size, record: u64, format: Format, store: fn([u8]) fails E) {
   edit bin = @bins[load]
   @buffer.store_le64(bin.next, record)
-  bin.next += record_bytes
-  if bin.next == bin.end { @flush(load, file) }
-}
-
-fn Bins.flush(edit self, load: Size, file: io.File) {
-  edit bin = @bins[load]
-  file.write_at(bin.file_at, @buffer[bin.start..bin.next])
-  bin.file_at += bin.next - bin.start
-  bin.next = bin.start
+  bin.next += format.record_bytes
+  if bin.next == bin.end {
+    hint.cold_path()
+    bin.next -= @bin_bytes
+    store(@buffer[bin.next..bin.end])
+  }
 }

@@ -1,6 +1,7 @@
 import file_changes
 import system { FakeDisk }
 import ./places { Breaks }
+import ./vocabulary
 
 with Fs, Disk, FileInfo, FileControl = FakeDisk.new()
 
@@ -8,7 +9,7 @@ type SmallForm = u32 where it <= 4
 type Slots = Int where 1 <= it <= 12
 
 // Forms 0 and 3 share a headword, and form 2 is left out.
-const headwords: List<Headword?> = [2, 0, none, 2, 1]
+const headwords: List<vocabulary.Headword?> = [2, 0, none, 2, 1]
 
 // Each form is on a line of its own. The widest layout leaves one bit for a list's number.
 test "each load gets its own occurrences, in reading order" (
@@ -22,28 +23,26 @@ test "each load gets its own occurrences, in reading order" (
     line: 65_535,
   }) else panic("it fits")
 
-  var transcript = Transcript(file_changes.create_unnamed("."))
+  file = file_changes.create_unnamed(".")
+  var transcript = Transcript()
   var expected = List.filled(3, List<Reference>())
   for index, form in forms {
-    transcript.add(index == 0, Breaks { count: 1 }, 1, headwords.size, _ => (form, 0))
+    transcript.add(file, index == 0, Breaks { count: 1 }, 1, headwords.size, _ => (form, 0))
     if headwords[form] is some(headword) {
       expected[headword].push(Reference { volume: 1, page: 1, line: index + 1 })
     }
   }
 
-  transcript.flush()
-  limits = plan.Limits { slots, headwords: headwords_per_load(layout) }
-  loads = plan.divide(expected.map(list => Size(list.size)), limits)
-  counts = loads.map(load => load.size)
-  file = file_changes.create_unnamed(".")
-  dealt = Distribution.of(transcript, headwords, loads, counts, layout, slots * record_bytes, file)
+  transcript.flush(file)
+  (loads, _, format) = routing.divide(expected.map(list => Size(list.size)), slots, layout)
+  regions = Regions.of(loads.map(load => load.size), format, slots * format.record_bytes)
+  dealt = Distribution.of(transcript, file, Routes.of(headwords, loads, format), layout, regions)
 
-  var found = List.filled(3, List<Reference>())
+  var found = List.filled(3, List<Reference>()), buffer = List<u8>()
   for index, load in loads {
-    dealt.each_occurrence(
-      index,
-      (list, place) => found[load.first + list].push(layout.unpack(place)),
-    )
+    dealt.each_occurrence(file, regions, index, edit buffer, (list, place) => {
+      found[load.first + list].push(layout.unpack(place))
+    })
   }
 
   expect found == expected

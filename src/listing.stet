@@ -31,7 +31,7 @@ const padded: [Snippet; group_limit] = arrays.filled_by(number => Snippet(number
 pub inline fn put_reference(edit lists: Lists, list: Size, reference: Reference) {
   Reference { volume, page, line } = reference
   if volume < group_limit and page < group_limit and line < group_limit {
-    lists.put(list, [after_space[volume], after_dot[page], after_dot[line]])
+    lists.put_three(list, after_space[volume], after_dot[page], after_dot[line])
   } else {
     put_number(edit lists, list, after_space, volume)
     put_number(edit lists, list, after_dot, page)
@@ -40,7 +40,7 @@ pub inline fn put_reference(edit lists: Lists, list: Size, reference: Reference)
 }
 
 fn put_number(edit lists: Lists, list: Size, first_groups: [Snippet; group_limit], number: Size) {
-  if number < group_limit { return lists.put(list, [first_groups[number]]) }
+  if number < group_limit { return lists.put(list, first_groups[number]) }
   put_number(edit lists, list, first_groups, number / group_limit)
-  lists.put(list, [padded[number % group_limit]])
+  lists.put(list, padded[number % group_limit])
 }

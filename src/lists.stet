@@ -3,15 +3,15 @@
 // compared or moved.
 
 // Up to seven bytes of text, with their number in an eighth, so that one store places them.
-pub type Snippet { bits: u64 }
+pub type Snippet { bits: u64 } where bits >> 61 != 0
 
 pub fn Snippet.new(text: [u8]) -> Snippet {
   require 1 <= text.size <= 7
 
-  Snippet { bits: text.load_le64_padded() | (u64(text.size - 1) << 61) }
+  Snippet { bits: text.load_le64_padded() | (u64(text.size) << 61) }
 }
 
-pub inline fn Snippet.size(self) -> Int { Int(@bits >> 61) + 1 }
+pub inline fn Snippet.size(self) -> Int { Int(@bits >> 61) }
 pub spec fn Snippet.text(self) -> List<u8> { copy @bits.le_bytes()[..@size()] }
 
 // A list's line has a heading, the list and a line feed. The shortest heading is like "a (1):".
@@ -62,27 +62,48 @@ pub fn Lists.lay_out(edit self, extents: [Extent]) {
   }
 }
 
-// Adds an occurrence's text to the end of its list.
-pub inline fn Lists.put<n>(edit self, list: Size, snippets: [Snippet; n]) {
+// Adds text to the end of a list.
+pub inline fn Lists.put(edit self, list: Size, snippet: Snippet) {
   tested claim @count() == (old self).count() and list < @count()
-  tested claim @held(list) == (old self).held(list) + snippets.flat_map(snippet => snippet.text())
+  tested claim @held(list) == (old self).held(list) + snippet.text()
   tested claim every other in 0..@count() {
     other == list or @held(other) == (old self).held(other)
   }
 
   tested claim every any_list in 0..@count() { @counted(any_list) == (old self).counted(any_list) }
 
-  edit space = @spaces[list]
-  var size = 0
-  for k in 0..n { size += snippets[k].size() }
-  if space.next + size > space.end { panic("a list has more occurrences than were counted") }
+  at = @advance(list, snippet.size())
+  @text.store_le64(at, snippet.bits)
+}
 
-  var at = space.next
-  space.next += size
-  for k in 0..n {
-    @text.store_le64(at, snippets[k].bits)
-    at += snippets[k].size()
+// Does as three calls of `put` would, but finds the list just once.
+pub inline fn Lists.put_three(
+  edit self,
+  list: Size,
+  first: Snippet,
+  second: Snippet,
+  third: Snippet,
+) {
+  tested claim @count() == (old self).count() and list < @count()
+  tested claim @held(list) == (old self).held(list) + first.text() + second.text() + third.text()
+  tested claim every other in 0..@count() {
+    other == list or @held(other) == (old self).held(other)
   }
+
+  tested claim every any_list in 0..@count() { @counted(any_list) == (old self).counted(any_list) }
+
+  at = @advance(list, first.size() + second.size() + third.size())
+  @text.store_le64(at, first.bits)
+  @text.store_le64(at + first.size(), second.bits)
+  @text.store_le64(at + first.size() + second.size(), third.bits)
+}
+
+// Returns where the list's next bytes go.
+inline fn Lists.advance(edit self, list: Size, size: Size) -> Size {
+  edit space = @spaces[list]
+  if space.next + size > space.end { panic("a list has more occurrences than were counted") }
+  space.next += size
+  space.next - size
 }
 
 // Returns a list that has been filled.

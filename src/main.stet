@@ -78,7 +78,7 @@ fn read_editorial(options: Options) -> Editorial {
   decisions
 }
 
-fn count(volumes: [cli.File], decisions: Editorial, take scratch_file: io.File) -> counting.Census {
+fn count(volumes: [cli.File], decisions: Editorial, scratch_file: io.File) -> counting.Census {
   var counter = counting.Counter(decisions.excluded_spellings(), scratch_file)
   for volume in volumes {
     counter.add_volume(io.reader(volume.path())) catch counting.NotUtf8 { at } {
@@ -97,9 +97,9 @@ fn build(options: Options) {
 
   // The output is opened first, so that a mistake in its name doesn't waste a long run.
   io.save_or_print(out, write => {
-    census = count(options.volumes, decisions, file_changes.create_unnamed(scratch))
-    loads_file = file_changes.create_unnamed(scratch)
-    Concordance.prepare(census, decisions, options.memory.bytes, loads_file).write(write)
+    file = file_changes.create_unnamed(scratch)
+    census = count(options.volumes, decisions, file)
+    Concordance.prepare(census, decisions, options.memory.bytes, file).write(write)
   })
 }
 

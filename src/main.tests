@@ -198,10 +198,10 @@ test "--scratch names the folder for scratch files" with scenarios {
   })
 }
 
-// The transcript takes 4 bytes for each word and each break, and then the loads take 8 a word.
+// The transcript takes 70 bytes, and then the loads take 30 more.
 test "a scratch disk that fills up in either pass fails the run" with scenarios {
   with_tool(() => {
-    free_bytes = each(0, 40, 80, 120)
+    free_bytes = each(0, 40, 80, 99)
     main_host().edit_disk(disk => { disk.free_bytes = free_bytes })
     result = run_command("one empty two -m 24")
     expect result.exit_code == 3 and result.stdout == ""

@@ -45,14 +45,15 @@ fn Header.end(self) -> Size {
 }
 
 // The bytes `..pending` of the buffer are waiting to be written.
-pub type Transcript { file: io.File, size: Size = 0, buffer: List<u8> = [], pending: Size = 0 }
+pub type Transcript { pub readonly size: Size = 0, buffer: List<u8> = [], pending: Size = 0 }
 
-pub fn Transcript.new(take file: io.File) -> Transcript { Transcript { file } }
+pub fn Transcript.new() -> Transcript { Transcript {} }
 
 // Adds a passage. `word_at` gives each word's form, which is below `form_count`, and the number of
 // breaks before it.
 pub inline fn Transcript.add(
   edit self,
+  file: io.File,
   begins_volume: Bool,
   breaks: Breaks,
   word_count: Size,
@@ -80,29 +81,41 @@ pub inline fn Transcript.add(
   }
 
   @pending += header.end()
-  if @pending >= scratch.piece_bytes { @write(@pending.round_down(scratch.piece_bytes)) }
+  if @pending >= scratch.piece_bytes { @write(file, @pending.round_down(scratch.piece_bytes)) }
 }
 
 inline fn code_of(word: (Form, Size), bits: places.Bit) -> u64 {
   (u64(word.0) << bits) | u64(word.1)
 }
 
-pub fn Transcript.flush(edit self) { @write(@pending) }
+pub fn Transcript.flush(edit self, file: io.File) {
+  @write(file, @pending)
+  @buffer = []
+}
 
 // Whole pieces are the quickest for the system to store.
-fn Transcript.write(edit self, size: Size) {
-  @file.write_at(@size, @buffer[..size])
+fn Transcript.write(edit self, file: io.File, size: Size) {
+  file.write_at(@size, @buffer[..size])
   @size += size
   @pending -= size
   @buffer.copy_items(size, 0, @pending)
 }
 
-pub type Passage { header: Header, pub readonly breaks: Breaks, codes: [u8] }
+pub type Passage {
+  header: Header,
+  pub readonly breaks: Breaks,
+  codes: [u8],
+  pub readonly end: Size,  // where it ends in the file
+}
 
 pub fn Passage.begins_volume(self) -> Bool { @header.begins_volume }
 
-// Visits each word's form, with the number of breaks before it.
-pub inline fn Passage.each_word<E>(self, visit: fn(Form, Size) fails E) {
+// How many words ahead of its turn a word's form is passed to `prepare`.
+const lookahead = 16
+
+// Visits each word's form, with the number of breaks before it. Most forms are passed to `prepare`
+// a little earlier, so that it can prefetch what `visit` will need.
+pub inline fn Passage.each_word<E>(self, prepare: fn(Form), visit: fn(Form, Size) fails E) {
   bits = line_bits(@breaks.count)
   if @header.is_wide {
     for i in 0..@codes.size / 8 {
@@ -110,25 +123,28 @@ pub inline fn Passage.each_word<E>(self, visit: fn(Form, Size) fails E) {
       visit(Form(code >> bits), Size(places.low_bits(code, bits)))
     }
   } else {
-    for i in 0..@codes.size / 4 {
+    count = @codes.size / 4
+    for i in 0..count {
+      if i + lookahead < count { prepare(@codes.load_le32(4 * (i + lookahead)) >> bits) }
       code = u64(@codes.load_le32(4 * i))
       visit(Form(code >> bits), Size(places.low_bits(code, bits)))
     }
   }
 }
 
-pub fn Transcript.replay<E>(self, visit: fn(Passage) fails E) {
+pub inline fn Transcript.replay<E>(self, file: io.File, visit: fn(Passage) fails E) {
   require @pending == 0
 
-  var reader = @file.reader(0, @size)
+  var reader = file.reader(0, @size)
   while reader.position() < @size {
-    if reader.fill(header_bytes) < header_bytes { fail @file.error(:changed) }
+    if reader.fill(header_bytes) < header_bytes { fail file.error(:changed) }
     header = Header.read(reader.buffered())
-    if reader.fill(header.end()) < header.end() { fail @file.error(:changed) }
+    if reader.fill(header.end()) < header.end() { fail file.error(:changed) }
     bytes = reader.buffered()[..header.end()]
     page_ends = bytes[header_bytes..header.codes_start()].load_le16s(number => Size(number))
     breaks = Breaks { count: header.break_count, page_ends }
-    visit(Passage { header, breaks, codes: bytes[header.codes_start()..] })
+    end = reader.position() + header.end()
+    visit(Passage { header, breaks, codes: bytes[header.codes_start()..], end })
     reader.skip(header.end())
   }
 }

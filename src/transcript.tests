@@ -5,7 +5,8 @@ with Fs, Disk, FileInfo, FileControl = FakeDisk.new()
 
 // A code needs more than 32 bits if there are many forms and many breaks.
 test "passages read back as they were added" (passages: List<(Bool, u16, List<(Form, u16)>)>) {
-  var transcript = Transcript(file_changes.create_unnamed("."))
+  file = file_changes.create_unnamed(".")
+  var transcript = Transcript()
   expected = passages.map(
     ((begins_volume, count, words)) => (
       begins_volume,
@@ -16,14 +17,14 @@ test "passages read back as they were added" (passages: List<(Bool, u16, List<(F
 
   for (begins_volume, breaks, words) in expected {
     form_count = Int(words.map(word => word.0).max() else 0) + 1
-    transcript.add(begins_volume, breaks, words.size, form_count, i => words[i])
+    transcript.add(file, begins_volume, breaks, words.size, form_count, i => words[i])
   }
 
-  transcript.flush()
+  transcript.flush(file)
   var found = List<(Bool, Breaks, List<(Form, Size)>)>()
-  transcript.replay(passage => {
+  transcript.replay(file, passage => {
     var words = List<(Form, Size)>()
-    passage.each_word((form, line) => words.push((form, line)))
+    passage.each_word(_ => {}, (form, line) => words.push((form, line)))
     found.push((passage.begins_volume(), passage.breaks, words))
   })
 
