@@ -22,27 +22,27 @@ pub type Concordance {
   layout: Layout,
   limits: Limits,
   loads: List<Load>,
-  file: read io.File,
-  regions: Regions,
   distribution: Distribution,
 }
 
-// Does all that comes before the output. `memory` is the bytes that occurrences may take.
+// Does all that comes before the output. `memory` is the bytes that occurrences may take on
+// each core.
 pub fn Concordance.prepare(
   take census: Census,
   editorial: Editorial,
   memory: Size,
-  file: io.File,
+  take files: List<io.File>,
 ) -> Concordance {
-  Census { forms, tally: form_totals, largest, transcript } = take census
+  Census { forms, tallies, transcripts, largest } = take census
   layout = Layout.fitting(largest) else fail ReferencesTooLarge {}
-  Vocabulary { headwords, totals, headword_of } = Vocabulary.of(forms, form_totals, editorial)
+  Vocabulary { headwords, totals, headword_of } = Vocabulary.of(forms, tallies, editorial)
   sizes = List.filled_by(totals.size, index => extent_of(headwords.at(index), totals[index]).size())
   (loads, limits, format) = routing.divide(sizes, memory, layout)
   counts = loads.map(load => Size(totals[load.first..load.end].sum(total => total.count)))
   regions = Regions.of(counts, format, memory)
-  dealt = Distribution.of(transcript, file, Routes.of(headword_of, loads, format), layout, regions)
-  Concordance { headwords, totals, layout, limits, loads, file, regions, distribution: dealt }
+  dealt =
+    Distribution.of(transcripts, files, Routes.of(headword_of, loads, format), layout, regions)
+  Concordance { headwords, totals, layout, limits, loads, distribution: dealt }
 }
 
 fn extent_of(headword: [u8], total: Total) -> Extent {
@@ -90,7 +90,7 @@ simd fn Concordance.stream_load(
   memory.lay_out([streamed_piece])
   layout = @layout
   var buffer = List<u8>()
-  @distribution.each_occurrence(@file, @regions, index, edit buffer, (_, place) => {
+  @distribution.each_occurrence(index, edit buffer, (_, place) => {
     listing.put_reference(edit memory, 0, layout.unpack(place))
     if memory.held(0).size > streamed_piece.list - listing.longest_reference {
       write(memory.held(0))
@@ -117,7 +117,7 @@ simd fn Concordance.fill_load(
   )
   layout = @layout
   var buffer = List<u8>()
-  @distribution.each_occurrence(@file, @regions, index, edit buffer, (list, place) => {
+  @distribution.each_occurrence(index, edit buffer, (list, place) => {
     listing.put_reference(edit memory, list, layout.unpack(place))
   })
 

@@ -1,20 +1,19 @@
 import file_changes
 import system { FakeDisk }
 import ./places { Reference }
+import ./sharing
 
 with Fs, Disk, FileInfo, FileControl = FakeDisk.new()
 
 // Real volumes with such numbers would be too large for a test, so the census is overstated.
 fn concordance_with_largest(largest: Reference) -> Text {
   io.save("volume", "c b a\nb\u{c}d c")
-  file = file_changes.create_unnamed(".")
-  var counter = counting.Counter([], file)
-  counter.add_volume(io.reader("volume"))
-  var census = counter.finish()
+  files: List<io.File> = [file_changes.create_unnamed(".")]
+  var census = counting.count(["volume"], [sharing.Share { first: 0, end: 1 }], files, [])
   census.largest = largest
 
   var written = List<u8>()
-  prepared = Concordance.prepare(census, Editorial(), 1024, file)
+  prepared = Concordance.prepare(census, Editorial(), 1024, files)
   prepared.write(piece => written.extend(piece))
   written.utf8_lossy()
 }

@@ -1,29 +1,77 @@
 // The first pass, which reads each volume once, counts its words and transcribes it.
+import cores
 import io
 import ./finding { Finder }
-import ./lexicon { Forms, Lexicon }
+import ./lexicon { Forms, Known, Lexicon }
 import ./listing
 import ./places { Breaks, Reference }
+import ./sharing { Share }
 import ./tally { Tally }
 import ./transcript { Transcript }
 import ./words { Window }
 
 pub data NotUtf8 { at: Reference }
 
+// There's a tally and a transcript for each share of the volumes.
 pub data Census {
   forms: Forms,
-  tally: Tally,
+  tallies: List<Tally>,
+  transcripts: List<Transcript>,
   largest: Reference,  // the largest volume, page and line, which needn't occur together
-  transcript: Transcript,
 }
 
-pub type Counter {
+type Outcome = counted(Tally, Transcript, largest: Reference) | not_utf8(NotUtf8) | failed(io.Error)
+
+// Counts each share on a core of its own, and transcribes it to its own file.
+pub fn count(volumes: [Path], shares: [Share], files: [io.File], leaving_out: [Text]) -> Census {
+  with Known = Lexicon(leaving_out) {
+    // A failure doesn't stop the other cores, so the one that's reported is always the first.
+    outcomes = cores.map(List.filled_by(shares.size, index => index), index => {
+      count_share(volumes, shares[index], files[index]) catch failure {
+        match failure {
+          NotUtf8(bad) => Outcome.not_utf8(bad)
+          io.Error(error) => Outcome.failed(error)
+        }
+      }
+    })
+
+    var census = Census {
+      forms: Known.finish(),
+      tallies: [],
+      transcripts: [],
+      largest: places.before_volume(0),
+    }
+
+    for outcome in take outcomes {
+      match take outcome {
+        :counted(totals, passages, largest) => {
+          census.tallies.push(totals)
+          census.transcripts.push(passages)
+          census.largest = census.largest.widened_to(largest)
+        }
+        :not_utf8(bad) => fail bad
+        :failed(error) => fail error
+      }
+    }
+
+    census
+  }
+}
+
+fn count_share(volumes: [Path], share: Share, file: io.File) -> Outcome {
+  start = places.before_volume(share.first)
+  var counter = Counter { file, transcript: Transcript(start), at: start, largest: start }
+  for volume in volumes[share.first..share.end] { counter.add_volume(io.reader(volume)) }
+  counter.transcript.flush(file)
+  :counted(take counter.tally, take counter.transcript, counter.largest)
+}
+
+type Counter {
   file: read io.File,  // the transcript's
-  lexicon: Lexicon,
+  transcript: Transcript,
   tally: Tally = Tally(),
-  transcript: Transcript = Transcript(),
-  at: Reference = places.before_first_volume,
-  largest: Reference = places.before_first_volume,
+  at: Reference,
+  largest: Reference,
   begins_volume: Bool = false,  // whether the next passage does
 
   window: Box<Window> = Box.of(Window()),
@@ -31,11 +79,7 @@ pub type Counter {
   line_totals: List<tally.Packed> = [],  // what an occurrence adds, for each line of the window
 }
 
-pub fn Counter.new(leaving_out: [Text], scratch_file: io.File) -> Counter {
-  Counter { file: scratch_file, lexicon: Lexicon(leaving_out) }
-}
-
-pub fn Counter.add_volume(edit self, take reader: io.Reader) {
+fn Counter.add_volume(edit self, take reader: io.Reader) {
   @at = @at.after(:volume)
   @begins_volume = true
   loop {
@@ -53,10 +97,10 @@ fn Counter.add_long_word(edit self, edit reader: io.Reader) {
   loop {
     is_last = reader.fill(wanted) < wanted
     if words.first_word_size(reader.buffered(), is_last) is some(size) {
-      form = @lexicon.add_word(reader.buffered()[..size].lower_ascii())
-      @tally.make_room(@lexicon.count())
+      form = Known.add_word(reader.buffered()[..size].lower_ascii())
+      @tally.make_room(Int(form) + 1)
       @tally.add(form, tally.one_of_size(listing.reference_size(@at)))
-      @transcript.add(@file, false, Breaks {}, 1, @lexicon.count(), _ => (form, 0))
+      @transcript.add(@file, false, Breaks {}, 1, Int(form) + 1, _ => (form, 0))
       reader.skip(size)
       return
     }
@@ -72,9 +116,10 @@ simd fn Counter.add_piece(edit self, piece: [u8], is_last: Bool) -> Size {
 
   @pass_lines()
   window = @window.value
-  found = @finder.value.find(window, edit @lexicon)
-  @tally.make_room(@lexicon.count())
-  @transcript.add(@file, @begins_volume, window.breaks, found.size, @lexicon.count(), i => {
+  found = @finder.value.find(window)
+  form_count = Known.count()
+  @tally.make_room(form_count)
+  @transcript.add(@file, @begins_volume, window.breaks, found.size, form_count, i => {
     if i + 16 < found.size { @tally.prefetch(found[i + 16].form) }
     line = window.breaks_before(found[i].start)
     @tally.add(found[i].form, @line_totals[line])
@@ -89,11 +134,7 @@ fn Counter.pass_lines(edit self) {
   @line_totals.clear()
   @at = @window.value.breaks.each_page(@at, (first, lines) => {
     end = first.line + lines
-    @largest = Reference {
-      volume: first.volume,
-      page: max(@largest.page, first.page),
-      line: max(@largest.line, end - 1),
-    }
+    @largest = @largest.widened_to(Reference { ..first, line: end - 1 })
 
     // A reference's size only changes where a line's number gains a digit.
     var line = first.line
@@ -114,11 +155,4 @@ fn reference_after(text: [u8], start: Reference) -> Reference {
   }
 
   at
-}
-
-pub fn Counter.finish(take self) -> Census {
-  var counter = self
-  counter.transcript.flush(counter.file)
-  Counter { lexicon, tally: totals, transcript, largest, .. } = take counter
-  Census { forms: lexicon.finish(), tally: totals, largest, transcript }
 }

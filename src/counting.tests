@@ -3,20 +3,31 @@ import ./scratch
 
 with Fs, Disk, FileInfo, FileControl = FakeDisk.new()
 
+// Gives each volume a core of its own.
 fn census_of(volumes: [[u8]]) -> Census {
-  file = io.open_to_write("scratch")
-  var counter = Counter([], file)
-  for volume in volumes {
-    io.save("volume", volume)
-    counter.add_volume(io.reader("volume"))
+  for index, volume in volumes { io.save("./volume{index}", volume) }
+  paths = List<Path>.filled_by(volumes.size, index => "./volume{index}")
+  shares = List.filled_by(volumes.size, index => Share { first: index, end: index + 1 })
+  count(paths, shares, shares.map(share => io.open_to_write("./scratch{share.first}")), [])
+}
+
+fn Census.total(self, word: Str) -> tally.Total {
+  var total = tally.Total {}
+  for form in 1..@forms.count() {
+    if @forms.at(u32(form)) != word.bytes { continue }
+    for share in @tallies { total = total.plus(share.total(u32(form))) }
   }
 
-  counter.finish()
+  total
 }
 
 fn Census.replayed(self) -> List<Text> {
+  List.filled_by(@transcripts.size, share => @replayed_share(share)).flatten()
+}
+
+fn Census.replayed_share(self, share: Size) -> List<Text> {
   var found = List<Text>()
-  @transcript.replay(io.open("scratch"), passage => {
+  @transcripts[share].replay(io.open("./scratch{share}"), passage => {
     var lines = List.filled(passage.breaks.count + 1, List<Text>())
     passage.each_word(_ => {}, (form, line) => lines[line].push(@forms.at(form).utf8_lossy()))
     if passage.begins_volume() { found.push("<volume>") }
@@ -35,8 +46,8 @@ fn Census.replayed(self) -> List<Text> {
 test "the transcript has every word and break, and no word runs on into the next volume" {
   census = census_of(["a b\n\na\u{c}a", "", "b"])
   expect census.replayed().join(" ") == "<volume> a b <line> <line> a <page> a <volume> <volume> b"
-  expect census.tally.total(1) == tally.Total { count: 3, bytes: " 1.1.1 1.1.3 1.2.1".size }
-  expect census.tally.total(2) == tally.Total { count: 2, bytes: " 1.1.1 3.1.1".size }
+  expect census.total("a") == tally.Total { count: 3, bytes: " 1.1.1 1.1.3 1.2.1".size }
+  expect census.total("b") == tally.Total { count: 2, bytes: " 1.1.1 3.1.1".size }
   expect census.largest == Reference { volume: 3, page: 2, line: 3 }
 }
 
@@ -59,5 +70,22 @@ test "text that isn't UTF-8 is refused, with its reference" {
 test "a reference's size is counted as its numbers gain digits" {
   census = census_of([" a\n".repeat(10_001) + "\u{c}a".repeat(100)])
   lines = List.filled_by(10_001, i => " 1.1.{i + 1}") + List.filled_by(100, i => " 1.{i + 2}.1")
-  expect census.tally.total(1) == tally.Total { count: lines.size, bytes: lines.join("").size }
+  expect census.total("a") == tally.Total { count: lines.size, bytes: lines.join("").size }
+}
+
+test "the first bad volume is the one that's reported" {
+  bad = concat(["\n", [u8(0xe9)]])
+  simulate(only: [], () => {
+    expect census_of(["a", concat([" ".repeat(words.window_bytes), bad]), bad]) fails NotUtf8 {
+      at: Reference { volume: 2, page: 1, line: 2 },
+    }
+  })
+}
+
+test "cores that meet the same new words at once give each one form" {
+  simulate(only: [], () => {
+    census = census_of(["a b c", "c b d", "d a b"])
+    expect census.forms.count() == 1 + 4 and census.total("b").count == 3
+    expect census.replayed().join(" ") == "<volume> a b c <volume> c b d <volume> d a b"
+  })
 }

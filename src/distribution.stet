@@ -1,7 +1,9 @@
 // The second pass, which deals the occurrences out among the loads.
 //
 // The counts give each load's size, so each has a region of its own in the scratch space.
-// Occurrences are dealt in reading order, so each region is in reading order too.
+// Each share of the volumes is dealt by its own core into its own file, which has a part of every
+// load. Occurrences are dealt in reading order, so a load's parts are in reading order too.
+import cores
 import hint
 import io
 import ./places { Layout, Place, Reference }
@@ -37,27 +39,49 @@ fn bin_slots(slots: Size, load_count: Size) -> Size {
   (slots / max(load_count, 1)).clamp(1, scratch.piece_bytes / 8)
 }
 
-pub type Distribution {
-  format: Format,
+pub type Distribution { files: List<io.File>, format: Format, regions: Regions, parts: List<Part> }
+
+// Overwrites each transcript, which is in the file at its index.
+pub fn Distribution.of(
+  transcripts: [Transcript],
+  take files: List<io.File>,
+  routes: Routes,
+  layout: Layout,
+  take regions: Regions,
+) -> Distribution {
+  parts = cores.map(List.filled_by(transcripts.size, index => index), index => {
+    Part.of(transcripts[index], files[index], routes, layout, regions)
+  })
+
+  for load, count in regions.counts {
+    size = parts.sum(part => part.ends[load] - regions.starts[load])
+    if size != count * routes.format.record_bytes { panic("a load didn't get its counted size") }
+  }
+
+  Distribution { files, format: routes.format, regions, parts }
+}
+
+// One share's occurrences. Each region has room for its whole load, but what isn't written takes no
+// space in the file.
+type Part {
   overlay: Overlay,
   ends: List<Size>,  // how far each region has been written
 }
 
-// Overwrites the transcript, which is in `file`.
-pub simd fn Distribution.of(
+simd fn Part.of(
   transcript: Transcript,
   file: io.File,
   routes: Routes,
   layout: Layout,
   regions: Regions,
-) -> Distribution {
+) -> Part {
   load_count = regions.counts.size
   page_bytes = least_page_bytes.round_up(regions.bin_bytes)
   overlay = Overlay(regions.starts[load_count], page_bytes, transcript.size)
   format = routes.format
-  var dealt = Distribution { format, overlay, ends: copy regions.starts[..load_count] }
+  var dealt = Part { overlay, ends: copy regions.starts[..load_count] }
   var bins = Bins(load_count + 1, regions.bin_bytes)
-  var at = places.before_first_volume, lines = List<u64>()
+  var at = transcript.start, lines = List<u64>()
   transcript.replay(file, passage => {
     if passage.begins_volume() { at = at.after(:volume) }
     lines.clear()
@@ -77,18 +101,11 @@ pub simd fn Distribution.of(
     )
   })
 
-  for load in 0..load_count {
-    dealt.store(file, load, bins.held(load))
-    size = dealt.ends[load] - regions.starts[load]
-    if size != regions.counts[load] * format.record_bytes {
-      panic("a load didn't get its counted size")
-    }
-  }
-
+  for load in 0..load_count { dealt.store(file, load, bins.held(load)) }
   dealt
 }
 
-fn Distribution.store(edit self, file: io.File, load: Size, records: [u8]) {
+fn Part.store(edit self, file: io.File, load: Size, records: [u8]) {
   hint.no_inline()
   if load == @ends.size { return }  // These are the words that are left out.
   @overlay.write_at(file, @ends[load], records)
@@ -98,21 +115,27 @@ fn Distribution.store(edit self, file: io.File, load: Size, records: [u8]) {
 // Visits a load's occurrences in reading order, each with the number of its list within the load.
 pub inline fn Distribution.each_occurrence<E>(
   self,
-  file: io.File,
-  regions: Regions,
   load: Size,
   edit buffer: List<u8>,
   visit: fn(Size, Place) fails E,
 ) {
   format = @format
-  @overlay.each_piece(file, regions.starts[load], @ends[load], edit buffer, piece => {
-    var at: Size = 0
-    while at < piece.size - scratch.load_bytes {
-      (list, place) = format.unpack(piece.load_le64(at))
-      visit(list, place)
-      at += format.record_bytes
-    }
-  })
+  for index, part in @parts {
+    part.overlay.each_piece(
+      @files[index],
+      @regions.starts[load],
+      part.ends[load],
+      edit buffer,
+      piece => {
+        var at: Size = 0
+        while at < piece.size - scratch.load_bytes {
+          (list, place) = format.unpack(piece.load_le64(at))
+          visit(list, place)
+          at += format.record_bytes
+        }
+      },
+    )
+  }
 }
 
 // A bin collects one load's records before `end` of the buffer, until they're worth a write.

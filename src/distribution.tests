@@ -23,24 +23,24 @@ test "each load gets its own occurrences, in reading order" (
     line: 65_535,
   }) else panic("it fits")
 
-  file = file_changes.create_unnamed(".")
-  var transcript = Transcript()
+  files: List<io.File> = [file_changes.create_unnamed(".")]
+  var transcript = Transcript(places.before_volume(0))
   var expected = List.filled(3, List<Reference>())
   for index, form in forms {
-    transcript.add(file, index == 0, Breaks { count: 1 }, 1, headwords.size, _ => (form, 0))
+    transcript.add(files[0], index == 0, Breaks { count: 1 }, 1, headwords.size, _ => (form, 0))
     if headwords[form] is some(headword) {
       expected[headword].push(Reference { volume: 1, page: 1, line: index + 1 })
     }
   }
 
-  transcript.flush(file)
+  transcript.flush(files[0])
   (loads, _, format) = routing.divide(expected.map(list => Size(list.size)), slots, layout)
   regions = Regions.of(loads.map(load => load.size), format, slots * format.record_bytes)
-  dealt = Distribution.of(transcript, file, Routes.of(headwords, loads, format), layout, regions)
+  dealt = Distribution.of([transcript], files, Routes.of(headwords, loads, format), layout, regions)
 
   var found = List.filled(3, List<Reference>()), buffer = List<u8>()
   for index, load in loads {
-    dealt.each_occurrence(file, regions, index, edit buffer, (list, place) => {
+    dealt.each_occurrence(index, edit buffer, (list, place) => {
       found[load.first + list].push(layout.unpack(place))
     })
   }

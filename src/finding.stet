@@ -1,7 +1,7 @@
 // Finds the form of each word in a window. Most words are common ones, which a small cache answers
 // with no branch. Only the rest are looked up in the lexicon.
 import arrays
-import ./lexicon { Form, Lexicon, Query }
+import ./lexicon { Form, Known, Query }
 import ./words { Window }
 
 // A word and its place in the window.
@@ -32,14 +32,14 @@ pub fn Finder.new() -> Finder { Finder {} }
 
 // Returns the window's words in order. Nearly all of those that are left out are dropped, and the
 // rest have the form `left_out`.
-pub fn Finder.find(edit self, window: Window, edit lexicon: Lexicon) -> edit [Found] {
+pub fn Finder.find(edit self, window: Window) -> edit [Found] {
   (found_count, missed_count) = @try_cache(window)
   @queries.clear()
   for index in @missed[..missed_count] {
     @queries.push(Query.of(window.text, @found[index].start, @found[index].end))
   }
 
-  if not lexicon.find(window.text, edit @queries) { lexicon.add(window.text, edit @queries) }
+  if not Known.find(window.text, edit @queries) { Known.add(window.text, edit @queries) }
   for i, query in @queries {
     form = query.form else panic("the lexicon answers every query")
     @found[@missed[i]].form = form

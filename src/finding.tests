@@ -1,3 +1,5 @@
+with Known = lexicon.Lexicon(["the"])
+
 // These lie on both sides of the sizes at which a word fills half of its slot, and all of it.
 table Sample     | text: Str {
   the            | "The"
@@ -14,13 +16,13 @@ table Sample     | text: Str {
 
 // Finds the words of each text in turn, with "the" left out, and compares with the lexicon alone.
 fn expect_same_as_the_lexicon(texts: [Text]) {
-  var finder = Box.of(Finder()), window = Window(), known = Lexicon(["the"])
+  var finder = Box.of(Finder()), window = Window()
   for text in texts {
     _ = window.scan(text, true)
-    found = finder.value.find(window, edit known).filter(word => word.form != lexicon.left_out)
+    found = finder.value.find(window).filter(word => word.form != lexicon.left_out)
     expected: List<Text> =
       text.lower_ascii().words().map(word => copy word).filter(word => word != "the")
-    expect found.map(word => word.form) == expected.map(word => known.add_word(word))
+    expect found.map(word => word.form) == expected.map(word => Known.add_word(word))
     expect found.map(word => window.text[word.start..word.end].utf8_lossy()) == expected
   }
 }

@@ -77,6 +77,9 @@ fn Forms.push(edit self, word: [u8], key: Key) {
   @keys.put_le64(key.high)
 }
 
+// All the cores share one lexicon. They only hold one another up to add a word that's new.
+pub locked port Known = Lexicon { count, find, add, add_word, finish }
+
 // A hash table with linear probing, which is never more than half full.
 pub type Lexicon {
   forms: Forms = Forms {},
@@ -95,8 +98,11 @@ pub fn Lexicon.new(leaving_out: [Text]) -> Lexicon {
 
 pub fn Lexicon.count(self) -> Size { @forms.count() }
 
-// Frees the hash table, and keeps the forms.
-pub fn Lexicon.finish(take self) -> Forms { take @forms }
+// Empties the lexicon, and returns the forms that it had.
+pub fn Lexicon.finish(edit self) -> Forms {
+  @buckets = List.filled(16, empty)
+  replace(edit @forms, Forms {})
+}
 
 // A long form's index isn't part of its hash.
 inline fn first_bucket(key: Key, bucket_count: Size) -> Int {

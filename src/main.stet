@@ -1,5 +1,6 @@
 // The command line, its messages and its exit codes.
 import cli
+import cores
 import file_changes
 import io
 import settings
@@ -8,6 +9,7 @@ import system
 import ./concordance { Concordance }
 import ./counting
 import ./editorial { BadLine, Editorial }
+import ./sharing { Share }
 
 // Lists every word of an edition, with the volume, page and line of each occurrence. Each VOLUME is
 // a UTF-8 text, in which a form feed ends a page.
@@ -78,15 +80,17 @@ fn read_editorial(options: Options) -> Editorial {
   decisions
 }
 
-fn count(volumes: [cli.File], decisions: Editorial, scratch_file: io.File) -> counting.Census {
-  var counter = counting.Counter(decisions.excluded_spellings(), scratch_file)
+// Volumes that aren't all ordinary files are read in turn, since two may be the same pipe.
+fn share_out(volumes: [Path], core_count: Size) -> List<Share> {
+  var sizes = List<Size>()
   for volume in volumes {
-    counter.add_volume(io.reader(volume.path())) catch counting.NotUtf8 { at } {
-      fail BadInput { message: "{volume}: page {at.page}, line {at.line}: the text isn't UTF-8" }
-    }
+    stat = io.stat(volume) catch _ { none }  // Reading it will report the failure, in its turn.
+    some(io.Stat { kind: :file, size, .. }) =
+      stat else return [Share { first: 0, end: volumes.size }]
+    sizes.push(Size(size))
   }
 
-  counter.finish()
+  sharing.divide(sizes, core_count)
 }
 
 fn build(options: Options) {
@@ -97,9 +101,21 @@ fn build(options: Options) {
 
   // The output is opened first, so that a mistake in its name doesn't waste a long run.
   io.save_or_print(out, write => {
-    file = file_changes.create_unnamed(scratch)
-    census = count(options.volumes, decisions, file)
-    Concordance.prepare(census, decisions, options.memory.bytes, file).write(write)
+    volumes = options.volumes.map(volume => volume.path())
+    core_count = sharing.core_count(options.memory.bytes, cores.count())
+    shares = share_out(volumes, core_count)
+    files = shares.map(_ => file_changes.create_unnamed(scratch))
+    census = counting.count(
+      volumes,
+      shares,
+      files,
+      decisions.excluded_spellings(),
+    ) catch counting.NotUtf8 { at } {
+      volume = options.volumes[at.volume - 1]
+      fail BadInput { message: "{volume}: page {at.page}, line {at.line}: the text isn't UTF-8" }
+    }
+
+    Concordance.prepare(census, decisions, options.memory.bytes / core_count, files).write(write)
   })
 }
 

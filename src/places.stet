@@ -55,8 +55,17 @@ pub inline fn low_bits(number: u64, count: Bit) -> u64 { number & ((u64(1) << co
 
 pub type Break = line | page | volume
 
-// Reading begins here, with a break that starts the first volume.
-pub const before_first_volume = Reference { volume: 0, page: 0, line: 0 }
+// Reading begins here, with a break that starts the volume at this index.
+pub fn before_volume(index: Size) -> Reference { Reference { volume: index, page: 0, line: 0 } }
+
+// Returns the larger of each field.
+pub inline fn Reference.widened_to(self, other: Reference) -> Reference {
+  Reference {
+    volume: max(@volume, other.volume),
+    page: max(@page, other.page),
+    line: max(@line, other.line),
+  }
+}
 
 pub inline fn Reference.after(self, break_kind: Break) -> Reference {
   match break_kind {

@@ -1,10 +1,10 @@
-// The edition in a scratch file, as a passage for each window of its text.
+// A share of the edition in a scratch file, as a passage for each window of its text.
 //
 // The second pass reads this and not the volumes. So no word is scanned or looked up twice, a
 // volume can be a pipe, and the passes can't disagree because a volume changed between them.
 import io
 import ./lexicon { Form }
-import ./places { Breaks }
+import ./places { Breaks, Reference }
 import ./scratch
 
 // A passage has a header, two bytes for each page end, and then a code for each word. A code is the
@@ -45,9 +45,14 @@ fn Header.end(self) -> Size {
 }
 
 // The bytes `..pending` of the buffer are waiting to be written.
-pub type Transcript { pub readonly size: Size = 0, buffer: List<u8> = [], pending: Size = 0 }
+pub type Transcript {
+  pub readonly start: Reference,
+  pub readonly size: Size = 0,
+  buffer: List<u8> = [],
+  pending: Size = 0,
+}
 
-pub fn Transcript.new() -> Transcript { Transcript {} }
+pub fn Transcript.new(start: Reference) -> Transcript { Transcript { start } }
 
 // Adds a passage. `word_at` gives each word's form, which is below `form_count`, and the number of
 // breaks before it.

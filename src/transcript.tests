@@ -6,7 +6,7 @@ with Fs, Disk, FileInfo, FileControl = FakeDisk.new()
 // A code needs more than 32 bits if there are many forms and many breaks.
 test "passages read back as they were added" (passages: List<(Bool, u16, List<(Form, u16)>)>) {
   file = file_changes.create_unnamed(".")
-  var transcript = Transcript()
+  var transcript = Transcript(places.before_volume(0))
   expected = passages.map(
     ((begins_volume, count, words)) => (
       begins_volume,

@@ -14,7 +14,11 @@ pub data Vocabulary {
   headword_of: List<Headword?>,  // by form, and none if the form is left out
 }
 
-pub fn Vocabulary.of(take forms: Forms, take tally: Tally, editorial: Editorial) -> Vocabulary {
+pub fn Vocabulary.of(
+  take forms: Forms,
+  take tallies: List<Tally>,
+  editorial: Editorial,
+) -> Vocabulary {
   form_count = forms.count()
   (keys, order) = sorted_forms(forms, editorial)
 
@@ -28,7 +32,7 @@ pub fn Vocabulary.of(take forms: Forms, take tally: Tally, editorial: Editorial)
     }
 
     headword = totals.size - 1
-    totals[headword] = totals[headword].plus(tally.total(form))
+    for share in tallies { totals[headword] = totals[headword].plus(share.total(form)) }
     headword_of[form] = Headword(headword)
   }
 

@@ -6,7 +6,7 @@ fn vocabulary_of(text: Str, editorial: Editorial) -> Vocabulary {
     counted.add(form, tally.one_of_size(6))
   }
 
-  Vocabulary.of(known.finish(), counted, editorial)
+  Vocabulary.of(known.finish(), [counted], editorial)
 }
 
 fn Vocabulary.counts(self) -> List<Size> { @totals.map(total => total.count) }
