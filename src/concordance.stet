@@ -22,6 +22,7 @@ pub type Concordance {
   layout: Layout,
   limits: Limits,
   loads: List<Load>,
+  starts: List<Size>,
   distribution: Distribution,
 }
 
@@ -39,10 +40,12 @@ pub fn Concordance.prepare(
   sizes = List.filled_by(totals.size, index => extent_of(headwords.at(index), totals[index]).size())
   (loads, limits, format) = routing.divide(sizes, memory, layout)
   counts = loads.map(load => Size(totals[load.first..load.end].sum(total => total.count)))
+  var starts: List<Size> = [0]
+  for index, load in loads { starts.push(starts[index] + load.size) }
   regions = Regions.of(counts, format, memory)
   dealt =
     Distribution.of(transcripts, files, Routes.of(headword_of, loads, format), layout, regions)
-  Concordance { headwords, totals, layout, limits, loads, distribution: dealt }
+  Concordance { headwords, totals, layout, limits, loads, starts, distribution: dealt }
 }
 
 fn extent_of(headword: [u8], total: Total) -> Extent {
@@ -52,15 +55,40 @@ fn extent_of(headword: [u8], total: Total) -> Extent {
 // A streamed list passes through the memory in pieces of this extent.
 const streamed_piece = Extent { heading: 6, list: 4 * scratch.piece_bytes }
 
-pub fn Concordance.write(self, write: fn([u8]) fails io.Error) {
-  var memory = Lists(max(slots_needed(@loads, @limits), streamed_piece.size()))
-  for index, load in @loads {
-    if load.is_streamed(@limits) {
-      @stream_load(index, edit memory, write)
-    } else {
-      @fill_load(index, edit memory, write)
-    }
+pub fn Concordance.load_count(self) -> Size { @loads.size }
+
+// Returns the offset of a load's text in the concordance, or after the last load, its whole size.
+pub fn Concordance.start_of(self, load: Size) -> Size { @starts[load] }
+
+// What a core needs to write any of the loads.
+pub type Memory { lists: Lists, records: List<u8> = [] }
+
+pub fn Concordance.new_memory(self) -> Memory {
+  Memory { lists: Lists(max(slots_needed(@loads, @limits), streamed_piece.size())) }
+}
+
+pub fn Concordance.write_load(
+  self,
+  index: Size,
+  edit memory: Memory,
+  write: fn([u8]) fails io.Error,
+) {
+  if @loads[index].is_streamed(@limits) {
+    @stream_load(index, edit memory.lists, edit memory.records, write)
+  } else {
+    @fill_load(index, edit memory.lists, edit memory.records, write)
   }
+}
+
+// Writes all the loads in order, on one core.
+pub fn Concordance.write(self, write: fn([u8]) fails io.Error) {
+  var memory = @new_memory()
+  for index in 0..@loads.size { @write_load(index, edit memory, write) }
+}
+
+// Frees one core's part of the scratch space. No load can be written after that.
+pub fn Concordance.free_scratch(self, core: Size, core_count: Size) {
+  for share in core..@distribution.files.size by core_count { @distribution.files[share].resize(0) }
 }
 
 fn slots_needed(loads: [Load], limits: Limits) -> Size {
@@ -80,6 +108,7 @@ simd fn Concordance.stream_load(
   self,
   index: Size,
   edit memory: Lists,
+  edit buffer: List<u8>,
   write: fn([u8]) fails io.Error,
 ) {
   headword = @loads[index].first
@@ -89,7 +118,6 @@ simd fn Concordance.stream_load(
 
   memory.lay_out([streamed_piece])
   layout = @layout
-  var buffer = List<u8>()
   @distribution.each_occurrence(index, edit buffer, (_, place) => {
     listing.put_reference(edit memory, 0, layout.unpack(place))
     if memory.held(0).size > streamed_piece.list - listing.longest_reference {
@@ -106,6 +134,7 @@ simd fn Concordance.fill_load(
   self,
   index: Size,
   edit memory: Lists,
+  edit buffer: List<u8>,
   write: fn([u8]) fails io.Error,
 ) {
   Load { first, end, .. } = @loads[index]
@@ -116,7 +145,6 @@ simd fn Concordance.fill_load(
     )
   )
   layout = @layout
-  var buffer = List<u8>()
   @distribution.each_occurrence(index, edit buffer, (list, place) => {
     listing.put_reference(edit memory, list, layout.unpack(place))
   })

@@ -39,7 +39,12 @@ fn bin_slots(slots: Size, load_count: Size) -> Size {
   (slots / max(load_count, 1)).clamp(1, scratch.piece_bytes / 8)
 }
 
-pub type Distribution { files: List<io.File>, format: Format, regions: Regions, parts: List<Part> }
+pub type Distribution {
+  pub readonly files: List<io.File>,
+  format: Format,
+  regions: Regions,
+  parts: List<Part>,
+}
 
 // Overwrites each transcript, which is in the file at its index.
 pub fn Distribution.of(

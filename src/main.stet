@@ -6,9 +6,11 @@ import io
 import settings
 import sockets
 import system
+import unix
 import ./concordance { Concordance }
 import ./counting
 import ./editorial { BadLine, Editorial }
+import ./output
 import ./sharing { Share }
 
 // Lists every word of an edition, with the volume, page and line of each occurrence. Each VOLUME is
@@ -93,30 +95,26 @@ fn share_out(volumes: [Path], core_count: Size) -> List<Share> {
   sharing.divide(sizes, core_count)
 }
 
+fn prepare(options: Options, decisions: Editorial, core_count: Size) -> Concordance {
+  volumes = options.volumes.map(volume => volume.path())
+  shares = share_out(volumes, core_count)
+  scratch = options.scratch?.path() else io.temp_folder()
+  files = shares.map(_ => file_changes.create_unnamed(scratch))
+  leaving_out = decisions.excluded_spellings()
+  census = counting.count(volumes, shares, files, leaving_out) catch counting.NotUtf8 { at } {
+    volume = options.volumes[at.volume - 1]
+    fail BadInput { message: "{volume}: page {at.page}, line {at.line}: the text isn't UTF-8" }
+  }
+
+  Concordance.prepare(census, decisions, options.memory.bytes / core_count, files)
+}
+
 fn build(options: Options) {
   out = options.out?.path()
   if out is some(path) and is_an_input(path, options) { fail OutputIsInput {} }
   decisions = read_editorial(options)
-  scratch = options.scratch?.path() else io.temp_folder()
-
-  // The output is opened first, so that a mistake in its name doesn't waste a long run.
-  io.save_or_print(out, write => {
-    volumes = options.volumes.map(volume => volume.path())
-    core_count = sharing.core_count(options.memory.bytes, cores.count())
-    shares = share_out(volumes, core_count)
-    files = shares.map(_ => file_changes.create_unnamed(scratch))
-    census = counting.count(
-      volumes,
-      shares,
-      files,
-      decisions.excluded_spellings(),
-    ) catch counting.NotUtf8 { at } {
-      volume = options.volumes[at.volume - 1]
-      fail BadInput { message: "{volume}: page {at.page}, line {at.line}: the text isn't UTF-8" }
-    }
-
-    Concordance.prepare(census, decisions, options.memory.bytes / core_count, files).write(write)
-  })
+  core_count = sharing.core_count(options.memory.bytes, cores.count())
+  output.save_or_print(out, core_count, () => prepare(options, decisions, core_count))
 }
 
 fn run(options: Options) -> u8 {
@@ -126,6 +124,8 @@ fn run(options: Options) -> u8 {
       concordance.ReferencesTooLarge(_) =>
         io.report(1, "concord: the largest volume, page and line numbers need more than 63 bits")
       OutputIsInput(_) => cli.report(cli.invalid("concord", "--out is one of the inputs"))
+      // A reader that goes away, as `| head` does, ends the tool quietly.
+      io.Error { reason: :closed, .. } if options.out is none => unix.SignalKind.pipe.exit_code()
       io.Error(error) => io.report(3, "concord: {error}")
     }
   }

@@ -73,9 +73,14 @@ def check_against_plain_concordance():
     write("stop", " ".join(excluded))
     write("expected", plain_concordance(volumes, headwords, excluded))
 
-    for memory in ["1K", "100K", "1M", "1G"]:
+    # From 4M on, the work is shared among several cores.
+    for memory in ["1K", "100K", "1M", "4M", "8M", "1G"]:
         subprocess.run([PROGRAM, *names, "-s", "table", "-x", "stop", "-m", memory, "-o", "out"], check=True)
         assert filecmp.cmp("expected", "out", shallow=False), f"the concordance differs with -m {memory}"
+
+    with open("out", "wb") as out:
+        subprocess.run([PROGRAM, *names, "-s", "table", "-x", "stop"], stdout=out, check=True)
+    assert filecmp.cmp("expected", "out", shallow=False), "the concordance differs when it's printed"
 
 
 def check_memory():

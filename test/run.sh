@@ -40,6 +40,25 @@ if [ -w /dev/full ] && "$PROGRAM" in > /dev/full 2> err; then
   exit 1
 fi
 
+# --out may be a link, which stays one, or a pipe. A file that's replaced keeps its mode.
+echo old > target
+chmod 640 target
+ln -s target link
+for name in target link; do
+  expect_exit 0 "$PROGRAM" in -o $name
+  diff expected target
+  [ -L link ] && [ "$(ls -l target | cut -c1-10)" = "-rw-r-----" ] || { ls -l; exit 1; }
+  echo old > target
+done
+
+cat pipe > piped &
+expect_exit 0 "$PROGRAM" in -o pipe
+wait $!
+diff expected piped
+
+expect_exit 3 "$PROGRAM" in -o free/
+expect_exit 3 "$PROGRAM" in -o missing/saved
+
 # A run that's stopped leaves the old output, and no temporary or scratch files.
 mkdir work
 echo old > work/saved

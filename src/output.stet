@@ -1,0 +1,116 @@
+// Fills the loads on several cores, and writes them out.
+import cores
+import io
+import tasks
+import ./concordance { Concordance }
+import ./draft { Draft }
+
+// The output is opened before `prepare` is called, so that a mistake in its name doesn't waste a
+// long run.
+pub fn save_or_print<E>(
+  out: Path?,
+  core_count: Size,
+  prepare: fn() -> Concordance fails E | io.Error,
+) {
+  path = out else return print(prepare(), core_count)
+  if Draft.open(path) is some(draft) {
+    return draft.save(hidden => save(prepare(), hidden, core_count))
+  }
+
+  io.save_or_print(path, write => prepare().write(write))
+}
+
+locked port Progress = Loads { begin_next, finish, finished }
+
+type Loads { count: Size, begun: Size = 0, finished_count: Size = 0 }
+
+const load_finished = tasks.Notify.new()
+
+fn Loads.begin_next(edit self) -> Size? {
+  if @begun == @count { return none }
+  @begun += 1
+  @begun - 1
+}
+
+fn Loads.finish(edit self) {
+  @finished_count += 1
+  load_finished.wake_all()
+}
+
+fn Loads.finished(self) -> Size { @finished_count }
+
+// Returns false if the run is canceled first.
+fn wait_for_loads(count: Size) -> Bool {
+  load_finished.wait_until(forever, () => Progress.finished() >= count)
+}
+
+// Takes loads that no other core has, until there are none left. `write` gets each piece of a
+// load's text, with the load's index and the piece's offset in the concordance.
+fn write_loads(concordance: Concordance, write: fn(Size, Size, [u8]) fails io.Error) {
+  var memory = concordance.new_memory()
+  while Progress.begin_next() is some(load) {
+    var at = concordance.start_of(load)
+    concordance.write_load(load, edit memory, text => {
+      write(load, at, text)
+      at += text.size
+    })
+
+    if at != concordance.start_of(load + 1) { panic("a load's text isn't of its counted size") }
+    Progress.finish()
+  }
+}
+
+// A stream is written in order, so a core fills its load and then waits for its turn.
+fn print(concordance: Concordance, core_count: Size) {
+  with Progress = Loads { count: concordance.load_count() } {
+    cores.each(min(core_count, concordance.load_count()), _ => {
+      write_loads(concordance, (load, _, text) => {
+        if not wait_for_loads(load) { fail io.Error { path: "standard output", reason: :canceled } }
+        io.write_stdout(text)
+      })
+    })
+  }
+}
+
+// The counts fix where each load goes in a file, so no core waits for another. One more thread
+// syncs what has been written, so the disk works all along, and little is left for the last sync.
+// It waits for about `sync_bytes` more to be written each time.
+fn save(concordance: Concordance, file: io.File, core_count: Size, sync_bytes: Size = 8 << 20) {
+  load_count = concordance.load_count()
+  size = concordance.start_of(load_count)
+  writers = min(core_count, load_count)
+  is_large = size > 2 * sync_bytes
+  if is_large { reserve(file, size) }
+  with Progress = Loads { count: load_count } {
+    cores.each(writers + Int(is_large), core => {
+      if core == writers { return sync_behind(concordance, file, sync_bytes) }
+      write_loads(concordance, (_, at, text) => {
+        if not tasks.yield_now() { fail file.error(:canceled) }
+        file.write_at(at, text)
+      })
+
+      // Freeing a large scratch file takes a while, so the cores do that during the last sync.
+      if wait_for_loads(load_count) { concordance.free_scratch(core, writers) }
+    })
+  }
+}
+
+// Writes are quicker once their space has been allocated.
+fn reserve(file: io.File, size: Size) {
+  if Disk.reserve(file.handle, 0, size) is :failed(reason) and reason is not :unsupported {
+    fail file.error(reason)
+  }
+}
+
+fn sync_behind(concordance: Concordance, file: io.File, sync_bytes: Size) {
+  var synced: Size = 0
+  for count in 1..=concordance.load_count() {
+    if count < concordance.load_count() and concordance.start_of(count) < synced + sync_bytes {
+      continue
+    }
+
+    if not wait_for_loads(count) { fail file.error(:canceled) }
+    synced = concordance.start_of(Progress.finished())
+    if Disk.sync(file.handle, false) is :failed(reason) { fail file.error(reason) }
+  }
+}
