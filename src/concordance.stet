@@ -119,7 +119,7 @@ simd fn Concordance.stream_load(
   memory.lay_out([streamed_piece])
   layout = @layout
   @distribution.each_occurrence(index, edit buffer, (_, place) => {
-    listing.put_reference(edit memory, 0, layout.unpack(place))
+    listing.put_reference(edit memory, 0, layout, place)
     if memory.held(0).size > streamed_piece.list - listing.longest_reference {
       write(memory.held(0))
       memory.lay_out([streamed_piece])
@@ -146,7 +146,7 @@ simd fn Concordance.fill_load(
   )
   layout = @layout
   @distribution.each_occurrence(index, edit buffer, (list, place) => {
-    listing.put_reference(edit memory, list, layout.unpack(place))
+    listing.put_reference(edit memory, list, layout, place)
   })
 
   write(memory.finish((list, edit heading) => {

@@ -99,8 +99,8 @@ fn Counter.add_long_word(edit self, edit reader: io.Reader) {
     if words.first_word_size(reader.buffered(), is_last) is some(size) {
       form = Known.add_word(reader.buffered()[..size].lower_ascii())
       @tally.make_room(Int(form) + 1)
-      @tally.add(form, tally.one_of_size(listing.reference_size(@at)))
-      @transcript.add(@file, false, Breaks {}, 1, Int(form) + 1, _ => (form, 0))
+      @tally.add_all([form], [0], [tally.one_of_size(listing.reference_size(@at))])
+      @transcript.add(@file, false, Breaks {}, [form], [0], Int(form) + 1)
       reader.skip(size)
       return
     }
@@ -109,23 +109,19 @@ fn Counter.add_long_word(edit self, edit reader: io.Reader) {
   }
 }
 
-simd fn Counter.add_piece(edit self, piece: [u8], is_last: Bool) -> Size {
+fn Counter.add_piece(edit self, piece: [u8], is_last: Bool) -> Size {
   covered = @window.value.scan(piece, is_last) catch words.NotUtf8 { offset } {
     fail NotUtf8 { at: reference_after(piece[..offset], @at) }
   }
 
   @pass_lines()
-  window = @window.value
-  found = @finder.value.find(window)
-  form_count = Known.count()
+  @finder.value.find(@window.value)
+  forms = @finder.value.found_forms()
+  lines = @finder.value.found_lines()
+  form_count = @finder.value.form_count
   @tally.make_room(form_count)
-  @transcript.add(@file, @begins_volume, window.breaks, found.size, form_count, i => {
-    if i + 16 < found.size { @tally.prefetch(found[i + 16].form) }
-    line = window.breaks_before(found[i].start)
-    @tally.add(found[i].form, @line_totals[line])
-    (found[i].form, line)
-  })
-
+  @tally.add_all(forms, lines, @line_totals)
+  @transcript.add(@file, @begins_volume, @window.value.breaks, forms, lines, form_count)
   @begins_volume = false
   covered
 }

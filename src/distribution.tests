@@ -27,7 +27,7 @@ test "each load gets its own occurrences, in reading order" (
   var transcript = Transcript(places.before_volume(0))
   var expected = List.filled(3, List<Reference>())
   for index, form in forms {
-    transcript.add(files[0], index == 0, Breaks { count: 1 }, 1, headwords.size, _ => (form, 0))
+    transcript.add(files[0], index == 0, Breaks { count: 1 }, [form], [0], headwords.size)
     if headwords[form] is some(headword) {
       expected[headword].push(Reference { volume: 1, page: 1, line: index + 1 })
     }

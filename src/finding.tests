@@ -19,11 +19,18 @@ fn expect_same_as_the_lexicon(texts: [Text]) {
   var finder = Box.of(Finder()), window = Window()
   for text in texts {
     _ = window.scan(text, true)
-    found = finder.value.find(window).filter(word => word.form != lexicon.left_out)
-    expected: List<Text> =
-      text.lower_ascii().words().map(word => copy word).filter(word => word != "the")
-    expect found.map(word => word.form) == expected.map(word => Known.add_word(word))
-    expect found.map(word => window.text[word.start..word.end].utf8_lossy()) == expected
+    finder.value.find(window)
+    found = List.filled_by(
+      finder.value.count,
+      i => (finder.value.forms[i], u16(finder.value.kept[i] >> 32)),
+    )
+    var expected = List<(Form, u16)>(), start = 0
+    for word in text.lower_ascii().split(' ') {
+      if word is not "" | "the" { expected.push((Known.add_word(word), u16(start))) }
+      start += word.size + 1
+    }
+
+    expect found.filter(word => word.0 != lexicon.left_out) == expected
   }
 }
 

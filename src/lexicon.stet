@@ -78,16 +78,17 @@ fn Forms.push(edit self, word: [u8], key: Key) {
 }
 
 // All the cores share one lexicon. They only hold one another up to add a word that's new.
-pub locked port Known = Lexicon { count, find, add, add_word, finish }
+pub locked port Known = Lexicon { find, add, add_word, finish }
 
-// A hash table with linear probing, which is never more than half full.
+// A hash table with linear probing, which is never more than three quarters full. A bucket has a
+// form, and in the bits above that some of its hash, so that few keys are read in vain.
 pub type Lexicon {
   forms: Forms = Forms {},
-  buckets: List<Form> = List.filled(16, empty),
+  buckets: List<u32> = List.filled(16, empty),
   first_included: Size = 1,  // the forms before this one are reported as `left_out`
 }
 
-const empty: Form = 0
+const empty: u32 = 0
 
 pub fn Lexicon.new(leaving_out: [Text]) -> Lexicon {
   var lexicon = Lexicon {}
@@ -96,8 +97,6 @@ pub fn Lexicon.new(leaving_out: [Text]) -> Lexicon {
   lexicon
 }
 
-pub fn Lexicon.count(self) -> Size { @forms.count() }
-
 // Empties the lexicon, and returns the forms that it had.
 pub fn Lexicon.finish(edit self) -> Forms {
   @buckets = List.filled(16, empty)
@@ -105,9 +104,25 @@ pub fn Lexicon.finish(edit self) -> Forms {
 }
 
 // A long form's index isn't part of its hash.
-inline fn first_bucket(key: Key, bucket_count: Size) -> Int {
+inline fn hash_of(key: Key) -> u64 {
   mixed = (if key.low & 0xff == 0 { 0 } else { key.low }) ^ (key.high *% 0xc2b2_ae3d_27d4_eb4f)
-  Int(((mixed ^ (mixed >> 29)) *% 0x9e37_79b9_7f4a_7c15).mul_high(u64(bucket_count)))
+  (mixed ^ (mixed >> 29)) *% 0x9e37_79b9_7f4a_7c15
+}
+
+inline fn Lexicon.form_bits(self) -> u32 { u32(min(@buckets.size - 1, Int(u32.max_value()))) }
+inline fn Lexicon.first_bucket(self, hash: u64) -> Int { Int(hash.mul_high(u64(@buckets.size))) }
+inline fn Lexicon.tag(self, hash: u64) -> u32 { u32.wrap(hash) & ~@form_bits() }
+inline fn Lexicon.form_in(self, bucket: Int) -> Form { @buckets[bucket] & @form_bits() }
+inline fn Lexicon.after(self, bucket: Int) -> Int { (bucket + 1) & (@buckets.size - 1) }
+
+// Returns the first bucket from `first` on that has this hash's tag, or is empty.
+inline fn Lexicon.candidate(self, first: Int, hash: u64) -> Int {
+  var bucket = first
+  while (@buckets[bucket] & ~@form_bits() != @tag(hash)) & (@buckets[bucket] != empty) {
+    bucket = @after(bucket)
+  }
+
+  bucket
 }
 
 const batch_size = 128
@@ -117,17 +132,21 @@ const batch_size = 128
 // A rare word misses the processor's cache twice, for its bucket and for its key. So each of those
 // is prefetched for a whole batch of words before any is needed, and the waits overlap.
 pub simd fn Lexicon.find(self, text: [u8], edit queries: [Query]) -> Bool {
-  var buckets = [0; batch_size], found_all = true
+  var hashes = [u64(0); batch_size], buckets = [0; batch_size], found_all = true
   for first in 0..queries.size by batch_size {
     edit batch = queries[first..min(first + batch_size, queries.size)]
     for i in 0..batch.size {
-      buckets[i] = first_bucket(batch[i].key, @buckets.size)
-      @buckets.prefetch(buckets[i])
+      hashes[i] = hash_of(batch[i].key)
+      @buckets.prefetch(@first_bucket(hashes[i]))
     }
 
-    for i in 0..batch.size { @forms.keys.prefetch(key_bytes * Int(@buckets[buckets[i]])) }
     for i in 0..batch.size {
-      form = @buckets[@probe(buckets[i], text, batch[i])]
+      buckets[i] = @candidate(@first_bucket(hashes[i]), hashes[i])
+      @forms.keys.prefetch(key_bytes * Int(@form_in(buckets[i])))
+    }
+
+    for i in 0..batch.size {
+      form = @form_in(@probe(buckets[i], hashes[i], text, batch[i]))
       if form == empty { found_all = false } else { batch[i].form = @reported(form) }
     }
   }
@@ -152,22 +171,23 @@ inline fn Lexicon.reported(self, form: Form) -> Form {
 }
 
 // Returns the bucket that has the word, or else the empty one where it belongs.
-inline fn Lexicon.probe(self, first: Int, text: [u8], query: Query) -> Int {
-  var bucket = first
-  while @buckets[bucket] != empty and not @forms.matches(@buckets[bucket], text, query) {
-    bucket = (bucket + 1) & (@buckets.size - 1)
+inline fn Lexicon.probe(self, first_candidate: Int, hash: u64, text: [u8], query: Query) -> Int {
+  var bucket = first_candidate
+  while @buckets[bucket] != empty and not @forms.matches(@form_in(bucket), text, query) {
+    bucket = @candidate(@after(bucket), hash)
   }
 
   bucket
 }
 
 fn Lexicon.find_or_insert(edit self, text: [u8], query: Query) -> Form {
-  bucket = @probe(first_bucket(query.key, @buckets.size), text, query)
-  if @buckets[bucket] != empty { return @buckets[bucket] }
+  hash = hash_of(query.key)
+  bucket = @probe(@candidate(@first_bucket(hash), hash), hash, text, query)
+  if @buckets[bucket] != empty { return @form_in(bucket) }
   form = Form(@forms.count())
   @forms.push(text[query.start..query.end], query.key)
-  @buckets[bucket] = form
-  if @forms.count() * 2 > @buckets.size { @grow() }
+  @buckets[bucket] = @tag(hash) | form
+  if @forms.count() * 4 > @buckets.size * 3 { @grow() }
   form
 }
 
@@ -176,8 +196,9 @@ fn Lexicon.grow(edit self) {
   @buckets = []  // The old buckets are freed before the new ones are made.
   @buckets = List.filled(size, empty)
   for form in 1..@forms.count() {
-    var bucket = first_bucket(@forms.key(Form(form)), size)
-    while @buckets[bucket] != empty { bucket = (bucket + 1) & (size - 1) }
-    @buckets[bucket] = Form(form)
+    hash = hash_of(@forms.key(Form(form)))
+    var bucket = @first_bucket(hash)
+    while @buckets[bucket] != empty { bucket = @after(bucket) }
+    @buckets[bucket] = @tag(hash) | Form(form)
   }
 }

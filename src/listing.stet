@@ -1,7 +1,8 @@
 // The concordance's text, which has a line such as "love (2): 1.4.17 3.120.2" for each headword.
 import arrays
+import hint
 import ./lists { Lists, Snippet }
-import ./places { Reference }
+import ./places { Layout, Place, Reference }
 
 pub const longest_reference = 3 * " {1 << 56}".size
 
@@ -28,15 +29,21 @@ const after_space: [Snippet; group_limit] = arrays.filled_by(number => Snippet("
 const after_dot: [Snippet; group_limit] = arrays.filled_by(number => Snippet(".{number}"))
 const padded: [Snippet; group_limit] = arrays.filled_by(number => Snippet(number.zero_pad(4)))
 
-pub inline fn put_reference(edit lists: Lists, list: Size, reference: Reference) {
-  Reference { volume, page, line } = reference
+pub inline fn put_reference(edit lists: Lists, list: Size, layout: Layout, place: Place) {
+  (volume, page, line) = layout.fields(place)
   if volume < group_limit and page < group_limit and line < group_limit {
-    lists.put_three(list, after_space[volume], after_dot[page], after_dot[line])
+    lists.put_three(list, after_space[Int(volume)], after_dot[Int(page)], after_dot[Int(line)])
   } else {
-    put_number(edit lists, list, after_space, volume)
-    put_number(edit lists, list, after_dot, page)
-    put_number(edit lists, list, after_dot, line)
+    hint.cold_path()
+    put_long_reference(edit lists, list, layout.unpack(place))
   }
+}
+
+fn put_long_reference(edit lists: Lists, list: Size, reference: Reference) {
+  hint.no_inline()
+  put_number(edit lists, list, after_space, reference.volume)
+  put_number(edit lists, list, after_dot, reference.page)
+  put_number(edit lists, list, after_dot, reference.line)
 }
 
 fn put_number(edit lists: Lists, list: Size, first_groups: [Snippet; group_limit], number: Size) {

@@ -5,10 +5,13 @@ fn expect_plain_text(headword: Str, reference: Reference, count: Size, entries: 
     list: count * reference_size(reference),
   }
 
+  layout = Layout.fitting(reference) else panic("it fits")
   var memory = Lists(entries * extent.size())
   memory.lay_out(List.filled(entries, extent))
   for _ in 0..count {
-    for list in reverse 0..entries { put_reference(edit memory, list, reference) }
+    for list in reverse 0..entries {
+      put_reference(edit memory, list, layout, layout.pack(reference))
+    }
   }
 
   written = memory.finish((_, edit heading) => write_heading(edit heading, headword, count))

@@ -23,12 +23,15 @@ pub fn Extent.size(self) -> Size { @heading + @list + 1 }
 // they're written last.
 const least_gap = 7
 
+// The memory goes on this far past the last list, so that one guard covers three stores.
+const spare_bytes = 24
+
 // A list has the bytes `start..end`, and has filled those before `next`.
 data Space { start: Size, next: Size, end: Size }
 
 pub type Lists { text: List<u8>, spaces: List<Space> }
   claim every space in @spaces {
-    space.start <= space.next <= space.end and space.end + least_gap <= @text.size
+    space.start <= space.next <= space.end and space.end + spare_bytes <= @text.size
   }
   claim every later in 0..@spaces.size {
     every earlier in 0..later { @spaces[earlier].end + least_gap <= @spaces[later].start }
@@ -41,7 +44,7 @@ pub fn Lists.held(self, list: Int) -> [u8] { @text[@spaces[list].start..@spaces[
 
 // The memory is allocated once, and used by each load in turn.
 pub fn Lists.new(size: Size) -> Lists {
-  Lists { text: List.filled(size + least_gap, u8(0)), spaces: [] }
+  Lists { text: List.filled(size + spare_bytes, u8(0)), spaces: [] }
 }
 
 // Starts a load, with an empty list for each extent. They have to fit in the memory.
@@ -56,7 +59,7 @@ pub fn Lists.lay_out(edit self, extents: [Extent]) {
   for extent in extents {
     start = line_start + extent.heading
     end = start + extent.list
-    if end + least_gap > @text.size { panic("a load is larger than the memory for it") }
+    if end + spare_bytes > @text.size { panic("a load is larger than the memory for it") }
     @spaces.push(Space { start, next: start, end })
     line_start = end + 1
   }
@@ -93,9 +96,10 @@ pub inline fn Lists.put_three(
   tested claim every any_list in 0..@count() { @counted(any_list) == (old self).counted(any_list) }
 
   at = @advance(list, first.size() + second.size() + third.size())
-  @text.store_le64(at, first.bits)
-  @text.store_le64(at + first.size(), second.bits)
-  @text.store_le64(at + first.size() + second.size(), third.bits)
+  edit room = @text[at..at + spare_bytes]
+  room.store_le64(0, first.bits)
+  room.store_le64(first.size(), second.bits)
+  room.store_le64(first.size() + second.size(), third.bits)
 }
 
 // Returns where the list's next bytes go.

@@ -44,11 +44,14 @@ pub inline fn Layout.pack(self, reference: Reference) -> Place {
 }
 
 pub inline fn Layout.unpack(self, place: Place) -> Reference {
-  Reference {
-    volume: Size(place >> @volume_start),
-    page: Size(low_bits(place, @volume_start) >> @page_start),
-    line: Size(low_bits(place, @page_start)),
-  }
+  (volume, page, line) = @fields(place)
+  Reference { volume: Size(volume), page: Size(page), line: Size(line) }
+}
+
+// Returns a place's volume, page and line.
+pub inline fn Layout.fields(self, place: Place) -> (u64, u64, u64) {
+  page = low_bits(place, @volume_start) >> @page_start
+  (place >> @volume_start, page, low_bits(place, @page_start))
 }
 
 pub inline fn low_bits(number: u64, count: Bit) -> u64 { number & ((u64(1) << count) - 1) }

@@ -36,11 +36,16 @@ pub fn Tally.new() -> Tally { Tally {} }
 
 pub fn Tally.make_room(edit self, form_count: Size) { @recent.grow_to(form_count, 0) }
 
-pub inline fn Tally.prefetch(self, form: Form) { @recent.prefetch(form) }
+// Counts an occurrence of each form. `lines` has the index in `line_totals` of what each one adds.
+pub fn Tally.add_all(edit self, forms: [Form], lines: [u32], line_totals: [Packed]) {
+  require lines.size == forms.size
 
-pub inline fn Tally.add(edit self, form: Form, one: Packed) {
-  edit recent = @recent[form]
-  recent = recent.checked_add(one) else set_aside(edit @earlier, form, recent, one)
+  for form in forms { @recent.prefetch(form) }
+  for i, form in forms {
+    edit recent = @recent[form]
+    one = line_totals[lines[i]]
+    recent = recent.checked_add(one) else set_aside(edit @earlier, form, recent, one)
+  }
 }
 
 // Returns what's left to be counted as recent.
@@ -60,7 +65,7 @@ test "a total is exact however often it overflows" {
   var tally = Tally()
   tally.make_room(3)
   for count in 1..=20_000 {
-    tally.add(1, one_of_size(size))
+    tally.add_all([1], [0], [one_of_size(size)])
     expect tally.total(1) == Total { count, bytes: count * size }
   }
 

@@ -37,7 +37,9 @@ fn Header.write(self, edit bytes: [u8]) {
   bytes.store_le16(6, @page_count)
 }
 
-fn line_bits(break_count: Size) -> places.Bit { u16(break_count).bit_width() }
+type LineBits = Int where 0 <= it <= 16
+
+fn line_bits(break_count: Size) -> LineBits { u16(break_count).bit_width() }
 fn Header.codes_start(self) -> Size { header_bytes + 2 * Int(@page_count) }
 
 fn Header.end(self) -> Size {
@@ -54,21 +56,23 @@ pub type Transcript {
 
 pub fn Transcript.new(start: Reference) -> Transcript { Transcript { start } }
 
-// Adds a passage. `word_at` gives each word's form, which is below `form_count`, and the number of
-// breaks before it.
-pub inline fn Transcript.add(
+// Adds a passage. Its forms are below `form_count`, and `lines` has the number of breaks before
+// each.
+pub simd fn Transcript.add(
   edit self,
   file: io.File,
   begins_volume: Bool,
   breaks: Breaks,
-  word_count: Size,
+  forms: [Form],
+  lines: [u32],
   form_count: Size,
-  word_at: fn(Size) -> (Form, Size),
 ) {
+  require lines.size == forms.size
+
   bits = line_bits(breaks.count)
   header = Header {
     begins_volume,
-    word_count: u16(word_count),
+    word_count: u16(forms.size),
     break_count: u16(breaks.count),
     page_count: u16(breaks.page_ends.size),
     is_wide: form_count > 1 << (32 - bits),
@@ -80,17 +84,14 @@ pub inline fn Transcript.add(
   for i, page_end in breaks.page_ends { passage.store_le16(header_bytes + 2 * i, u16(page_end)) }
   edit codes = passage[header.codes_start()..]
   if header.is_wide {
-    for i in 0..word_count { codes.store_le64(8 * i, code_of(word_at(i), bits)) }
+    for i, form in forms { codes.store_le64(8 * i, (u64(form) << bits) | lines[i]) }
   } else {
-    for i in 0..word_count { codes.store_le32(4 * i, u32(code_of(word_at(i), bits))) }
+    edit narrow = codes[..4 * forms.size]
+    for i, form in forms { narrow.store_le32(4 * i, (form << bits) | lines[i]) }
   }
 
   @pending += header.end()
   if @pending >= scratch.piece_bytes { @write(file, @pending.round_down(scratch.piece_bytes)) }
-}
-
-inline fn code_of(word: (Form, Size), bits: places.Bit) -> u64 {
-  (u64(word.0) << bits) | u64(word.1)
 }
 
 pub fn Transcript.flush(edit self, file: io.File) {

@@ -17,7 +17,14 @@ test "passages read back as they were added" (passages: List<(Bool, u16, List<(F
 
   for (begins_volume, breaks, words) in expected {
     form_count = Int(words.map(word => word.0).max() else 0) + 1
-    transcript.add(file, begins_volume, breaks, words.size, form_count, i => words[i])
+    transcript.add(
+      file,
+      begins_volume,
+      breaks,
+      words.map(word => word.0),
+      words.map(word => u32(word.1)),
+      form_count,
+    )
   }
 
   transcript.flush(file)

@@ -2,8 +2,8 @@ fn vocabulary_of(text: Str, editorial: Editorial) -> Vocabulary {
   var known = lexicon.Lexicon([]), counted = Tally()
   for word in text.words() {
     form = known.add_word(word)
-    counted.make_room(known.count())
-    counted.add(form, tally.one_of_size(6))
+    counted.make_room(Int(form) + 1)
+    counted.add_all([form], [0], [tally.one_of_size(6)])
   }
 
   Vocabulary.of(known.finish(), [counted], editorial)

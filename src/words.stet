@@ -38,6 +38,8 @@ const view_size = 64
 const block_bits = (u64(1) << block_size) - 1
 const judged_bits = (u64(1) << (block_size + "’".size)) - 1
 
+type Count = u32 where it <= 65_536
+
 // What a stretch of text has. It's used for each stretch in turn.
 pub type Window {
   // The text, with its ASCII letters in lower case, and then spaces. It's long enough for a wide
@@ -47,8 +49,8 @@ pub type Window {
   pub readonly breaks: Breaks = Breaks {},
 
   edges: [u16; window_bytes + 2 * view_size] = [0; window_bytes + 2 * view_size],
-  break_bits: [u8; 65_536 / 8] = [0; 65_536 / 8],         // a bit for each byte of the text
-  earlier_breaks: [u16; 65_536 / 64] = [0; 65_536 / 64],  // the number before every 64th byte
+  break_bits: [u8; 65_536 / 8] = [0; 65_536 / 8],           // a bit for each byte of the text
+  earlier_breaks: [Count; 65_536 / 32] = [0; 65_536 / 32],  // the number before every 32nd byte
 }
 
 pub fn Window.new() -> Window { Window {} }
@@ -58,11 +60,17 @@ pub inline fn Window.bounds(self, word: Size) -> (u16, u16) {
   (@edges[2 * word], @edges[2 * word + 1])
 }
 
+// Returns the same as `bounds`, in the way that suits vector code.
+pub inline fn Window.wide_bounds(self, word: Size) -> (u64, u64) {
+  both = u64(u32(@edges[2 * word]) | (u32(@edges[2 * word + 1]) << 16))
+  (both & 0xffff, both >> 16)
+}
+
 // Returns the number of line feeds and form feeds that come before an offset.
-pub inline fn Window.breaks_before(self, offset: u16) -> Size {
-  group = Int(offset >> 6)
-  bits = places.low_bits(@break_bits.load_le64(8 * group), Int(offset & 63))
-  Int(@earlier_breaks[group]) + bits.count_ones()
+pub inline fn Window.breaks_before(self, offset: u16) -> u32 {
+  group = Int(u32(offset) >> 5)
+  bits = @break_bits.load_le32(4 * group) & ((u32(1) << Int(u32(offset) & 31)) - 1)
+  @earlier_breaks[group] + u32(bits.count_ones())
 }
 
 // Finds the piece's words and breaks, and returns the number of bytes that they cover. Unless
@@ -143,9 +151,9 @@ simd fn Window.find_edges(edit self, size: Size) {
 // Counts the breaks, and turns each page end's offset into its number among them.
 inline fn Window.number_breaks(edit self, size: Size) {
   var count: Size = 0
-  for group in 0..=size / 64 {
-    @earlier_breaks[group] = u16(count)
-    count += @break_bits.load_le64(8 * group).count_ones()
+  for group in 0..=size / 32 {
+    @earlier_breaks[group] = Count(count)
+    count += @break_bits.load_le32(4 * group).count_ones()
   }
 
   @breaks.count = @breaks_before(u16(size))
@@ -154,7 +162,7 @@ inline fn Window.number_breaks(edit self, size: Size) {
   }
 }
 
-inline fn each_set_bit(mask: u64, visit: fn(masks.Lane64)) {
+pub inline fn each_set_bit(mask: u64, visit: fn(masks.Lane64)) {
   var rest = mask
   while rest != 0 {
     visit(rest.trailing_zeros())

@@ -2,7 +2,12 @@
 fn Window.shown(self, text: [u8]) -> List<Text> {
   var found = List<Text>(), breaks_shown = 0
   for word in 0..=@word_count {
-    breaks_due = if word == @word_count { @breaks.count } else { @breaks_before(@bounds(word).0) }
+    breaks_due = if word == @word_count {
+      @breaks.count
+    } else {
+      Size(@breaks_before(@bounds(word).0))
+    }
+
     for number in breaks_shown..breaks_due {
       found.push(if @breaks.page_ends.has(number) { "<page>" } else { "<line>" })
     }
