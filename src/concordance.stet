@@ -4,52 +4,73 @@ import io
 import ./counting { Census }
 import ./distribution { Distribution, Regions }
 import ./editorial { Editorial }
+import ./entries { Entries, Entry }
 import ./listing
 import ./lists { Extent, Lists }
 import ./places { Layout }
 import ./plan { Limits, Load }
 import ./routing { Routes }
 import ./scratch
-import ./strings { Strings }
-import ./tally { Total }
 import ./vocabulary { Vocabulary }
 
 pub data ReferencesTooLarge {}
 
 pub type Concordance {
-  headwords: Strings,
-  totals: List<Total>,
+  entries: Entries,
   layout: Layout,
   limits: Limits,
   loads: List<Load>,
-  starts: List<Size>,
+  starts: List<Start>,  // for each load, and then for the end
   distribution: Distribution,
 }
 
-// Does all that comes before the output. `memory` is the bytes that occurrences may take on
-// each core.
+// Where a load begins, among the entries and in the concordance's text.
+data Start { entry: Size, text: Size }
+
+// Does all that comes before the output. `memory` is the bytes that occurrences may take on each
+// core.
 pub fn Concordance.prepare(
   take census: Census,
-  editorial: Editorial,
+  take editorial: Editorial,
   memory: Size,
   take files: List<io.File>,
 ) -> Concordance {
-  Census { forms, tallies, transcripts, largest } = take census
+  Census { forms, tally, transcripts, largest } = take census
   layout = Layout.fitting(largest) else fail ReferencesTooLarge {}
-  Vocabulary { headwords, totals, headword_of } = Vocabulary.of(forms, tallies, editorial)
-  sizes = List.filled_by(totals.size, index => extent_of(headwords.at(index), totals[index]).size())
-  (loads, limits, format) = routing.divide(sizes, memory, layout)
-  counts = loads.map(load => Size(totals[load.first..load.end].sum(total => total.count)))
-  var starts: List<Size> = [0]
-  for index, load in loads { starts.push(starts[index] + load.size) }
-  regions = Regions.of(counts, format, memory)
-  dealt =
-    Distribution.of(transcripts, files, Routes.of(headword_of, loads, format), layout, regions)
-  Concordance { headwords, totals, layout, limits, loads, starts, distribution: dealt }
+  Vocabulary { entries, headword_of } = Vocabulary.of(forms, tally, editorial)
+  (loads, limits, format) = routing.divide(line_sizes(entries), memory, layout)
+  (starts, counts) = locate(loads, entries)
+  routes = Routes.of(headword_of, loads, format)
+  dealt = Distribution.of(transcripts, files, routes, layout, Regions.of(counts, format, memory))
+  Concordance { entries, layout, limits, loads, starts, distribution: dealt }
 }
 
-fn extent_of(headword: [u8], total: Total) -> Extent {
-  Extent { heading: listing.heading_size(headword, total.count), list: total.bytes }
+inline fn extent_of(entry: Entry) -> Extent {
+  Extent {
+    heading: listing.heading_size(entry.headword, entry.total.count),
+    list: entry.total.bytes,
+  }
+}
+
+fn line_sizes(entries: Entries) -> List<Size> {
+  var sizes = List<Size>()
+  sizes.reserve_exact(entries.count)
+  _ = entries.each(0, entries.count, entry => sizes.push(extent_of(entry).size()))
+  sizes
+}
+
+// Returns where the loads start, and how many occurrences each has.
+fn locate(loads: [Load], entries: Entries) -> (List<Start>, List<Size>) {
+  var starts: List<Start> = [Start { entry: 0, text: 0 }], counts = List.filled(loads.size, Size(0))
+  for index, load in loads {
+    next = entries.each(starts[index].entry, load.end - load.first, entry => {
+      counts[index] += entry.total.count
+    })
+
+    starts.push(Start { entry: next, text: starts[index].text + load.size })
+  }
+
+  (starts, counts)
 }
 
 // A streamed list passes through the memory in pieces of this extent.
@@ -58,7 +79,7 @@ const streamed_piece = Extent { heading: 6, list: 4 * scratch.piece_bytes }
 pub fn Concordance.load_count(self) -> Size { @loads.size }
 
 // Returns the offset of a load's text in the concordance, or after the last load, its whole size.
-pub fn Concordance.start_of(self, load: Size) -> Size { @starts[load] }
+pub fn Concordance.start_of(self, load: Size) -> Size { @starts[load].text }
 
 // What a core needs to write any of the loads.
 pub type Memory { lists: Lists, records: List<u8> = [] }
@@ -111,9 +132,9 @@ simd fn Concordance.stream_load(
   edit buffer: List<u8>,
   write: fn([u8]) fails io.Error,
 ) {
-  headword = @loads[index].first
-  var heading = List.filled(extent_of(@headwords.at(headword), @totals[headword]).heading, u8(0))
-  listing.write_heading(edit heading, @headwords.at(headword), @totals[headword].count)
+  (entry, _) = @entries.at(@starts[index].entry)
+  var heading = List.filled(extent_of(entry).heading, u8(0))
+  listing.write_heading(edit heading, entry.headword, entry.total.count)
   write(heading)
 
   memory.lay_out([streamed_piece])
@@ -137,19 +158,21 @@ simd fn Concordance.fill_load(
   edit buffer: List<u8>,
   write: fn([u8]) fails io.Error,
 ) {
-  Load { first, end, .. } = @loads[index]
-  memory.lay_out(
-    List.filled_by(
-      end - first,
-      list => extent_of(@headwords.at(first + list), @totals[first + list]),
-    )
+  var extents = List<Extent>(), offset = @starts[index].entry
+  _ = @entries.each(
+    offset,
+    @loads[index].end - @loads[index].first,
+    entry => extents.push(extent_of(entry)),
   )
+  memory.lay_out(extents)
   layout = @layout
   @distribution.each_occurrence(index, edit buffer, (list, place) => {
     listing.put_reference(edit memory, list, layout, place)
   })
 
-  write(memory.finish((list, edit heading) => {
-    listing.write_heading(edit heading, @headwords.at(first + list), @totals[first + list].count)
+  write(memory.finish((_, edit heading) => {
+    (entry, next) = @entries.at(offset)
+    listing.write_heading(edit heading, entry.headword, entry.total.count)
+    offset = next
   }))
 }

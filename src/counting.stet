@@ -12,12 +12,11 @@ import ./words { Window }
 
 pub data NotUtf8 { at: Reference }
 
-// There's a tally and a transcript for each share of the volumes.
 pub data Census {
   forms: Forms,
-  tallies: List<Tally>,
-  transcripts: List<Transcript>,
-  largest: Reference,  // the largest volume, page and line, which needn't occur together
+  tally: Tally,
+  transcripts: List<Transcript>,  // one for each share
+  largest: Reference,             // the largest volume, page and line, which needn't occur together
 }
 
 type Outcome = counted(Tally, Transcript, largest: Reference) | not_utf8(NotUtf8) | failed(io.Error)
@@ -37,7 +36,7 @@ pub fn count(volumes: [Path], shares: [Share], files: [io.File], leaving_out: [T
 
     var census = Census {
       forms: Known.finish(),
-      tallies: [],
+      tally: Tally(),
       transcripts: [],
       largest: places.before_volume(0),
     }
@@ -45,7 +44,7 @@ pub fn count(volumes: [Path], shares: [Share], files: [io.File], leaving_out: [T
     for outcome in take outcomes {
       match take outcome {
         :counted(totals, passages, largest) => {
-          census.tallies.push(totals)
+          census.tally.merge(totals)
           census.transcripts.push(passages)
           census.largest = census.largest.widened_to(largest)
         }

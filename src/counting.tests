@@ -12,13 +12,11 @@ fn census_of(volumes: [[u8]]) -> Census {
 }
 
 fn Census.total(self, word: Str) -> tally.Total {
-  var total = tally.Total {}
   for form in 1..@forms.count() {
-    if @forms.at(u32(form)) != word.bytes { continue }
-    for share in @tallies { total = total.plus(share.total(u32(form))) }
+    if @forms.at(u32(form)) == word.bytes { return @tally.total(u32(form)) }
   }
 
-  total
+  tally.Total {}
 }
 
 fn Census.replayed(self) -> List<Text> {

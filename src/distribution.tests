@@ -9,7 +9,7 @@ type SmallForm = u32 where it <= 4
 type Slots = Int where 1 <= it <= 12
 
 // Forms 0 and 3 share a headword, and form 2 is left out.
-const headwords: List<vocabulary.Headword?> = [2, 0, none, 2, 1]
+const headwords: List<vocabulary.Headword> = [2, 0, vocabulary.no_headword, 2, 1]
 
 // Each form is on a line of its own. The widest layout leaves one bit for a list's number.
 test "each load gets its own occurrences, in reading order" (
@@ -28,8 +28,8 @@ test "each load gets its own occurrences, in reading order" (
   var expected = List.filled(3, List<Reference>())
   for index, form in forms {
     transcript.add(files[0], index == 0, Breaks { count: 1 }, [form], [0], headwords.size)
-    if headwords[form] is some(headword) {
-      expected[headword].push(Reference { volume: 1, page: 1, line: index + 1 })
+    if headwords[form] != vocabulary.no_headword {
+      expected[headwords[form]].push(Reference { volume: 1, page: 1, line: index + 1 })
     }
   }
 

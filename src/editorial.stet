@@ -63,6 +63,11 @@ pub fn Editorial.headword_of(self, form: Str) -> Text? {
   if @excluded.has(headword) { none } else { headword }
 }
 
+// A spelling that isn't mentioned is its own headword.
+pub fn Editorial.mentions(self, spelled: Str) -> Bool {
+  @headwords.has(spelled) or @excluded.has(spelled)
+}
+
 // Returns the spellings that are left out, so that counting can pass over them. They needn't be all
 // the forms that are, since `headword_of` has the last word.
 pub fn Editorial.excluded_spellings(self) -> List<Text> {

@@ -45,11 +45,21 @@ pub type Forms { keys: List<u8> = List.filled(key_bytes, u8(0)), long_words: Str
 // Returns the number of forms, with `left_out`.
 pub inline fn Forms.count(self) -> Size { @keys.size / key_bytes }
 
-pub fn Forms.at(self, form: Form) -> [u8] {
+pub inline fn Forms.at(self, form: Form) -> [u8] {
   require form != left_out
 
-  key = @keys.chunk(form, key_bytes)
-  if key[0] == 0 { @long_words.at(Int(key.load_le64(0) >> 8)) } else { key.cut(0).0 }
+  Key { low, high } = @key(form)
+  if low & 0xff == 0 { return @long_words.at(Int(low >> 8)) }
+  bits = if high == 0 { low.bit_width() } else { 64 + high.bit_width() }
+  @keys.chunk(form, key_bytes)[..bits.ceil_div(8)]
+}
+
+pub inline fn Forms.prefetch(self, form: Form) { @keys.prefetch(key_bytes * Int(form)) }
+
+// Gives a form other bytes, which needn't be a word.
+pub fn Forms.replace(edit self, form: Form, bytes: [u8]) {
+  @keys.store_le64(key_bytes * Int(form), u64(@long_words.count()) << 8)
+  @long_words.push(bytes)
 }
 
 inline fn Forms.key(self, form: Form) -> Key {
@@ -142,7 +152,7 @@ pub simd fn Lexicon.find(self, text: [u8], edit queries: [Query]) -> Bool {
 
     for i in 0..batch.size {
       buckets[i] = @candidate(@first_bucket(hashes[i]), hashes[i])
-      @forms.keys.prefetch(key_bytes * Int(@form_in(buckets[i])))
+      @forms.prefetch(@form_in(buckets[i]))
     }
 
     for i in 0..batch.size {

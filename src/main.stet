@@ -95,7 +95,7 @@ fn share_out(volumes: [Path], core_count: Size) -> List<Share> {
   sharing.divide(sizes, core_count)
 }
 
-fn prepare(options: Options, decisions: Editorial, core_count: Size) -> Concordance {
+fn prepare(options: Options, take decisions: Editorial, core_count: Size) -> Concordance {
   volumes = options.volumes.map(volume => volume.path())
   shares = share_out(volumes, core_count)
   scratch = options.scratch?.path() else io.temp_folder()
@@ -112,9 +112,11 @@ fn prepare(options: Options, decisions: Editorial, core_count: Size) -> Concorda
 fn build(options: Options) {
   out = options.out?.path()
   if out is some(path) and is_an_input(path, options) { fail OutputIsInput {} }
-  decisions = read_editorial(options)
+  var decisions = read_editorial(options)
   core_count = sharing.core_count(options.memory.bytes, cores.count())
-  output.save_or_print(out, core_count, () => prepare(options, decisions, core_count))
+  output.save_or_print(out, core_count, () => {
+    prepare(options, replace(edit decisions, Editorial()), core_count)
+  })
 }
 
 fn run(options: Options) -> u8 {

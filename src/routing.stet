@@ -40,12 +40,19 @@ pub fn divide(sizes: [Size], memory: Size, layout: Layout) -> (List<Load>, Limit
 // the last, which nobody reads.
 pub type Routes { pub readonly format: Format, by_form: List<u32> }
 
-pub fn Routes.of(headword_of: [Headword?], loads: [Load], format: Format) -> Routes {
-  by_form = headword_of.map(found => {
-    headword = found else return u32(loads.size << format.list_bits)
-    load = loads.partition_point(earlier => earlier.end <= headword)
-    u32((load << format.list_bits) | (headword - loads[load].first))
-  })
+pub fn Routes.of(take headword_of: List<Headword>, loads: [Load], format: Format) -> Routes {
+  var by_headword = List<u32>()
+  for index, load in loads {
+    for list in 0..load.end - load.first {
+      by_headword.push(u32((index << format.list_bits) | list))
+    }
+  }
+
+  nowhere = u32(loads.size << format.list_bits)
+  var by_form = headword_of
+  for edit item in by_form {
+    item = if item == vocabulary.no_headword { nowhere } else { by_headword[item] }
+  }
 
   Routes { format, by_form }
 }

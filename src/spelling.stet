@@ -15,6 +15,11 @@ pub fn of(form: Str) -> Text {
   unicode.nfkc(unicode.lower(unicode.nfkc(visible)))
 }
 
+// Whether a form is its own spelling, and its own sort key.
+pub fn is_plain(form: Str) -> Bool { form.skip(0, plain_bytes) == form.size }
+
+const plain_bytes = ascii_set_where(byte => byte is 'a'..='z' | '0'..='9')
+
 // Returns bytes that sort alphabetically, by the bare letters. A spelling that has more than those
 // follows them after a zero byte, so "well" comes just before "we'll".
 pub fn sort_key(spelling: Str) -> List<u8> {

@@ -38,3 +38,8 @@ test "an ASCII capital has its small letter's spelling, whatever mark follows it
     }
   }
 }
+
+test "a plain form is its own spelling and key" {
+  form = "a{Char(u8(each(1..=255)))}"
+  expect not is_plain(form) or (of(form) == form and sort_key(form) == form.bytes)
+}

@@ -49,12 +49,28 @@ pub fn Tally.add_all(edit self, forms: [Form], lines: [u32], line_totals: [Packe
 }
 
 // Returns what's left to be counted as recent.
-fn set_aside(edit earlier: Map<Form, Total>, form: Form, full: Packed, one: Packed) -> Packed {
+fn set_aside(edit earlier: Map<Form, Total>, form: Form, full: Packed, more: Packed) -> Packed {
   hint.no_inline()
   edit total = earlier.get_or_insert(form, Total {})
   total = total.plus(unpack(full))
-  one
+  more
 }
+
+// Adds in all that another tally has counted.
+pub fn Tally.merge(edit self, other: Tally) {
+  @make_room(other.recent.size)
+  for form, more in other.recent {
+    edit recent = @recent[form]
+    recent = recent.checked_add(more) else set_aside(edit @earlier, Form(form), recent, more)
+  }
+
+  for form, more in other.earlier {
+    edit total = @earlier.get_or_insert(form, Total {})
+    total = total.plus(more)
+  }
+}
+
+pub inline fn Tally.prefetch(self, form: Form) { @recent.prefetch(form) }
 
 pub fn Tally.total(self, form: Form) -> Total {
   unpack(@recent.get(form) else 0).plus(@earlier.get(form) else Total {})
@@ -70,4 +86,16 @@ test "a total is exact however often it overflows" {
   }
 
   expect tally.total(2) == Total {} and tally.total(3) == Total {}
+}
+
+test "merged tallies have the sum of their totals" {
+  var merged = Tally(), count = 0
+  for more in [8191, 1, 8191, 20_000, 5] {
+    var other = Tally()
+    other.make_room(2)
+    other.add_all(List.filled(more, Form(1)), List.filled(more, u32(0)), [one_of_size(54)])
+    merged.merge(other)
+    count += more
+    expect merged.total(1) == Total { count, bytes: count * 54 }
+  }
 }

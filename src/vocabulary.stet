@@ -1,59 +1,108 @@
 // Gathers the counted forms under their headwords, in alphabetical order.
+import parallel
 import ./editorial { Editorial }
-import ./spelling
-import ./strings { Strings }
-import ./tally { Tally, Total }
+import ./entries { Entries }
 import ./lexicon { Form, Forms }
+import ./spelling
+import ./tally { Tally, Total }
 
 // Headwords are numbered from 0, in alphabetical order.
 pub type Headword = u32
 
+// Stands for the headword of a form that's left out.
+pub const no_headword = Headword.max_value()
+
 pub data Vocabulary {
-  headwords: Strings,
-  totals: List<Total>,           // by headword
-  headword_of: List<Headword?>,  // by form, and none if the form is left out
+  entries: Entries,             // by headword
+  headword_of: List<Headword>,  // by form
 }
 
 pub fn Vocabulary.of(
   take forms: Forms,
-  take tallies: List<Tally>,
-  editorial: Editorial,
+  take tally: Tally,
+  take editorial: Editorial,
 ) -> Vocabulary {
-  form_count = forms.count()
-  (keys, order) = sorted_forms(forms, editorial)
-
-  // The forms of one headword have the same key, so they're now side by side.
-  var headwords = Strings(), totals = List<Total>()
-  var headword_of = List<Headword?>.filled(form_count, none)
-  for position, form in order {
-    if position == 0 or keys.at(form) != keys.at(order[position - 1]) {
-      headwords.push(spelling.from_sort_key(keys.at(form)))
-      totals.push(Total {})
+  keys = into_sort_keys(forms, editorial)
+  order = sorted_forms(keys)
+  var entries = Entries(), headword_of = List.filled(keys.count(), no_headword), total = Total {}
+  for position, item in order {
+    if order.get(position + lookahead) is some(later) {
+      keys.prefetch(later.form)
+      tally.prefetch(later.form)
+      headword_of.prefetch(later.form)
     }
 
-    headword = totals.size - 1
-    for share in tallies { totals[headword] = totals[headword].plus(share.total(form)) }
-    headword_of[form] = Headword(headword)
+    headword_of[item.form] = Headword(entries.count)
+    total = total.plus(tally.total(item.form))
+
+    // The forms of one headword have the same key, so they're now side by side.
+    if position + 1 == order.size or item.is_before(order[position + 1], keys) {
+      entries.push(spelling.from_sort_key(keys.at(item.form)), total)
+      total = Total {}
+    }
   }
 
-  Vocabulary { headwords, totals, headword_of }
+  Vocabulary { entries, headword_of }
 }
 
-// Returns the sort key of each form's headword, and the included forms in the order of their keys.
-// This is the program's only comparison sort, and it sees no occurrences.
-fn sorted_forms(take forms: Forms, editorial: Editorial) -> (Strings, List<Form>) {
-  var keys = Strings(), order = List<Form>()
-  keys.push("")
-  for form in 1..forms.count() {
-    text = forms.at(Form(form)).utf8() else panic("the scanner only finds words that are UTF-8")
-    if editorial.headword_of(text) is some(headword) {
-      keys.push(spelling.sort_key(headword))
-      order.push(Form(form))
-    } else {
-      keys.push("")
+const lookahead = 16
+
+// Replaces each form's text with its headword's sort key, or with nothing if it's left out. Most
+// are their own keys already.
+fn into_sort_keys(take forms: Forms, take editorial: Editorial) -> Forms {
+  part_size = 4096
+  changes = parallel.filled_by(forms.count().ceil_div(part_size), part => {
+    var changed = List<(Form, List<u8>)>()
+    for form in max(part * part_size, 1)..min((part + 1) * part_size, forms.count()) {
+      text = forms.at(Form(form)).utf8() else panic("the scanner only finds words that are UTF-8")
+      if spelling.is_plain(text) and not editorial.mentions(text) { continue }
+      key = if editorial.headword_of(text) is some(headword) {
+        spelling.sort_key(headword)
+      } else {
+        []
+      }
+
+      changed.push((Form(form), key))
     }
+
+    changed
+  })
+
+  var keys = forms
+  for part in changes {
+    for (form, key) in part { keys.replace(form, key) }
   }
 
-  order.sort_with((first, second) => keys.at(first).less(keys.at(second)))
-  (keys, order)
+  keys
+}
+
+// A form, with the first eight bytes of its key, which settle most comparisons. They're in halves
+// so that an item needs no padding.
+data Item { first_half: u32, second_half: u32, form: Form }
+
+inline fn Item.prefix(self) -> u64 { (u64(@first_half) << 32) | @second_half }
+
+inline fn Item.is_before(self, other: Item, keys: Forms) -> Bool {
+  if @prefix() != other.prefix() { return @prefix() < other.prefix() }
+  keys.at(@form).less(keys.at(other.form))
+}
+
+// Returns the included forms in the order of their keys. This is the program's only comparison
+// sort, and it sees no occurrences.
+fn sorted_forms(keys: Forms) -> List<Item> {
+  var order = List<Item>()
+  order.reserve_exact(keys.count())
+  for form in 1..keys.count() {
+    key = keys.at(Form(form))
+    if key.is_empty() { continue }
+    prefix = key.first_items(8).load_le64_padded().swap_bytes()
+    order.push(Item {
+      first_half: u32(prefix >> 32),
+      second_half: u32.wrap(prefix),
+      form: Form(form),
+    })
+  }
+
+  parallel.sort_with(edit order, (first, second) => first.is_before(second, keys))
+  order
 }

@@ -6,14 +6,21 @@ fn vocabulary_of(text: Str, editorial: Editorial) -> Vocabulary {
     counted.add_all([form], [0], [tally.one_of_size(6)])
   }
 
-  Vocabulary.of(known.finish(), [counted], editorial)
+  Vocabulary.of(known.finish(), counted, editorial)
 }
 
-fn Vocabulary.counts(self) -> List<Size> { @totals.map(total => total.count) }
-
-fn Vocabulary.names(self) -> List<Text> {
-  List.filled_by(@headwords.count(), index => @headwords.at(index).utf8_lossy())
+fn Vocabulary.all(self) -> List<(Text, Size)> {
+  var found = List<(Text, Size)>()
+  _ = @entries.each(
+    0,
+    @entries.count,
+    entry => found.push((entry.headword.utf8_lossy(), entry.total.count)),
+  )
+  found
 }
+
+fn Vocabulary.names(self) -> List<Text> { @all().map(entry => entry.0) }
+fn Vocabulary.counts(self) -> List<Size> { @all().map(entry => entry.1) }
 
 test "a headword's count is the sum of its included forms' counts" {
   var editorial = Editorial.from_table("love: loue\nunused: vnused\nzeal: ardour")
@@ -21,7 +28,7 @@ test "a headword's count is the sum of its included forms' counts" {
   found = vocabulary_of("Loue the Élan loue ardour Loue élan The face", editorial)
   expect found.names() == ["élan", "face", "love", "zeal"]
   expect found.counts() == [2, 1, 3, 1]
-  expect found.headword_of == [none, 2, none, 0, 2, 3, 0, none, 1]
+  expect found.headword_of == [no_headword, 2, no_headword, 0, 2, 3, 0, no_headword, 1]
 }
 
 test "spellings with the same bare letters stay apart" {
@@ -30,3 +37,12 @@ test "spellings with the same bare letters stay apart" {
 }
 
 test "no text has no headwords" { expect vocabulary_of("", Editorial()).names() == [] }
+
+test "words that begin with the same eight bytes are ordered by the rest" {
+  in_order: List<Text> = [
+    "abcdefg", "abcdefgh", "abcdéfgh", "abcdefgha", "abcdefghijklmnop", "abcdefghijklmnopq",
+    "abcdefghz",
+  ]
+
+  expect vocabulary_of((in_order.reversed() + in_order).join(" "), Editorial()).names() == in_order
+}

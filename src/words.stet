@@ -280,6 +280,9 @@ pub fn first_word_size(piece: [u8], is_last: Bool) -> Size? {
   if not is_last and is_at_most_a_joiner(text[end..]) { none } else { end }
 }
 
+const ascii_letters = ascii_set_where(byte => byte.is_letter())
+
 pub fn is_one_word(text: Str) -> Bool {
-  not text.is_empty() and first_word_size(text, true) == text.size
+  not text.is_empty()
+    and (text.skip(0, ascii_letters) == text.size or first_word_size(text, true) == text.size)
 }
