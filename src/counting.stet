@@ -15,72 +15,103 @@ pub data NotUtf8 { at: Reference }
 pub data Census {
   forms: Forms,
   tally: Tally,
-  transcripts: List<Transcript>,  // one for each share
+  transcripts: List<Transcript>,  // one for each core
   largest: Reference,             // the largest volume, page and line, which needn't occur together
 }
 
-type Outcome = counted(Tally, Transcript, largest: Reference) | not_utf8(NotUtf8) | failed(io.Error)
-
-// Counts each share on a core of its own, and transcribes it to its own file.
+// Counts the shares on a core for each of the files, which gets that core's transcript.
 pub fn count(volumes: [Path], shares: [Share], files: [io.File], leaving_out: [Text]) -> Census {
-  with Known = Lexicon(leaving_out) {
-    // A failure doesn't stop the other cores, so the one that's reported is always the first.
-    outcomes = cores.map(List.filled_by(shares.size, index => index), index => {
-      count_share(volumes, shares[index], files[index]) catch failure {
-        match failure {
-          NotUtf8(bad) => Outcome.not_utf8(bad)
-          io.Error(error) => Outcome.failed(error)
-        }
-      }
-    })
-
-    var census = Census {
-      forms: Known.finish(),
-      tally: Tally(),
-      transcripts: [],
-      largest: places.before_volume(0),
-    }
-
-    for outcome in take outcomes {
-      match take outcome {
-        :counted(totals, passages, largest) => {
-          census.tally.merge(totals)
-          census.transcripts.push(passages)
-          census.largest = census.largest.widened_to(largest)
-        }
-        :not_utf8(bad) => fail bad
-        :failed(error) => fail error
-      }
-    }
-
-    census
+  with Known = Lexicon(leaving_out), Work = Sheet(shares, files.size) {
+    cores.each(files.size, core => count_shares(volumes, core, files[core]))
+    Work.finish(Known.finish())
   }
 }
 
-fn count_share(volumes: [Path], share: Share, file: io.File) -> Outcome {
-  start = places.before_volume(share.first)
-  var counter = Counter { file, transcript: Transcript(start), at: start, largest: start }
-  for volume in volumes[share.first..share.end] { counter.add_volume(io.reader(volume)) }
-  counter.transcript.flush(file)
-  :counted(take counter.tally, take counter.transcript, counter.largest)
+fn count_shares(volumes: [Path], core: Size, file: io.File) {
+  var counter = Counter { file }
+  while Work.next_share() is some(share) {
+    for index in share.first..share.end {
+      counter.add_volume(index, volumes[index]) catch failure {
+        return Work.give_up(index, match failure {
+          NotUtf8(bad) => :not_utf8(bad)
+          io.Error(error) => :failed(error)
+        })
+      }
+    }
+  }
+
+  counter.transcript.flush(file) catch error { return Work.give_up(volumes.size, :failed(error)) }
+  Work.hand_in(core, take counter.tally, take counter.transcript, counter.largest)
+}
+
+locked port Work = Sheet { next_share, give_up, hand_in, finish }
+
+// The shares that are still to be counted, and what has come of the others.
+type Sheet {
+  waiting: List<Share>,  // the last is next
+  tally: Tally = Tally(),
+  transcripts: List<Transcript>,
+  largest: Reference = places.before_first_volume,
+  first_failure: (Size, Failure)? = none,  // with its volume
+}
+
+type Failure = not_utf8(NotUtf8) | failed(io.Error)
+
+fn Sheet.new(shares: [Share], core_count: Size) -> Sheet {
+  Sheet { waiting: shares.reversed(), transcripts: List.filled(core_count, Transcript()) }
+}
+
+fn Sheet.next_share(edit self) -> Share? { @waiting.pop() }
+
+// The earlier shares have all begun, and go on. So the failure that's reported is the one that a
+// single core would have met.
+fn Sheet.give_up(edit self, volume: Size, take failure: Failure) {
+  @waiting.clear()
+  if @first_failure is some((earlier, _)) and earlier < volume { return }
+  @first_failure = (volume, failure)
+}
+
+fn Sheet.hand_in(
+  edit self,
+  core: Size,
+  take tally: Tally,
+  take transcript: Transcript,
+  largest: Reference,
+) {
+  @tally.merge(tally)
+  @transcripts[core] = transcript
+  @largest = @largest.widened_to(largest)
+}
+
+fn Sheet.finish(edit self, take forms: Forms) -> Census fails NotUtf8 | io.Error {
+  match @first_failure {
+    some((_, :not_utf8(bad))) => fail bad
+    some((_, :failed(error))) => fail error
+    none => Census {
+      forms,
+      tally: replace(edit @tally, Tally()),
+      transcripts: replace(edit @transcripts, []),
+      largest: @largest,
+    }
+  }
 }
 
 type Counter {
   file: read io.File,  // the transcript's
-  transcript: Transcript,
+  transcript: Transcript = Transcript(),
   tally: Tally = Tally(),
-  at: Reference,
-  largest: Reference,
-  begins_volume: Bool = false,  // whether the next passage does
+  at: Reference = places.before_first_volume,
+  largest: Reference = places.before_first_volume,
 
   window: Box<Window> = Box.of(Window()),
   finder: Box<Finder> = Box.of(Finder()),
   line_totals: List<tally.Packed> = [],  // what an occurrence adds, for each line of the window
 }
 
-fn Counter.add_volume(edit self, take reader: io.Reader) {
-  @at = @at.after(:volume)
-  @begins_volume = true
+fn Counter.add_volume(edit self, index: Size, path: Path) {
+  var reader = io.reader(path)
+  @at = places.start_of_volume(index)
+  @transcript.begin_volume(index)
   loop {
     is_last = reader.fill(words.window_bytes) < words.window_bytes
     covered = @add_piece(reader.buffered().first_items(words.window_bytes), is_last)
@@ -99,7 +130,7 @@ fn Counter.add_long_word(edit self, edit reader: io.Reader) {
       form = Known.add_word(reader.buffered()[..size].lower_ascii())
       @tally.make_room(Int(form) + 1)
       @tally.add_all([form], [0], [tally.one_of_size(listing.reference_size(@at))])
-      @transcript.add(@file, false, Breaks {}, [form], [0], Int(form) + 1)
+      @transcript.add(@file, Breaks {}, [form], [0], Int(form) + 1)
       reader.skip(size)
       return
     }
@@ -120,8 +151,7 @@ fn Counter.add_piece(edit self, piece: [u8], is_last: Bool) -> Size {
   form_count = @finder.value.form_count
   @tally.make_room(form_count)
   @tally.add_all(forms, lines, @line_totals)
-  @transcript.add(@file, @begins_volume, @window.value.breaks, forms, lines, form_count)
-  @begins_volume = false
+  @transcript.add(@file, @window.value.breaks, forms, lines, form_count)
   covered
 }
 

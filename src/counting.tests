@@ -3,7 +3,7 @@ import ./scratch
 
 with Fs, Disk, FileInfo, FileControl = FakeDisk.new()
 
-// Gives each volume a core of its own.
+// Each volume is a share, and there's a core for each.
 fn census_of(volumes: [[u8]]) -> Census {
   for index, volume in volumes { io.save("./volume{index}", volume) }
   paths = List<Path>.filled_by(volumes.size, index => "./volume{index}")
@@ -20,25 +20,25 @@ fn Census.total(self, word: Str) -> tally.Total {
 }
 
 fn Census.replayed(self) -> List<Text> {
-  List.filled_by(@transcripts.size, share => @replayed_share(share)).flatten()
-}
+  var volumes = List.filled(@largest.volume, List<Text>()), volume = 0
+  for core, transcribed in @transcripts {
+    transcribed.replay(io.open("./scratch{core}"), passage => {
+      volume = passage.new_volume else volume
+      edit found = volumes[volume]
+      if passage.new_volume is not none { found.push("<volume>") }
+      var lines = List.filled(passage.breaks.count + 1, List<Text>())
+      passage.each_word(_ => {}, (form, line) => lines[line].push(@forms.at(form).utf8_lossy()))
+      for number, line in lines {
+        if number > 0 {
+          found.push(if passage.breaks.page_ends.has(number - 1) { "<page>" } else { "<line>" })
+        }
 
-fn Census.replayed_share(self, share: Size) -> List<Text> {
-  var found = List<Text>()
-  @transcripts[share].replay(io.open("./scratch{share}"), passage => {
-    var lines = List.filled(passage.breaks.count + 1, List<Text>())
-    passage.each_word(_ => {}, (form, line) => lines[line].push(@forms.at(form).utf8_lossy()))
-    if passage.begins_volume() { found.push("<volume>") }
-    for number, line in lines {
-      if number > 0 {
-        found.push(if passage.breaks.page_ends.has(number - 1) { "<page>" } else { "<line>" })
+        found.extend(line)
       }
+    })
+  }
 
-      found.extend(line)
-    }
-  })
-
-  found
+  volumes.flatten()
 }
 
 test "the transcript has every word and break, and no word runs on into the next volume" {

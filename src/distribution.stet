@@ -1,8 +1,8 @@
 // The second pass, which deals the occurrences out among the loads.
 //
 // The counts give each load's size, so each has a region of its own in the scratch space.
-// Each share of the volumes is dealt by its own core into its own file, which has a part of every
-// load. Occurrences are dealt in reading order, so a load's parts are in reading order too.
+// Each core deals the volumes that it counted into its own file, which has a part of every load.
+// Occurrences are dealt in reading order, so a load is read back in that order, a run at a time.
 import cores
 import hint
 import io
@@ -42,9 +42,19 @@ fn bin_slots(slots: Size, load_count: Size) -> Size {
 pub type Distribution {
   pub readonly files: List<io.File>,
   format: Format,
-  regions: Regions,
-  parts: List<Part>,
+  overlays: List<Overlay>,  // one for each file
+  runs: List<Run>,          // in reading order
 }
+
+// The records from some consecutive volumes, which are at `starts[load]..ends[load]` of an overlay.
+data Run { first_volume: Size, file: Size, starts: List<Size>, ends: List<Size> }
+
+locked port Dealt = Pile { add, take_all }
+
+type Pile { parts: List<Part> = [] }
+
+fn Pile.add(edit self, take part: Part) { @parts.push(part) }
+fn Pile.take_all(edit self) -> List<Part> { replace(edit @parts, []) }
 
 // Overwrites each transcript, which is in the file at its index.
 pub fn Distribution.of(
@@ -52,28 +62,43 @@ pub fn Distribution.of(
   take files: List<io.File>,
   routes: Routes,
   layout: Layout,
-  take regions: Regions,
+  regions: Regions,
 ) -> Distribution {
-  parts = cores.map(List.filled_by(transcripts.size, index => index), index => {
-    Part.of(transcripts[index], files[index], routes, layout, regions)
-  })
+  var parts = with Dealt = Pile {} {
+    cores.each(files.size, core => {
+      Dealt.add(Part.of(core, transcripts[core], files[core], routes, layout, regions))
+    })
 
+    Dealt.take_all()
+  }
+
+  parts.sort_by(part => part.core)
+  var overlays = List<Overlay>(), runs = List<Run>()
+  for part in take parts {
+    overlays.push(take part.overlay)
+    runs.append(take part.runs)
+  }
+
+  runs.sort_by(run => run.first_volume)
   for load, count in regions.counts {
-    size = parts.sum(part => part.ends[load] - regions.starts[load])
+    size = runs.sum(run => run.ends[load] - run.starts[load])
     if size != count * routes.format.record_bytes { panic("a load didn't get its counted size") }
   }
 
-  Distribution { files, format: routes.format, regions, parts }
+  Distribution { files, format: routes.format, overlays, runs }
 }
 
-// One share's occurrences. Each region has room for its whole load, but what isn't written takes no
+// What one core has dealt. Each region has room for its whole load, but what isn't written takes no
 // space in the file.
 type Part {
+  core: Size,
   overlay: Overlay,
   ends: List<Size>,  // how far each region has been written
+  runs: List<Run> = [],
 }
 
 simd fn Part.of(
+  core: Size,
   transcript: Transcript,
   file: io.File,
   routes: Routes,
@@ -84,11 +109,15 @@ simd fn Part.of(
   page_bytes = least_page_bytes.round_up(regions.bin_bytes)
   overlay = Overlay(regions.starts[load_count], page_bytes, transcript.size)
   format = routes.format
-  var dealt = Part { overlay, ends: copy regions.starts[..load_count] }
+  var dealt = Part { core, overlay, ends: copy regions.starts[..load_count] }
   var bins = Bins(load_count + 1, regions.bin_bytes)
-  var at = transcript.start, lines = List<u64>()
+  var at = places.before_first_volume, lines = List<u64>()
   transcript.replay(file, passage => {
-    if passage.begins_volume() { at = at.after(:volume) }
+    if passage.new_volume is some(index) {
+      if dealt.runs.is_empty() or index != at.volume { dealt.begin_run(index, bins) }
+      at = places.start_of_volume(index)
+    }
+
     lines.clear()
     at = passage.breaks.each_page(at, (first, count) => {
       // The line is a place's lowest field, so the places of a page's lines count up by one.
@@ -107,7 +136,15 @@ simd fn Part.of(
   })
 
   for load in 0..load_count { dealt.store(file, load, bins.held(load)) }
+  if edit dealt.runs.last() is some(run) { run.ends = dealt.ends }
   dealt
+}
+
+// Ends the last run, if there is one, with the records that are still in the bins.
+fn Part.begin_run(edit self, first_volume: Size, bins: Bins) {
+  starts = List.filled_by(@ends.size, load => Size(@ends[load] + bins.held(load).size))
+  if edit @runs.last() is some(run) { run.ends = starts }
+  @runs.push(Run { first_volume, file: @core, starts, ends: [] })
 }
 
 fn Part.store(edit self, file: io.File, load: Size, records: [u8]) {
@@ -125,21 +162,16 @@ pub inline fn Distribution.each_occurrence<E>(
   visit: fn(Size, Place) fails E,
 ) {
   format = @format
-  for index, part in @parts {
-    part.overlay.each_piece(
-      @files[index],
-      @regions.starts[load],
-      part.ends[load],
-      edit buffer,
-      piece => {
-        var at: Size = 0
-        while at < piece.size - scratch.load_bytes {
-          (list, place) = format.unpack(piece.load_le64(at))
-          visit(list, place)
-          at += format.record_bytes
-        }
-      },
-    )
+  for run in @runs {
+    overlay = @overlays[run.file]
+    overlay.each_piece(@files[run.file], run.starts[load], run.ends[load], edit buffer, piece => {
+      var at: Size = 0
+      while at < piece.size - scratch.load_bytes {
+        (list, place) = format.unpack(piece.load_le64(at))
+        visit(list, place)
+        at += format.record_bytes
+      }
+    })
   }
 }
 

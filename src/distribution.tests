@@ -11,32 +11,36 @@ type Slots = Int where 1 <= it <= 12
 // Forms 0 and 3 share a headword, and form 2 is left out.
 const headwords: List<vocabulary.Headword> = [2, 0, vocabulary.no_headword, 2, 1]
 
-// Each form is on a line of its own. The widest layout leaves one bit for a list's number.
+// Each form is in a volume of its own, which either of two cores has counted. The widest layout
+// leaves one bit for a list's number.
 test "each load gets its own occurrences, in reading order" (
-  forms: List<SmallForm>,
+  forms: List<(SmallForm, Bool)>,
   slots: Slots,
   is_widest: Bool,
 ) {
   layout = Layout.fitting(Reference {
-    volume: 1,
-    page: if is_widest { 1 << 45 } else { 1 },
-    line: 65_535,
+    volume: 65_535,
+    page: if is_widest { 1 << 44 } else { 1 },
+    line: 2,
   }) else panic("it fits")
 
-  files: List<io.File> = [file_changes.create_unnamed(".")]
-  var transcript = Transcript(places.before_volume(0))
-  var expected = List.filled(3, List<Reference>())
-  for index, form in forms {
-    transcript.add(files[0], index == 0, Breaks { count: 1 }, [form], [0], headwords.size)
-    if headwords[form] != vocabulary.no_headword {
-      expected[headwords[form]].push(Reference { volume: 1, page: 1, line: index + 1 })
+  files = List.filled_by(2, _ => file_changes.create_unnamed("."))
+  var transcripts = List.filled(2, Transcript()), expected = List.filled(3, List<Reference>())
+  for index, (form, is_second) in forms {
+    core = Int(is_second)
+    transcripts[core].begin_volume(index)
+    for line in 1..=2 {
+      transcripts[core].add(files[core], Breaks { count: 2 - line }, [form], [0], headwords.size)
+      if headwords[form] != vocabulary.no_headword {
+        expected[headwords[form]].push(Reference { volume: index + 1, page: 1, line })
+      }
     }
   }
 
-  transcript.flush(files[0])
+  for core in 0..2 { transcripts[core].flush(files[core]) }
   (loads, _, format) = routing.divide(expected.map(list => Size(list.size)), slots, layout)
   regions = Regions.of(loads.map(load => load.size), format, slots * format.record_bytes)
-  dealt = Distribution.of([transcript], files, Routes.of(headwords, loads, format), layout, regions)
+  dealt = Distribution.of(transcripts, files, Routes.of(headwords, loads, format), layout, regions)
 
   var found = List.filled(3, List<Reference>()), buffer = List<u8>()
   for index, load in loads {

@@ -99,7 +99,7 @@ fn prepare(options: Options, take decisions: Editorial, core_count: Size) -> Con
   volumes = options.volumes.map(volume => volume.path())
   shares = share_out(volumes, core_count)
   scratch = options.scratch?.path() else io.temp_folder()
-  files = shares.map(_ => file_changes.create_unnamed(scratch))
+  files = List.filled_by(min(core_count, shares.size), _ => file_changes.create_unnamed(scratch))
   leaving_out = decisions.excluded_spellings()
   census = counting.count(volumes, shares, files, leaving_out) catch counting.NotUtf8 { at } {
     volume = options.volumes[at.volume - 1]

@@ -56,10 +56,14 @@ pub inline fn Layout.fields(self, place: Place) -> (u64, u64, u64) {
 
 pub inline fn low_bits(number: u64, count: Bit) -> u64 { number & ((u64(1) << count) - 1) }
 
-pub type Break = line | page | volume
+pub type Break = line | page
 
-// Reading begins here, with a break that starts the volume at this index.
-pub fn before_volume(index: Size) -> Reference { Reference { volume: index, page: 0, line: 0 } }
+pub const before_first_volume = Reference { volume: 0, page: 0, line: 0 }
+
+// A volume's index counts from 0.
+pub fn start_of_volume(index: Size) -> Reference {
+  Reference { volume: index + 1, page: 1, line: 1 }
+}
 
 // Returns the larger of each field.
 pub inline fn Reference.widened_to(self, other: Reference) -> Reference {
@@ -74,7 +78,6 @@ pub inline fn Reference.after(self, break_kind: Break) -> Reference {
   match break_kind {
     :line => Reference { ..self, line: @line + 1 }
     :page => Reference { volume: @volume, page: @page + 1, line: 1 }
-    :volume => Reference { volume: @volume + 1, page: 1, line: 1 }
   }
 }
 

@@ -14,32 +14,40 @@ pub fn core_count(memory: Size, available: Size) -> Size {
 // The volumes `first..end`, numbered from 0, which one core counts and then distributes.
 pub data Share { first: Size, end: Size }
 
-// Divides the volumes, in order, into at most `cores` shares of about the same number of bytes.
+// Divides the volumes, in order, into shares for the cores to take in turn. A share has about half
+// of one core's part of what's left. So there are few of them, but the last are small, and the
+// cores end together even if some run slower.
 pub fn divide(volume_sizes: [Size], cores: Size) -> List<Share> {
-  require cores >= 1, volume_sizes.size >= 1
-  claim 1 <= result.size <= cores
-  claim result[0].first == 0 and result[result.size - 1].end == volume_sizes.size
-  claim every i in 1..result.size { result[i].first == result[i - 1].end }
+  require cores >= 1
+  claim covers(result, volume_sizes.size)
 
-  total = volume_sizes.sum(size => F64(size))
-  var shares = List<Share>(), first: Size = 0, passed = 0.0
-  for volume, size in volume_sizes {
-    // A volume goes to the share that has its middle.
-    is_past_share = passed + F64(size) / 2.0 >= total * F64(shares.size + 1) / F64(cores)
-    if is_past_share and volume > first and shares.size + 1 < cores {
-      shares.push(Share { first, end: volume })
-      first = volume
+  var shares = List<Share>(), first: Size = 0, size = 0.0
+  var left = volume_sizes.sum(bytes => F64(bytes))
+  for volume, bytes in volume_sizes {
+    invariant first <= volume and covers(shares, first)
+    invariant volume < volume_sizes.size or first == volume
+
+    size += F64(bytes)
+    if size >= left / (2.0 * F64(cores)) or volume + 1 == volume_sizes.size {
+      shares.push(Share { first, end: volume + 1 })
+      (first, size, left) = (volume + 1, 0.0, left - size)
     }
-
-    passed += F64(size)
   }
 
-  shares.push(Share { first, end: volume_sizes.size })
   shares
 }
 
-test "shares are about equal" {
-  expect divide(List.filled(8, Size(5)), 4).map(share => share.end) == [2, 4, 6, 8]
-  expect divide([90, 1, 1, 30, 30, 30], 2).map(share => share.end) == [2, 6]
-  expect divide([0, 0], 4).map(share => share.end) == [1, 2]
+// Whether the shares have each of the first `end` volumes once, in order.
+spec fn covers(shares: [Share], end: Int) -> Bool {
+  if shares.is_empty() { return end == 0 }
+  shares[0].first == 0
+    and shares[shares.size - 1].end == end
+    and (every share in shares { share.first < share.end })
+    and every i in 1..shares.size { shares[i].first == shares[i - 1].end }
+}
+
+test "shares get smaller" {
+  ends = divide(List.filled(16, Size(5)), 2).map(share => share.end)
+  expect ends == [4, 7, 10, 12, 13, 14, 15, 16]
+  expect divide([90, 1, 1, 30, 0], 2).map(share => share.end) == [1, 4, 5]
 }

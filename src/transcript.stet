@@ -1,10 +1,10 @@
-// A share of the edition in a scratch file, as a passage for each window of its text.
+// The volumes that one core has counted, in a scratch file, as a passage for each window of text.
 //
 // The second pass reads this and not the volumes. So no word is scanned or looked up twice, a
 // volume can be a pipe, and the passes can't disagree because a volume changed between them.
 import io
 import ./lexicon { Form }
-import ./places { Breaks, Reference }
+import ./places { Breaks }
 import ./scratch
 
 // A passage has a header, two bytes for each page end, and then a code for each word. A code is the
@@ -46,22 +46,31 @@ fn Header.end(self) -> Size {
   @codes_start() + Int(@word_count) * if @is_wide { 8 } else { 4 }
 }
 
-// The bytes `..pending` of the buffer are waiting to be written.
 pub type Transcript {
-  pub readonly start: Reference,
+  volumes: List<Size> = [],     // the index of each volume that it has
+  begins_volume: Bool = false,  // whether the next passage does
   pub readonly size: Size = 0,
+
+  // The bytes `..pending` of the buffer are waiting to be written.
   buffer: List<u8> = [],
   pending: Size = 0,
 }
 
-pub fn Transcript.new(start: Reference) -> Transcript { Transcript { start } }
+pub fn Transcript.new() -> Transcript { Transcript {} }
+
+// Every volume has at least one passage, even if it's empty.
+pub fn Transcript.begin_volume(edit self, index: Size) {
+  require not @begins_volume
+
+  @volumes.push(index)
+  @begins_volume = true
+}
 
 // Adds a passage. Its forms are below `form_count`, and `lines` has the number of breaks before
 // each.
 pub simd fn Transcript.add(
   edit self,
   file: io.File,
-  begins_volume: Bool,
   breaks: Breaks,
   forms: [Form],
   lines: [u32],
@@ -71,7 +80,7 @@ pub simd fn Transcript.add(
 
   bits = line_bits(breaks.count)
   header = Header {
-    begins_volume,
+    begins_volume: replace(edit @begins_volume, false),
     word_count: u16(forms.size),
     break_count: u16(breaks.count),
     page_count: u16(breaks.page_ends.size),
@@ -109,12 +118,11 @@ fn Transcript.write(edit self, file: io.File, size: Size) {
 
 pub type Passage {
   header: Header,
+  pub readonly new_volume: Size?,  // the index of the volume that it begins
   pub readonly breaks: Breaks,
   codes: [u8],
   pub readonly end: Size,  // where it ends in the file
 }
-
-pub fn Passage.begins_volume(self) -> Bool { @header.begins_volume }
 
 // How many words ahead of its turn a word's form is passed to `prepare`.
 const lookahead = 16
@@ -141,7 +149,7 @@ pub inline fn Passage.each_word<E>(self, prepare: fn(Form), visit: fn(Form, Size
 pub inline fn Transcript.replay<E>(self, file: io.File, visit: fn(Passage) fails E) {
   require @pending == 0
 
-  var reader = file.reader(0, @size)
+  var reader = file.reader(0, @size), volumes_begun: Size = 0
   while reader.position() < @size {
     if reader.fill(header_bytes) < header_bytes { fail file.error(:changed) }
     header = Header.read(reader.buffered())
@@ -150,7 +158,9 @@ pub inline fn Transcript.replay<E>(self, file: io.File, visit: fn(Passage) fails
     page_ends = bytes[header_bytes..header.codes_start()].load_le16s(number => Size(number))
     breaks = Breaks { count: header.break_count, page_ends }
     end = reader.position() + header.end()
-    visit(Passage { header, breaks, codes: bytes[header.codes_start()..], end })
+    new_volume = if header.begins_volume { some(@volumes[volumes_begun]) } else { none }
+    volumes_begun += Int(header.begins_volume)
+    visit(Passage { header, new_volume, breaks, codes: bytes[header.codes_start()..], end })
     reader.skip(header.end())
   }
 }

@@ -4,22 +4,22 @@ import system { FakeDisk }
 with Fs, Disk, FileInfo, FileControl = FakeDisk.new()
 
 // A code needs more than 32 bits if there are many forms and many breaks.
-test "passages read back as they were added" (passages: List<(Bool, u16, List<(Form, u16)>)>) {
+test "passages read back as they were added" (passages: List<(Size?, u16, List<(Form, u16)>)>) {
   file = file_changes.create_unnamed(".")
-  var transcript = Transcript(places.before_volume(0))
+  var transcript = Transcript()
   expected = passages.map(
-    ((begins_volume, count, words)) => (
-      begins_volume,
+    ((new_volume, count, words)) => (
+      new_volume,
       Breaks { count, page_ends: if count > 1 { [0, count - 1] } else { [] } },
       words.map(((form, line)) => (form, Size(min(line, count)))),
     )
   )
 
-  for (begins_volume, breaks, words) in expected {
+  for (new_volume, breaks, words) in expected {
     form_count = Int(words.map(word => word.0).max() else 0) + 1
+    if new_volume is some(index) { transcript.begin_volume(index) }
     transcript.add(
       file,
-      begins_volume,
       breaks,
       words.map(word => word.0),
       words.map(word => u32(word.1)),
@@ -28,11 +28,11 @@ test "passages read back as they were added" (passages: List<(Bool, u16, List<(F
   }
 
   transcript.flush(file)
-  var found = List<(Bool, Breaks, List<(Form, Size)>)>()
+  var found = List<(Size?, Breaks, List<(Form, Size)>)>()
   transcript.replay(file, passage => {
     var words = List<(Form, Size)>()
     passage.each_word(_ => {}, (form, line) => words.push((form, line)))
-    found.push((passage.begins_volume(), passage.breaks, words))
+    found.push((passage.new_volume, passage.breaks, words))
   })
 
   expect found == expected
