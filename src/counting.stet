@@ -19,16 +19,26 @@ pub data Census {
   largest: Reference,             // the largest volume, page and line, which needn't occur together
 }
 
+// Guesses how many forms a text of this size has, by Heaps' law. A larger vocabulary is left to
+// grow.
+pub fn guess_forms(bytes: F64) -> Size { Size((12.0 * bytes.sqrt()).to_int_clamped(0, 350_000)) }
+
 // Counts the shares on a core for each of the files, which gets that core's transcript.
-pub fn count(volumes: [Path], shares: [Share], files: [io.File], leaving_out: [Text]) -> Census {
-  with Known = Lexicon(leaving_out), Work = Sheet(shares, files.size) {
-    cores.each(files.size, core => count_shares(volumes, core, files[core]))
+pub fn count(
+  volumes: [Path],
+  shares: [Share],
+  files: [io.File],
+  leaving_out: [Text],
+  expected_forms: Size = 0,
+) -> Census {
+  with Known = Lexicon(leaving_out, expected_forms), Work = Sheet(shares, files.size) {
+    cores.each(files.size, core => count_shares(volumes, core, files[core], expected_forms))
     Work.finish(Known.finish())
   }
 }
 
-fn count_shares(volumes: [Path], core: Size, file: io.File) {
-  var counter = Counter { file }
+fn count_shares(volumes: [Path], core: Size, file: io.File, expected_forms: Size) {
+  var counter = Counter { file, tally: Tally(expected_forms) }
   while Work.next_share() is some(share) {
     for index in share.first..share.end {
       counter.add_volume(index, volumes[index]) catch failure {
@@ -99,7 +109,7 @@ fn Sheet.finish(edit self, take forms: Forms) -> Census fails NotUtf8 | io.Error
 type Counter {
   file: read io.File,  // the transcript's
   transcript: Transcript = Transcript(),
-  tally: Tally = Tally(),
+  tally: Tally,
   at: Reference = places.before_first_volume,
   largest: Reference = places.before_first_volume,
 

@@ -1,4 +1,5 @@
 // The editor's decisions: which spellings share a headword, and which words are left out.
+import ./lexicon { Form, Lexicon }
 import ./spelling
 import ./words
 
@@ -23,11 +24,30 @@ Problem is Shown {
 pub data BadLine { number: Int, problem: Problem }
 
 pub type Editorial {
-  headwords: Map<Text, Text> = Map(),  // by spelling, including each headword's own
-  excluded: Set<Text> = Set(),         // headwords
+  // Every spelling that the editor mentions, including each headword's own.
+  spellings: Lexicon = Lexicon([]),
+
+  // These are by the number of a spelling. Only a headword is marked as excluded.
+  headwords: List<Form> = [lexicon.left_out],
+  is_excluded: List<Bool> = [false],
 }
 
 pub fn Editorial.new() -> Editorial { Editorial {} }
+
+fn Editorial.text_of(self, spelled: Form) -> Str {
+  @spellings.forms.at(spelled).utf8() else panic("every spelling was a Str")
+}
+
+// Returns the headword of a spelling. One that's new is put under `headword`, or else under itself.
+fn Editorial.mention(edit self, spelled: Str, headword: Form? = none) -> Form {
+  number = @spellings.add_word(spelled)
+  if number == @headwords.size {
+    @headwords.push(headword else number)
+    @is_excluded.push(false)
+  }
+
+  @headwords[number]
+}
 
 // Reads a table whose lines are like "love: loue, luv".
 pub fn Editorial.from_table(table: [u8]) -> Editorial {
@@ -44,7 +64,7 @@ pub fn Editorial.from_table(table: [u8]) -> Editorial {
 
 // Since a headword is filed under itself, this also refuses a chain, such as "a: b" and "b: c".
 fn Editorial.file_under(edit self, variant: Str, headword: Str) {
-  first = @headwords.get_or_insert(variant, headword)
+  first = @text_of(@mention(variant, @spellings.find_word(headword)))
   if first != headword { fail Problem.two_headwords(variant, first, headword) }
 }
 
@@ -52,28 +72,30 @@ fn Editorial.file_under(edit self, variant: Str, headword: Str) {
 // list that lacked some of them would look complete.
 pub fn Editorial.exclude(edit self, list: [u8]) {
   each_line(list, line => {
-    for word in spellings_in(line) { @excluded.add(@headwords.get(word) else word) }
+    for word in spellings_in(line) {
+      headword = @mention(word)
+      @is_excluded[headword] = true
+    }
   })
 }
 
 // Returns the headword that a form is listed under, or none if it's left out.
 pub fn Editorial.headword_of(self, form: Str) -> Text? {
   spelled = spelling.of(form)
-  headword = @headwords.get(spelled) else spelled
-  if @excluded.has(headword) { none } else { headword }
+  number = @spellings.find_word(spelled) else return spelled
+  headword = @headwords[number]
+  if @is_excluded[headword] { none } else { @text_of(headword) }
 }
 
 // A spelling that isn't mentioned is its own headword.
-pub fn Editorial.mentions(self, spelled: Str) -> Bool {
-  @headwords.has(spelled) or @excluded.has(spelled)
-}
+pub fn Editorial.mentions(self, spelled: Str) -> Bool { @spellings.find_word(spelled) is not none }
 
 // Returns the spellings that are left out, so that counting can pass over them. They needn't be all
 // the forms that are, since `headword_of` has the last word.
 pub fn Editorial.excluded_spellings(self) -> List<Text> {
-  var spellings = @excluded.keys()
-  for variant, headword in @headwords {
-    if variant != headword and @excluded.has(headword) { spellings.push(variant) }
+  var spellings = List<Text>()
+  for number, headword in @headwords {
+    if @is_excluded[headword] { spellings.push(@text_of(Form(number))) }
   }
 
   spellings.filter(spelled => @headword_of(spelled) is none)

@@ -7,7 +7,11 @@ pub data Entry { headword: [u8], total: Total }
 
 pub type Entries { bytes: List<u8> = [], pub readonly count: Size = 0 }
 
-pub fn Entries.new() -> Entries { Entries {} }
+pub fn Entries.new(expected_count: Size) -> Entries {
+  var entries = Entries {}
+  entries.bytes.reserve(16 * expected_count)
+  entries
+}
 
 pub fn Entries.push(edit self, headword: [u8], total: Total) {
   for number in [total.count, total.bytes, headword.size] { leb128.put(edit @bytes, u64(number)) }
@@ -40,7 +44,7 @@ pub inline fn Entries.each(self, offset: Size, count: Size, visit: fn(Entry)) ->
 }
 
 test "each entry reads back as it was pushed" (pushed: List<(List<u8>, Total)>) {
-  var entries = Entries(), found = List<(List<u8>, Total)>()
+  var entries = Entries(0), found = List<(List<u8>, Total)>()
   for (headword, total) in pushed { entries.push(headword, total) }
   _ = entries.each(0, entries.count, entry => found.push((copy entry.headword, entry.total)))
   expect found == pushed

@@ -8,7 +8,7 @@ import ./lexicon { Form, Known, Query }
 import ./places
 import ./words { Window }
 
-const cache_bits = 15
+const cache_bits = 16
 const longest_cached = 12
 
 type SlotIndex = u32 where it < 1 << cache_bits

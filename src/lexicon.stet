@@ -38,6 +38,16 @@ pub inline fn Query.of(text: [u8], start: Size, end: Size) -> Query {
   Query { start, end, key: Key { low, high: text.load_le64(start + 8) & mask.high } }
 }
 
+fn Query.of_word(word: [u8]) -> Query {
+  if word.size > key_bytes { return Query.of(word, 0, word.size) }
+  low = word.load_le64_padded()
+  Query {
+    start: 0,
+    end: word.size,
+    key: Key { low, high: word[min(8, word.size)..].load_le64_padded() },
+  }
+}
+
 // The text of each form. A short form's is in its key. A long form's key has its index in
 // `long_words`, above the first byte.
 pub type Forms { keys: List<u8> = List.filled(key_bytes, u8(0)), long_words: Strings = Strings() }
@@ -93,15 +103,19 @@ pub locked port Known = Lexicon { find, add, add_word, finish }
 // A hash table with linear probing, which is never more than three quarters full. A bucket has a
 // form, and in the bits above that some of its hash, so that few keys are read in vain.
 pub type Lexicon {
-  forms: Forms = Forms {},
-  buckets: List<u32> = List.filled(16, empty),
+  pub readonly forms: Forms = Forms {},
+  buckets: List<u32>,
   first_included: Size = 1,  // the forms before this one are reported as `left_out`
 }
 
 const empty: u32 = 0
 
-pub fn Lexicon.new(leaving_out: [Text]) -> Lexicon {
-  var lexicon = Lexicon {}
+// `expected` is a guess at the number of forms. Growing would hold up every core, and leave memory
+// behind that's of no use.
+pub fn Lexicon.new(leaving_out: [Text], expected: Size = 0) -> Lexicon {
+  size = 1 << u64(max(expected * 4 / 3, 15)).bit_width()
+  var lexicon = Lexicon { buckets: List.filled(size, empty) }
+  lexicon.forms.keys.reserve(expected * key_bytes)
   for word in leaving_out { _ = lexicon.add_word(word) }
   lexicon.first_included = lexicon.forms.count()
   lexicon
@@ -172,8 +186,14 @@ pub fn Lexicon.add(edit self, text: [u8], edit queries: [Query]) {
 }
 
 pub fn Lexicon.add_word(edit self, word: [u8]) -> Form {
-  text = concat([word, [u8(0); key_bytes]])
-  @reported(@find_or_insert(text, Query.of(text, 0, word.size)))
+  @reported(@find_or_insert(word, Query.of_word(word)))
+}
+
+pub fn Lexicon.find_word(self, word: [u8]) -> Form? {
+  query = Query.of_word(word)
+  hash = hash_of(query.key)
+  form = @form_in(@probe(@candidate(@first_bucket(hash), hash), hash, word, query))
+  if form == empty { none } else { @reported(form) }
 }
 
 inline fn Lexicon.reported(self, form: Form) -> Form {

@@ -20,6 +20,8 @@ fn expect_same_as_a_map(words: [Text]) {
 
   // The words are new the first time, and known the second.
   for _ in 0..2 { expect lexicon.forms_of(words) == expected }
+  expect words.map(word => lexicon.find_word(word)) == expected
+  expect lexicon.find_word("absent") is none
   forms = lexicon.finish()
   expect forms.count() == model.size + 1
   for word, form in model { expect forms.at(form) == word.bytes }

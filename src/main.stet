@@ -82,26 +82,32 @@ fn read_editorial(options: Options) -> Editorial {
   decisions
 }
 
-// Volumes that aren't all ordinary files are read in turn, since two may be the same pipe.
-fn share_out(volumes: [Path], core_count: Size) -> List<Share> {
+// Returns none unless the volumes are all ordinary files.
+fn sizes_of(volumes: [Path]) -> List<Size>? {
   var sizes = List<Size>()
   for volume in volumes {
     stat = io.stat(volume) catch _ { none }  // Reading it will report the failure, in its turn.
-    some(io.Stat { kind: :file, size, .. }) =
-      stat else return [Share { first: 0, end: volumes.size }]
+    some(io.Stat { kind: :file, size, .. }) = stat else return none
     sizes.push(Size(size))
   }
 
-  sharing.divide(sizes, core_count)
+  sizes
 }
 
 fn prepare(options: Options, take decisions: Editorial, core_count: Size) -> Concordance {
   volumes = options.volumes.map(volume => volume.path())
-  shares = share_out(volumes, core_count)
+  sizes = sizes_of(volumes)
+  expected_forms = counting.guess_forms((sizes else []).sum(size => F64(size)))
+
+  // Other volumes are read in turn, since two may be the same pipe.
+  shares = sizes.map(known => sharing.divide(known, core_count))
+    else [Share { first: 0, end: volumes.size }]
   scratch = options.scratch?.path() else io.temp_folder()
   files = List.filled_by(min(core_count, shares.size), _ => file_changes.create_unnamed(scratch))
   leaving_out = decisions.excluded_spellings()
-  census = counting.count(volumes, shares, files, leaving_out) catch counting.NotUtf8 { at } {
+  census = counting.count(
+    volumes, shares, files, leaving_out, expected_forms,
+  ) catch counting.NotUtf8 { at } {
     volume = options.volumes[at.volume - 1]
     fail BadInput { message: "{volume}: page {at.page}, line {at.line}: the text isn't UTF-8" }
   }

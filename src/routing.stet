@@ -42,6 +42,7 @@ pub type Routes { pub readonly format: Format, by_form: List<u32> }
 
 pub fn Routes.of(take headword_of: List<Headword>, loads: [Load], format: Format) -> Routes {
   var by_headword = List<u32>()
+  by_headword.reserve_exact(loads.last()?.end else 0)
   for index, load in loads {
     for list in 0..load.end - load.first {
       by_headword.push(u32((index << format.list_bits) | list))

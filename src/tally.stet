@@ -32,7 +32,12 @@ pub type Tally {
   earlier: Map<Form, Total> = Map(),  // what the few frequent forms had when `recent` overflowed
 }
 
-pub fn Tally.new() -> Tally { Tally {} }
+// Memory that's reserved costs nothing until it's used, whereas growing leaves some behind.
+pub fn Tally.new(expected_forms: Size = 0) -> Tally {
+  var tally = Tally {}
+  tally.recent.reserve(expected_forms)
+  tally
+}
 
 pub fn Tally.make_room(edit self, form_count: Size) { @recent.grow_to(form_count, 0) }
 
@@ -57,7 +62,12 @@ fn set_aside(edit earlier: Map<Form, Total>, form: Form, full: Packed, more: Pac
 }
 
 // Adds in all that another tally has counted.
-pub fn Tally.merge(edit self, other: Tally) {
+pub fn Tally.merge(edit self, take other: Tally) {
+  if @recent.is_empty() {
+    self = other
+    return
+  }
+
   @make_room(other.recent.size)
   for form, more in other.recent {
     edit recent = @recent[form]

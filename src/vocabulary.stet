@@ -24,7 +24,9 @@ pub fn Vocabulary.of(
 ) -> Vocabulary {
   keys = into_sort_keys(forms, editorial)
   order = sorted_forms(keys)
-  var entries = Entries(), headword_of = List.filled(keys.count(), no_headword), total = Total {}
+  var entries = Entries(order.size)
+  var headword_of = List.filled(keys.count(), no_headword)
+  var total = Total {}
   for position, item in order {
     if order.get(position + lookahead) is some(later) {
       keys.prefetch(later.form)
@@ -80,6 +82,7 @@ fn into_sort_keys(take forms: Forms, take editorial: Editorial) -> Forms {
 // so that an item needs no padding.
 data Item { first_half: u32, second_half: u32, form: Form }
 
+inline fn Item.group(self) -> Size { @first_half >> 16 }
 inline fn Item.prefix(self) -> u64 { (u64(@first_half) << 32) | @second_half }
 
 inline fn Item.is_before(self, other: Item, keys: Forms) -> Bool {
@@ -87,22 +90,43 @@ inline fn Item.is_before(self, other: Item, keys: Forms) -> Bool {
   keys.at(@form).less(keys.at(other.form))
 }
 
-// Returns the included forms in the order of their keys. This is the program's only comparison
-// sort, and it sees no occurrences.
+// Returns the included forms in the order of their keys. They're grouped by their first two bytes,
+// and then each group is sorted. That's the program's only comparison sort, and it sees no
+// occurrences.
 fn sorted_forms(keys: Forms) -> List<Item> {
-  var order = List<Item>()
-  order.reserve_exact(keys.count())
+  var next = List.filled(1 << 16, u32(0))
+  each_item(keys, item => { next[item.group()] += 1 })
+
+  var bounds: List<Int> = [0], count: u32 = 0
+  for edit in_group in next {
+    if in_group == 0 { continue }
+    count += replace(edit in_group, count)
+    bounds.push(count)
+  }
+
+  var order = List.filled(count, Item { first_half: 0, second_half: 0, form: 0 })
+  each_item(keys, item => {
+    edit position = next[item.group()]
+    order[position] = item
+    position += 1
+  })
+
+  parallel.parts(edit order, bounds, (_, edit group) => {
+    group.sort_with((first, second) => first.is_before(second, keys))
+  })
+
+  order
+}
+
+inline fn each_item(keys: Forms, visit: fn(Item)) {
   for form in 1..keys.count() {
     key = keys.at(Form(form))
     if key.is_empty() { continue }
-    prefix = key.first_items(8).load_le64_padded().swap_bytes()
-    order.push(Item {
+    prefix = key.load_le64_padded().swap_bytes()
+    visit(Item {
       first_half: u32(prefix >> 32),
-      second_half: u32.wrap(prefix),
+      second_half: u32(prefix & 0xffff_ffff),
       form: Form(form),
     })
   }
-
-  parallel.sort_with(edit order, (first, second) => first.is_before(second, keys))
-  order
 }
