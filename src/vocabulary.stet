@@ -49,33 +49,41 @@ pub fn Vocabulary.of(
 
 const lookahead = 16
 
-// Replaces each form's text with its headword's sort key, or with nothing if it's left out. Most
-// are their own keys already.
+// Replaces each form's text with its headword's sort key, or with nothing if it's left out. It
+// takes a round of parts at a time, so that few new keys are held twice.
 fn into_sort_keys(take forms: Forms, take editorial: Editorial) -> Forms {
-  part_size = 4096
-  changes = parallel.filled_by(forms.count().ceil_div(part_size), part => {
-    var changed = List<(Form, List<u8>)>()
-    for form in max(part * part_size, 1)..min((part + 1) * part_size, forms.count()) {
-      text = forms.at(Form(form)).utf8() else panic("the scanner only finds words that are UTF-8")
-      if spelling.is_plain(text) and not editorial.mentions(text) { continue }
-      key = if editorial.headword_of(text) is some(headword) {
-        spelling.sort_key(headword)
-      } else {
-        []
-      }
-
-      changed.push((Form(form), key))
-    }
-
-    changed
-  })
-
+  (part_size, parts_per_round) = (1024, 32)
   var keys = forms
-  for part in changes {
-    for (form, key) in part { keys.replace(form, key) }
+  for round in 1..keys.count() by part_size * parts_per_round {
+    changes = parallel.filled_by(parts_per_round, part => {
+      first = round + part * part_size
+      changed_keys(keys, first, min(first + part_size, keys.count()), editorial)
+    })
+
+    for part in changes {
+      for (form, key) in part { keys.replace(form, key) }
+    }
   }
 
   keys
+}
+
+// Most forms are their own keys already.
+fn changed_keys(
+  forms: Forms,
+  first: Size,
+  end: Size,
+  editorial: Editorial,
+) -> List<(Form, List<u8>)> {
+  var changed = List<(Form, List<u8>)>()
+  for form in first..end {
+    text = forms.at(Form(form)).utf8() else panic("the scanner only finds words that are UTF-8")
+    if spelling.is_plain(text) and not editorial.mentions(text) { continue }
+    key = editorial.headword_of(text).map(headword => spelling.sort_key(headword)) else []
+    if key != text.bytes { changed.push((Form(form), key)) }
+  }
+
+  changed
 }
 
 // A form, with the first eight bytes of its key, which settle most comparisons. They're in halves

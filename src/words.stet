@@ -267,6 +267,8 @@ inline fn is_in_word(char: Char, follows_word: Bool, after: [u8]) -> Bool {
   }
 }
 
+const ascii_letters = ascii_set_where(byte => byte.is_letter())
+
 // Returns the size of the word that begins the piece, however long it is, or none if it may go on
 // in the next piece.
 pub fn first_word_size(piece: [u8], is_last: Bool) -> Size? {
@@ -274,15 +276,12 @@ pub fn first_word_size(piece: [u8], is_last: Bool) -> Size? {
   var end: Size = 0
   while text.decode_char(end) is some((char, size))
       and is_in_word(char, end > 0, text[end + size..]) {
-    end += size
+    end = text.skip(end + size, ascii_letters)
   }
 
   if not is_last and is_at_most_a_joiner(text[end..]) { none } else { end }
 }
 
-const ascii_letters = ascii_set_where(byte => byte.is_letter())
-
 pub fn is_one_word(text: Str) -> Bool {
-  not text.is_empty()
-    and (text.skip(0, ascii_letters) == text.size or first_word_size(text, true) == text.size)
+  not text.is_empty() and first_word_size(text, true) == text.size
 }
