@@ -49,8 +49,8 @@ pub fn Lists.new(size: Size) -> Lists {
 
 // Starts a load, with an empty list for each extent. They have to fit in the memory.
 pub fn Lists.lay_out(edit self, extents: [Extent]) {
-  tested claim @count() == extents.size
-  tested claim every list in 0..extents.size {
+  claim @count() == extents.size
+  claim every list in 0..extents.size {
     @counted(list) == extents[list].list and @held(list).is_empty()
   }
 
@@ -67,13 +67,13 @@ pub fn Lists.lay_out(edit self, extents: [Extent]) {
 
 // Adds text to the end of a list.
 pub inline fn Lists.put(edit self, list: Size, snippet: Snippet) {
-  tested claim @count() == (old self).count() and list < @count()
-  tested claim @held(list) == (old self).held(list) + snippet.text()
-  tested claim every other in 0..@count() {
+  claim @count() == (old self).count() and list < @count()
+  claim @held(list) == (old self).held(list) + snippet.text()
+  claim every other in 0..@count() {
     other == list or @held(other) == (old self).held(other)
   }
 
-  tested claim every any_list in 0..@count() { @counted(any_list) == (old self).counted(any_list) }
+  claim every any_list in 0..@count() { @counted(any_list) == (old self).counted(any_list) }
 
   at = @advance(list, snippet.size())
   @text.store_le64(at, snippet.bits)
@@ -87,13 +87,13 @@ pub inline fn Lists.put_three(
   second: Snippet,
   third: Snippet,
 ) {
-  tested claim @count() == (old self).count() and list < @count()
-  tested claim @held(list) == (old self).held(list) + first.text() + second.text() + third.text()
-  tested claim every other in 0..@count() {
+  claim @count() == (old self).count() and list < @count()
+  claim @held(list) == (old self).held(list) + first.text() + second.text() + third.text()
+  claim every other in 0..@count() {
     other == list or @held(other) == (old self).held(other)
   }
 
-  tested claim every any_list in 0..@count() { @counted(any_list) == (old self).counted(any_list) }
+  claim every any_list in 0..@count() { @counted(any_list) == (old self).counted(any_list) }
 
   at = @advance(list, first.size() + second.size() + third.size())
   edit room = @text[at..at + spare_bytes]
