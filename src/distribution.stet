@@ -4,7 +4,6 @@
 // Each core deals the volumes that it counted into its own file, which has a part of every load.
 // Occurrences are dealt in reading order, so a load is read back in that order, a run at a time.
 import cores
-import hint
 import io
 import ./places { Layout, Place, Reference }
 import ./routing { Format, Routes }
@@ -148,7 +147,6 @@ fn Part.begin_run(edit self, first_volume: Size, bins: Bins) {
 }
 
 fn Part.store(edit self, file: io.File, load: Size, records: [u8]) {
-  hint.no_inline()
   if load == @ends.size { return }  // These are the words that are left out.
   @overlay.write_at(file, @ends[load], records)
   @ends[load] += records.size
@@ -194,7 +192,6 @@ inline fn Bins.add<E>(edit self, load: Size, record: u64, format: Format, store:
   @buffer.store_le64(bin.next, record)
   bin.next += format.record_bytes
   if bin.next == bin.end {
-    hint.cold_path()
     bin.next -= @bin_bytes
     store(@buffer[bin.next..bin.end])
   }

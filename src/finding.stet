@@ -1,6 +1,5 @@
 // Finds the form of each word in a window. Most words are common ones, which a small cache answers
 // with no branch. Only the rest are looked up in the lexicon.
-import hint
 import masks
 import cpu/simd
 import cpu/simd512
@@ -88,7 +87,6 @@ data Batch {
 simd fn Finder.try_cache(edit self, window: Window) {
   require window.word_count <= most_words
 
-  hint.no_inline()
   simd.enable_gathers()
   simd512.enable()
 
@@ -160,7 +158,6 @@ inline fn form_in(answer: u64) -> Form { Form(answer & 0xffff_ffff) }
 simd fn Finder.find_lines(edit self, window: Window) {
   require @count <= most_words
 
-  hint.no_inline()
   simd.enable_gathers()
   simd512.enable()
 

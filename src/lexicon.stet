@@ -1,7 +1,6 @@
 // Numbers the forms in a text. A form is a word as it's written, but with its ASCII letters in
 // lower case. The rest of its spelling and the editor's table are applied later, once to each form,
 // which keeps them out of the loop that runs for each occurrence.
-import arrays
 import xxh
 import ./strings { Strings }
 
@@ -18,7 +17,7 @@ pub data Key { low: u64, high: u64 }
 pub const key_bytes = 16
 
 // For each size of word, the bits of a key that it fills.
-pub const key_masks: [Key; key_bytes + 1] = arrays.filled_by(size => Key {
+const key_masks: List<Key> = List.filled_by(key_bytes + 1, size => Key {
   low: List.filled(size, u8(0xff)).load_le64_padded(),
   high: List.filled(max(size - 8, 0), u8(0xff)).load_le64_padded(),
 })

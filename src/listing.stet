@@ -1,6 +1,4 @@
 // The concordance's text, which has a line such as "love (2): 1.4.17 3.120.2" for each headword.
-import arrays
-import hint
 import ./lists { Lists, Snippet }
 import ./places { Layout, Place, Reference }
 
@@ -25,28 +23,26 @@ pub fn write_heading(edit heading: [u8], headword: [u8], count: Size) {
 
 // Numbers are written four digits at a time, from tables.
 const group_limit = 10_000
-const after_space: [Snippet; group_limit] = arrays.filled_by(number => Snippet(" {number}"))
-const after_dot: [Snippet; group_limit] = arrays.filled_by(number => Snippet(".{number}"))
-const padded: [Snippet; group_limit] = arrays.filled_by(number => Snippet(number.zero_pad(4)))
+const after_space: List<Snippet> = List.filled_by(group_limit, number => Snippet(" {number}"))
+const after_dot: List<Snippet> = List.filled_by(group_limit, number => Snippet(".{number}"))
+const padded: List<Snippet> = List.filled_by(group_limit, number => Snippet(number.zero_pad(4)))
 
 pub inline fn put_reference(edit lists: Lists, list: Size, layout: Layout, place: Place) {
   (volume, page, line) = layout.fields(place)
   if volume < group_limit and page < group_limit and line < group_limit {
     lists.put_three(list, after_space[Int(volume)], after_dot[Int(page)], after_dot[Int(line)])
   } else {
-    hint.cold_path()
     put_long_reference(edit lists, list, layout.unpack(place))
   }
 }
 
 fn put_long_reference(edit lists: Lists, list: Size, reference: Reference) {
-  hint.no_inline()
   put_number(edit lists, list, after_space, reference.volume)
   put_number(edit lists, list, after_dot, reference.page)
   put_number(edit lists, list, after_dot, reference.line)
 }
 
-fn put_number(edit lists: Lists, list: Size, first_groups: [Snippet; group_limit], number: Size) {
+fn put_number(edit lists: Lists, list: Size, first_groups: [Snippet], number: Size) {
   if number < group_limit { return lists.put(list, first_groups[number]) }
   put_number(edit lists, list, first_groups, number / group_limit)
   lists.put(list, padded[number % group_limit])

@@ -69,9 +69,7 @@ pub fn Lists.lay_out(edit self, extents: [Extent]) {
 pub inline fn Lists.put(edit self, list: Size, snippet: Snippet) {
   claim @count() == (old self).count() and list < @count()
   claim @held(list) == (old self).held(list) + snippet.text()
-  claim every other in 0..@count() {
-    other == list or @held(other) == (old self).held(other)
-  }
+  claim every other in 0..@count() { other == list or @held(other) == (old self).held(other) }
 
   claim every any_list in 0..@count() { @counted(any_list) == (old self).counted(any_list) }
 
@@ -89,9 +87,7 @@ pub inline fn Lists.put_three(
 ) {
   claim @count() == (old self).count() and list < @count()
   claim @held(list) == (old self).held(list) + first.text() + second.text() + third.text()
-  claim every other in 0..@count() {
-    other == list or @held(other) == (old self).held(other)
-  }
+  claim every other in 0..@count() { other == list or @held(other) == (old self).held(other) }
 
   claim every any_list in 0..@count() { @counted(any_list) == (old self).counted(any_list) }
 

@@ -1,5 +1,4 @@
 // Counts each form's occurrences, and the bytes that their references will take in the concordance.
-import hint
 import ./lexicon { Form }
 import ./listing
 
@@ -55,7 +54,6 @@ pub fn Tally.add_all(edit self, forms: [Form], lines: [u32], line_totals: [Packe
 
 // Returns what's left to be counted as recent.
 fn set_aside(edit earlier: Map<Form, Total>, form: Form, full: Packed, more: Packed) -> Packed {
-  hint.no_inline()
   edit total = earlier.get_or_insert(form, Total {})
   total = total.plus(unpack(full))
   more

@@ -2,7 +2,6 @@
 //
 // A word begins with a letter or a digit, and goes on through letters, digits and combining marks.
 // One joiner, such as an apostrophe, belongs to the word if the word goes on after it.
-import hint
 import masks
 import unicode
 import ./places { Breaks }
@@ -242,7 +241,6 @@ inline fn judge_any(text: [u8], start: Size, classes: Classes, carry: Carry) -> 
 }
 
 fn decode(text: [u8], start: Size, to_decode: u64, letters: u64, was_in_word: u64) -> Judged {
-  hint.no_inline()
   var judged = Judged { in_word: letters, characters: 0 }, rest = to_decode
   while rest != 0 {
     bit = rest.trailing_zeros()
