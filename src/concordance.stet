@@ -109,7 +109,7 @@ pub fn Concordance.write(self, write: fn([u8]) fails io.Error) {
 
 // Frees one core's part of the scratch space. No load can be written after that.
 pub fn Concordance.free_scratch(self, core: Size, core_count: Size) {
-  for share in core..@distribution.files.size by core_count { @distribution.files[share].resize(0) }
+  for index in core..@distribution.files.size by core_count { @distribution.files[index].resize(0) }
 }
 
 fn slots_needed(loads: [Load], limits: Limits) -> Size {

@@ -35,6 +35,8 @@ Options is cli.Cli {
 
 type Volumes = List<cli.File> where it.size > 0
 
+const least_memory = 8
+
 data Memory { bytes: Size }
 
 Memory is Shown {
@@ -48,7 +50,7 @@ Memory is FromText {
 
   fn read(text: Str) -> Memory? {
     bytes = try Size.of(try settings.SizeBase.binary.parse_size(text))
-    if bytes < 8 { none } else { Memory { bytes } }
+    if bytes < least_memory { none } else { Memory { bytes } }
   }
 }
 

@@ -95,11 +95,10 @@ fn save(concordance: Concordance, file: io.File, core_count: Size, sync_bytes: S
   }
 }
 
-// Writes are quicker once their space has been allocated.
+// Writes are quicker once their space has been allocated. A disk that can't do that is still
+// written.
 fn reserve(file: io.File, size: Size) {
-  if Disk.reserve(file.handle, 0, size) is :failed(reason) and reason is not :unsupported {
-    fail file.error(reason)
-  }
+  if Disk.reserve(file.handle, 0, size) is :failed(:full) { fail file.error(:full) }
 }
 
 fn sync_behind(concordance: Concordance, file: io.File, sync_bytes: Size) {

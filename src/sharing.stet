@@ -4,11 +4,15 @@
 // one more core would lose time, and the core's own tables would outweigh what the user allowed.
 const least_memory_each = 2 << 20
 
+// A program can start 256 threads, and one of them syncs the output.
+const most_cores = 255
+
 pub fn core_count(memory: Size, available: Size) -> Size {
   require available >= 1
-  claim 1 <= result <= available
+  claim 1 <= result <= min(available, most_cores)
+  claim result == 1 or memory / result >= least_memory_each
 
-  (memory / least_memory_each).clamp(1, available)
+  (memory / least_memory_each).clamp(1, min(available, most_cores))
 }
 
 // The volumes `first..end`, numbered from 0, which one core counts and then distributes.
@@ -44,6 +48,10 @@ spec fn covers(shares: [Share], end: Int) -> Bool {
     and shares[shares.size - 1].end == end
     and (every share in shares { share.first < share.end })
     and every i in 1..shares.size { shares[i].first == shares[i - 1].end }
+}
+
+test "the default memory is enough for four cores" {
+  expect [1, 3, 4, 8, 1024].map(megabytes => core_count(megabytes << 20, 6)) == [1, 1, 2, 4, 6]
 }
 
 test "shares get smaller" {
