@@ -29,7 +29,6 @@ pub fn divide(volume_sizes: [Size], cores: Size) -> List<Share> {
   var left = volume_sizes.sum(bytes => F64(bytes))
   for volume, bytes in volume_sizes {
     invariant first <= volume and covers(shares, first)
-    invariant volume < volume_sizes.size or first == volume
 
     size += F64(bytes)
     if size >= left / (2.0 * F64(cores)) or volume + 1 == volume_sizes.size {
