@@ -106,7 +106,7 @@ simd fn Part.of(
 ) -> Part {
   load_count = regions.counts.size
   page_bytes = least_page_bytes.round_up(regions.bin_bytes)
-  overlay = Overlay(regions.starts[load_count], page_bytes, transcript.size)
+  overlay = Overlay(regions.starts[load_count], page_bytes, regions.bin_bytes, transcript.size)
   format = routes.format
   var dealt = Part { core, overlay, ends: copy regions.starts[..load_count] }
   var bins = Bins(load_count + 1, regions.bin_bytes)

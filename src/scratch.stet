@@ -12,6 +12,7 @@ pub const load_bytes = 8
 // Acts as a second file, in pages. Each is put somewhere in the real one when it's first written.
 pub type Overlay {
   page_bytes: Size where it > 0,
+  writes_are_small: Bool,
   offsets: List<Size>,   // where each page is in the real file
   free_start: Size = 0,  // the bytes `free_start..free_end` have been read, and not yet reused
   free_end: Size = 0,
@@ -21,9 +22,20 @@ pub type Overlay {
 
 const unwritten: Size = 1 << 56
 
-pub fn Overlay.new(size: Size, page_bytes: Size, file_size: Size) -> Overlay {
+// A small write into what a large one stored is slower than one into a new part of the file. So if
+// the writes will be smaller than this, nothing is overwritten.
+const least_overwrite = 1024
+
+// `write_bytes` is the usual size of a write.
+pub fn Overlay.new(size: Size, page_bytes: Size, write_bytes: Size, file_size: Size) -> Overlay {
   offsets = List.filled(size.ceil_div(page_bytes), unwritten)
-  Overlay { page_bytes, offsets, next_new: file_size, file_size }
+  Overlay {
+    page_bytes,
+    writes_are_small: write_bytes < least_overwrite,
+    offsets,
+    next_new: file_size,
+    file_size,
+  }
 }
 
 // Lets the real file's bytes before `end` be overwritten.
@@ -42,14 +54,14 @@ pub fn Overlay.write_at(edit self, file: io.File, at: Size, bytes: [u8]) {
 const zeros = [u8(0); 4 * piece_bytes]
 
 fn Overlay.allocate(edit self, file: io.File) -> Size {
-  if @free_start + @page_bytes <= @free_end {
+  if not @writes_are_small and @free_start + @page_bytes <= @free_end {
     @free_start += @page_bytes
     return @free_start - @page_bytes
   }
 
   // A large file grows by large writes, which is much quicker than by many small ones.
   @next_new += @page_bytes
-  while @file_size >= zeros.size and @file_size < @next_new {
+  while not @writes_are_small and zeros.size <= @file_size < @next_new {
     size = zeros.size - @file_size % zeros.size
     file.write_at(@file_size, zeros[..size])
     @file_size += size

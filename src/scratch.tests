@@ -12,11 +12,14 @@ const region_bytes = 4000
 test "what's written reads back, and what's still unread is unharmed" (
   steps: List<Step>,
   is_large: Bool,
+  overwrites: Bool,
 ) {
   size = if is_large { zeros.size + 1 } else { 300 }
   file = file_changes.create_unnamed(".")
   file.write_at(0, List.filled(size, u8(7)))
-  var overlay = Overlay(3 * region_bytes, 6, size), model = List.filled(3, List<u8>()), read = 0
+  var overlay = Overlay(3 * region_bytes, 6, if overwrites { least_overwrite } else { 2 }, size)
+  var model = List.filled(3, List<u8>())
+  var read = 0
   for step in steps.first_items(region_bytes / 2) {
     match step {
       :read_on(count) => {
