@@ -8,7 +8,8 @@ SPEC.md is a brief, so these were decided here. The press may want other answers
 - **Is a word that's hyphenated at a line's end one word?** No. It can't be told from a compound, so
   every hyphen separates words, and the editor has to rejoin broken words first.
 - **What has to fit in memory?** `--memory` bounds the occurrences that are held at once. The
-  vocabulary is held beside them, since counting needs all of it.
+  vocabulary is held beside them, since counting needs all of it, and so are each core's buffers
+  and cache, which take about 2 MB.
 
 ## Rules that must always hold
 1. Every occurrence of an included word is listed once, with its true volume, page and line, and
@@ -16,8 +17,9 @@ SPEC.md is a brief, so these were decided here. The press may want other answers
 2. Each occurrence is under its own headword, by the editor's table of spellings.
 3. Each list is in reading order.
 4. Each list exactly fills the space that was counted for it.
-5. No load is larger than the memory allowed. A word too frequent for one is streamed by itself.
-6. The concordance is the same whatever the memory allowed.
+5. The loads that are held at once are no larger than the memory allowed. A word too frequent for one
+   is streamed by itself.
+6. The concordance is the same whatever the memory allowed, and on any number of cores.
 7. A run that fails never passes for a finished one, and never harms the editor's files.
 
 ## Other rules
@@ -36,7 +38,8 @@ SPEC.md is a brief, so these were decided here. The press may want other answers
   headwords, or a headword under another. A headword that never occurs isn't listed.
 - Each item of the table and the exclusions has to be one word, or the file is refused.
 - Excluding any spelling of a word excludes its headword, with all of its spellings.
-- Text that isn't UTF-8 is refused, with its page and line, before anything is printed.
+- Text that isn't UTF-8 is refused, with its page and line, before anything is printed. If several
+  volumes are bad or unreadable, the first is the one that's reported.
 - `--out` can't be one of the inputs.
 - `--memory` is at least 8 bytes, and its units are powers of 1,024. While occurrences are being
   distributed, each load gets room for at least one, even if that's more than `--memory` in all.
