@@ -1,15 +1,22 @@
+import file_changes
 import system { FakeDisk }
 import ./scratch
 
 with Fs, Disk, FileInfo, FileControl = FakeDisk.new()
 
+data Counted { census: Census, files: List<io.File> }
+
 // Each volume is a share, and there's a core for each.
-fn census_of(volumes: [[u8]]) -> Census {
+fn counted(volumes: [[u8]]) -> Counted {
   for index, volume in volumes { io.save("./volume{index}", volume) }
   paths = List<Path>.filled_by(volumes.size, index => "./volume{index}")
   shares = List.filled_by(volumes.size, index => Share { first: index, end: index + 1 })
-  count(paths, shares, shares.map(share => io.open_to_write("./scratch{share.first}")), [])
+  files = shares.map(_ => file_changes.create_unnamed("."))
+  census = count(paths, shares, files, [])
+  Counted { census, files }
 }
+
+fn census_of(volumes: [[u8]]) -> Census { counted(volumes).census }
 
 fn Census.total(self, word: Str) -> tally.Total {
   for form in 1..@forms.count() {
@@ -19,15 +26,18 @@ fn Census.total(self, word: Str) -> tally.Total {
   tally.Total {}
 }
 
-fn Census.replayed(self) -> List<Text> {
-  var volumes = List.filled(@largest.volume, List<Text>()), volume = 0
-  for core, transcribed in @transcripts {
-    transcribed.replay(io.open("./scratch{core}"), passage => {
+fn Counted.replayed(self) -> List<Text> {
+  var volumes = List.filled(@census.largest.volume, List<Text>()), volume = 0
+  for core, transcribed in @census.transcripts {
+    transcribed.replay(@files[core], passage => {
       volume = passage.new_volume else volume
       edit found = volumes[volume]
       if passage.new_volume is not none { found.push("<volume>") }
       var lines = List.filled(passage.breaks.count + 1, List<Text>())
-      passage.each_word(_ => {}, (form, line) => lines[line].push(@forms.at(form).utf8_lossy()))
+      passage.each_word(
+        _ => {},
+        (form, line) => lines[line].push(@census.forms.at(form).utf8_lossy()),
+      )
       for number, line in lines {
         if number > 0 {
           found.push(if passage.breaks.page_ends.has(number - 1) { "<page>" } else { "<line>" })
@@ -42,8 +52,9 @@ fn Census.replayed(self) -> List<Text> {
 }
 
 test "the transcript has every word and break, and no word runs on into the next volume" {
-  census = census_of(["a b\n\na\u{c}a", "", "b"])
-  expect census.replayed().join(" ") == "<volume> a b <line> <line> a <page> a <volume> <volume> b"
+  found = counted(["a b\n\na\u{c}a", "", "b"])
+  census = found.census
+  expect found.replayed().join(" ") == "<volume> a b <line> <line> a <page> a <volume> <volume> b"
   expect census.total("a") == tally.Total { count: 3, bytes: " 1.1.1 1.1.3 1.2.1".size }
   expect census.total("b") == tally.Total { count: 2, bytes: " 1.1.1 3.1.1".size }
   expect census.largest == Reference { volume: 3, page: 2, line: 3 }
@@ -51,12 +62,12 @@ test "the transcript has every word and break, and no word runs on into the next
 
 test "a word that crosses the end of a piece is counted once" {
   padding = " ".repeat(words.window_bytes - each(0..=9))
-  expect census_of([padding + "né’er x"]).replayed() == ["<volume>", "né’er", "x"]
+  expect counted([padding + "né’er x"]).replayed() == ["<volume>", "né’er", "x"]
 }
 
 test "a word can be longer than a piece" {
   long = "a".repeat(2 * scratch.piece_bytes + 1)
-  expect census_of(["b {long} c"]).replayed() == ["<volume>", "b", long, "c"]
+  expect counted(["b {long} c"]).replayed() == ["<volume>", "b", long, "c"]
 }
 
 test "text that isn't UTF-8 is refused, with its reference" {
@@ -82,8 +93,9 @@ test "the first bad volume is the one that's reported" {
 
 test "cores that meet the same new words at once give each one form" {
   simulate(only: [], () => {
-    census = census_of(["a b c", "c b d", "d a b"])
+    found = counted(["a b c", "c b d", "d a b"])
+    census = found.census
     expect census.forms.count() == 1 + 4 and census.total("b").count == 3
-    expect census.replayed().join(" ") == "<volume> a b c <volume> c b d <volume> d a b"
+    expect found.replayed().join(" ") == "<volume> a b c <volume> c b d <volume> d a b"
   })
 }
