@@ -4,7 +4,7 @@ import masks
 import cpu/simd
 import cpu/simd512
 import ./lexicon { Form, Known, Query }
-import ./places
+import ./packing
 import ./words { Window }
 
 const cache_bits = 16
@@ -110,7 +110,7 @@ inline fn Batch.read_keys(edit self, window: Window, first: Size) {
       (start, end) = window.wide_bounds(first + k)
       bits = (end -% start) <<% 3
       low = window.text.load_le64(Int(start)) & ((u64(2) <<% Int(min(bits -% 1, 63))) -% 1)
-      high = places.low_bits(window.text.load_le64(Int(start) + 8), Int(max(bits, 64) % 64))
+      high = packing.low_bits(window.text.load_le64(Int(start) + 8), Int(max(bits, 64) % 64))
 
       // A longer word gets a key that matches no slot.
       @lows[k] = if bits > 8 * longest_cached { 0 } else { low }
@@ -139,7 +139,7 @@ inline fn Finder.keep(edit self, batch: Batch, window: Window, first: Size) {
   words.each_set_bit(masks.bitmask_x64(k => form_in(batch.answers[k]) == missed) & in_window, k => {
     (start, end) = window.bounds(first + k)
     @queries.push(Query.of(window.text, start, end))
-    @queried.push(@count + places.low_bits(kept, k).count_ones())
+    @queried.push(@count + packing.low_bits(kept, k).count_ones())
   })
 
   // Every word is stored, and then kept or overwritten.

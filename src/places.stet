@@ -2,6 +2,7 @@
 //
 // Counting finds how large each of the three gets, so each field is only as wide as the edition
 // needs. That leaves room above them for a headword, while an occurrence is on its way to a load.
+import ./packing { Bit, join, joined, low_bits }
 
 pub type Place = u64
 
@@ -10,8 +11,6 @@ pub data Reference { volume: Size, page: Size, line: Size }
 
 const max_place_bits = 63
 
-pub type Bit = Int where 0 <= it <= max_place_bits
-
 // From the lowest bit, a place has the line, the page and the volume.
 pub type Layout { page_start: Bit, volume_start: Bit, pub readonly bits: Bit }
   where page_start <= volume_start <= bits
@@ -19,7 +18,13 @@ pub type Layout { page_start: Bit, volume_start: Bit, pub readonly bits: Bit }
 // Returns the narrowest layout for references whose fields are at most those of `largest`, or none
 // if there isn't one.
 pub fn Layout.fitting(largest: Reference) -> Layout? {
-  claim if result is some(layout) { layout.fits(largest) }
+  claim (result is none) == (bits_needed(largest) > 63)
+  claim if result is some(layout) { layout.bits == bits_needed(largest) }
+  claim if result is some(layout) {
+    every reference: Reference {
+      if reference.is_within(largest) { layout.fits(reference) }
+    }
+  }
 
   page_start = u64(largest.line).bit_width()
   volume_start = page_start + u64(largest.page).bit_width()
@@ -27,20 +32,69 @@ pub fn Layout.fitting(largest: Reference) -> Layout? {
   if bits > max_place_bits { none } else { Layout { page_start, volume_start, bits } }
 }
 
+spec fn bits_needed(largest: Reference) -> Int {
+  u64(largest.volume).bit_width() + u64(largest.page).bit_width() + u64(largest.line).bit_width()
+}
+
+spec fn Reference.is_within(self, largest: Reference) -> Bool {
+  @volume <= largest.volume and @page <= largest.page and @line <= largest.line
+}
+
 pub inline fn Layout.fits(self, reference: Reference) -> Bool {
-  u64(reference.line) >> @page_start == 0
-    and u64(reference.page) >> (@volume_start - @page_start) == 0
-    and u64(reference.volume) >> (@bits - @volume_start) == 0
+  reference.line < u64(1) << @page_start
+    and reference.page < u64(1) << (@volume_start - @page_start)
+    and reference.volume < u64(1) << (@bits - @volume_start)
 }
 
 pub inline fn Layout.pack(self, reference: Reference) -> Place {
   require @fits(reference)
-  tested claim @unpack(result) == reference
-  tested claim result >> @bits == 0
+  claim @fields(result) == (u64(reference.volume), u64(reference.page), u64(reference.line))
+  claim @unpack(result) == reference
+  claim result == @place_of(reference) and result < 1 << @bits
 
-  (u64(reference.volume) << @volume_start)
-    | (u64(reference.page) << @page_start)
-    | u64(reference.line)
+  proof place_fits(self, reference)
+  in_volume = join(u64(reference.page), u64(reference.line), @page_start)
+  join(u64(reference.volume), in_volume, @volume_start)
+}
+
+pub spec fn Layout.place_of(self, reference: Reference) -> Int {
+  joined(reference.volume, @place_in_volume(reference), @volume_start)
+}
+
+spec fn Layout.place_in_volume(self, reference: Reference) -> Int {
+  joined(reference.page, reference.line, @page_start)
+}
+
+proof fn place_fits(layout: Layout, reference: Reference) {
+  require layout.fits(reference)
+  claim 0 <= layout.place_in_volume(reference) < 1 << layout.volume_start
+  claim 0 <= layout.place_of(reference) < 1 << layout.bits
+
+  packing.joined_fits(reference.page, reference.line, layout.page_start, layout.volume_start)
+  packing.joined_fits(
+    reference.volume,
+    layout.place_in_volume(reference),
+    layout.volume_start,
+    layout.bits,
+  )
+}
+
+// A lower place is one that's read earlier.
+pub proof fn places_are_in_reading_order(layout: Layout, first: Reference, second: Reference) {
+  require layout.fits(first), layout.fits(second)
+  claim (layout.place_of(first) < layout.place_of(second))
+    == ((first.volume, first.page, first.line) < (second.volume, second.page, second.line))
+
+  place_fits(layout, first)
+  place_fits(layout, second)
+  packing.joined_keeps_order(first.page, first.line, second.page, second.line, layout.page_start)
+  packing.joined_keeps_order(
+    first.volume,
+    layout.place_in_volume(first),
+    second.volume,
+    layout.place_in_volume(second),
+    layout.volume_start,
+  )
 }
 
 pub inline fn Layout.unpack(self, place: Place) -> Reference {
@@ -53,8 +107,6 @@ pub inline fn Layout.fields(self, place: Place) -> (u64, u64, u64) {
   page = low_bits(place, @volume_start) >> @page_start
   (place >> @volume_start, page, low_bits(place, @page_start))
 }
-
-pub inline fn low_bits(number: u64, count: Bit) -> u64 { number & ((u64(1) << count) - 1) }
 
 pub type Break = line | page
 

@@ -1,5 +1,6 @@
 // Says where each form's occurrences go, and how they're recorded on the way.
 import ./lexicon { Form }
+import ./packing
 import ./places { Layout, Place }
 import ./plan { Limits, Load }
 import ./vocabulary { Headword }
@@ -21,7 +22,7 @@ pub inline fn Format.place_part(self, place: Place) -> u64 { place << @list_bits
 // Returns a record's list and place, given eight bytes that begin with it.
 pub inline fn Format.unpack(self, bytes: u64) -> (Size, Place) {
   record = bytes & (u64.max_value() >> (64 - 8 * @record_bytes))
-  (Size(places.low_bits(record, @list_bits)), record >> @list_bits)
+  (Size(packing.low_bits(record, @list_bits)), record >> @list_bits)
 }
 
 // Divides the lists into loads of `memory` bytes, whose lists a record can tell apart. A route has
@@ -63,5 +64,5 @@ pub inline fn Routes.prefetch(self, form: Form) { @by_form.prefetch(form) }
 // Returns a form's load, and the part of its records that has its list.
 pub inline fn Routes.at(self, form: Form) -> (Size, u64) {
   route = u64(@by_form[form])
-  (Size(route >> @format.list_bits), places.low_bits(route, @format.list_bits))
+  (Size(route >> @format.list_bits), packing.low_bits(route, @format.list_bits))
 }

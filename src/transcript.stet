@@ -4,6 +4,7 @@
 // volume can be a pipe, and the passes can't disagree because a volume changed between them.
 import io
 import ./lexicon { Form }
+import ./packing
 import ./places { Breaks }
 import ./scratch
 
@@ -134,14 +135,14 @@ pub inline fn Passage.each_word<E>(self, prepare: fn(Form), visit: fn(Form, Size
   if @header.is_wide {
     for i in 0..@codes.size / 8 {
       code = @codes.load_le64(8 * i)
-      visit(Form(code >> bits), Size(places.low_bits(code, bits)))
+      visit(Form(code >> bits), Size(packing.low_bits(code, bits)))
     }
   } else {
     count = @codes.size / 4
     for i in 0..count {
       if i + lookahead < count { prepare(@codes.load_le32(4 * (i + lookahead)) >> bits) }
       code = u64(@codes.load_le32(4 * i))
-      visit(Form(code >> bits), Size(places.low_bits(code, bits)))
+      visit(Form(code >> bits), Size(packing.low_bits(code, bits)))
     }
   }
 }
