@@ -121,7 +121,7 @@ simd fn Part.of(
     at = passage.breaks.each_page(at, (first, count) => {
       // The line is a place's lowest field, so the places of a page's lines count up by one.
       last = layout.pack(Reference { ..first, line: first.line + count - 1 })
-      for back in reverse 0..count { lines.push(format.place_part(last - u64(back))) }
+      for back in reverse 0..count { lines.push(last - u64(back)) }
     })
 
     dealt.overlay.release(passage.end)
@@ -129,7 +129,12 @@ simd fn Part.of(
       form => routes.prefetch(form),
       (form, line) => {
         (load, list) = routes.at(form)
-        bins.add(load, lines[line] | list, format, records => dealt.store(file, load, records))
+        bins.add(
+          load,
+          format.pack(list, lines[line]),
+          format,
+          records => dealt.store(file, load, records),
+        )
       },
     )
   })

@@ -2,7 +2,7 @@ import ./places { Reference }
 
 test "a record takes no more bytes than the edition needs" {
   layout = Layout.fitting(Reference { volume: 300, page: 801, line: 41 }) else panic("it fits")
-  expect Format.widest(layout) == Format { record_bytes: 5, list_bits: 15 }
+  expect Format.widest(layout) == Format { record_bytes: 5, place_bits: 25, list_bits: 15 }
 }
 
 test "a route can number any number of loads" {
