@@ -44,3 +44,14 @@ test "what's written reads back, and what's still unread is unharmed" (
     expect found == expected
   }
 }
+
+test "a scratch file that has been cut short fails the read" {
+  file = file_changes.create_unnamed(".")
+  var overlay = Overlay(12, 6, least_overwrite, 0), buffer = List<u8>()
+  overlay.write_at(file, 6, "abcd")
+  file.resize(3)
+  expect overlay.each_piece(file, 6, 10, edit buffer, _ => {}) fails io.Error {
+    reason: :changed,
+    ..,
+  }
+}
