@@ -170,9 +170,11 @@ simd fn Concordance.fill_load(
     listing.put_reference(edit memory, list, layout, place)
   })
 
-  write(memory.finish((_, edit heading) => {
+  memory.finish((_, edit heading) => {
     (entry, next) = @entries.at(offset)
     listing.write_heading(edit heading, entry.headword, entry.total.count)
     offset = next
-  }))
+  })
+
+  write(memory.whole_text())
 }

@@ -14,9 +14,9 @@ fn expect_plain_text(headword: Str, reference: Reference, count: Size, entries: 
     }
   }
 
-  written = memory.finish((_, edit heading) => write_heading(edit heading, headword, count))
+  memory.finish((_, edit heading) => write_heading(edit heading, headword, count))
   references = " {reference.volume}.{reference.page}.{reference.line}".repeat(count)
-  expect written.utf8_lossy() == "{headword} ({count}):{references}\n".repeat(entries)
+  expect memory.whole_text().utf8_lossy() == "{headword} ({count}):{references}\n".repeat(entries)
 }
 
 test "any reference is written in plain decimal" (volume: u8, page: u16, line: u32) {

@@ -14,7 +14,8 @@ test "each list gets its own text in order, in one load after another" (
     for (list, byte, size) in load { expected[list].grow_by(size, byte) }
     lists.lay_out(expected.map(wanted => Extent { heading: 6, list: wanted.size }))
     for (list, byte, size) in load { lists.put(list, Snippet(List.filled(size, byte))) }
-    expect lists.finish((list, edit heading) => heading.copy_from("list {list}"))
+    lists.finish((list, edit heading) => heading.copy_from("list {list}"))
+    expect lists.whole_text()
       == List.filled_by(4, list => concat(["list {list}", expected[list], "\n"])).flatten()
   }
 }
@@ -25,7 +26,7 @@ fn size_after(occurrences: Int) -> Int {
     var lists = Lists(20)
     lists.lay_out([Extent { heading: 6, list: 2 }, Extent { heading: 6, list: 0 }])
     for _ in 0..occurrences { lists.put(0, Snippet("a")) }
-    _ = lists.finish((_, edit heading) => heading.fill(' '))
+    lists.finish((_, edit heading) => heading.fill(' '))
     lists.held(0).size
   })
 }
