@@ -4,18 +4,44 @@ import ./places { Layout, Place, Reference }
 
 pub const longest_reference = 3 * " {1 << 56}".size
 
-pub inline fn digits(number: Size) -> Size { u64(number | 1).ilog10() + 1 }
+pub spec fn reference_text(volume: Int, page: Int, line: Int) -> [u8] {
+  " " + signed_decimal(volume) + "." + signed_decimal(page) + "." + signed_decimal(line)
+}
+
+pub spec fn heading_text(headword: [u8], count: Int) -> [u8] {
+  headword + " (" + signed_decimal(count) + "):"
+}
+
+pub inline fn digits(number: Size) -> Size {
+  claim result == signed_decimal(number).size
+
+  count = u64(number | 1).ilog10() + 1
+  prove 1 <= count <= 17
+  prove 10.power(count - 1) <= number | 1 < 10.power(count) by { cases u64(number | 1).bit_width() }
+  prove number < 10.power(count) and (count == 1 or 10.power(count - 1) <= number) by {
+    cases count
+  }
+
+  proof has_digits(number, count)
+  count
+}
 
 pub inline fn reference_size(reference: Reference) -> Size {
+  claim result == reference_text(reference.volume, reference.page, reference.line).size
+  claim result <= longest_reference
+
   3 + digits(reference.volume) + digits(reference.page) + digits(reference.line)
 }
 
 pub fn heading_size(headword: [u8], count: Size) -> Size {
+  claim result == heading_text(headword, count).size
+
   headword.size + " ():".size + digits(count)
 }
 
 pub fn write_heading(edit heading: [u8], headword: [u8], count: Size) {
   require heading.size == heading_size(headword, count)
+  claim heading == heading_text(headword, count)
 
   heading[..headword.size].copy_from(headword)
   heading[headword.size..].copy_from(" ({count}):")
@@ -23,27 +49,83 @@ pub fn write_heading(edit heading: [u8], headword: [u8], count: Size) {
 
 // Numbers are written four digits at a time, from tables.
 const group_limit = 10_000
-const after_space: List<Snippet> = List.filled_by(group_limit, number => Snippet(" {number}"))
-const after_dot: List<Snippet> = List.filled_by(group_limit, number => Snippet(".{number}"))
-const padded: List<Snippet> = List.filled_by(group_limit, number => Snippet(number.zero_pad(4)))
+
+// The text of each number in a group, after a prefix, and with zeros to make it `width` digits.
+type Groups { prefix: Text, width: Size, snippets: List<Snippet> }
+  claim @snippets.size == group_limit
+  claim every number, snippet in @snippets {
+    snippet.text() == @prefix + zero_padded(number, @width)
+  }
+
+fn Groups.new(prefix: Str, width: Size) -> Groups {
+  snippets = List.filled_by(group_limit, number => Snippet(prefix + number.zero_pad(width)))
+  Groups { prefix, width, snippets }
+}
+
+const after_space = Groups(" ", 1)
+const after_dot = Groups(".", 1)
+const padded = Groups("", 4)
+
+pub spec fn place_text(layout: Layout, place: Place) -> [u8] {
+  (volume, page, line) = layout.fields(place)
+  reference_text(volume, page, line)
+}
 
 pub inline fn put_reference(edit lists: Lists, list: Size, layout: Layout, place: Place) {
+  claim lists.extends(old lists, list, place_text(layout, place))
+
   (volume, page, line) = layout.fields(place)
   if volume < group_limit and page < group_limit and line < group_limit {
-    lists.put_three(list, after_space[Int(volume)], after_dot[Int(page)], after_dot[Int(line)])
+    lists.put_three(
+      list,
+      after_space.snippets[Int(volume)],
+      after_dot.snippets[Int(page)],
+      after_dot.snippets[Int(line)],
+    )
   } else {
     put_long_reference(edit lists, list, layout.unpack(place))
   }
 }
 
+// What's put for a reference's place is that reference, in the bytes that were counted for it.
+pub proof fn reference_fills_its_bytes(layout: Layout, reference: Reference) {
+  require layout.fits(reference)
+  claim place_text(layout, layout.pack(reference))
+    == reference_text(reference.volume, reference.page, reference.line)
+  claim place_text(layout, layout.pack(reference)).size == reference_size(reference)
+}
+
 fn put_long_reference(edit lists: Lists, list: Size, reference: Reference) {
+  claim lists.extends(
+    old lists,
+    list,
+    reference_text(reference.volume, reference.page, reference.line),
+  )
+
   put_number(edit lists, list, after_space, reference.volume)
   put_number(edit lists, list, after_dot, reference.page)
   put_number(edit lists, list, after_dot, reference.line)
 }
 
-fn put_number(edit lists: Lists, list: Size, first_groups: [Snippet], number: Size) {
-  if number < group_limit { return lists.put(list, first_groups[number]) }
+fn put_number(edit lists: Lists, list: Size, first_groups: Groups, number: Size) {
+  proved require first_groups.width == 1
+  claim lists.extends(old lists, list, first_groups.prefix + signed_decimal(number))
+
+  if number < group_limit { return lists.put(list, first_groups.snippets[number]) }
+  proof last_group_is_padded(number)
   put_number(edit lists, list, first_groups, number / group_limit)
-  lists.put(list, padded[number % group_limit])
+  lists.put(list, padded.snippets[number % group_limit])
+}
+
+proof fn last_group_is_padded(number: Int) {
+  require number >= group_limit
+  claim signed_decimal(number)
+    == signed_decimal(number / group_limit) + zero_padded(number % group_limit, 4)
+}
+
+proof fn has_digits(number: Int, count: Int) {
+  require count >= 1, 0 <= number < 10.power(count), count == 1 or 10.power(count - 1) <= number
+  claim signed_decimal(number).size == count
+
+  if count > 1 { has_digits(number / 10, count - 1) }
 }
