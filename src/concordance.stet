@@ -88,12 +88,26 @@ pub fn Concordance.new_memory(self) -> Memory {
   Memory { lists: Lists(max(slots_needed(@loads, @limits), streamed_piece.size())) }
 }
 
+// Passes on each piece of a load's text, with its offset in the concordance. A load that doesn't
+// exactly fill its space stops the program, and nothing is written beyond that space.
 pub fn Concordance.write_load(
   self,
   index: Size,
   edit memory: Memory,
-  write: fn([u8]) fails io.Error,
+  write: fn(Size, [u8]) fails io.Error,
 ) {
+  var at = @start_of(index)
+  end = @start_of(index + 1)
+  @each_piece(index, edit memory, text => {
+    if at + text.size > end { panic("a load's text is longer than was counted") }
+    write(at, text)
+    at += text.size
+  })
+
+  if at < end { panic("a load's text is shorter than was counted") }
+}
+
+fn Concordance.each_piece(self, index: Size, edit memory: Memory, write: fn([u8]) fails io.Error) {
   if @loads[index].is_streamed(@limits) {
     @stream_load(index, edit memory.lists, edit memory.records, write)
   } else {
@@ -104,7 +118,7 @@ pub fn Concordance.write_load(
 // Writes all the loads in order, on one core.
 pub fn Concordance.write(self, write: fn([u8]) fails io.Error) {
   var memory = @new_memory()
-  for index in 0..@loads.size { @write_load(index, edit memory, write) }
+  for index in 0..@loads.size { @write_load(index, edit memory, (_, text) => write(text)) }
 }
 
 // Frees one core's part of the scratch space. No load can be written after that.

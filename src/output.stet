@@ -49,13 +49,7 @@ fn wait_for_loads(count: Size) -> Bool {
 fn write_loads(concordance: Concordance, write: fn(Size, Size, [u8]) fails io.Error) {
   var memory = concordance.new_memory()
   while Progress.begin_next() is some(load) {
-    var at = concordance.start_of(load)
-    concordance.write_load(load, edit memory, text => {
-      write(load, at, text)
-      at += text.size
-    })
-
-    if at != concordance.start_of(load + 1) { panic("a load's text isn't of its counted size") }
+    concordance.write_load(load, edit memory, (at, text) => write(load, at, text))
     Progress.finish()
   }
 }
