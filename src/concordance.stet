@@ -11,11 +11,13 @@ import ./places { Layout }
 import ./plan { Limits, Load }
 import ./routing { Routes }
 import ./scratch
+import ./sharing { Budget }
 import ./vocabulary { Vocabulary }
 
 pub data ReferencesTooLarge {}
 
 pub type Concordance {
+  pub readonly budget: Budget,
   entries: Entries,
   layout: Layout,
   limits: Limits,
@@ -23,26 +25,31 @@ pub type Concordance {
   starts: List<Start>,  // for each load, and then for the end
   distribution: Distribution,
 }
+  claim @limits.slots == @budget.each
 
 // Where a load begins, among the entries and in the concordance's text.
 data Start { entry: Size, text: Size }
 
-// Does all that comes before the output. `memory` is the bytes that occurrences may take on each
-// core.
+// Does all that comes before the output, with a core for each of the files.
 pub fn Concordance.prepare(
   take census: Census,
   take editorial: Editorial,
-  memory: Size,
+  budget: Budget,
   take files: List<io.File>,
 ) -> Concordance {
+  require files.size <= budget.cores
+  claim if succeeds { result.budget == budget }
+  claim before Regions.of(_, _, memory) { memory == budget.each }
+
   Census { forms, tally, transcripts, largest } = take census
   layout = Layout.fitting(largest) else fail ReferencesTooLarge {}
   Vocabulary { entries, headword_of } = Vocabulary.of(forms, tally, editorial)
-  (loads, limits, format) = routing.divide(line_sizes(entries), memory, layout)
+  (loads, limits, format) = routing.divide(line_sizes(entries), budget.each, layout)
   (starts, counts) = locate(loads, entries)
   routes = Routes.of(headword_of, loads, format)
-  dealt = Distribution.of(transcripts, files, routes, layout, Regions.of(counts, format, memory))
-  Concordance { entries, layout, limits, loads, starts, distribution: dealt }
+  dealt =
+    Distribution.of(transcripts, files, routes, layout, Regions.of(counts, format, budget.each))
+  Concordance { budget, entries, layout, limits, loads, starts, distribution: dealt }
 }
 
 inline fn extent_of(entry: Entry) -> Extent {
@@ -85,6 +92,11 @@ pub fn Concordance.start_of(self, load: Size) -> Size { @starts[load].text }
 pub type Memory { lists: Lists, records: List<u8> = [] }
 
 pub fn Concordance.new_memory(self) -> Memory {
+  claim result.lists.capacity() <= max(@budget.each, streamed_piece.size())
+  claim every load in @loads {
+    load.size > @budget.each or load.size <= result.lists.capacity()
+  }
+
   Memory { lists: Lists(max(slots_needed(@loads, @limits), streamed_piece.size())) }
 }
 
@@ -108,6 +120,8 @@ pub fn Concordance.write_load(
 }
 
 fn Concordance.each_piece(self, index: Size, edit memory: Memory, write: fn([u8]) fails io.Error) {
+  claim memory.lists.capacity() == (old memory).lists.capacity()
+
   if @loads[index].is_streamed(@limits) {
     @stream_load(index, edit memory.lists, edit memory.records, write)
   } else {

@@ -14,7 +14,7 @@ fn prepared(volume: Str, memory: Size, alter: fn(edit Census)) -> Concordance {
   files: List<io.File> = [file_changes.create_unnamed(".")]
   var census = counting.count(["volume"], [sharing.Share { first: 0, end: 1 }], files, [])
   alter(edit census)
-  Concordance.prepare(census, Editorial(), memory, files)
+  Concordance.prepare(census, Editorial(), Budget(memory, 1), files)
 }
 
 fn Concordance.text(self) -> Text {

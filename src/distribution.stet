@@ -22,6 +22,9 @@ const least_page_bytes = scratch.piece_bytes / 2
 
 // The bins hold at most `memory` bytes of records, or one for each load if that's more.
 pub fn Regions.of(take counts: List<Size>, format: Format, memory: Size) -> Regions {
+  claim result.counts == counts
+  claim result.bin_bytes * counts.size <= max(memory, format.record_bytes * counts.size)
+
   bin_bytes = bin_slots(memory / format.record_bytes, counts.size) * format.record_bytes
   var starts: List<Size> = [0]
   for load, count in counts {

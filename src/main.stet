@@ -11,7 +11,7 @@ import ./concordance { Concordance }
 import ./counting
 import ./editorial { BadLine, Editorial }
 import ./output
-import ./sharing { Share }
+import ./sharing { Budget, Share }
 
 // Lists every word of an edition, with the volume, page and line of each occurrence. Each VOLUME is
 // a UTF-8 text, in which a form feed ends a page.
@@ -97,6 +97,8 @@ fn sizes_of(volumes: [Path]) -> List<Size>? {
 }
 
 fn prepare(options: Options, take decisions: Editorial, core_count: Size) -> Concordance {
+  claim if succeeds { result.budget.total == options.memory.bytes }
+
   volumes = options.volumes.map(volume => volume.path())
   sizes = sizes_of(volumes)
   expected_forms = counting.guess_forms((sizes else []).sum(size => F64(size)))
@@ -114,21 +116,20 @@ fn prepare(options: Options, take decisions: Editorial, core_count: Size) -> Con
     fail BadInput { message: "{volume}: page {at.page}, line {at.line}: the text isn't UTF-8" }
   }
 
-  Concordance.prepare(census, decisions, options.memory.bytes / core_count, files)
+  Concordance.prepare(census, decisions, Budget(options.memory.bytes, core_count), files)
 }
 
-fn build(options: Options) {
+fn build(options: Options, core_count: Size) {
   out = options.out?.path()
   if out is some(path) and is_an_input(path, options) { fail OutputIsInput {} }
   var decisions = read_editorial(options)
-  core_count = sharing.core_count(options.memory.bytes, cores.count())
-  output.save_or_print(out, core_count, () => {
+  output.save_or_print(out, () => {
     prepare(options, replace(edit decisions, Editorial()), core_count)
   })
 }
 
-fn run(options: Options) -> u8 {
-  build(options) catch failure {
+fn run(options: Options, core_count: Size) -> u8 {
+  build(options, core_count) catch failure {
     return match failure {
       BadInput(bad) => io.report(1, "concord: {system.unquoted_line(bad.message)}")
       concordance.ReferencesTooLarge(_) =>
@@ -145,10 +146,12 @@ fn run(options: Options) -> u8 {
 
 fn main() -> u8 {
   options = cli.read<Options>("concord") catch e { return cli.report(e) }
-  if options.out is none { return run(options) }
+  core_count = sharing.core_count(options.memory.bytes, cores.count())
+  if options.out is none { return run(options, core_count) }
 
   // A signal cancels the run, so that the unfinished output's temporary file is removed.
-  (exit_code, received) = sockets.until_signal([:int, :term, :hup], 5s, () => run(options))
+  (exit_code, received) =
+    sockets.until_signal([:int, :term, :hup], 5s, () => run(options, core_count))
   if received is some(signal) { Signals.exit_with_signal(signal) }
   exit_code
 }

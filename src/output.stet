@@ -7,15 +7,9 @@ import ./draft { Draft }
 
 // The output is opened before `prepare` is called, so that a mistake in its name doesn't waste a
 // long run.
-pub fn save_or_print<E>(
-  out: Path?,
-  core_count: Size,
-  prepare: fn() -> Concordance fails E | io.Error,
-) {
-  path = out else return print(prepare(), core_count)
-  if Draft.open(path) is some(draft) {
-    return draft.save(hidden => save(prepare(), hidden, core_count))
-  }
+pub fn save_or_print<E>(out: Path?, prepare: fn() -> Concordance fails E | io.Error) {
+  path = out else return print(prepare())
+  if Draft.open(path) is some(draft) { return draft.save(hidden => save(prepare(), hidden)) }
 
   io.save_or_print(path, write => prepare().write(write))
 }
@@ -47,6 +41,8 @@ fn wait_for_loads(count: Size) -> Bool {
 // Takes loads that no other core has, until there are none left. `write` gets each piece of a
 // load's text, with the load's index and the piece's offset in the concordance.
 fn write_loads(concordance: Concordance, write: fn(Size, Size, [u8]) fails io.Error) {
+  claim Concordance.new_memory.calls.size <= 1
+
   var memory = concordance.new_memory()
   while Progress.begin_next() is some(load) {
     concordance.write_load(load, edit memory, (at, text) => write(load, at, text))
@@ -55,9 +51,11 @@ fn write_loads(concordance: Concordance, write: fn(Size, Size, [u8]) fails io.Er
 }
 
 // A stream is written in order, so a core fills its load and then waits for its turn.
-fn print(concordance: Concordance, core_count: Size) {
+fn print(concordance: Concordance) {
+  claim if succeeds { write_loads.calls.size <= concordance.budget.cores }
+
   with Progress = Loads { count: concordance.load_count() } {
-    cores.each(min(core_count, concordance.load_count()), _ => {
+    cores.each(min(concordance.budget.cores, concordance.load_count()), _ => {
       write_loads(concordance, (load, _, text) => {
         if not wait_for_loads(load) { fail io.Error { path: "standard output", reason: :canceled } }
         io.write_stdout(text)
@@ -69,10 +67,12 @@ fn print(concordance: Concordance, core_count: Size) {
 // The counts fix where each load goes in a file, so no core waits for another. One more thread
 // syncs what has been written, so the disk works all along, and little is left for the last sync.
 // It waits for about `sync_bytes` more to be written each time.
-fn save(concordance: Concordance, file: io.File, core_count: Size, sync_bytes: Size = 8 << 20) {
+fn save(concordance: Concordance, file: io.File, sync_bytes: Size = 8 << 20) {
+  claim if succeeds { write_loads.calls.size <= concordance.budget.cores }
+
   load_count = concordance.load_count()
   size = concordance.start_of(load_count)
-  writers = min(core_count, load_count)
+  writers = min(concordance.budget.cores, load_count)
   is_large = size > 2 * sync_bytes
   if is_large { reserve(file, size) }
   with Progress = Loads { count: load_count } {

@@ -25,11 +25,11 @@ fn prepared() -> Concordance {
   shares = sharing.divide([1, 1, 1], 3)
   files = shares.map(_ => file_changes.create_unnamed("."))
   census = counting.count(paths, shares, files, [])
-  Concordance.prepare(census, Editorial(), 30, files)
+  Concordance.prepare(census, Editorial(), sharing.Budget(3 * 30, 3), files)
 }
 
 test "several cores save the same concordance, in whatever order they run" {
-  simulate(only: [], () => save_or_print("out", 3, prepared))
+  simulate(only: [], () => save_or_print("out", prepared))
   expect io.read_text("out") == listed
 }
 
@@ -38,7 +38,7 @@ test "with syncs between the writes, whatever fails, the file is the old one or 
   concordance = prepared()
   draft = Draft.open("out") else panic("it's an ordinary file")
   is_saved = simulate(() => {
-    draft.save(hidden => save(concordance, hidden, 3, sync_bytes: 8)) catch _ { return false }
+    draft.save(hidden => save(concordance, hidden, sync_bytes: 8)) catch _ { return false }
     true
   })
 
@@ -48,6 +48,6 @@ test "with syncs between the writes, whatever fails, the file is the old one or 
 }
 
 test "several cores print their loads in order" with Stdout, Console = FakeStdout.new() {
-  simulate(only: [], () => save_or_print(none, 3, prepared))
+  simulate(only: [], () => save_or_print(none, prepared))
   expect Stdout.out == listed.bytes
 }

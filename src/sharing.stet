@@ -11,8 +11,20 @@ pub fn core_count(memory: Size, available: Size) -> Size {
   require available >= 1
   claim 1 <= result <= min(available, most_cores)
   claim result == 1 or memory / result >= least_memory_each
+  claim result == min(available, most_cores) or memory / (result + 1) < least_memory_each
 
   (memory / least_memory_each).clamp(1, min(available, most_cores))
+}
+
+// The memory that's allowed for occurrences, and the part of it that each core may take.
+pub type Budget { pub readonly total: Size, pub readonly cores: Size, pub readonly each: Size }
+  claim 1 <= @cores <= most_cores and @cores * @each <= @total
+
+pub fn Budget.new(total: Size, cores: Size) -> Budget {
+  require 1 <= cores <= most_cores
+  claim result.total == total and result.cores == cores and result.each == total / cores
+
+  Budget { total, cores, each: total / cores }
 }
 
 // The volumes `first..end`, numbered from 0, which one core counts and then distributes.

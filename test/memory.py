@@ -1,0 +1,42 @@
+#!/usr/bin/env python3
+"""Checks that several cores share --memory, and don't each take all of it.
+
+This is apart from large.py, because a child's peak includes the memory of the process that starts it.
+"""
+import os
+import subprocess
+
+PROGRAM = os.environ["PROGRAM"]
+MEMORY_MB = 32
+BESIDE_MB = 16  # the program itself, and about 2 MB for each core
+WORDS, PAGES, VOLUMES = 100, 2500, 60
+
+
+def expected_size():
+    references = sum(
+        len(f" {volume}.{page}.1") for volume in range(1, VOLUMES + 1) for page in range(1, PAGES + 1)
+    )
+    return sum(len(f"w{word} ({VOLUMES * PAGES}):\n") + references for word in range(WORDS))
+
+
+def check_peak(cores, options):
+    """The lists take 140 MB, which is enough to fill all of --memory on each of four cores."""
+    command = [PROGRAM, *["volume"] * VOLUMES, "-m", f"{MEMORY_MB}M", *options]
+    with subprocess.Popen(command, stdout=subprocess.PIPE, env={**os.environ, "STET_CORES": str(cores)}) as process:
+        size = 0
+        while piece := process.stdout.read(1 << 16):
+            size += len(piece)
+        _, status, usage = os.wait4(process.pid, 0)
+
+    assert status == 0, status
+    assert (os.path.getsize("out") if options else size) == expected_size()
+    peak_mb = usage.ru_maxrss / 1024
+    assert peak_mb < MEMORY_MB + BESIDE_MB, f"with {cores} cores and {options}, the peak was {peak_mb:.0f} MB"
+
+
+with open("volume", "w") as volume:
+    volume.write((" ".join(f"w{word}" for word in range(WORDS)) + "\f") * PAGES)
+
+for cores in [1, 2, 4]:
+    check_peak(cores, [])
+check_peak(4, ["-o", "out"])
