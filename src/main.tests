@@ -89,7 +89,7 @@ type Edition = List<Volume> where 1 <= it.size <= 4
 type SmallMemory = Int where 8 <= it <= 200
 
 // Reads through the whole edition once for each headword.
-fn plain_concordance(edition: Edition) -> Text {
+fn plain_concordance(edition: [Volume]) -> Text {
   var output = ""
   for headword in alphabetical {
     var references = List<Text>()
@@ -110,18 +110,54 @@ fn plain_concordance(edition: Edition) -> Text {
   output
 }
 
+// Writes an edition's files, and returns the arguments that name them.
+fn write_edition(edition: [Volume]) -> Text {
+  write_file("table", sample_table)
+  write_file("stop", "the")
+  var arguments = "-s table -x stop"
+  for index, volume in edition {
+    write_file("v{index}", volume.map(((word, gap)) => word.form + gap.text).join(""))
+    arguments.add(" v{index}")
+  }
+
+  arguments
+}
+
 test "it matches a plain concordance" (edition: Edition, memory: SmallMemory) with scenarios {
   with_tool(() => {
-    write_file("table", sample_table)
-    write_file("stop", "the")
-    var arguments = "-s table -x stop -m {memory}"
-    for index, volume in edition {
-      write_file("v{index}", volume.map(((word, gap)) => word.form + gap.text).join(""))
-      arguments.add(" v{index}")
-    }
-
-    expect run_command(arguments) == CommandResult { stdout: plain_concordance(edition) }
+    expect run_command("{write_edition(edition)} -m {memory}")
+      == CommandResult { stdout: plain_concordance(edition) }
   })
+}
+
+// The real main only uses several cores if each gets 2M, and then a drawn edition is a single load.
+fn main_on_cores(core_count: Size) -> u8 {
+  options = cli.read<Options>("concord") catch e { return cli.report(e) }
+  run(options, core_count)
+}
+
+type SeveralCores = Int where 2 <= it <= 5
+type Order = List<u8> where 5 <= it.size <= 16
+
+// The drawn volumes are repeated, so that a core has several runs, with other cores' between them.
+test "on several cores, in any order, it matches a plain concordance" (
+  volumes: Edition,
+  order: Order,
+  memory_each: SmallMemory,
+  core_count: SeveralCores,
+  is_saved: Bool,
+) with scenarios {
+  edition = order.map(index => volumes[Int(index) % volumes.size])
+  expected = plain_concordance(edition)
+  simulate(only: [], () => scenarios.run(() => main_on_cores(core_count), autostart: false, () => {
+    arguments = "{write_edition(edition)} -m {core_count * memory_each}"
+    if is_saved {
+      expect run_command("{arguments} -o out") == CommandResult {}
+      expect read_file("out") == expected
+    } else {
+      expect run_command(arguments) == CommandResult { stdout: expected }
+    }
+  }))
 }
 
 test "an edition with no words has an empty concordance" with scenarios {

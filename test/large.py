@@ -1,5 +1,5 @@
 #!/usr/bin/env python3
-"""Compares the built program with a plain concordance on a large edition, and checks its memory."""
+"""Compares the built program with a plain concordance on large editions, and checks its memory."""
 import filecmp
 import itertools
 import os
@@ -81,6 +81,41 @@ def check_against_plain_concordance():
     with open("out", "wb") as out:
         subprocess.run([PROGRAM, *names, "-s", "table", "-x", "stop"], stdout=out, check=True)
     assert filecmp.cmp("expected", "out", shallow=False), "the concordance differs when it's printed"
+
+    os.symlink("out", "link")
+    for _ in range(5):
+        check_on_several_cores(draw_edition(rng, volumes), headwords, excluded)
+
+
+def draw_edition(rng, texts):
+    """Cuts out volumes of very uneven sizes. The word "a" is too frequent for a core's 2M."""
+    volumes = []
+    for _ in range(rng.randint(2, 40)):
+        text = rng.choice(texts)
+        start = rng.randrange(len(text))
+        volumes.append(text[start:start + rng.choice([0, 10, 20_000, 400_000])])
+    for _ in range(3):
+        volumes.insert(rng.randint(0, len(volumes)), "a a a a\n" * 25_000)
+    return volumes
+
+
+def check_on_several_cores(volumes, headwords, excluded):
+    """Each core has the least memory that it can, and they may be more than the machine has."""
+    names = [f"volume{index}" for index in range(len(volumes))]
+    for name, text in zip(names, volumes):
+        write(name, text)
+    expected = plain_concordance(volumes, headwords, excluded).encode()
+
+    for cores in [2, 3, 4, 7]:
+        command = [PROGRAM, *names, "-s", "table", "-x", "stop", "-m", f"{2 * cores}M"]
+        env = {**os.environ, "STET_CORES": str(cores)}
+        printed = subprocess.run(command, env=env, stdout=subprocess.PIPE, check=True).stdout
+        assert printed == expected, f"{len(volumes)} volumes differ when {cores} cores print them"
+        for out in ["out", "link"]:
+            write("out", "old")
+            subprocess.run([*command, "-o", out], env=env, check=True)
+            with open("out", "rb") as saved:
+                assert saved.read() == expected, f"{len(volumes)} volumes differ in {out}, on {cores} cores"
 
 
 def check_memory():
