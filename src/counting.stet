@@ -1,10 +1,11 @@
 // The first pass, which reads each volume once, counts its words and transcribes it.
 import cores
 import io
+import ./breaks { Breaks }
 import ./finding { Finder }
 import ./lexicon { Forms, Known, Lexicon }
 import ./listing
-import ./places { Breaks, Reference }
+import ./places { Reference }
 import ./sharing { Share }
 import ./tally { Tally }
 import ./transcript { Transcript }
@@ -154,7 +155,7 @@ fn Counter.add_piece(edit self, piece: [u8], is_last: Bool) -> Size {
     fail NotUtf8 { at: reference_after(piece[..offset], @at) }
   }
 
-  @pass_lines()
+  @at = size_lines(@window.value.breaks, @at, edit @line_totals, edit @largest)
   @finder.value.find(@window.value)
   forms = @finder.value.found_forms()
   lines = @finder.value.found_lines()
@@ -165,21 +166,62 @@ fn Counter.add_piece(edit self, piece: [u8], is_last: Bool) -> Size {
   covered
 }
 
-fn Counter.pass_lines(edit self) {
-  @line_totals.clear()
-  @at = @window.value.breaks.each_page(@at, (first, lines) => {
-    end = first.line + lines
-    @largest = @largest.widened_to(Reference { ..first, line: end - 1 })
+// Finds what an occurrence adds for each line of a window, and returns the reference of the last.
+fn size_lines(
+  breaks: Breaks,
+  start: Reference,
+  edit totals: List<tally.Packed>,
+  edit largest: Reference,
+) -> Reference {
+  require breaks.are_in_order()
+  claim totals.size == breaks.count + 1
+    and result.numbers() == breaks.line_after(breaks.count, start)
+  claim every passed, total in totals { is_one_at(total, breaks.line_after(passed, start)) }
+  claim largest.covers((old largest).numbers())
+  claim every passed in 0..totals.size { largest.covers(breaks.line_after(passed, start)) }
 
-    // A reference's size only changes where a line's number gains a digit.
-    var line = first.line
-    while line < end {
-      next = min(end, 10.pow(listing.digits(line)))
-      size = listing.reference_size(Reference { ..first, line })
-      @line_totals.grow_by(next - line, tally.one_of_size(size))
-      line = next
+  totals.clear()
+  for page in 0..breaks.page_ends.size + 1 {
+    invariant totals.size == breaks.lines_before(page)
+    invariant every passed, total in totals { is_one_at(total, breaks.line_after(passed, start)) }
+    invariant largest.covers((old largest).numbers())
+    invariant every passed in 0..totals.size { largest.covers(breaks.line_after(passed, start)) }
+
+    (first, count) = breaks.page(page, start)
+    largest = largest.widened_to(Reference { ..first, line: first.line + count - 1 })
+    size_page(first, count, edit totals)
+  }
+
+  breaks.last_line(start)
+}
+
+// A reference's size only changes where a line's number gains a digit.
+inline fn size_page(first: Reference, count: Size, edit totals: List<tally.Packed>) {
+  claim totals.size == old totals.size + count and totals[..old totals.size] == old totals
+  claim every line in 0..count {
+    is_one_at(totals[old totals.size + line], (first.volume, first.page, first.line + line))
+  }
+
+  var line = first.line
+  end = first.line + count
+  while line < end {
+    invariant first.line <= line <= end and totals.size == old totals.size + line - first.line
+    invariant totals[..old totals.size] == old totals
+    invariant every done in 0..line - first.line {
+      is_one_at(totals[old totals.size + done], (first.volume, first.page, first.line + done))
     }
-  })
+
+    next = min(end, listing.next_with_more_digits(line))
+    size = listing.reference_size(Reference { ..first, line })
+    totals.grow_by(next - line, tally.one_of_size(size))
+    line = next
+  }
+}
+
+// Whether this is the total of one occurrence, with the bytes that its reference is written in.
+spec fn is_one_at(total: tally.Packed, numbers: (Int, Int, Int)) -> Bool {
+  tally.unpack(total).count == 1
+    and tally.unpack(total).bytes == listing.reference_text(numbers.0, numbers.1, numbers.2).size
 }
 
 fn reference_after(text: [u8], start: Reference) -> Reference {

@@ -5,6 +5,7 @@
 // Occurrences are dealt in reading order, so a load is read back in that order, a run at a time.
 import cores
 import io
+import ./breaks { Breaks }
 import ./places { Layout, Place, Reference }
 import ./routing { Format, Routes }
 import ./scratch { Overlay }
@@ -113,20 +114,14 @@ simd fn Part.of(
   format = routes.format
   var dealt = Part { core, overlay, ends: copy regions.starts[..load_count] }
   var bins = Bins(load_count + 1, regions.bin_bytes)
-  var at = places.before_first_volume, lines = List<u64>()
+  var at = places.before_first_volume, lines = List<Place>()
   transcript.replay(file, passage => {
     if passage.new_volume is some(index) {
       if dealt.runs.is_empty() or index != at.volume { dealt.begin_run(index, bins) }
       at = places.start_of_volume(index)
     }
 
-    lines.clear()
-    at = passage.breaks.each_page(at, (first, count) => {
-      // The line is a place's lowest field, so the places of a page's lines count up by one.
-      last = layout.pack(Reference { ..first, line: first.line + count - 1 })
-      for back in reverse 0..count { lines.push(last - u64(back)) }
-    })
-
+    at = place_lines(passage.breaks, at, layout, edit lines)
     dealt.overlay.release(passage.end)
     passage.each_word(
       form => routes.prefetch(form),
@@ -145,6 +140,32 @@ simd fn Part.of(
   for load in 0..load_count { dealt.store(file, load, bins.held(load)) }
   if edit dealt.runs.last() is some(run) { run.ends = dealt.ends }
   dealt
+}
+
+// Finds the place of each line in a passage, and returns the reference of the last.
+inline fn place_lines(
+  breaks: Breaks,
+  start: Reference,
+  layout: Layout,
+  edit lines: List<Place>,
+) -> Reference {
+  require breaks.are_in_order()
+  claim lines.size == breaks.count + 1
+    and result.numbers() == breaks.line_after(breaks.count, start)
+  claim every passed, place in lines { layout.is_place_of(place, breaks.line_after(passed, start)) }
+
+  lines.clear()
+  for page in 0..breaks.page_ends.size + 1 {
+    invariant lines.size == breaks.lines_before(page)
+    invariant every passed, place in lines {
+      layout.is_place_of(place, breaks.line_after(passed, start))
+    }
+
+    (first, count) = breaks.page(page, start)
+    layout.pack_lines(first, count, edit lines)
+  }
+
+  breaks.last_line(start)
 }
 
 // Ends the last run, if there is one, with the records that are still in the bins.

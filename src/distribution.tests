@@ -1,6 +1,5 @@
 import file_changes
 import system { FakeDisk }
-import ./places { Breaks }
 import ./vocabulary
 
 with Fs, Disk, FileInfo, FileControl = FakeDisk.new()

@@ -26,6 +26,19 @@ pub inline fn digits(number: Size) -> Size {
   count
 }
 
+pub inline fn next_with_more_digits(number: Size) -> Int {
+  claim result > number
+  claim every other in number..result { signed_decimal(other).size == signed_decimal(number).size }
+
+  count = digits(number)
+  proof digits_bound(number)
+  prove every other in number..10.power(count) { signed_decimal(other).size == count } by {
+    has_digits(other, count)
+  }
+
+  10.pow(count)
+}
+
 pub inline fn reference_size(reference: Reference) -> Size {
   claim result == reference_text(reference.volume, reference.page, reference.line).size
   claim result <= longest_reference
@@ -128,4 +141,13 @@ proof fn has_digits(number: Int, count: Int) {
   claim signed_decimal(number).size == count
 
   if count > 1 { has_digits(number / 10, count - 1) }
+}
+
+proof fn digits_bound(number: Int) {
+  require number >= 0
+
+  spec count = signed_decimal(number).size
+  claim number < 10.power(count) and (count == 1 or 10.power(count - 1) <= number)
+
+  if number >= 10 { digits_bound(number / 10) }
 }

@@ -25,3 +25,8 @@ pub proof fn joined_keeps_order(high: Int, low: Int, other_high: Int, other_low:
   claim (joined(high, low, count) < joined(other_high, other_low, count))
     == (high < other_high or (high == other_high and low < other_low))
 }
+
+pub proof fn joined_splits(number: u64, high: Int, low: Int, count: Bit) {
+  require 0 <= low < 1 << count, number == joined(high, low, count)
+  claim number >> count == high and low_bits(number, count) == low
+}

@@ -22,7 +22,7 @@ pub fn Layout.fitting(largest: Reference) -> Layout? {
   claim if result is some(layout) { layout.bits == bits_needed(largest) }
   claim if result is some(layout) {
     every reference: Reference {
-      if reference.is_within(largest) { layout.fits(reference) }
+      if largest.covers(reference.numbers()) { layout.fits(reference) }
     }
   }
 
@@ -36,8 +36,8 @@ spec fn bits_needed(largest: Reference) -> Int {
   u64(largest.volume).bit_width() + u64(largest.page).bit_width() + u64(largest.line).bit_width()
 }
 
-spec fn Reference.is_within(self, largest: Reference) -> Bool {
-  @volume <= largest.volume and @page <= largest.page and @line <= largest.line
+pub spec fn Reference.covers(self, numbers: (Int, Int, Int)) -> Bool {
+  numbers.0 <= @volume and numbers.1 <= @page and numbers.2 <= @line
 }
 
 pub inline fn Layout.fits(self, reference: Reference) -> Bool {
@@ -97,6 +97,57 @@ pub proof fn places_are_in_reading_order(layout: Layout, first: Reference, secon
   )
 }
 
+// The line is a place's lowest field, so the places of a page's lines count up by one.
+pub inline fn Layout.pack_lines(self, first: Reference, count: Size, edit places: List<Place>) {
+  require count >= 1
+  claim places.size == old places.size + count and places[..old places.size] == old places
+  claim every line in 0..count {
+    @is_place_of(places[old places.size + line], (first.volume, first.page, first.line + line))
+  }
+
+  last = @pack(Reference { ..first, line: first.line + count - 1 })
+  for line in 0..count {
+    invariant places.size == old places.size + line and places[..old places.size] == old places
+    invariant every done in 0..line {
+      @is_place_of(places[old places.size + done], (first.volume, first.page, first.line + done))
+    }
+
+    spec reference = Reference { ..first, line: first.line + line }
+    prove @fits(reference) and @place_of(reference) == last - (count - 1 - line)
+    proof place_has_its_fields(self, reference, last - u64(count - 1 - line))
+    places.push(last - u64(count - 1 - line))
+  }
+}
+
+// A volume, a page and a line, with no limit on their sizes.
+pub spec fn Reference.numbers(self) -> (Int, Int, Int) { (@volume, @page, @line) }
+
+pub spec fn Layout.is_place_of(self, place: Place, numbers: (Int, Int, Int)) -> Bool {
+  (volume, page, line) = @fields(place)
+  place < 1 << @bits and volume == numbers.0 and page == numbers.1 and line == numbers.2
+}
+
+proof fn place_has_its_fields(layout: Layout, reference: Reference, place: Place) {
+  require layout.fits(reference), place == layout.place_of(reference)
+  claim layout.is_place_of(place, reference.numbers())
+
+  place_fits(layout, reference)
+  prove low_bits(place, layout.page_start)
+    == low_bits(low_bits(place, layout.volume_start), layout.page_start) by bits
+  packing.joined_splits(
+    place,
+    reference.volume,
+    layout.place_in_volume(reference),
+    layout.volume_start,
+  )
+  packing.joined_splits(
+    low_bits(place, layout.volume_start),
+    reference.page,
+    reference.line,
+    layout.page_start,
+  )
+}
+
 pub inline fn Layout.unpack(self, place: Place) -> Reference {
   (volume, page, line) = @fields(place)
   Reference { volume: Size(volume), page: Size(page), line: Size(line) }
@@ -131,20 +182,4 @@ pub inline fn Reference.after(self, break_kind: Break) -> Reference {
     :line => Reference { ..self, line: @line + 1 }
     :page => Reference { volume: @volume, page: @page + 1, line: 1 }
   }
-}
-
-// The ends of the lines in a stretch of text. They're numbered from 0, and some end a page too.
-pub data Breaks { count: Size = 0, page_ends: List<Size> = [] }
-
-// Visits the part of each page that the stretch has, with its first line and its number of lines.
-// Returns the reference of the stretch's last line, given that of its first.
-pub inline fn Breaks.each_page(self, start: Reference, visit: fn(Reference, Size)) -> Reference {
-  var at = start, passed: Size = 0
-  for page_end in @page_ends {
-    visit(at, page_end + 1 - passed)
-    (at, passed) = (at.after(:page), page_end + 1)
-  }
-
-  visit(at, @count + 1 - passed)
-  Reference { ..at, line: at.line + @count - passed }
 }

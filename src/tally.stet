@@ -22,7 +22,7 @@ pub inline fn one_of_size(bytes: Size) -> Packed {
   (1 << byte_bits) | Packed(bytes)
 }
 
-fn unpack(packed: Packed) -> Total {
+pub fn unpack(packed: Packed) -> Total {
   Total { count: packed >> byte_bits, bytes: packed & ((1 << byte_bits) - 1) }
 }
 

@@ -3,9 +3,9 @@
 // The second pass reads this and not the volumes. So no word is scanned or looked up twice, a
 // volume can be a pipe, and the passes can't disagree because a volume changed between them.
 import io
+import ./breaks { Breaks }
 import ./lexicon { Form }
 import ./packing
-import ./places { Breaks }
 import ./scratch
 
 // A passage has a header, two bytes for each page end, and then a code for each word. A code is the

@@ -4,7 +4,7 @@
 // One joiner, such as an apostrophe, belongs to the word if the word goes on after it.
 import masks
 import unicode
-import ./places { Breaks }
+import ./breaks { Breaks }
 
 pub data NotUtf8 { offset: Size }
 

@@ -1,0 +1,81 @@
+// Works out the reference of each line in a stretch of text, a page at a time.
+import ./places { Reference }
+
+// The ends of the lines in a stretch of text. They're numbered from 0, and some end a page too.
+pub data Breaks { count: Size = 0, page_ends: List<Size> = [] }
+
+pub fn Breaks.are_in_order(self) -> Bool {
+  every i, page_end in @page_ends {
+    page_end < @count and (i == 0 or @page_ends[i - 1] < page_end)
+  }
+}
+
+// The volume, page and line that come after the first `passed` breaks.
+pub spec fn Breaks.line_after(self, passed: Int, start: Reference) -> (Int, Int, Int) {
+  if passed <= 0 { return start.numbers() }
+  (volume, page, line) = @line_after(passed - 1, start)
+  ends_page = any page_end in @page_ends { page_end == passed - 1 }
+  if ends_page { (volume, page + 1, 1) } else { (volume, page, line + 1) }
+}
+
+// Returns the number of the stretch's lines that come before one of its pages, which count from 0.
+pub inline fn Breaks.lines_before(self, page: Int) -> Int {
+  if page <= 0 {
+    0
+  } else if page <= @page_ends.size {
+    @page_ends[page - 1] + 1
+  } else {
+    @count + 1
+  }
+}
+
+// Returns the first line and the number of lines that the stretch has of one of its pages.
+pub inline fn Breaks.page(self, page: Size, start: Reference) -> (Reference, Size) {
+  proved require @are_in_order() and page <= @page_ends.size
+  claim result.1 == @lines_before(page + 1) - @lines_before(page) and result.1 >= 1
+  claim every line in 0..result.1 {
+    @line_after(@lines_before(page) + line, start)
+      == (result.0.volume, result.0.page, result.0.line + line)
+  }
+
+  proof pages_count_up(self, start, page)
+  proof lines_count_up(self, start, page, @lines_before(page + 1) - 1)
+  first = if page == 0 { start } else { Reference { ..start, page: start.page + page, line: 1 } }
+  (first, @lines_before(page + 1) - @lines_before(page))
+}
+
+// Returns the reference of the stretch's last line, given that of its first.
+pub inline fn Breaks.last_line(self, start: Reference) -> Reference {
+  proved require @are_in_order()
+  claim result.numbers() == @line_after(@count, start)
+
+  (first, lines) = @page(@page_ends.size, start)
+  prove @count == @lines_before(@page_ends.size) + (lines - 1)
+  Reference { ..first, line: first.line + lines - 1 }
+}
+
+proof fn pages_count_up(breaks: Breaks, start: Reference, page: Int) {
+  require breaks.are_in_order(), 0 <= page <= breaks.page_ends.size
+  claim breaks.line_after(breaks.lines_before(page), start)
+    == (start.volume, start.page + page, if page == 0 { start.line } else { 1 })
+
+  if page > 0 {
+    pages_count_up(breaks, start, page - 1)
+    lines_count_up(breaks, start, page - 1, breaks.page_ends[page - 1])
+  }
+}
+
+// Between two page ends, only the line changes.
+proof fn lines_count_up(breaks: Breaks, start: Reference, page: Int, last: Int) {
+  require breaks.are_in_order(), 0 <= page <= breaks.page_ends.size
+  require last < breaks.lines_before(page + 1)
+
+  spec first = breaks.lines_before(page)
+  claim every passed in first..=last {
+    (volume, page_number, line) = breaks.line_after(first, start)
+    breaks.line_after(passed, start) == (volume, page_number, line + passed - first)
+  }
+
+  prove every page_end in breaks.page_ends { not first <= page_end < last }
+  if first < last { lines_count_up(breaks, start, page, last - 1) }
+}
