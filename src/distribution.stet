@@ -5,7 +5,9 @@
 // Occurrences are dealt in reading order, so a load is read back in that order, a run at a time.
 import cores
 import io
+import ./bins { Bins }
 import ./breaks { Breaks }
+import ./lexicon { Form }
 import ./places { Layout, Place, Reference }
 import ./routing { Format, Routes }
 import ./scratch { Overlay }
@@ -108,12 +110,13 @@ simd fn Part.of(
   layout: Layout,
   regions: Regions,
 ) -> Part {
+  require routes.format.place_bits == layout.bits
+
   load_count = regions.counts.size
   page_bytes = least_page_bytes.round_up(regions.bin_bytes)
   overlay = Overlay(regions.starts[load_count], page_bytes, regions.bin_bytes, transcript.size)
-  format = routes.format
   var dealt = Part { core, overlay, ends: copy regions.starts[..load_count] }
-  var bins = Bins(load_count + 1, regions.bin_bytes)
+  var bins = Bins(load_count + 1, regions.bin_bytes, routes.format)
   var at = places.before_first_volume, lines = List<Place>()
   transcript.replay(file, passage => {
     if passage.new_volume is some(index) {
@@ -125,15 +128,7 @@ simd fn Part.of(
     dealt.overlay.release(passage.end)
     passage.each_word(
       form => routes.prefetch(form),
-      (form, line) => {
-        (load, list) = routes.at(form)
-        bins.add(
-          load,
-          format.pack(list, lines[line]),
-          format,
-          records => dealt.store(file, load, records),
-        )
-      },
+      (form, line) => dealt.deal(file, edit bins, routes, form, lines[line]),
     )
   })
 
@@ -175,13 +170,57 @@ fn Part.begin_run(edit self, first_volume: Size, bins: Bins) {
   @runs.push(Run { first_volume, file: @core, starts, ends: [] })
 }
 
+// Adds an occurrence's record to the end of its own load's, and to no other's.
+inline fn Part.deal(
+  edit self,
+  file: io.File,
+  edit bins: Bins,
+  routes: Routes,
+  form: Form,
+  place: Place,
+) {
+  proved require bins.record_bytes == routes.format.record_bytes
+    and place < 1 << routes.format.place_bits
+  spec own_load = routes.at(form).0
+  spec with_record =
+    (old bins).held(own_load) + routes.format.bytes_of(routes.format.pack(routes.at(form).1, place))
+  claim before Part.store(_, _, to, records) { to == own_load and records == with_record }
+  claim Part.store.calls.size <= 1
+  claim if succeeds {
+    if Part.store called {
+      bins.held(own_load).is_empty()
+    } else {
+      bins.held(own_load) == with_record
+    }
+  }
+
+  claim bins.count() == (old bins).count() and bins.record_bytes == (old bins).record_bytes
+  claim every other in 0..bins.count() {
+    other == own_load or bins.held(other) == (old bins).held(other)
+  }
+
+  (load, list) = routes.at(form)
+  is_full = bins.add(load, routes.format.pack(list, place), routes.format)
+  if is_full { @store(file, load, bins.last_filled(load)) }
+}
+
 fn Part.store(edit self, file: io.File, load: Size, records: [u8]) {
+  claim before Overlay.write_at(_, _, at, bytes) {
+    (old @ends).get(load) == at and bytes == records
+  }
+
+  claim if succeeds and load != @ends.size {
+    Overlay.write_at returned _
+      and @ends == (old @ends).with_item_at(load, (old @ends)[load] + records.size)
+  }
+
   if load == @ends.size { return }  // These are the words that are left out.
   @overlay.write_at(file, @ends[load], records)
   @ends[load] += records.size
 }
 
 // Visits a load's occurrences in reading order, each with the number of its list within the load.
+// That order depends on how the cores' runs were cut and joined, so it's checked here.
 pub inline fn Distribution.each_occurrence<E>(
   self,
   load: Size,
@@ -189,39 +228,18 @@ pub inline fn Distribution.each_occurrence<E>(
   visit: fn(Size, Place) fails E,
 ) {
   format = @format
+  var previous: Place = 0
   for run in @runs {
     overlay = @overlays[run.file]
     overlay.each_piece(@files[run.file], run.starts[load], run.ends[load], edit buffer, piece => {
       var at: Size = 0
       while at < piece.size - scratch.load_bytes {
         (list, place) = format.unpack(piece.load_le64(at))
+        if place < previous { panic("a load's occurrences aren't in reading order") }
+        previous = place
         visit(list, place)
         at += format.record_bytes
       }
     })
-  }
-}
-
-// A bin collects one load's records before `end` of the buffer, until they're worth a write.
-data Bin { next: Size, end: Size }
-
-type Bins { buffer: List<u8>, bins: List<Bin>, bin_bytes: Size }
-
-// A record is stored as eight bytes, however few it has, so each bin has that many to spare.
-fn Bins.new(count: Size, bin_bytes: Size) -> Bins {
-  stride = bin_bytes + 8
-  bins = List.filled_by(count, load => Bin { next: load * stride, end: load * stride + bin_bytes })
-  Bins { buffer: List.filled(count * stride, u8(0)), bins, bin_bytes }
-}
-
-fn Bins.held(self, load: Size) -> [u8] { @buffer[@bins[load].end - @bin_bytes..@bins[load].next] }
-
-inline fn Bins.add<E>(edit self, load: Size, record: u64, format: Format, store: fn([u8]) fails E) {
-  edit bin = @bins[load]
-  @buffer.store_le64(bin.next, record)
-  bin.next += format.record_bytes
-  if bin.next == bin.end {
-    bin.next -= @bin_bytes
-    store(@buffer[bin.next..bin.end])
   }
 }

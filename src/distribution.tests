@@ -1,5 +1,7 @@
 import file_changes
+import sim
 import system { FakeDisk }
+import tasks
 import ./vocabulary
 
 with Fs, Disk, FileInfo, FileControl = FakeDisk.new()
@@ -49,4 +51,31 @@ test "each load gets its own occurrences, in reading order" (
   }
 
   expect found == expected
+}
+
+// Deals a word on the second line of volume 1, and then one on the first line of `next_volume`.
+fn occurrences_read_back(next_volume: Size) -> Size {
+  layout = Layout.fitting(Reference { volume: 2, page: 1, line: 2 }) else panic("it fits")
+  files: List<io.File> = [file_changes.create_unnamed(".")]
+  var transcribed = Transcript()
+  for (volume, line) in [(1, 2), (next_volume, 1)] {
+    transcribed.begin_volume(volume - 1)
+    transcribed.add(files[0], Breaks { count: 1 }, [0], [u32(line - 1)], 1)
+  }
+
+  transcribed.flush(files[0])
+  (loads, _, format) = routing.divide([2], 64, layout)
+  regions = Regions.of([2], format, 64)
+  dealt = Distribution.of([transcribed], files, Routes.of([0], loads, format), layout, regions)
+  tasks.isolated(() => {
+    var buffer = List<u8>(), count: Size = 0
+    dealt.each_occurrence(0, edit buffer, (_, _) => { count += 1 })
+    count
+  })
+}
+
+test "a load that's out of reading order stops the program" {
+  expect occurrences_read_back(2) == 2
+  sim.allow_panics(1)
+  expect occurrences_read_back(1) fails tasks.StopReport { .. }
 }

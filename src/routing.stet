@@ -30,22 +30,36 @@ pub spec fn Format.has_room_for(self, list: Int, place: Int) -> Bool {
 }
 
 pub inline fn Format.pack(self, list: u64, place: Place) -> u64 {
-  claim if @has_room_for(list, place) { result == joined(place, list, @list_bits) }
+  proved require @has_room_for(list, place)
+  claim result == joined(place, list, @list_bits)
 
-  (place << @list_bits) | list
+  join(place, list, @list_bits)
 }
+
+// The bytes of a record that are kept.
+pub spec fn Format.bytes_of(self, record: u64) -> [u8] { record.le_bytes()[..@record_bytes] }
 
 // Returns a record's list and place, given eight bytes that begin with it.
 pub inline fn Format.unpack(self, bytes: u64) -> (Size, Place) {
-  record = bytes & (u64.max_value() >> (64 - 8 * @record_bytes))
+  record = @own_bytes(bytes)
   (Size(packing.low_bits(record, @list_bits)), record >> @list_bits)
+}
+
+inline fn Format.own_bytes(self, bytes: u64) -> u64 {
+  bytes & (u64.max_value() >> (64 - 8 * @record_bytes))
 }
 
 // A record reads back as it was packed, whatever bytes follow it.
 pub proof fn record_reads_back(format: Format, list: u64, place: Place, bytes: [u8], at: Int) {
   require format.has_room_for(list, place), 0 <= at, at + 8 <= bytes.size
-  require appears_at(bytes, format.pack(list, place).le_bytes()[..format.record_bytes], at)
+  require appears_at(bytes, format.bytes_of(format.pack(list, place)), at)
   claim format.unpack(bytes.load_le64(at)) == (Size(list), place)
+
+  spec record = format.pack(list, place)
+  packing.joined_fits(place, list, format.list_bits, format.place_bits + format.list_bits)
+  prove record < 1 << (8 * format.record_bytes)
+  prove format.own_bytes(bytes.load_le64(at)) == record by { cases format.record_bytes }
+  packing.joined_splits(record, place, list, format.list_bits)
 }
 
 // Divides the lists into loads of `memory` bytes, whose lists a record can tell apart. A route has
