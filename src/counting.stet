@@ -220,7 +220,8 @@ inline fn size_page(first: Reference, count: Size, edit totals: List<tally.Packe
 
 // Whether this is the total of one occurrence, with the bytes that its reference is written in.
 spec fn is_one_at(total: tally.Packed, numbers: (Int, Int, Int)) -> Bool {
-  tally.unpack(total).count == 1
+  tally.is_sound(total)
+    and tally.unpack(total).count == 1
     and tally.unpack(total).bytes == listing.reference_text(numbers.0, numbers.1, numbers.2).size
 }
 
