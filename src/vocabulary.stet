@@ -1,10 +1,10 @@
 // Gathers the counted forms under their headwords, in alphabetical order.
 import parallel
 import ./editorial { Editorial }
-import ./entries { Entries }
+import ./entries { Entries, Pushed }
 import ./lexicon { Form, Forms }
 import ./spelling
-import ./tally { Tally, Total }
+import ./tally { Sum, Tally, Total }
 
 // Headwords are numbered from 0, in alphabetical order.
 pub type Headword = u32
@@ -23,28 +23,116 @@ pub fn Vocabulary.of(
   take editorial: Editorial,
 ) -> Vocabulary {
   keys = into_sort_keys(forms, editorial)
-  order = sorted_forms(keys)
+  gather(sorted_forms(keys), keys, tally)
+}
+
+// The forms of one headword have the same key, so they're side by side in `order`.
+fn gather(order: [Item], keys: Forms, tally: Tally) -> Vocabulary {
+  require order.size <= no_headword
+  claim result.headword_of.size == keys.count()
+  claim every item in order { result.headword_of[item.form] != no_headword }
+
+  // A form is only ever under the headword that its key spells.
+  claim every form, headword in result.headword_of {
+    headword == no_headword or is_spelled_by(result.entries.pushed, headword, keys.at(Form(form)))
+  }
+
+  // A headword's total is the sum of its forms' totals.
+  claim every headword, entry in result.entries.pushed {
+    entry.total.exact() == sum_under(headword, result.headword_of, tally)
+  }
+
   var entries = Entries(order.size)
   var headword_of = List.filled(keys.count(), no_headword)
   var total = Total {}
+  prove every headword in 0..no_headword { sum_under(headword, headword_of, tally) == Sum {} } by {
+    sum_of_none(headword, headword_of, tally)
+  }
+
   for position, item in order {
+    invariant headword_of.size == keys.count() and entries.count <= position
+    invariant every earlier in order[..position] {
+      earlier.form < headword_of.size and headword_of[earlier.form] != no_headword
+    }
+
+    invariant every form, headword in headword_of {
+      headword == no_headword
+        or is_spelled_by(entries.pushed, headword, keys.at(Form(form)))
+        or (headword == entries.count
+          and position < order.size
+          and keys.at(Form(form)) == keys.at(order[position].form))
+    }
+
+    invariant every headword, entry in entries.pushed {
+      entry.total.exact() == sum_under(headword, headword_of, tally)
+    }
+
+    invariant position == order.size
+      or total.exact() == sum_under(entries.count, headword_of, tally)
+
     if order.get(position + lookahead) is some(later) {
       keys.prefetch(later.form)
       tally.prefetch(later.form)
       headword_of.prefetch(later.form)
     }
 
+    if headword_of[item.form] != no_headword { panic("a form was sorted into two places") }
+    spec before = headword_of
     headword_of[item.form] = Headword(entries.count)
-    total = total.plus(tally.total(item.form))
+    prove every headword in 0..no_headword {
+      sum_under(headword, headword_of, tally) == sum_under(headword, before, tally)
+        .plus(if headword == entries.count { tally.sum(item.form) } else { Sum {} })
+    } by {
+      sum_gains_a_form(headword, before, tally, item.form, Headword(entries.count))
+    }
 
-    // The forms of one headword have the same key, so they're now side by side.
-    if position + 1 == order.size or item.is_before(order[position + 1], keys) {
+    total = total.plus(tally.total(item.form))
+    if position + 1 == order.size or not item.has_key_of(order[position + 1], keys) {
       entries.push(spelling.from_sort_key(keys.at(item.form)), total)
       total = Total {}
+      proof if position + 1 < order.size { sum_of_none(entries.count, headword_of, tally) }
     }
   }
 
   Vocabulary { entries, headword_of }
+}
+
+spec fn is_spelled_by(pushed: [Pushed], headword: Int, key: [u8]) -> Bool {
+  0 <= headword < pushed.size and pushed[headword].headword == (key.cut(0).1 else key)
+}
+
+// Adds up the totals of the forms that are under a headword.
+spec fn sum_under(headword: Int, headword_of: [Headword], tally: Tally) -> Sum {
+  last = headword_of.last() else return Sum {}
+  form = headword_of.size - 1
+  earlier = sum_under(headword, headword_of[..form], tally)
+  if last == headword and form <= Form.max_value() {
+    earlier.plus(tally.sum(Form(form)))
+  } else {
+    earlier
+  }
+}
+
+proof fn sum_of_none(headword: Int, headword_of: [Headword], tally: Tally) {
+  require every other in headword_of { other != headword }
+  claim sum_under(headword, headword_of, tally) == Sum {}
+}
+
+proof fn sum_gains_a_form(
+  headword: Int,
+  headword_of: [Headword],
+  tally: Tally,
+  form: Form,
+  new: Headword,
+) {
+  require form < headword_of.size, headword_of[form] != headword
+  claim sum_under(headword, headword_of.with_item_at(form, new), tally)
+    == sum_under(headword, headword_of, tally)
+      .plus(if headword == new { tally.sum(form) } else { Sum {} })
+
+  if form < headword_of.size - 1 {
+    sum_gains_a_form(headword, headword_of[..headword_of.size - 1], tally, form, new)
+  }
 }
 
 const lookahead = 16
@@ -92,6 +180,10 @@ data Item { first_half: u32, second_half: u32, form: Form }
 
 inline fn Item.group(self) -> Size { @first_half >> 16 }
 inline fn Item.prefix(self) -> u64 { (u64(@first_half) << 32) | @second_half }
+
+inline fn Item.has_key_of(self, other: Item, keys: Forms) -> Bool {
+  @prefix() == other.prefix() and keys.at(@form) == keys.at(other.form)
+}
 
 inline fn Item.is_before(self, other: Item, keys: Forms) -> Bool {
   if @prefix() != other.prefix() { return @prefix() < other.prefix() }
