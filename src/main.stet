@@ -120,6 +120,10 @@ fn prepare(options: Options, take decisions: Editorial, core_count: Size) -> Con
 }
 
 fn build(options: Options, core_count: Size) {
+  claim before output.save_or_print(out, _) {
+    if out is some(path) { is_an_input(path, _) returned false }
+  }
+
   out = options.out?.path()
   if out is some(path) and is_an_input(path, options) { fail OutputIsInput {} }
   var decisions = read_editorial(options)

@@ -3,14 +3,12 @@ import server/scenarios {
   CommandResult, check_all_or_nothing, main_host, read_file, run_command, start_command, write_file,
 }
 
-fn with_tool(scene: fn()) {
-  files: List<(Str, [u8])> = [
-    ("one", "To be, or not\nto be\n\u{c}Not I\n"),
-    ("two", "\u{c}\u{c}\r\nI, I\r\n"),
-    ("empty", ""),
-  ]
+fn sample_files() -> List<(Str, [u8])> {
+  [("one", "To be, or not\nto be\n\u{c}Not I\n"), ("two", "\u{c}\u{c}\r\nI, I\r\n"), ("empty", "")]
+}
 
-  scenarios.run(main, autostart: false, files: files, scene)
+fn with_tool(scene: fn()) {
+  scenarios.run(main, autostart: false, files: sample_files(), scene)
 }
 
 const listed = """
@@ -223,6 +221,23 @@ test "whatever fails, the output is the old one or the new one" with scenarios {
   with_tool(() => {
     write_file("out", "last year's")
     check_all_or_nothing("one two -m 24 -o out")
+  })
+}
+
+test "on several cores too, whatever fails, the output is the old one or the new one"
+    with scenarios {
+  scenarios.run(() => main_on_cores(3), autostart: false, files: sample_files(), () => {
+    write_file("out", "last year's")
+    check_all_or_nothing("one empty two -m 72 -o out")
+  })
+}
+
+test "whatever fails, only a run that prints the whole concordance exits with 0" with scenarios {
+  core_count = each(1, 3)
+  scenarios.run(() => main_on_cores(core_count), autostart: false, files: sample_files(), () => {
+    result = simulate(() => run_command("one empty two -m {24 * core_count}"))
+    expect listed.starts_with(result.stdout)
+    expect result.exit_code != 0 or result.stdout == listed
   })
 }
 

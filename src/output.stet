@@ -42,6 +42,7 @@ fn wait_for_loads(count: Size) -> Bool {
 // load's text, with the load's index and the piece's offset in the concordance.
 fn write_loads(concordance: Concordance, write: fn(Size, Size, [u8]) fails io.Error) {
   claim Concordance.new_memory.calls.size <= 1
+  claim if succeeds { Concordance.write_load never failed }
 
   var memory = concordance.new_memory()
   while Progress.begin_next() is some(load) {

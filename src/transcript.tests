@@ -37,3 +37,14 @@ test "passages read back as they were added" (passages: List<(Size?, u16, List<(
 
   expect found == expected
 }
+
+// The cuts are inside the second passage's header, and inside its codes.
+test "a transcript that has been cut short fails the replay" {
+  file = file_changes.create_unnamed(".")
+  var transcript = Transcript()
+  transcript.begin_volume(0)
+  for _ in 0..2 { transcript.add(file, Breaks {}, [1, 2], [0, 0], 3) }
+  transcript.flush(file)
+  file.resize(transcript.size / 2 + each(0, 4, header_bytes + 4))
+  expect transcript.replay(file, _ => {}) fails io.Error { reason: :changed, .. }
+}

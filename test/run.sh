@@ -56,6 +56,16 @@ expect_exit 0 "$PROGRAM" in -o pipe
 wait $!
 diff expected piped
 
+# An input isn't overwritten under another name.
+cp in original
+ln -s in soft
+ln in hard
+for name in soft hard; do
+  expect_exit 2 "$PROGRAM" in -o $name
+  expect_exit 2 "$PROGRAM" $name -o in
+  diff original in
+done
+
 expect_exit 3 "$PROGRAM" in -o free/
 expect_exit 3 "$PROGRAM" in -o missing/saved
 
