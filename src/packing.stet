@@ -1,4 +1,4 @@
-// Packs two numbers into one. Places, routes, records and the transcript's codes are all made so.
+// Packs two numbers into one, as places, routes and records do, and takes them apart again.
 
 pub type Bit = Int where 0 <= it <= 63
 
