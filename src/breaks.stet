@@ -39,7 +39,6 @@ pub inline fn Breaks.page(self, page: Size, start: Reference) -> (Reference, Siz
   }
 
   proof pages_count_up(self, start, page)
-  proof lines_count_up(self, start, page, @lines_before(page + 1) - 1)
   first = if page == 0 { start } else { Reference { ..start, page: start.page + page, line: 1 } }
   (first, @lines_before(page + 1) - @lines_before(page))
 }
@@ -50,7 +49,6 @@ pub inline fn Breaks.last_line(self, start: Reference) -> Reference {
   claim result.numbers() == @line_after(@count, start)
 
   (first, lines) = @page(@page_ends.size, start)
-  prove @count == @lines_before(@page_ends.size) + (lines - 1)
   Reference { ..first, line: first.line + lines - 1 }
 }
 
@@ -76,6 +74,5 @@ proof fn lines_count_up(breaks: Breaks, start: Reference, page: Int, last: Int) 
     breaks.line_after(passed, start) == (volume, page_number, line + passed - first)
   }
 
-  prove every page_end in breaks.page_ends { not first <= page_end < last }
   if first < last { lines_count_up(breaks, start, page, last - 1) }
 }

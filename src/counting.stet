@@ -183,9 +183,6 @@ fn size_lines(
   totals.clear()
   for page in 0..breaks.page_ends.size + 1 {
     invariant totals.size == breaks.lines_before(page)
-    invariant every passed, total in totals { is_one_at(total, breaks.line_after(passed, start)) }
-    invariant largest.covers((old largest).numbers())
-    invariant every passed in 0..totals.size { largest.covers(breaks.line_after(passed, start)) }
 
     (first, count) = breaks.page(page, start)
     largest = largest.widened_to(Reference { ..first, line: first.line + count - 1 })
@@ -206,10 +203,6 @@ inline fn size_page(first: Reference, count: Size, edit totals: List<tally.Packe
   end = first.line + count
   while line < end {
     invariant first.line <= line <= end and totals.size == old totals.size + line - first.line
-    invariant totals[..old totals.size] == old totals
-    invariant every done in 0..line - first.line {
-      is_one_at(totals[old totals.size + done], (first.volume, first.page, first.line + done))
-    }
 
     next = min(end, listing.next_with_more_digits(line))
     size = listing.reference_size(Reference { ..first, line })

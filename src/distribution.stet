@@ -152,9 +152,6 @@ inline fn place_lines(
   lines.clear()
   for page in 0..breaks.page_ends.size + 1 {
     invariant lines.size == breaks.lines_before(page)
-    invariant every passed, place in lines {
-      layout.is_place_of(place, breaks.line_after(passed, start))
-    }
 
     (first, count) = breaks.page(page, start)
     layout.pack_lines(first, count, edit lines)

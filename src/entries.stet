@@ -55,16 +55,7 @@ pub inline fn Entries.at(self, offset: Size) -> (Entry, Size) {
     }
   }
 
-  prove every index, entry in @pushed {
-    appears_at(@bytes, packed_one(entry), @offset_of(index))
-  } by {
-    is_packed_at(@pushed, index)
-  }
-
-  prove every index, entry in @pushed {
-    @offset_of(index + 1) == @offset_of(index) + packed_one(entry).size
-  }
-
+  prove every index, entry in @pushed { appears_at(@bytes, packed_one(entry), @offset_of(index)) }
   read_entry(@bytes, offset)
 }
 
@@ -83,27 +74,11 @@ inline fn read_entry(bytes: [u8], offset: Size) -> (Entry, Size) {
   (Entry { headword: bytes[at..at + size], total }, at + size)
 }
 
-proof fn is_packed_at(pushed: [Pushed], index: Int) {
-  require 0 <= index < pushed.size
-  claim appears_at(packed(pushed), packed_one(pushed[index]), packed(pushed[..index]).size)
-
-  if index < pushed.size - 1 { is_packed_at(pushed[..pushed.size - 1], index) }
-}
-
 inline fn read_number(bytes: [u8], edit at: Int) -> Size {
   claim every number: Size {
     if appears_at(bytes, leb128.encoding(number), old at) {
       result == number and at == old at + leb128.encoding(number).size
     }
-  }
-
-  prove every number: Size {
-    if appears_at(bytes, leb128.encoding(number), at) {
-      leb128.first(bytes[at..]) == number
-        and leb128.end(bytes[at..], 0) == leb128.encoding(number).size
-    }
-  } by {
-    leb128.reads_back(bytes[at..], u64(number))
   }
 
   Size(leb128.read(bytes, edit at) else panic("an entry starts at this offset"))

@@ -17,11 +17,7 @@ pub inline fn digits(number: Size) -> Size {
 
   count = u64(number | 1).ilog10() + 1
   prove 1 <= count <= 17
-  prove 10.power(count - 1) <= number | 1 < 10.power(count) by { cases u64(number | 1).bit_width() }
-  prove number < 10.power(count) and (count == 1 or 10.power(count - 1) <= number) by {
-    cases count
-  }
-
+  prove 10.power(count - 1) <= number | 1 < 10.power(count)
   proof has_digits(number, count)
   count
 }
@@ -32,10 +28,6 @@ pub inline fn next_with_more_digits(number: Size) -> Int {
 
   count = digits(number)
   proof digits_bound(number)
-  prove every other in number..10.power(count) { signed_decimal(other).size == count } by {
-    has_digits(other, count)
-  }
-
   10.pow(count)
 }
 

@@ -12,7 +12,6 @@ pub fn Snippet.new(text: [u8]) -> Snippet {
   padded = text.load_le64_padded()
   bits = padded | (u64(text.size) << 61)
   prove u8.wrap(padded >> 56) == 0
-  prove bits >> 61 == text.size
   prove every k in 0..7 { bits.le_bytes()[k] == u8.wrap(padded >> (8 * k)) }
   Snippet { bits }
 }
@@ -158,6 +157,8 @@ pub inline fn Lists.finish(edit self, write_heading: fn(Size, edit [u8])) {
     invariant @is_laid_out_as(old self)
       and @spaces == old @spaces
       and line_start == @line_start(list)
+
+    // A heading lies between two lists, so writing it undoes nothing.
     invariant every other in 0..@count() { @held(other) == (old self).held(other) }
     invariant every done in 0..list { @is_finished(done) }
 

@@ -69,14 +69,6 @@ proof fn place_fits(layout: Layout, reference: Reference) {
   require layout.fits(reference)
   claim 0 <= layout.place_in_volume(reference) < 1 << layout.volume_start
   claim 0 <= layout.place_of(reference) < 1 << layout.bits
-
-  packing.joined_fits(reference.page, reference.line, layout.page_start, layout.volume_start)
-  packing.joined_fits(
-    reference.volume,
-    layout.place_in_volume(reference),
-    layout.volume_start,
-    layout.bits,
-  )
 }
 
 // A lower place is one that's read earlier.
@@ -87,7 +79,6 @@ pub proof fn places_are_in_reading_order(layout: Layout, first: Reference, secon
 
   place_fits(layout, first)
   place_fits(layout, second)
-  packing.joined_keeps_order(first.page, first.line, second.page, second.line, layout.page_start)
   packing.joined_keeps_order(
     first.volume,
     layout.place_in_volume(first),
@@ -107,13 +98,7 @@ pub inline fn Layout.pack_lines(self, first: Reference, count: Size, edit places
 
   last = @pack(Reference { ..first, line: first.line + count - 1 })
   for line in 0..count {
-    invariant places.size == old places.size + line and places[..old places.size] == old places
-    invariant every done in 0..line {
-      @is_place_of(places[old places.size + done], (first.volume, first.page, first.line + done))
-    }
-
     spec reference = Reference { ..first, line: first.line + line }
-    prove @fits(reference) and @place_of(reference) == last - (count - 1 - line)
     proof place_has_its_fields(self, reference, last - u64(count - 1 - line))
     places.push(last - u64(count - 1 - line))
   }
@@ -139,12 +124,6 @@ proof fn place_has_its_fields(layout: Layout, reference: Reference, place: Place
     reference.volume,
     layout.place_in_volume(reference),
     layout.volume_start,
-  )
-  packing.joined_splits(
-    low_bits(place, layout.volume_start),
-    reference.page,
-    reference.line,
-    layout.page_start,
   )
 }
 

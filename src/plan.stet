@@ -50,8 +50,6 @@ pub fn divide(counts: [Size], limits: Limits) -> List<Load> {
 
   var loads = List<Load>(), first: Size = 0
   while first < counts.size {
-    invariant loads.sum(done => done.size) == counts[..first].sum()
-
     load = longest_load(counts, first, limits)
     loads.push(load)
     first = load.end

@@ -59,7 +59,6 @@ pub proof fn record_reads_back(format: Format, list: u64, place: Place, bytes: [
   packing.joined_fits(place, list, format.list_bits, format.place_bits + format.list_bits)
   prove record < 1 << (8 * format.record_bytes)
   prove format.own_bytes(bytes.load_le64(at)) == record by { cases format.record_bytes }
-  packing.joined_splits(record, place, list, format.list_bits)
 }
 
 // Divides the lists into loads of `memory` bytes, whose lists a record can tell apart. A route has
@@ -99,16 +98,12 @@ pub fn Routes.of(take headword_of: List<Headword>, loads: [Load], format: Format
   var by_headword = List<u32>()
   by_headword.reserve_exact(loads.last()?.end else 0)
   for index, load in loads {
-    invariant by_headword.size == (if index == 0 { 0 } else { loads[index - 1].end })
     invariant every headword, route in by_headword {
       is_list_of(format.split(route), headword, loads)
     }
 
     for list in 0..load.end - load.first {
       invariant by_headword.size == load.first + list
-      invariant every headword, route in by_headword {
-        is_list_of(format.split(route), headword, loads)
-      }
 
       by_headword.push(u32(join(u64(index), u64(list), format.list_bits)))
     }

@@ -29,14 +29,6 @@ pub spec fn is_sound(packed: Packed) -> Bool {
   unpack(packed).bytes <= unpack(packed).count * listing.longest_reference
 }
 
-proof fn totals_add(first: Packed, second: Packed) {
-  require is_sound(first), is_sound(second)
-  claim if first + second <= u32.max_value() {
-    unpack(first +% second).count == unpack(first).count + unpack(second).count
-      and unpack(first +% second).bytes == unpack(first).bytes + unpack(second).bytes
-  }
-}
-
 // Returns the total for one occurrence.
 pub inline fn one_of_size(bytes: Size) -> Packed {
   require bytes <= listing.longest_reference
@@ -110,7 +102,6 @@ inline fn Tally.add(edit self, form: Form, more: Packed) {
   claim every other: Form { other == form or @sum(other) == (old self).sum(other) }
 
   edit recent = @recent[form]
-  proof totals_add(recent, more)
   recent = recent.checked_add(more) else set_aside(edit @earlier, form, recent, more)
 }
 
@@ -134,7 +125,6 @@ pub fn Tally.merge(edit self, take other: Tally) {
 
   @make_room(other.recent.size)
   for form, more in other.recent {
-    invariant @recent.size >= other.recent.size
     invariant every any_form: Form {
       @sum(any_form)
         == (old self).sum(any_form).plus(unpack(other.recent[..form].get(any_form) else 0).exact())
@@ -144,7 +134,6 @@ pub fn Tally.merge(edit self, take other: Tally) {
   }
 
   for form, more in other.earlier {
-    invariant @recent.size >= other.recent.size
     invariant every any_form: Form {
       added_so_far = if _rest.has(any_form) {
         unpack(other.recent.get(any_form) else 0).exact()

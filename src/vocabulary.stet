@@ -45,16 +45,13 @@ fn gather(order: [Item], keys: Forms, tally: Tally) -> Vocabulary {
   var entries = Entries(order.size)
   var headword_of = List.filled(keys.count(), no_headword)
   var total = Total {}
-  prove every headword in 0..no_headword { sum_under(headword, headword_of, tally) == Sum {} } by {
-    sum_of_none(headword, headword_of, tally)
-  }
-
   for position, item in order {
     invariant headword_of.size == keys.count() and entries.count <= position
     invariant every earlier in order[..position] {
       earlier.form < headword_of.size and headword_of[earlier.form] != no_headword
     }
 
+    // The forms that are still being gathered have the next headword's number, and its key.
     invariant every form, headword in headword_of {
       headword == no_headword
         or is_spelled_by(entries.pushed, headword, keys.at(Form(form)))
