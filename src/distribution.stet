@@ -217,7 +217,8 @@ fn Part.store(edit self, file: io.File, load: Size, records: [u8]) {
 }
 
 // Visits a load's occurrences in reading order, each with the number of its list within the load.
-// That order depends on how the cores' runs were cut and joined, so it's checked here.
+// A piece is in the order that one core dealt it. But how the cores' runs were cut and joined
+// varies from one time to the next, so each piece is checked against the one before.
 pub inline fn Distribution.each_occurrence<E>(
   self,
   load: Size,
@@ -229,11 +230,16 @@ pub inline fn Distribution.each_occurrence<E>(
   for run in @runs {
     overlay = @overlays[run.file]
     overlay.each_piece(@files[run.file], run.starts[load], run.ends[load], edit buffer, piece => {
+      end = piece.size - scratch.load_bytes
+      if format.unpack(piece.load_le64(0)).1 < previous {
+        panic("a load's runs aren't in reading order")
+      }
+
+      previous = format.unpack(piece.load_le64(end - format.record_bytes)).1
+
       var at: Size = 0
-      while at < piece.size - scratch.load_bytes {
+      while at < end {
         (list, place) = format.unpack(piece.load_le64(at))
-        if place < previous { panic("a load's occurrences aren't in reading order") }
-        previous = place
         visit(list, place)
         at += format.record_bytes
       }

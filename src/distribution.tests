@@ -74,7 +74,7 @@ fn occurrences_read_back(next_volume: Size) -> Size {
   })
 }
 
-test "a load that's out of reading order stops the program" {
+test "a load whose runs are out of reading order stops the program" {
   expect occurrences_read_back(2) == 2
   sim.allow_panics(1)
   expect occurrences_read_back(1) fails tasks.StopReport { .. }
