@@ -1,3 +1,6 @@
+import sim
+import tasks
+
 fn vocabulary_of(text: Str, editorial: Editorial) -> Vocabulary {
   var known = lexicon.Lexicon([]), counted = Tally()
   for word in text.words() {
@@ -45,4 +48,16 @@ test "words that begin with the same eight bytes are ordered by the rest" {
   ]
 
   expect vocabulary_of((in_order.reversed() + in_order).join(" "), Editorial()).names() == in_order
+}
+
+test "a form that's sorted into two places stops the program" {
+  var known = lexicon.Lexicon([])
+  _ = known.add_word("a")
+  keys = known.finish()
+  order = sorted_forms(keys)
+  expect gather(order, keys, Tally()).names() == ["a"]
+  sim.allow_panics(1)
+  expect tasks.isolated(() => gather(order + order, keys, Tally()).names()) fails tasks.StopReport {
+    ..,
+  }
 }

@@ -67,6 +67,10 @@ test "words can be in any script, and a mark never begins one" {
   expect tokens("cafe\u{301} \u{301}a ❤\u{fe0f}") == "cafe\u{301} a"
 }
 
+test "a private-use character is a letter" {
+  expect tokens("a\u{e000}b \u{f8ff}") == "a\u{e000}b \u{f8ff}"
+}
+
 test "only a line feed ends a line, and only a form feed ends a page" {
   expect tokens("a\r\n\nb\rc\n\u{c}d") == "a <line> <line> b c <line> <page> d"
 }
