@@ -184,6 +184,17 @@ test "a bad command line is refused" with scenarios {
   })
 }
 
+test "a second table or list of exclusions is refused, and the first is unharmed" with scenarios {
+  with_tool(() => {
+    write_file("first", "")
+    write_file("second", "")
+    option = each("--spellings", "--exclude")
+    expect run_command("one {option} first {option} second {each("", "-o first")}")
+      == CommandResult { exit_code: 2, stderr: "concord: {option} was given twice (see --help)\n" }
+    expect read_file("first") == ""
+  })
+}
+
 test "a reader that goes away ends the tool with 141" with scenarios {
   with_tool(() => {
     process = start_command("one")
