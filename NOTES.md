@@ -41,6 +41,7 @@ SPEC.md is a brief, so these were decided here. The press may want other answers
 - Text that isn't UTF-8 is refused, with its page and line, before anything is printed. If several
   volumes are bad or unreadable, the first is the one that's reported.
 - `--out` can't be one of the inputs.
+- An option that's given twice is refused, so there's one table and one list of exclusions.
 - `--memory` is at least 8 bytes, and its units are powers of 1,024. While occurrences are being
   distributed, each load gets room for at least one, even if that's more than `--memory` in all.
 - An edition is refused if its largest volume, page and line numbers need more than 63 bits together.

@@ -148,8 +148,12 @@ fn run(options: Options, core_count: Size) -> u8 {
   0
 }
 
+// If a repeated option took its last value, one of the editor's files would be ignored, and --out
+// could replace it.
+fn read_options() -> Options { cli.read<Options>("concord", reject_repeats: true) }
+
 fn main() -> u8 {
-  options = cli.read<Options>("concord") catch e { return cli.report(e) }
+  options = read_options() catch e { return cli.report(e) }
   core_count = sharing.core_count(options.memory.bytes, cores.count())
   if options.out is none { return run(options, core_count) }
 

@@ -130,7 +130,7 @@ test "it matches a plain concordance" (edition: Edition, memory: SmallMemory) wi
 
 // The real main only uses several cores if each gets 2M, and then a drawn edition is a single load.
 fn main_on_cores(core_count: Size) -> u8 {
-  options = cli.read<Options>("concord") catch e { return cli.report(e) }
+  options = read_options() catch e { return cli.report(e) }
   run(options, core_count)
 }
 
