@@ -7,6 +7,16 @@ test "differences that a reader wouldn't call spelling are ignored" {
   expect of("ΛΌΓΟΣ") == "λόγος"
 }
 
+test "a lunate sigma is the sigma that its place in the word calls for" {
+  expect of(each("ϲοφόϲ", "Ϲοφόϲ", "ϹΟΦΌϹ", "σοφός")) == "σοφός"
+  expect of("θάλαϲϲα") == "θάλασσα"
+}
+
+// The first is ὅσα with its last vowel elided, and the second is another word.
+test "a small sigma that's final or not stays as it was written" {
+  expect of("ὅσ") == "ὅσ" and of("ὅς") == "ὅς"
+}
+
 test "accents, apostrophes and a sharp s still count" {
   expect of("Résumé") == "résumé"
   expect of("We'll") == "we'll"
