@@ -37,6 +37,27 @@ test "a key gives its spelling back" (word: Text) {
   expect from_sort_key(sort_key(word)) == word.bytes
 }
 
+// Returns every character of a general category, such as "Mn", or of several, such as "M".
+fn chars_in(category: Str) -> List<Char> {
+  ranges = unicode.category_ranges(category) else panic("it's a category")
+  var chars = List<Char>()
+  for i in 0..ranges.size by 2 {
+    for code in ranges[i]..=ranges[i + 1] {
+      chars.push(Char.of(u32(code)) else panic("it isn't a surrogate"))
+    }
+  }
+
+  chars
+}
+
+test "every capital is spelled as its small letter, anywhere in a word" {
+  for capital in chars_in("Lu") + chars_in("Lt") + chars_in("Nl") {
+    for form in ["{capital}", "{capital}α", "α{capital}α", "α{capital}", "α{capital}\u{323}"] {
+      expect of(form) == of(unicode.lower(form))
+    }
+  }
+}
+
 // Counting relies on this, since it puts ASCII in lower case before it knows a word's spelling.
 test "an ASCII capital has its small letter's spelling, whatever mark follows it" {
   for letter in "ABCDEFGHIJKLMNOPQRSTUVWXYZ".chars {
