@@ -29,6 +29,8 @@ SPEC.md is a brief, so these were decided here. The press may want other answers
   at either end doesn't, so "'tis" is listed under "tis".
 - Case, the style of an apostrophe, invisible joiners, ligatures, the long s and the way an accent
   was typed make no difference to a spelling. Accents do. Headwords are printed in lower case.
+- σ and ς are different spellings, which keeps ὅσ’ apart from ὅς. A capital or lunate sigma (Σ, Ϲ, ϲ)
+  is read as ς at the end of a word, and as σ elsewhere.
 - Headwords are ordered by the code points of their letters, ignoring accents and apostrophes except
   to break a tie, in which the bare word comes first. So digits come before a, and æ and þ after z.
 - Only a line feed ends a line. Blank lines count, and a page's first line begins right after its

@@ -9,7 +9,12 @@ pub fn of(form: Str) -> Text {
   var visible = ""
   for char in form.chars {
     if words.is_invisible_joiner(char) { continue }
-    visible.push_char(if char == '’' { '\'' } else { char })
+    visible.push_char(match char {
+      '’' => '\''
+      // NFKC would make every lunate sigma a final one, but `lower` goes by a capital's place.
+      'ϲ' => 'Σ'
+      else => char
+    })
   }
 
   unicode.nfkc(unicode.lower(unicode.nfkc(visible)))
