@@ -7,6 +7,11 @@ test "differences that a reader wouldn't call spelling are ignored" {
   expect of("ΛΌΓΟΣ") == "λόγος"
 }
 
+test "a combining grapheme joiner makes no difference" {
+  expect of("a\u{34f}e") == "ae"
+  expect of("Alëuten") == of("Ale\u{34f}\u{308}uten")
+}
+
 test "a lunate sigma is the sigma that its place in the word calls for" {
   expect of(each("ϲοφόϲ", "Ϲοφόϲ", "ϹΟΦΌϹ", "σοφός")) == "σοφός"
   expect of("θάλαϲϲα") == "θάλασσα"
