@@ -63,6 +63,16 @@ test "every capital is spelled as its small letter, anywhere in a word" {
   }
 }
 
+// A variation selector changes the look of its letter, and so may a script's own invisible marks.
+test "nothing invisible that any word can hold makes a difference, but a variation selector" {
+  for char in chars_in("M") + chars_in("Cf") {
+    is_selector = char is '\u{fe00}'..='\u{fe0f}' | '\u{e0100}'..='\u{e01ef}'
+    if is_selector or unicode.script(char) is not :common | :inherited { continue }
+    form = "a{char}b"
+    if unicode.is_default_ignorable(char) and words.is_one_word(form) { expect of(form) == "ab" }
+  }
+}
+
 // Counting relies on this, since it puts ASCII in lower case before it knows a word's spelling.
 test "an ASCII capital has its small letter's spelling, whatever mark follows it" {
   for letter in "ABCDEFGHIJKLMNOPQRSTUVWXYZ".chars {
