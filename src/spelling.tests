@@ -37,6 +37,18 @@ test "accents and apostrophes only break ties in the order" {
   expect in_order.reversed().sorted_by(word => sort_key(word)) == in_order
 }
 
+fn expect_in_order(in_order: [Str]) {
+  expect in_order.reversed().sorted_by(word => sort_key(of(word))) == in_order
+}
+
+test "an iota subscript, a point and a scribe's mark are accents too" {
+  expect_in_order(["ἀγών", "ᾄδω", "ἀεί"])
+  expect_in_order(["אָב", "אבד", "אֶת"])
+  expect_in_order(["كَتَبَ", "كُتُب", "كَلْب"])
+  expect_in_order(["бг\u{483}а", "бгъ"])
+  expect_in_order(["p\u{1dd1}a", "pb"])
+}
+
 test "a key gives its spelling back" (word: Text) {
   if word.has('\0') { return }  // It separates words, so no spelling has one.
   expect from_sort_key(sort_key(word)) == word.bytes
