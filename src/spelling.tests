@@ -49,6 +49,49 @@ test "an iota subscript, a point and a scribe's mark are accents too" {
   expect_in_order(["p\u{1dd1}a", "pb"])
 }
 
+// A piece of a word, and the letters that it's ordered by.
+table Piece    | text: Str        | letters: Str {
+  a            | "a"              | "a"
+  acute        | "á"              | "a"
+  apostrophe   | "a'a"            | "aa"
+  ur_above     | "a\u{1dd1}"      | "a"
+  dotted_above | "a\u{1ab2}"      | "a"
+  half_tie     | "a\u{fe20}"      | "a"
+  s            | "s"              | "s"
+  sharp_s      | "ß"              | "ss"
+  alpha        | "α"              | "α"
+  tonos        | "ά"              | "α"
+  subscript    | "ᾳ"              | "α"
+  iota         | "ι"              | "ι"
+  final_sigma  | "ς"              | "σ"
+  titlo        | "г\u{483}"       | "г"
+  alef         | "\u{5d0}"        | "\u{5d0}"
+  qamats       | "\u{5d0}\u{5b8}" | "\u{5d0}"
+  fatha        | "\u{643}\u{64e}" | "\u{643}"
+  quranic      | "\u{643}\u{6e1}" | "\u{643}"
+  syriac       | "\u{712}\u{730}" | "\u{712}"
+  ka           | "क"              | "क"
+  vowel_sign   | "कु"              | "कु"
+  virama       | "क्"              | "क्"
+  thai_vowel   | "กิ"              | "กิ"
+}
+
+fn key_of(word: [Piece]) -> List<u8> { sort_key(of(word.map(piece => piece.text).join(""))) }
+fn letters_of(word: [Piece]) -> Text { word.map(piece => piece.letters).join("") }
+
+test "words are ordered by their letters, whatever accents they have" (
+  start: List<Piece>,
+  end: List<Piece>,
+  other_end: List<Piece>,
+) {
+  for piece in Piece.all {
+    for other_piece in Piece.all {
+      (word, other) = (start + [piece] + end, start + [other_piece] + other_end)
+      if letters_of(word) < letters_of(other) { expect key_of(word) < key_of(other) }
+    }
+  }
+}
+
 test "a key gives its spelling back" (word: Text) {
   if word.has('\0') { return }  // It separates words, so no spelling has one.
   expect from_sort_key(sort_key(word)) == word.bytes
