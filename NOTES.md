@@ -33,6 +33,9 @@ SPEC.md is a brief, so these were decided here. The press may want other answers
   is read as ς at the end of a word, and as σ elsewhere.
 - Headwords are ordered by the code points of their letters, ignoring accents and apostrophes except
   to break a tie, in which the bare word comes first. So digits come before a, and æ and þ after z.
+- For that order, the accents are the marks of Latin, Greek (with its iota subscript), Cyrillic,
+  Coptic, Hebrew, Arabic and Syriac, and any that scripts share, such as the voicing marks of kana.
+  Other marks, such as Devanagari's vowel signs, count as letters.
 - Only a line feed ends a line. Blank lines count, and a page's first line begins right after its
   form feed. Empty pages and volumes keep their numbers.
 - A word that occurs twice on a line has that reference twice.

@@ -33,11 +33,19 @@ const plain_bytes = ascii_set_where(byte => byte is 'a'..='z' | '0'..='9')
 pub fn sort_key(spelling: Str) -> List<u8> {
   if spelling.is_ascii() and not spelling.has('\'') { return copy spelling.bytes }
   var bare = ""
-  for char in unicode.nfd(unicode.fold_full(spelling)).chars {
-    if char is not '\'' | '\u{300}'..='\u{36f}' { bare.push_char(char) }
+  for char in unicode.nfd(spelling).chars {
+    if char != '\'' and not is_accent(char) { bare.push_char(char) }
   }
 
-  if bare == spelling { bare.into_bytes() } else { concat([bare, "\0", spelling]) }
+  // Folding comes last, since it would turn an iota subscript into a letter.
+  letters = unicode.fold_full(bare)
+  if letters == spelling { letters.into_bytes() } else { concat([letters, "\0", spelling]) }
+}
+
+// The marks of other scripts, such as Devanagari's vowel signs, are ordered as letters.
+fn is_accent(char: Char) -> Bool {
+  unicode.category(char) is :nonspacing_mark | :enclosing_mark
+    and unicode.script(char) is :inherited | :cyrillic | :coptic | :hebrew | :arabic | :syriac
 }
 
 pub fn from_sort_key(key: [u8]) -> [u8] { key.cut(0).1 else key }
