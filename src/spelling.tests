@@ -49,6 +49,11 @@ test "an iota subscript, a point and a scribe's mark are accents too" {
   expect_in_order(["p\u{1dd1}a", "pb"])
 }
 
+test "the bare word comes first even if it has a final sigma or a sharp s" {
+  expect_in_order(["μας", "μάς"])
+  expect_in_order(["heissts", "heißts", "heißt's"])
+}
+
 // A piece of a word, and the letters that it's ordered by.
 table Piece    | text: Str        | letters: Str {
   a            | "a"              | "a"
