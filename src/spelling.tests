@@ -81,7 +81,8 @@ table Piece    | text: Str        | letters: Str {
   thai_vowel   | "กิ"              | "กิ"
 }
 
-fn key_of(word: [Piece]) -> List<u8> { sort_key(of(word.map(piece => piece.text).join(""))) }
+fn text_of(word: [Piece]) -> Text { word.map(piece => piece.text).join("") }
+fn key_of(word: [Piece]) -> List<u8> { sort_key(of(text_of(word))) }
 fn letters_of(word: [Piece]) -> Text { word.map(piece => piece.letters).join("") }
 
 test "words are ordered by their letters, whatever accents they have" (
@@ -93,6 +94,23 @@ test "words are ordered by their letters, whatever accents they have" (
     for other_piece in Piece.all {
       (word, other) = (start + [piece] + end, start + [other_piece] + other_end)
       if letters_of(word) < letters_of(other) { expect key_of(word) < key_of(other) }
+    }
+  }
+}
+
+// Folding changes ß and ς, though neither has an accent.
+fn Piece.is_bare(self) -> Bool { @text == @letters or self is :sharp_s | :final_sigma }
+
+test "of two words with the same letters, a bare one comes first" (
+  start: List<Piece>,
+  end: List<Piece>,
+) {
+  (bare_start, bare_end) =
+    (start.filter(piece => piece.is_bare()), end.filter(piece => piece.is_bare()))
+  for piece in Piece.all.filter(piece => not piece.is_bare()) {
+    for last in Piece.all.filter(last => last.is_bare()) {
+      (before, after) = (text_of(bare_start), text_of(bare_end + [last]))
+      expect sort_key(before + piece.letters + after) < sort_key(before + piece.text + after)
     }
   }
 }

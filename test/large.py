@@ -11,7 +11,7 @@ import unicodedata
 PROGRAM = os.environ["PROGRAM"]
 GAPS = [" "] * 30 + [", ", ". ", "—", " “", "” ", "-", "' ", " '"] + ["\n"] * 3 + ["\r\n"]
 WORD = re.compile(r"\w(?:['’]?[\w\u0300-\u036f])*")
-ALPHABETS = ["etaoinshrdlu"] * 8 + ["etaoéñ2", "αβγδεςῆ"]
+ALPHABETS = ["etaoinshrdlu"] * 8 + ["etaoéñ2", "αάβγδεςῆ"]
 
 
 def make_word(rng):
@@ -25,8 +25,8 @@ def spelling(form):
 
 
 def alphabetical(headword):
-    bare = re.sub("['\u0300-\u036f]", "", unicodedata.normalize("NFD", headword.casefold()))
-    return bare, headword != bare, headword
+    bare, accents = re.subn("['\u0300-\u036f]", "", unicodedata.normalize("NFD", headword))
+    return bare.casefold(), accents > 0, headword != bare.casefold(), headword
 
 
 def plain_concordance(volumes, headwords, excluded):
