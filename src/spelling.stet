@@ -29,17 +29,18 @@ pub fn is_plain(form: Str) -> Bool { form.skip(0, plain_bytes) == form.size }
 const plain_bytes = ascii_set_where(byte => byte is 'a'..='z' | '0'..='9')
 
 // Returns bytes that sort alphabetically, by the bare letters. A spelling that has more than those
-// follows them after a zero byte, so "well" comes just before "we'll".
+// follows them after a zero byte, so "well" comes just before "we'll". If it has an accent or an
+// apostrophe, a byte of 1 comes first, so "μας" is before "μάς", though both fold to other letters.
 pub fn sort_key(spelling: Str) -> List<u8> {
   if spelling.is_ascii() and not spelling.has('\'') { return copy spelling.bytes }
-  var bare = ""
+  var bare = "", separator = "\0"
   for char in unicode.nfd(spelling).chars {
-    if char != '\'' and not is_accent(char) { bare.push_char(char) }
+    if char == '\'' or is_accent(char) { separator = "\u{1}\0" } else { bare.push_char(char) }
   }
 
   // Folding comes last, since it would turn an iota subscript into a letter.
   letters = unicode.fold_full(bare)
-  if letters == spelling { letters.into_bytes() } else { concat([letters, "\0", spelling]) }
+  if letters == spelling { letters.into_bytes() } else { concat([letters, separator, spelling]) }
 }
 
 // The marks of other scripts, such as Devanagari's vowel signs, are ordered as letters.
