@@ -70,6 +70,12 @@ test "a word can be longer than a piece" {
   expect counted(["b {long} c"]).replayed() == ["<volume>", "b", long, "c"]
 }
 
+test "a word that's longer than a window is counted with the size of its own reference" {
+  long = "a".repeat(words.window_bytes + each(-1, 0, 1))
+  census = census_of(["\u{c}".repeat(9) + "\n".repeat(99) + "{long}\u{c}{long}"])
+  expect census.total(long) == tally.Total { count: 2, bytes: " 1.10.100 1.11.1".size }
+}
+
 test "text that isn't UTF-8 is refused, with its reference" {
   expect census_of(["a", concat(["\u{c}\n\nb", [u8(0xe9)]])]) fails NotUtf8 {
     at: Reference { volume: 2, page: 2, line: 3 },

@@ -35,6 +35,12 @@ cat in > pipe &
 expect_exit 0 "$PROGRAM" pipe
 diff expected out
 
+# Two volumes may be the same pipe. The first gets all of it, however many cores there are.
+seq 200000 > numbers
+"$PROGRAM" numbers > whole
+cat numbers | expect_exit 0 env STET_CORES=4 "$PROGRAM" /dev/stdin /dev/stdin
+cmp whole out
+
 if [ -w /dev/full ] && "$PROGRAM" in > /dev/full 2> err; then
   echo "lost output went unnoticed"
   exit 1
