@@ -131,6 +131,8 @@ fn Concordance.each_piece(self, index: Size, edit memory: Memory, write: fn([u8]
 
 // Writes all the loads in order, on one core.
 pub fn Concordance.write(self, write: fn([u8]) fails io.Error) {
+  claim Concordance.new_memory.calls.size <= 1
+
   var memory = @new_memory()
   for index in 0..@loads.size { @write_load(index, edit memory, (_, text) => write(text)) }
 }

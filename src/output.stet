@@ -8,6 +8,11 @@ import ./draft { Draft }
 // The output is opened before `prepare` is called, so that a mistake in its name doesn't waste a
 // long run.
 pub fn save_or_print<E>(out: Path?, prepare: fn() -> Concordance fails E | io.Error) {
+  // A draft only takes its name once its writing has succeeded, and a sync has succeeded since.
+  claim before Draft.publish(_) {
+    save returned _ and after save(_) returned _ { io.File.sync returned _ }
+  }
+
   path = out else return print(prepare())
   if Draft.open(path) is some(draft) { return draft.save(hidden => save(prepare(), hidden)) }
 
