@@ -9,7 +9,16 @@ SPEC.md is a brief, so these were decided here. The press may want other answers
   every hyphen separates words, and the editor has to rejoin broken words first.
 - **What has to fit in memory?** `--memory` bounds the occurrences that are held at once. The
   vocabulary is held beside them, since counting needs all of it, and so are each core's buffers
-  and cache, which take about 2 MB.
+  and cache, which take about 2 MB. A streamed list passes through 256K, even if `--memory` is less.
+- **Are ‘ and ʼ apostrophes?** No. ‘ separates words, so "don‘t" is two, and ʼ (U+02BC) is a letter,
+  so "donʼt" isn't under "don't". Either could be read as an apostrophe inside a word.
+- **Do two joiners in a row stay in a word?** No, so a soft hyphen after an apostrophe divides it.
+  The invisible ones could be passed over first.
+- **Does a language's own case or a letter's variant matter?** No language is assumed, so Turkish İ and
+  I aren't the capitals of i and ı. A variation selector makes another spelling. The editor's table
+  can join such words, one at a time.
+- **May the concordance be printed into an input?** Only `--out` is compared with the inputs, so
+  `concord a >> a` adds to the volume. Standard output could be compared too.
 
 ## Rules that must always hold
 1. Every occurrence of an included word is listed once, with its true volume, page and line, and
@@ -29,6 +38,8 @@ SPEC.md is a brief, so these were decided here. The press may want other answers
   at either end doesn't, so "'tis" is listed under "tis".
 - Case, the style of an apostrophe, invisible joiners, ligatures, the long s and the way an accent
   was typed make no difference to a spelling. Accents do. Headwords are printed in lower case.
+- Unicode's other compatibility forms are spelled out too, so "yᵉ" is under "ye" and "Ⅳ" under "iv".
+  A few give a headword with a space or a dot in it, as ﷺ and ŀ do.
 - σ and ς are different spellings, which keeps ὅσ’ apart from ὅς. A capital or lunate sigma (Σ, Ϲ, ϲ)
   is read as ς at the end of a word, and as σ elsewhere.
 - Headwords are ordered by the code points of their letters, ignoring accents and apostrophes except
@@ -44,7 +55,8 @@ SPEC.md is a brief, so these were decided here. The press may want other answers
 - Each item of the table and the exclusions has to be one word, or the file is refused.
 - Excluding any spelling of a word excludes its headword, with all of its spellings.
 - Text that isn't UTF-8 is refused, with its page and line, before anything is printed. If several
-  volumes are bad or unreadable, the first is the one that's reported.
+  volumes are bad or unreadable, the first is the one that's reported. But an input that can't even
+  be compared with `--out` is reported before any is read.
 - `--out` can't be one of the inputs.
 - An option that's given twice is refused, so there's one table and one list of exclusions.
 - `--memory` is at least 8 bytes, and its units are powers of 1,024. While occurrences are being
