@@ -1,22 +1,10 @@
 # Notes
 
 ## Open questions
-SPEC.md is a brief, so these were decided here. The press may want other answers.
-- **How are pages marked?** By form feeds, and each volume's pages count from 1. Printed page
-  numbers that differ from those, as after front matter, can't be given.
-- **Which words are "included"?** All of them, apart from those on the editor's list of exclusions.
-- **Is a word that's hyphenated at a line's end one word?** No. It can't be told from a compound, so
-  every hyphen separates words, and the editor has to rejoin broken words first.
-- **What has to fit in memory?** `--memory` bounds the occurrences that are held at once. The
-  vocabulary is held beside them, since counting needs all of it, and so are each core's buffers
-  and cache, which take about 2 MB. A streamed list passes through 256K, even if `--memory` is less.
 - **Are ‘ and ʼ apostrophes?** No. ‘ separates words, so "don‘t" is two, and ʼ (U+02BC) is a letter,
   so "donʼt" isn't under "don't". Either could be read as an apostrophe inside a word.
 - **Do two joiners in a row stay in a word?** No, so a soft hyphen after an apostrophe divides it.
   The invisible ones could be passed over first.
-- **Does a language's own case or a letter's variant matter?** No language is assumed, so Turkish İ and
-  I aren't the capitals of i and ı. A variation selector makes another spelling. The editor's table
-  can join such words, one at a time.
 - **May the concordance be printed into an input?** Only `--out` is compared with the inputs, so
   `concord a >> a` adds to the volume. Standard output could be compared too.
 
@@ -32,12 +20,18 @@ SPEC.md is a brief, so these were decided here. The press may want other answers
 7. A run that fails never passes for a finished one, and never harms the editor's files.
 
 ## Other rules
+- Every word that isn't on the editor's list of exclusions is included.
+- Only form feeds mark pages, and each volume's pages count from 1. Printed page numbers that differ
+  from those, as after front matter, can't be given.
+- Every hyphen separates words, even at a line's end, so the editor has to rejoin broken words first.
 - A word is a run of letters and digits in any script, with their accents. Private-use characters
   count as letters. A script that's written without spaces isn't divided into words.
 - One apostrophe (' or ’), soft hyphen or zero-width joiner inside a word belongs to it. An apostrophe
   at either end doesn't, so "'tis" is listed under "tis".
 - Case, the style of an apostrophe, invisible joiners, ligatures, the long s and the way an accent
   was typed make no difference to a spelling. Accents do. Headwords are printed in lower case.
+- No language's own case is assumed, so Turkish İ and I aren't the capitals of i and ı. A variation
+  selector makes another spelling. The editor's table can join such words, one at a time.
 - Unicode's other compatibility forms are spelled out too, so "yᵉ" is under "ye" and "Ⅳ" under "iv".
   A few give a headword with a space or a dot in it, as ﷺ and ŀ do.
 - σ and ς are different spellings, which keeps ὅσ’ apart from ὅς. A capital or lunate sigma (Σ, Ϲ, ϲ)
@@ -59,6 +53,9 @@ SPEC.md is a brief, so these were decided here. The press may want other answers
   be compared with `--out` is reported before any is read.
 - `--out` can't be one of the inputs.
 - An option that's given twice is refused, so there's one table and one list of exclusions.
+- `--memory` bounds only the occurrences that are held at once. The vocabulary is held beside them,
+  and so are each core's buffers and cache, which take about 2 MB. A streamed list passes through
+  256K, even if `--memory` is less.
 - `--memory` is at least 8 bytes, and its units are powers of 1,024. While occurrences are being
   distributed, each load gets room for at least one, even if that's more than `--memory` in all.
 - An edition is refused if its largest volume, page and line numbers need more than 63 bits together.
