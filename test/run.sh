@@ -72,6 +72,17 @@ for name in soft hard; do
   diff original in
 done
 
+# A second run's glob names the first run's concordance, which the shell has just emptied.
+cp in vol1.txt
+"$PROGRAM" *.txt > concordance.txt
+diff expected concordance.txt
+expect_exit 2 sh -c '"$PROGRAM" *.txt > concordance.txt'
+expect_text err 'standard output is one of the inputs'
+diff /dev/null concordance.txt
+
+expect_exit 2 sh -c '"$PROGRAM" in >> in'
+diff original in
+
 expect_exit 3 "$PROGRAM" in -o free/
 expect_exit 3 "$PROGRAM" in -o missing/saved
 
