@@ -5,8 +5,6 @@
   so "donʼt" isn't under "don't". Either could be read as an apostrophe inside a word.
 - **Do two joiners in a row stay in a word?** No, so a soft hyphen after an apostrophe divides it.
   The invisible ones could be passed over first.
-- **May the concordance be printed into an input?** Only `--out` is compared with the inputs, so
-  `concord a >> a` adds to the volume. Standard output could be compared too.
 
 ## Rules that must always hold
 1. Every occurrence of an included word is listed once, with its true volume, page and line, and
@@ -18,6 +16,7 @@
    is streamed by itself.
 6. The concordance is the same whatever the memory allowed, and on any number of cores.
 7. A run that fails never passes for a finished one, and never harms the editor's files.
+8. The concordance is never written into one of the files that it's made from.
 
 ## Other rules
 - Every word that isn't on the editor's list of exclusions is included.
@@ -51,7 +50,8 @@
 - Text that isn't UTF-8 is refused, with its page and line, before anything is printed. If several
   volumes are bad or unreadable, the first is the one that's reported. But an input that can't even
   be compared with `--out` is reported before any is read.
-- `--out` can't be one of the inputs.
+- `--out` can't be one of the inputs, under any name. Without `--out`, nor can standard output, if
+  it's an ordinary file. Either is refused with 2, before any input is read.
 - An option that's given twice is refused, so there's one table and one list of exclusions.
 - `--memory` bounds only the occurrences that are held at once. The vocabulary is held beside them,
   and so are each core's buffers and cache, which take about 2 MB. A streamed list passes through

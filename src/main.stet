@@ -57,13 +57,26 @@ Memory is FromText {
 // Something is wrong in one of the editor's files.
 data BadInput { message: Text }
 
-data OutputIsInput {}
+type OutputIsInput = saved | printed
+
+fn Options.inputs(self) -> List<Path> {
+  var inputs = @volumes.map(volume => volume.path())
+  if @spellings is some(table) { inputs.push(table.path()) }
+  if @exclude is some(list) { inputs.push(list.path()) }
+  inputs
+}
 
 fn is_an_input(out: Path, options: Options) -> Bool {
-  options.volumes.any(volume => io.is_same_file(out, volume.path()))
-    or (options.spellings is some(table) and io.is_same_file(out, table.path()))
-    or (options.exclude is some(list) and io.is_same_file(out, list.path()))
+  options.inputs().any(input => io.is_same_file(out, input))
 }
+
+// A terminal, a pipe or a device may be both read and printed to.
+fn prints_into(input: Path) -> Bool {
+  some(printed) = io.stat("/dev/stdout") else return false
+  printed.kind is :file and io.stat(input) is some(stat) and stat.is_same_file(printed)
+}
+
+fn prints_into_an_input(options: Options) -> Bool { options.inputs().any(prints_into) }
 
 fn bad_line(file: cli.File, line: BadLine) -> BadInput {
   BadInput { message: "{file}: line {line.number}: {line.problem}" }
@@ -124,11 +137,23 @@ fn build(options: Options, core_count: Size) {
     if out is some(path) { is_an_input(path, _) returned false }
   }
 
+  claim before output.print(_) { prints_into_an_input returned false }
+  claim never uses Stdout except [output.print, io.save_or_print]
+
   out = options.out?.path()
-  if out is some(path) and is_an_input(path, options) { fail OutputIsInput {} }
+  if out is some(path) and is_an_input(path, options) { fail OutputIsInput.saved }
+
+  // An input that can't be compared is passed over for now, so that reading it reports the failure
+  // in its turn. In case it can be read after all, they're compared again before printing.
+  if out is none and options.inputs().any(input => prints_into(input) catch _ { false }) {
+    fail OutputIsInput.printed
+  }
+
   var decisions = read_editorial(options)
   output.save_or_print(out, () => {
-    prepare(options, replace(edit decisions, Editorial()), core_count)
+    prepared = prepare(options, replace(edit decisions, Editorial()), core_count)
+    if out is none and prints_into_an_input(options) { fail OutputIsInput.printed }
+    prepared
   })
 }
 
@@ -138,7 +163,9 @@ fn run(options: Options, core_count: Size) -> u8 {
       BadInput(bad) => io.report(1, "concord: {system.unquoted_line(bad.message)}")
       concordance.ReferencesTooLarge(_) =>
         io.report(1, "concord: the largest volume, page and line numbers need more than 63 bits")
-      OutputIsInput(_) => cli.report(cli.invalid("concord", "--out is one of the inputs"))
+      OutputIsInput(:saved) => cli.report(cli.invalid("concord", "--out is one of the inputs"))
+      OutputIsInput(:printed) =>
+        cli.report(cli.invalid("concord", "standard output is one of the inputs"))
       // A reader that goes away, as `| head` does, ends the tool quietly.
       io.Error { reason: :closed, .. } if options.out is none => unix.SignalKind.pipe.exit_code()
       io.Error(error) => io.report(3, "concord: {error}")

@@ -1,4 +1,5 @@
 // These tests run the real main on a simulated machine.
+import file_details
 import server/scenarios {
   CommandResult, check_all_or_nothing, main_host, read_file, run_command, start_command, write_file,
 }
@@ -225,6 +226,32 @@ test "--out can't be one of the inputs" with scenarios {
     }
 
     expect read_file(out) == before
+  })
+}
+
+// The simulated machine has no /dev/stdout of its own.
+fn redirect_stdout(to: Path) {
+  io.make_folders("/dev")
+  file_details.make_symlink(to, "/dev/stdout")
+}
+
+test "standard output can't be one of the inputs" with scenarios {
+  with_tool(() => {
+    write_file("table", "be: bee")
+    write_file("stop", "to")
+    redirect_stdout(each("/here/two", "/here/table", "/here/stop"))
+    expect run_command("one two -s table -x stop") == CommandResult {
+      exit_code: 2,
+      stderr: "concord: standard output is one of the inputs (see --help)\n",
+    }
+  })
+}
+
+test "whatever fails, nothing is printed into an input" with scenarios {
+  with_tool(() => {
+    redirect_stdout("/here/two")
+    result = simulate(() => run_command("one two"))
+    expect result.exit_code != 0 and result.stdout == ""
   })
 }
 
