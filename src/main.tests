@@ -58,6 +58,48 @@ test "a mistake in the table or the exclusions is reported with its line" with s
   })
 }
 
+// Returns the result for one volume, with a table and exclusions.
+fn result_for(volume: Str, spellings: Str = "", exclusions: Str = "") -> CommandResult {
+  write_file("volume", volume)
+  write_file("table", spellings)
+  write_file("stop", exclusions)
+  run_command("volume -s table -x stop")
+}
+
+test "an apostrophe of any style inside a word belongs to it" with scenarios {
+  with_tool(() => {
+    expect result_for("don't don’t don‘t don\u{2bc}t\nM‘Donald and M'Donald\n") == CommandResult {
+      stdout: "and (1): 1.1.2\ndon't (4): 1.1.1 1.1.1 1.1.1 1.1.1\nm'donald (2): 1.1.2 1.1.2\n",
+    }
+  })
+}
+
+test "no apostrophe belongs at a word's end or beside another, but an ʻokina does" with scenarios {
+  with_tool(() => {
+    volume = "‘Love,’ \u{2bc}tis dogs\u{2bc} \u{2bc}\nx‘’y x\u{2bc}\u{2bc}y Hawai\u{2bb}i\n"
+    expect result_for(volume) == CommandResult {
+      stdout: "dogs (1): 1.1.1\nhawai\u{2bb}i (1): 1.1.2\nlove (1): 1.1.1\ntis (1): 1.1.1\n"
+        + "x (2): 1.1.2 1.1.2\ny (2): 1.1.2 1.1.2\n",
+    }
+  })
+}
+
+test "the table and the exclusions may have apostrophes of any style" with scenarios {
+  with_tool(() => {
+    write_file("a", "o’er don't\u{c}over\n")
+    write_file("b", "don‘t\no\u{2bc}er ne'er\n")
+    write_file("t", "over: o‘er\nne\u{2bc}er: nere\n")
+    write_file("x", "don\u{2bc}t\n")
+    expect run_command("a b -s t -x x")
+      == CommandResult { stdout: "ne'er (1): 2.1.2\nover (3): 1.1.1 1.2.1 2.1.2\n" }
+
+    expect result_for("tis\n", "tis: \u{2bc}tis\n") == CommandResult {
+      exit_code: 1,
+      stderr: "concord: table: line 1: \"\u{2bc}tis\" isn't one word\n",
+    }
+  })
+}
+
 // What the editor would say of each of these, given `sample_table` and with "the" left out.
 table Word | form: Str      | headword: Str? {
   love     | "love"         | "love"
