@@ -100,6 +100,59 @@ test "the table and the exclusions may have apostrophes of any style" with scena
   })
 }
 
+// Texts of these have letters, marks and apostrophes side by side in every order.
+table Scrap  | text: Str {
+  letter     | "a"
+  capital    | "B"
+  sigma      | "Σ"
+  mark       | "\u{301}"
+  apostrophe | "'"
+  inside     | "a'b"
+  space      | " "
+  line       | "\r\n"
+  page       | "\u{c}"
+}
+
+data Inputs { volume: List<Scrap>, headword: List<Scrap>, variant: List<Scrap>, stop: List<Scrap> }
+
+fn joined(scraps: [Scrap]) -> Text { scraps.map(scrap => scrap.text).join("") }
+
+// Has `retype` change the files. The editor's words are in the volume too. A drawn table or
+// list of exclusions is often refused, and then it has to stay so.
+fn expect_no_difference(inputs: Inputs, retype: fn(Str) -> Text) {
+  (headword, variant, stop) = (joined(inputs.headword), joined(inputs.variant), joined(inputs.stop))
+  volume = "{joined(inputs.volume)} x{headword}x y{variant}y {stop}"
+  spellings = "\u{feff}x{headword}x: y{variant}y, a'b # a comment\n\n"
+  for (table, exclusions) in [("", ""), (spellings[..], ""), ("", stop[..])] {
+    plain = result_for(volume, table, exclusions)
+    retyped = result_for(retype(volume), retype(table), retype(exclusions))
+    expect (retyped.exit_code, retyped.stdout) == (plain.exit_code, plain.stdout)
+  }
+}
+
+table Apostrophe | text: Str {
+  straight       | "'"
+  closing        | "’"
+  opening        | "‘"
+  modifier       | "\u{2bc}"
+}
+
+type Styles = List<Apostrophe> where it.size > 0
+
+fn restyled(text: Str, styles: Styles) -> Text {
+  var changed = ""
+  for index, char in text.char_list() {
+    changed.add(if char == '\'' { styles[index % styles.size].text } else { "{char}" })
+  }
+
+  changed
+}
+
+test "changing the style of any apostrophes changes nothing" (inputs: Inputs, styles: Styles)
+    with scenarios {
+  with_tool(() => expect_no_difference(inputs, text => restyled(text, styles)))
+}
+
 // What the editor would say of each of these, given `sample_table` and with "the" left out.
 table Word | form: Str      | headword: Str? {
   love     | "love"         | "love"
