@@ -1,8 +1,6 @@
 # Notes
 
 ## Open questions
-- **Are ‘ and ʼ apostrophes?** No. ‘ separates words, so "don‘t" is two, and ʼ (U+02BC) is a letter,
-  so "donʼt" isn't under "don't". Either could be read as an apostrophe inside a word.
 - **Do two joiners in a row stay in a word?** No, so a soft hyphen after an apostrophe divides it.
   The invisible ones could be passed over first.
 
@@ -17,6 +15,7 @@
 6. The concordance is the same whatever the memory allowed, and on any number of cores.
 7. A run that fails never passes for a finished one, and never harms the editor's files.
 8. The concordance is never written into one of the files that it's made from.
+9. Changing an apostrophe's style never changes the concordance.
 
 ## Other rules
 - Every word that isn't on the editor's list of exclusions is included.
@@ -25,14 +24,17 @@
 - Every hyphen separates words, even at a line's end, so the editor has to rejoin broken words first.
 - A word is a run of letters and digits in any script, with their accents. Private-use characters
   count as letters. A script that's written without spaces isn't divided into words.
-- One apostrophe (' or ’), soft hyphen or zero-width joiner inside a word belongs to it. An apostrophe
-  at either end doesn't, so "'tis" is listed under "tis".
+- The apostrophes are ', ‘, ’ and ʼ (U+02BC). One inside a word belongs to it, and is printed as '.
+  At either end, or next to another, it doesn't, so "'tis" is listed under "tis". The ʻokina
+  (U+02BB) is a letter.
+- One soft hyphen or zero-width joiner inside a word belongs to it.
 - Case, the style of an apostrophe, invisible joiners, ligatures, the long s and the way an accent
   was typed make no difference to a spelling. Accents do. Headwords are printed in lower case.
 - No language's own case is assumed, so Turkish İ and I aren't the capitals of i and ı. A variation
   selector makes another spelling. The editor's table can join such words, one at a time.
 - Unicode's other compatibility forms are spelled out too, so "yᵉ" is under "ye" and "Ⅳ" under "iv".
-  A few give a headword with a space or a dot in it, as ﷺ and ŀ do.
+  A few give a headword with a space or a dot in it, as ﷺ and ŀ do. The letter ŉ is read as 'n, so
+  by itself it's under "n".
 - σ and ς are different spellings, which keeps ὅσ’ apart from ὅς. A capital or lunate sigma (Σ, Ϲ, ϲ)
   is read as ς at the end of a word, and as σ elsewhere.
 - Headwords are ordered by the code points of their letters, ignoring accents and apostrophes except

@@ -12,12 +12,13 @@ pub fn of(form: Str) -> Text {
   var visible = ""
   for char in form.chars {
     if words.is_invisible_joiner(char) or char == grapheme_joiner { continue }
-    visible.push_char(match char {
-      '’' => '\''
+    match char {
       // NFKC would make every lunate sigma a final one, but `lower` goes by a capital's place.
-      'ϲ' => 'Σ'
-      else => char
-    })
+      'ϲ' => visible.push_char('Σ')
+      // It would spell this out as ʼn, even at the start of a word.
+      'ŉ' => visible.add(if visible.is_empty() { "n" } else { "'n" })
+      else => visible.push_char(if words.is_apostrophe(char) { '\'' } else { char })
+    }
   }
 
   unicode.nfkc(unicode.lower(unicode.nfkc(visible)))

@@ -141,6 +141,15 @@ test "every capital is spelled as its small letter, anywhere in a word" {
   }
 }
 
+test "no letter is spelled with another style of apostrophe, or with one at its start" {
+  for letter in chars_in("L").filter(letter => words.is_one_word("{letter}")) {
+    expect not of("a{letter}a").chars.any(char => char is '‘' | '’' | '\u{2bc}')
+    expect not of("{letter}").starts_with("'")
+  }
+
+  expect of("ŉ") == "n" and of("sŉ") == "s'n"
+}
+
 // A variation selector changes the look of its letter, and so may a script's own invisible marks.
 test "nothing invisible that any word can hold makes a difference, but a variation selector" {
   for char in chars_in("M") + chars_in("Cf") {

@@ -10,6 +10,9 @@ pub data NotUtf8 { offset: Size }
 
 pub const form_feed: u8 = 0x0c
 
+// The last is the modifier letter ʼ. The ʻokina, which is next to it in Unicode, is a letter.
+pub fn is_apostrophe(char: Char) -> Bool { char is '\'' | '‘' | '’' | '\u{2bc}' }
+
 // The soft hyphen, the zero-width non-joiner and joiner, and the word joiner.
 pub fn is_invisible_joiner(char: Char) -> Bool {
   char is '\u{ad}' | '\u{200c}' | '\u{200d}' | '\u{2060}'
@@ -18,7 +21,7 @@ pub fn is_invisible_joiner(char: Char) -> Bool {
 type Role = letter | mark | joiner | separator
 
 fn role(char: Char) -> Role {
-  if char is '\'' | '’' or is_invisible_joiner(char) { return :joiner }
+  if is_apostrophe(char) or is_invisible_joiner(char) { return :joiner }
   match unicode.category(char) {
     :uppercase_letter | :lowercase_letter | :titlecase_letter | :modifier_letter => :letter
     :other_letter | :decimal_number | :letter_number => :letter
@@ -176,9 +179,9 @@ data Classes {
   line_feeds: u64,
   form_feeds: u64,
   not_ascii: u64,
-  latin_letters: u64,  // nearly all of U+00C0 to U+027F, which take two bytes
-  punctuation: u64,    // U+2010 to U+2027, the dashes and curly quotes, which take three
-  curly_apostrophes: u64,
+  latin_letters: u64,      // nearly all of U+00C0 to U+027F, which take two bytes
+  punctuation: u64,        // U+2010 to U+2027, the dashes and curly quotes, which take three
+  curly_apostrophes: u64,  // U+2018 and U+2019
 }
 
 inline fn classify(view: [u8; view_size]) -> Classes {
@@ -197,7 +200,7 @@ inline fn classify(view: [u8; view_size]) -> Classes {
     not_ascii: masks.bitmask_x64(k => view[k] >= 0x80),
     latin_letters: masks.bitmask_x64(k => view[k] -% 0xc3 < 7) & (ends_letter >> 1),
     punctuation,
-    curly_apostrophes: punctuation & (masks.bitmask_x64(k => view[k] == 0x99) >> 2),
+    curly_apostrophes: punctuation & (masks.bitmask_x64(k => view[k] | 1 == 0x99) >> 2),
   }
 }
 

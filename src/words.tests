@@ -89,6 +89,8 @@ table Fragment | text: Str {
   mark         | "\u{301}"
   apostrophe   | "'"
   curly        | "’"
+  opening      | "‘"
+  modifier     | "\u{2bc}"
   dash         | "—"
   space        | " "
   line         | "\n"

@@ -10,7 +10,8 @@ import unicodedata
 
 PROGRAM = os.environ["PROGRAM"]
 GAPS = [" "] * 30 + [", ", ". ", "—", " “", "” ", "-", "' ", " '"] + ["\n"] * 3 + ["\r\n"]
-WORD = re.compile(r"\w(?:['’]?[\w\u0300-\u036f])*")
+APOSTROPHES = "'’‘\u02bc"
+WORD = re.compile(r"\w(?:'?[\w\u0300-\u036f])*")
 ALPHABETS = ["etaoinshrdlu"] * 8 + ["etaoéñ2", "αάβγδεςῆ"]
 
 
@@ -20,8 +21,16 @@ def make_word(rng):
     return word + rng.choice([""] * 20 + ["'s", "’d"])
 
 
+def retyped(rng, text):
+    return re.sub("'", lambda _: rng.choice(APOSTROPHES), text)
+
+
+def as_read(text):
+    return re.sub(f"[{APOSTROPHES}]", "'", text)
+
+
 def spelling(form):
-    return unicodedata.normalize("NFC", form.lower().replace("’", "'"))
+    return unicodedata.normalize("NFC", as_read(form).lower())
 
 
 def alphabetical(headword):
@@ -32,7 +41,7 @@ def alphabetical(headword):
 def plain_concordance(volumes, headwords, excluded):
     lists = {}
     for volume, text in enumerate(volumes, 1):
-        for page, page_text in enumerate(text.split("\f"), 1):
+        for page, page_text in enumerate(as_read(text).split("\f"), 1):
             for line, line_text in enumerate(page_text.split("\n"), 1):
                 reference = f"{volume}.{page}.{line}"
                 for form in WORD.findall(line_text):
@@ -66,11 +75,13 @@ def check_against_plain_concordance():
             for word in rng.choices(words, cum_weights=weights, k=150_000)
         ))
 
+    volumes[::2] = [retyped(rng, text) for text in volumes[::2]]
     names = [f"volume{index}" for index in range(len(volumes))]
     for name, text in zip(names, volumes):
         write(name, text)
-    write("table", "".join(f"{headword}: {variant}\n" for variant, headword in headwords.items()))
-    write("stop", " ".join(excluded))
+    table = "".join(f"{headword}: {variant}\n" for variant, headword in headwords.items())
+    write("table", retyped(rng, table))
+    write("stop", retyped(rng, " ".join(sorted(excluded))))
     write("expected", plain_concordance(volumes, headwords, excluded))
 
     # From 4M on, the work is shared among several cores.
