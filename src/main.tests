@@ -100,6 +100,32 @@ test "the table and the exclusions may have apostrophes of any style" with scena
   })
 }
 
+test "invisible joiners don't divide a word, however many there are" with scenarios {
+  with_tool(() => {
+    volume = "o’\u{ad}clock o\u{ad}’clock o'clock\n"
+      + "con\u{ad}\u{ad}cord con\u{200d}\u{ad}\u{2060}\u{200c}cord\n"
+    expect result_for(volume)
+      == CommandResult { stdout: "concord (2): 1.1.2 1.1.2\no'clock (3): 1.1.1 1.1.1 1.1.1\n" }
+  })
+}
+
+test "an invisible joiner doesn't keep an apostrophe in a word" with scenarios {
+  with_tool(() => {
+    volume = "cats'\u{34f} cats'\u{ad} \u{ad}cats\nx'\u{ad}'y \u{ad}\u{200d} x'\u{34f}'y\n"
+    expect result_for(volume) == CommandResult {
+      stdout: "cats (3): 1.1.1 1.1.1 1.1.1\nx (2): 1.1.2 1.1.2\ny (2): 1.1.2 1.1.2\n",
+    }
+  })
+}
+
+test "invisible joiners in the table and the exclusions are passed over" with scenarios {
+  with_tool(() => {
+    (spellings, exclusions) = ("\u{2060}love: loue\u{ad}\n\u{ad}\n", "o’\u{ad}clock, \u{200d}\n")
+    expect result_for("loue o'clock love\n", spellings, exclusions)
+      == CommandResult { stdout: "love (2): 1.1.1 1.1.1\n" }
+  })
+}
+
 // Texts of these have letters, marks and apostrophes side by side in every order.
 table Scrap  | text: Str {
   letter     | "a"
