@@ -3,6 +3,7 @@ import file_details
 import server/scenarios {
   CommandResult, check_all_or_nothing, main_host, read_file, run_command, start_command, write_file,
 }
+import ./words
 
 fn sample_files() -> List<(Str, [u8])> {
   [("one", "To be, or not\nto be\n\u{c}Not I\n"), ("two", "\u{c}\u{c}\r\nI, I\r\n"), ("empty", "")]
@@ -177,6 +178,60 @@ fn restyled(text: Str, styles: Styles) -> Text {
 test "changing the style of any apostrophes changes nothing" (inputs: Inputs, styles: Styles)
     with scenarios {
   with_tool(() => expect_no_difference(inputs, text => restyled(text, styles)))
+}
+
+table Invisible   | text: Str {
+  soft_hyphen     | "\u{ad}"
+  grapheme_joiner | "\u{34f}"
+  non_joiner      | "\u{200c}"
+  joiner          | "\u{200d}"
+  word_joiner     | "\u{2060}"
+}
+
+type Run = List<Invisible> where it.size <= 3
+type Runs = List<Run> where it.size > 0
+
+// Puts the runs in turn before each character, and at the end.
+fn sprinkled(text: Str, runs: Runs) -> Text {
+  var changed = ""
+  for index, piece in text.char_list().map(char => "{char}") + [""] {
+    for invisible in runs[index % runs.size] { changed.add(invisible.text) }
+    changed.add(piece)
+  }
+
+  changed
+}
+
+test "adding invisible joiners anywhere changes nothing" (
+  inputs: Inputs,
+  runs: Runs,
+  styles: Styles,
+) with scenarios {
+  with_tool(() => expect_no_difference(inputs, text => sprinkled(restyled(text, styles), runs)))
+}
+
+test "a run of invisible joiners changes nothing, even if it's longer than a window"
+    with scenarios {
+  with_tool(() => {
+    plain = "a'b c''d e' \u{301}f\ng"
+    expected = result_for(plain)
+    invisible = each(Invisible.soft_hyphen, Invisible.word_joiner).text
+    for size in [words.window_bytes - 4, words.window_bytes, 2 * words.window_bytes + 4] {
+      run = invisible.repeat(size / invisible.size)
+      for at in 0..=plain.size {
+        before = plain.first_bytes(at)
+        expect result_for(before + run + plain[before.size..]) == expected
+      }
+    }
+  })
+}
+
+test "bytes that aren't UTF-8 aren't mended by passing over a joiner between them" with scenarios {
+  with_tool(() => {
+    write_file("split", concat(["a: ", "é".bytes[..1], each(Invisible.all).text, "é".bytes[1..]]))
+    result = run_command(each("split", "one -s split", "one -x split"))
+    expect result.exit_code == 1 and result.stderr.ends_with("line 1: the text isn't UTF-8\n")
+  })
 }
 
 // What the editor would say of each of these, given `sample_table` and with "the" left out.
