@@ -1,8 +1,7 @@
 # Notes
 
 ## Open questions
-- **Do two joiners in a row stay in a word?** No, so a soft hyphen after an apostrophe divides it.
-  The invisible ones could be passed over first.
+None.
 
 ## Rules that must always hold
 1. Every occurrence of an included word is listed once, with its true volume, page and line, and
@@ -15,7 +14,8 @@
 6. The concordance is the same whatever the memory allowed, and on any number of cores.
 7. A run that fails never passes for a finished one, and never harms the editor's files.
 8. The concordance is never written into one of the files that it's made from.
-9. Changing an apostrophe's style never changes the concordance.
+9. Changing an apostrophe's style, or adding an invisible joiner anywhere between two characters,
+   never changes the concordance.
 
 ## Other rules
 - Every word that isn't on the editor's list of exclusions is included.
@@ -27,7 +27,9 @@
 - The apostrophes are ', ‘, ’ and ʼ (U+02BC). One inside a word belongs to it, and is printed as '.
   At either end, or next to another, it doesn't, so "'tis" is listed under "tis". The ʻokina
   (U+02BB) is a letter.
-- One soft hyphen or zero-width joiner inside a word belongs to it.
+- The invisible joiners are U+00AD (the soft hyphen), U+034F, U+200C, U+200D and U+2060. Volumes, the
+  table and the exclusions are read as if those had been deleted, wherever they stand and however
+  many there are.
 - Case, the style of an apostrophe, invisible joiners, ligatures, the long s and the way an accent
   was typed make no difference to a spelling. Accents do. Headwords are printed in lower case.
 - No language's own case is assumed, so Turkish İ and I aren't the capitals of i and ı. A variation

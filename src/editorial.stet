@@ -101,11 +101,16 @@ pub fn Editorial.excluded_spellings(self) -> List<Text> {
   spellings.filter(spelled => @headword_of(spelled) is none)
 }
 
-// Passes on each line that has more than a comment, which begins with #.
+// Passes on each line that has more than a comment, which begins with #. Invisible joiners are left
+// out, even before a byte-order mark.
 fn each_line(file: [u8], handle: fn(Str) fails Problem) {
-  for index, bytes in (file.strip_prefix("\u{feff}") else file).lines() {
+  for index, bytes in (words.skip_invisible(file).strip_prefix("\u{feff}") else file).lines() {
     line = bytes.utf8() else fail BadLine { number: index + 1, problem: :not_utf8 }
-    content = line.cut('#').0
+    var content = ""
+    for char in line.cut('#').0.chars {
+      if not words.is_invisible_joiner(char) { content.push_char(char) }
+    }
+
     if content.is_blank() { continue }
     handle(content) catch problem { fail BadLine { number: index + 1, problem } }
   }

@@ -2,16 +2,13 @@
 import unicode
 import ./words
 
-// This joiner is a mark, so to the scanner it's like an accent.
-const grapheme_joiner = '\u{34f}'
-
 // Returns a form's spelling, which ignores case, the style of an apostrophe, invisible joiners,
 // ligatures, and how an accent was typed. The accents themselves count.
 pub fn of(form: Str) -> Text {
   if form.is_ascii() { return form.lower_ascii() }
   var visible = ""
   for char in form.chars {
-    if words.is_invisible_joiner(char) or char == grapheme_joiner { continue }
+    if words.is_invisible_joiner(char) { continue }
     match char {
       // NFKC would make every lunate sigma a final one, but `lower` goes by a capital's place.
       'ϲ' => visible.push_char('Σ')

@@ -1,7 +1,8 @@
 // Finds the words, line ends and page ends in UTF-8 text.
 //
 // A word begins with a letter or a digit, and goes on through letters, digits and combining marks.
-// One joiner, such as an apostrophe, belongs to the word if the word goes on after it.
+// One apostrophe belongs to the word if the word goes on after it. Invisible joiners are passed
+// over: those in a word or at its end stay in its form, and its spelling leaves them out.
 import masks
 import unicode
 import ./breaks { Breaks }
@@ -13,15 +14,23 @@ pub const form_feed: u8 = 0x0c
 // The last is the modifier letter ʼ. The ʻokina, which is next to it in Unicode, is a letter.
 pub fn is_apostrophe(char: Char) -> Bool { char is '\'' | '‘' | '’' | '\u{2bc}' }
 
-// The soft hyphen, the zero-width non-joiner and joiner, and the word joiner.
+// The soft hyphen, the grapheme joiner, the zero-width non-joiner and joiner, and the word joiner.
 pub fn is_invisible_joiner(char: Char) -> Bool {
-  char is '\u{ad}' | '\u{200c}' | '\u{200d}' | '\u{2060}'
+  char is '\u{ad}' | '\u{34f}' | '\u{200c}' | '\u{200d}' | '\u{2060}'
 }
 
-type Role = letter | mark | joiner | separator
+// Returns what's left of a text after any invisible joiners that it begins with.
+pub fn skip_invisible(text: [u8]) -> [u8] {
+  var at: Size = 0
+  while text.decode_char(at) is some((char, size)) and is_invisible_joiner(char) { at += size }
+  text[at..]
+}
+
+type Role = letter | mark | apostrophe | invisible | separator
 
 fn role(char: Char) -> Role {
-  if is_apostrophe(char) or is_invisible_joiner(char) { return :joiner }
+  if is_apostrophe(char) { return :apostrophe }
+  if is_invisible_joiner(char) { return :invisible }
   match unicode.category(char) {
     :uppercase_letter | :lowercase_letter | :titlecase_letter | :modifier_letter => :letter
     :other_letter | :decimal_number | :letter_number => :letter
@@ -34,7 +43,7 @@ fn role(char: Char) -> Role {
 // The most that's scanned at a time. It's small, so that its words stay in the processor's cache.
 pub const window_bytes = 16 * 1024
 
-// A block is judged from a view that goes on past it, far enough for a joiner and the next letter.
+// A block is judged from a view that goes on past it, far enough to see what follows an apostrophe.
 const block_size = 56
 const view_size = 64
 const block_bits = (u64(1) << block_size) - 1
@@ -85,14 +94,15 @@ pub fn Window.scan(edit self, piece: [u8], is_last: Bool) -> Size {
   @find_edges(text.size)
   if is_last or @word_count == 0 { return text.size }
   (start, end) = @bounds(@word_count - 1)
-  if not is_at_most_a_joiner(text[end..]) { return text.size }
+  if not may_go_on(text[end..]) { return text.size }
   @word_count -= 1
   start
 }
 
-fn is_at_most_a_joiner(text: [u8]) -> Bool {
-  text.is_empty()
-    or (text.decode_char(0) is some((char, size)) and size == text.size and role(char) is :joiner)
+// Whether a word may go on in the next piece, given the rest of this one.
+fn may_go_on(rest: [u8]) -> Bool {
+  some((char, size)) = rest.decode_char(0) else return rest.is_empty()
+  is_apostrophe(char) and skip_invisible(rest[size..]).is_empty()
 }
 
 simd fn Window.load(edit self, text: [u8]) {
@@ -223,7 +233,7 @@ inline fn two_bytes(firsts: u64) -> u64 { firsts | (firsts <<% 1) }
 inline fn three_bytes(firsts: u64) -> u64 { two_bytes(firsts) | (firsts <<% 2) }
 
 // Judges a block by its classes alone. Returns none if it has a character that isn't in any, or if
-// one of those could follow its last joiner.
+// one of those could follow its last apostrophe.
 inline fn judge_common(classes: Classes, carry: Carry) -> Judged? {
   characters =
     two_bytes(classes.latin_letters & block_bits) | three_bytes(classes.punctuation & block_bits)
@@ -232,9 +242,9 @@ inline fn judge_common(classes: Classes, carry: Carry) -> Judged? {
 
   letters = classes.letters | two_bytes(classes.latin_letters) | carry.in_word
   follows_word = (letters <<% 1) | carry.follows_word
-  joiners = (classes.apostrophes & follows_word & (letters >> 1))
+  inner = (classes.apostrophes & follows_word & (letters >> 1))
     | three_bytes(classes.curly_apostrophes & follows_word & (letters >> 3))
-  Judged { in_word: letters | joiners, characters }
+  Judged { in_word: letters | inner, characters }
 }
 
 // Judges a block by decoding its apostrophes, and all that isn't ASCII.
@@ -261,9 +271,10 @@ fn decode(text: [u8], start: Size, to_decode: u64, letters: u64, was_in_word: u6
 inline fn is_in_word(char: Char, follows_word: Bool, after: [u8]) -> Bool {
   match role(char) {
     :letter => true
-    :mark => follows_word
-    :joiner =>
-      follows_word and after.decode_char(0) is some((next, _)) and role(next) is :letter | :mark
+    :mark | :invisible => follows_word
+    :apostrophe => follows_word
+      and skip_invisible(after).decode_char(0) is some((next, _))
+      and role(next) is :letter | :mark
     :separator => false
   }
 }
@@ -280,7 +291,7 @@ pub fn first_word_size(piece: [u8], is_last: Bool) -> Size? {
     end = text.skip(end + size, ascii_letters)
   }
 
-  if not is_last and is_at_most_a_joiner(text[end..]) { none } else { end }
+  if not is_last and may_go_on(text[end..]) { none } else { end }
 }
 
 pub fn is_one_word(text: Str) -> Bool {

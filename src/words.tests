@@ -36,7 +36,9 @@ fn plain_tokens(text: Str) -> Text {
     match role(char) {
       :letter | :mark if not word.is_empty() => (word, joiner) = ("{word}{joiner}{char}", "")
       :letter => word = "{char}"
-      :joiner if not word.is_empty() and joiner.is_empty() => joiner = "{char}"
+      :apostrophe if not word.is_empty() and joiner.is_empty() => joiner = "{char}"
+      :invisible if not joiner.is_empty() => joiner.push_char(char)
+      :invisible => if not word.is_empty() { word.push_char(char) }
       else => {
         if not word.is_empty() { found.push(word) }
         (word, joiner) = ("", "")
@@ -56,10 +58,14 @@ test "spaces, punctuation and hyphens separate words" {
   expect tokens("\u{feff}first") == "first"
 }
 
-test "one joiner inside a word belongs to it" {
+test "one apostrophe inside a word belongs to it" {
   expect tokens("o'er ne’er rock'n'roll") == "o'er ne’er rock'n'roll"
   expect tokens("'tis the kings' a''b") == "tis the kings a b"
-  expect tokens("con\u{ad}cord con\u{ad}\ncord") == "con\u{ad}cord con <line> cord"
+}
+
+test "invisible joiners go with the word before them, and never begin or end one" {
+  expect tokens("con\u{ad}cord con\u{ad}\ncord") == "con\u{ad}cord con\u{ad} <line> cord"
+  expect tokens("\u{34f}a'\u{ad}\u{200d}b c'\u{34f}") == "a'\u{ad}\u{200d}b c"
 }
 
 test "words can be in any script, and a mark never begins one" {
@@ -91,6 +97,8 @@ table Fragment | text: Str {
   curly        | "’"
   opening      | "‘"
   modifier     | "\u{2bc}"
+  soft_hyphen  | "\u{ad}"
+  word_joiner  | "\u{2060}"
   dash         | "—"
   space        | " "
   line         | "\n"
@@ -155,8 +163,9 @@ test "a word of any size ends where the plain version ends it" (
   size = plain_tokens(text).cut(' ').0.size
   expect first_word_size(text, true) == size
   piece = text.bytes[..1 + Int(cut) % text.size]
-  expect first_word_size(piece, false) == size
-    or (first_word_size(piece, false) is none and piece.size < size + "’𝔞".size)
+  rest = piece[min(size, piece.size)..].trim_partial_char().utf8_lossy()
+  is_open = rest.replace("\u{ad}", "").replace("\u{2060}", "") is "" | "'" | "’" | "‘" | "\u{2bc}"
+  expect first_word_size(piece, false) == (if is_open { none } else { some(size) })
 }
 
 test "a common character that's cut short is refused" {

@@ -11,6 +11,7 @@ import unicodedata
 PROGRAM = os.environ["PROGRAM"]
 GAPS = [" "] * 30 + [", ", ". ", "—", " “", "” ", "-", "' ", " '"] + ["\n"] * 3 + ["\r\n"]
 APOSTROPHES = "'’‘\u02bc"
+INVISIBLE = "\u00ad\u034f\u200c\u200d\u2060"
 WORD = re.compile(r"\w(?:'?[\w\u0300-\u036f])*")
 ALPHABETS = ["etaoinshrdlu"] * 8 + ["etaoéñ2", "αάβγδεςῆ"]
 
@@ -22,11 +23,16 @@ def make_word(rng):
 
 
 def retyped(rng, text):
-    return re.sub("'", lambda _: rng.choice(APOSTROPHES), text)
+    """Restyles the apostrophes, and scatters runs of invisible characters."""
+    return "".join(
+        (rng.choice(APOSTROPHES) if char == "'" else char)
+        + ("".join(rng.choices(INVISIBLE, k=rng.randint(1, 3))) if rng.random() < 0.01 else "")
+        for char in text
+    )
 
 
 def as_read(text):
-    return re.sub(f"[{APOSTROPHES}]", "'", text)
+    return re.sub(f"[{APOSTROPHES}]", "'", re.sub(f"[{INVISIBLE}]", "", text))
 
 
 def spelling(form):
