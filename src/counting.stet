@@ -134,19 +134,30 @@ fn Counter.add_volume(edit self, index: Size, path: Path) {
 
 // Counts a word that's too long for a window.
 fn Counter.add_long_word(edit self, edit reader: io.Reader) {
-  var wanted = 2 * words.window_bytes
+  form = Known.add_word(read_long_word(edit reader).lower_ascii())
+  @tally.make_room(Int(form) + 1)
+  @tally.add_all([form], [0], [tally.one_of_size(listing.reference_size(@at))])
+  @transcript.add(@file, Breaks {}, [form], [0], Int(form) + 1)
+}
+
+// Invisible joiners are dropped along the way, so a run of them is never held whole.
+fn read_long_word(edit reader: io.Reader) -> List<u8> {
+  var text = List<u8>()
   loop {
+    passed = text.size
+    wanted = max(passed, words.window_bytes)
     is_last = reader.fill(wanted) < wanted
-    if words.first_word_size(reader.buffered(), is_last) is some(size) {
-      form = Known.add_word(reader.buffered()[..size].lower_ascii())
-      @tally.make_room(Int(form) + 1)
-      @tally.add_all([form], [0], [tally.one_of_size(listing.reference_size(@at))])
-      @transcript.add(@file, Breaks {}, [form], [0], Int(form) + 1)
-      reader.skip(size)
-      return
+    text.extend(reader.buffered())
+    if words.first_word_size(text, is_last) is some(size) {
+      // The reader may already be past an apostrophe that turns out not to be in the word.
+      if size > passed { reader.skip(size - passed) }
+      text.truncate(size)
+      return text
     }
 
-    wanted *= 2
+    so_far = text.trim_partial_char().utf8() else panic("it's all the start of a word")
+    reader.skip(so_far.size - passed)
+    text = words.without_invisible(so_far).into_bytes()
   }
 }
 

@@ -70,6 +70,23 @@ test "a word can be longer than a piece" {
   expect counted(["b {long} c"]).replayed() == ["<volume>", "b", long, "c"]
 }
 
+test "a long word is read whole, wherever its characters and its end fall among the pieces" {
+  (middle, end) = (each("é", "’a", "\u{2060}𝔞"), each("", "’", "’\u{ad} z", "’’z"))
+  for size in 0..12 {
+    long = "a".repeat(size) + "a{middle}".repeat(words.window_bytes)
+    found = counted([long + end]).replayed().map(word => words.without_invisible(word))
+    expect found[1] == words.without_invisible(long)
+    expect found[2..].join(" ") == (if end.has('z') { "z" } else { "" })
+  }
+}
+
+test "text that isn't UTF-8 is refused after a long run of invisible joiners" {
+  start = each("\na", "\na'") + "\u{ad}".repeat(each(1, 4) * words.window_bytes)
+  expect census_of([concat([start, [u8(each(0xa9, 0xc3))], each("", "b")])]) fails NotUtf8 {
+    at: Reference { volume: 1, page: 1, line: 2 },
+  }
+}
+
 test "a word that's longer than a window is counted with the size of its own reference" {
   long = "a".repeat(words.window_bytes + each(-1, 0, 1))
   census = census_of(["\u{c}".repeat(9) + "\n".repeat(99) + "{long}\u{c}{long}"])

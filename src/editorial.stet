@@ -106,11 +106,7 @@ pub fn Editorial.excluded_spellings(self) -> List<Text> {
 fn each_line(file: [u8], handle: fn(Str) fails Problem) {
   for index, bytes in (words.skip_invisible(file).strip_prefix("\u{feff}") else file).lines() {
     line = bytes.utf8() else fail BadLine { number: index + 1, problem: :not_utf8 }
-    var content = ""
-    for char in line.cut('#').0.chars {
-      if not words.is_invisible_joiner(char) { content.push_char(char) }
-    }
-
+    content = words.without_invisible(line.cut('#').0)
     if content.is_blank() { continue }
     handle(content) catch problem { fail BadLine { number: index + 1, problem } }
   }

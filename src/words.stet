@@ -19,6 +19,16 @@ pub fn is_invisible_joiner(char: Char) -> Bool {
   char is '\u{ad}' | '\u{34f}' | '\u{200c}' | '\u{200d}' | '\u{2060}'
 }
 
+pub fn without_invisible(text: Str) -> Text {
+  if text.is_ascii() { return text }
+  var visible = ""
+  for char in text.chars {
+    if not is_invisible_joiner(char) { visible.push_char(char) }
+  }
+
+  visible
+}
+
 // Returns what's left of a text after any invisible joiners that it begins with.
 pub fn skip_invisible(text: [u8]) -> [u8] {
   var at: Size = 0

@@ -1,5 +1,6 @@
 #!/usr/bin/env python3
-"""Checks that several cores share --memory, and don't each take all of it.
+"""Checks that several cores share --memory, and don't each take all of it, and that a long run of
+invisible characters isn't held.
 
 This is apart from large.py, because a child's peak includes the memory of the process that starts it.
 """
@@ -34,9 +35,26 @@ def check_peak(cores, options):
     assert peak_mb < MEMORY_MB + BESIDE_MB, f"with {cores} cores and {options}, the peak was {peak_mb:.0f} MB"
 
 
+def check_invisible_runs():
+    """Each run takes 20 MB."""
+    with open("runs", "w", encoding="utf-8") as volume:
+        for text in ["a", "b'", "c d'", " e "]:
+            volume.write(text)
+            for _ in range(1000):
+                volume.write("\u00ad" * 10_000)
+
+    with subprocess.Popen([PROGRAM, "runs", "-m", "1M"], stdout=subprocess.PIPE) as process:
+        assert process.stdout.read() == b"ab'c (1): 1.1.1\nd (1): 1.1.1\ne (1): 1.1.1\n"
+        _, status, usage = os.wait4(process.pid, 0)
+
+    assert status == 0, status
+    assert usage.ru_maxrss / 1024 < 1 + BESIDE_MB, f"the peak was {usage.ru_maxrss} KB"
+
+
 with open("volume", "w") as volume:
     volume.write((" ".join(f"w{word}" for word in range(WORDS)) + "\f") * PAGES)
 
 for cores in [1, 2, 4]:
     check_peak(cores, [])
 check_peak(4, ["-o", "out"])
+check_invisible_runs()
