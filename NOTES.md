@@ -16,6 +16,7 @@ None.
 8. The concordance is never written into one of the files that it's made from.
 9. Changing an apostrophe's style, or adding an invisible joiner anywhere between two characters,
    never changes the concordance.
+10. A run that exits with 0 has had no write or sync of its `--out` file fail.
 
 ## Other rules
 - Every word that isn't on the editor's list of exclusions is included.

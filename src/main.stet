@@ -139,6 +139,7 @@ fn build(options: Options, core_count: Size) {
 
   claim before output.print(_) { prints_into_an_input returned false }
   claim never uses Stdout except [output.print, io.save_or_print]
+  claim if succeeds { output.save_or_print returned _ }
 
   out = options.out?.path()
   if out is some(path) and is_an_input(path, options) { fail OutputIsInput.saved }
@@ -158,6 +159,8 @@ fn build(options: Options, core_count: Size) {
 }
 
 fn run(options: Options, core_count: Size) -> u8 {
+  claim result != 0 or build returned _
+
   build(options, core_count) catch failure {
     return match failure {
       BadInput(bad) => io.report(1, "concord: {system.unquoted_line(bad.message)}")

@@ -446,6 +446,18 @@ test "on several cores too, whatever fails, the output is the old one or the new
   })
 }
 
+// The headword is long enough for the output to be synced while it's being written.
+test "a sync that fails just once makes the run exit with 3, and leaves the old output"
+    with scenarios {
+  with_tool(() => {
+    write_file("out", "last year's")
+    write_file("long", "a".repeat(17 << 20) + " b")
+    Disk.sync.answer_next(:failed(:other))
+    expect run_command("long -o out").exit_code == 3
+    expect read_file("out") == "last year's"
+  })
+}
+
 test "whatever fails, only a run that prints the whole concordance exits with 0" with scenarios {
   core_count = each(1, 3)
   scenarios.run(() => main_on_cores(core_count), autostart: false, files: sample_files(), () => {

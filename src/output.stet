@@ -13,6 +13,8 @@ pub fn save_or_print<E>(out: Path?, prepare: fn() -> Concordance fails E | io.Er
     save returned _ and after save(_) returned _ { io.File.sync returned _ }
   }
 
+  claim if succeeds { save never failed and io.File.sync never failed }
+
   path = out else return print(prepare())
   if Draft.open(path) is some(draft) { return draft.save(hidden => save(prepare(), hidden)) }
 
@@ -83,6 +85,11 @@ fn save(concordance: Concordance, file: io.File, sync_bytes: Size = 8 << 20) {
   if is_large { reserve(file, size) }
   with Progress = Loads { count: load_count } {
     cores.each(writers + Int(is_large), core => {
+      // A disk may report a lost write only once, so the core that's told has to fail.
+      claim if succeeds {
+        io.File.write_at never failed and Disk.sync never returned :failed(_)
+      }
+
       if core == writers { return sync_behind(concordance, file, sync_bytes) }
       write_loads(concordance, (_, at, text) => {
         if not tasks.yield_now() { fail file.error(:canceled) }

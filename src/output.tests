@@ -47,6 +47,21 @@ test "with syncs between the writes, whatever fails, the file is the old one or 
   expect saved == listed or (saved == "old" and not is_saved)
 }
 
+// A later write would fail too, but with :other, so the reason shows that the sync was heeded.
+test "a sync between the writes that fails just once fails the save, and leaves the old file" {
+  io.save("out", "old")
+  concordance = prepared()
+  draft = Draft.open("out") else panic("it's an ordinary file")
+  reason = each(system.FsError.full, :invalid, :unsupported, :other)
+  Disk.sync.answer_next(:failed(reason))
+  expect draft.save(hidden => save(concordance, hidden, sync_bytes: 8)) fails io.Error {
+    reason,
+    ..,
+  }
+
+  expect io.read_text("out") == "old"
+}
+
 test "several cores print their loads in order" with Stdout, Console = FakeStdout.new() {
   simulate(only: [], () => save_or_print(none, prepared))
   expect Stdout.out == listed.bytes
