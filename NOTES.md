@@ -16,7 +16,8 @@ None.
 8. The concordance is never written into one of the files that it's made from.
 9. Changing an apostrophe's style, or adding an invisible joiner anywhere between two characters,
    never changes the concordance.
-10. A run that exits with 0 has had no write or sync of its `--out` file fail.
+10. A run that exits with 0 has listed every included word, and with `--out` has had no write or
+    sync of that file fail.
 
 ## Other rules
 - Every word that isn't on the editor's list of exclusions is included.

@@ -335,6 +335,13 @@ test "on several cores, in any order, it matches a plain concordance" (
   }))
 }
 
+test "a word whose letters take four bytes is listed" with scenarios {
+  with_tool(() => {
+    expect result_for("guth 𐌲𐌿𐌸 guth\n")
+      == CommandResult { stdout: "guth (2): 1.1.1 1.1.1\n𐌲𐌿𐌸 (1): 1.1.1\n" }
+  })
+}
+
 test "an edition with no words has an empty concordance" with scenarios {
   with_tool(() => { expect run_command("empty") == CommandResult {} })
 }

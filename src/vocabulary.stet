@@ -32,6 +32,9 @@ fn gather(order: [Item], keys: Forms, tally: Tally) -> Vocabulary {
   claim result.headword_of.size == keys.count()
   claim every item in order { result.headword_of[item.form] != no_headword }
 
+  // Whatever the order lacks, only a form with no key is left out.
+  claim only_keyless_are_left_out(result.headword_of, keys)
+
   // A form is only ever under the headword that its key spells.
   claim every form, headword in result.headword_of {
     headword == no_headword or is_spelled_by(result.entries.pushed, headword, keys.at(Form(form)))
@@ -91,7 +94,27 @@ fn gather(order: [Item], keys: Forms, tally: Tally) -> Vocabulary {
     }
   }
 
+  check_none_dropped(headword_of, keys)
   Vocabulary { entries, headword_of }
+}
+
+// A form with no headword is routed nowhere, so no later count would miss it.
+fn check_none_dropped(headword_of: [Headword], keys: Forms) {
+  claim only_keyless_are_left_out(headword_of, keys)
+
+  for form in 1..headword_of.size {
+    if headword_of[form] == no_headword and not keys.at(Form(form)).is_empty() {
+      panic("the sort dropped a form")
+    }
+  }
+}
+
+spec fn only_keyless_are_left_out(headword_of: [Headword], keys: Forms) -> Bool {
+  every form: Form {
+    if 1 <= form < headword_of.size and headword_of[form] == no_headword {
+      keys.at(form).is_empty()
+    }
+  }
 }
 
 spec fn is_spelled_by(pushed: [Pushed], headword: Int, key: [u8]) -> Bool {

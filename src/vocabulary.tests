@@ -1,5 +1,6 @@
 import sim
 import tasks
+import ./words
 
 fn vocabulary_of(text: Str, editorial: Editorial) -> Vocabulary {
   var known = lexicon.Lexicon([]), counted = Tally()
@@ -59,5 +60,29 @@ test "a form that's sorted into two places stops the program" {
   sim.allow_panics(1)
   expect tasks.isolated(() => gather(order + order, keys, Tally()).names()) fails tasks.StopReport {
     ..,
+  }
+}
+
+test "a form that the sort drops stops the program" {
+  var known = lexicon.Lexicon([])
+  for word in ["a", "b", "c"] { _ = known.add_word(word) }
+  keys = known.finish()
+  var order = sorted_forms(keys)
+  _ = order.remove(each(0..3))
+  sim.allow_panics(1)
+  expect tasks.isolated(() => gather(order, keys, Tally()).names()) fails tasks.StopReport { .. }
+}
+
+test "words from all over Unicode are each under their own headword" {
+  var written = List<Text>()
+  for code in 0..=0x10_ffff by 7 {
+    char = Char.of(u32(code)) else continue
+    if words.is_one_word("{char}") { written.push("{char}".repeat(1 + code % 6)) }
+  }
+
+  found = vocabulary_of(written.join(" "), Editorial())
+  names = found.names()
+  for index, word in written {
+    expect names[found.headword_of[index + 1]] == spelling.of(word)
   }
 }
