@@ -1,7 +1,8 @@
 # Notes
 
 ## Open questions
-None.
+- **Should messages be kept out of the inputs too?** Only the concordance is. So
+  `concord a >> a 2>&1` is refused, but the refusal itself is added to the volume.
 
 ## Rules that must always hold
 1. Every occurrence of an included word is listed once, with its true volume, page and line, and
