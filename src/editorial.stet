@@ -1,5 +1,6 @@
 // The editor's decisions: which spellings share a headword, and which words are left out.
 import ./lexicon { Form, Lexicon }
+import ./map_file
 import ./spelling
 import ./words
 
@@ -8,6 +9,7 @@ pub type Problem =
   | no_headword
   | not_one_word(Text)
   | two_headwords(spelling: Text, first: Text, second: Text)
+  | in_map(map_file.Mistake)
 
 Problem is Shown {
   fn text(self) -> Text {
@@ -17,6 +19,7 @@ Problem is Shown {
       :not_one_word(item) => "\"{item}\" isn't one word"
       :two_headwords(spelling, first, second) =>
         "\"{spelling}\" can't be under both \"{first}\" and \"{second}\""
+      :in_map(mistake) => mistake.message
     }
   }
 }
@@ -103,7 +106,7 @@ pub fn Editorial.excluded_spellings(self) -> List<Text> {
 
 // Passes on each line that has more than a comment, which begins with #. Invisible joiners are left
 // out, even before a byte-order mark.
-fn each_line(file: [u8], handle: fn(Str) fails Problem) {
+pub fn each_line(file: [u8], handle: fn(Str) fails Problem) {
   for index, bytes in (words.skip_invisible(file).strip_prefix("\u{feff}") else file).lines() {
     line = bytes.utf8() else fail BadLine { number: index + 1, problem: :not_utf8 }
     content = words.without_invisible(line.cut('#').0)

@@ -1,0 +1,59 @@
+// What the editor's map says of each page: its label and number in print, and its head and foot.
+// Volumes and pages count from 1, as they were named and as they are in the file.
+
+pub type Label = Text where 1 <= it.size <= 12
+
+pub type Style = arabic | roman | skipped
+
+// The pages from `first_page` up to the next section's, which are numbered on from `first_number`.
+pub data Section { first_page: Size, style: Style, first_number: Size, head: Size, foot: Size }
+
+const usual = Section { first_page: 1, style: :arabic, first_number: 1, head: 0, foot: 0 }
+
+pub inline fn Section.number_of(self, page: Size) -> Size { @first_number + page - @first_page }
+
+// What one line of the map changes. A skipped page's number means nothing.
+pub data Changes { numbering: (Style, Size)? = none, head: Size? = none, foot: Size? = none }
+
+pub type Volume { pub readonly label: Label, pub readonly sections: List<Section> }
+  claim @sections.size >= 1 and @sections[0].first_page == 1
+  claim every later in 0..@sections.size {
+    every earlier in 0..later { @sections[earlier].first_page <= @sections[later].first_page }
+  }
+
+pub fn Volume.new(take label: Label) -> Volume { Volume { label, sections: [usual] } }
+
+// Returns the last page that the map has a line for, or 0.
+pub fn Volume.last_changed(self) -> Size {
+  if @sections.size == 1 { 0 } else { @sections[@sections.size - 1].first_page }
+}
+
+// Each setting holds from this page until it's changed.
+pub fn Volume.change(edit self, page: Size, changes: Changes) {
+  require page > @last_changed()
+
+  before = @sections[@sections.size - 1]
+  (style, first_number) = changes.numbering else (before.style, before.number_of(page))
+  @sections.push(Section {
+    first_page: page,
+    style,
+    first_number,
+    head: changes.head else before.head,
+    foot: changes.foot else before.foot,
+  })
+}
+
+pub inline fn Volume.section_of(self, page: Size) -> Section {
+  require page >= 1
+
+  @sections[@sections.partition_point(section => section.first_page <= page) - 1]
+}
+
+// It has every volume that was named.
+pub data PageMap { volumes: List<Volume> }
+
+pub fn PageMap.new(volume_count: Size) -> PageMap {
+  PageMap { volumes: List.filled_by(volume_count, index => Volume("{index + 1}")) }
+}
+
+pub inline fn PageMap.volume(self, number: Size) -> read Volume { @volumes[number - 1] }
