@@ -1,11 +1,21 @@
 // The concordance's text, which has a line such as "love (2): 1.4.17 3.120.2" for each headword.
 import ./lists { Lists, Snippet }
+import ./pages { PageMap }
 import ./places { Layout, Place, Reference }
+import ./roman
 
 pub const longest_reference = 3 * " {1 << 56}".size
 
 pub spec fn reference_text(volume: Int, page: Int, line: Int) -> [u8] {
   " " + signed_decimal(volume) + "." + signed_decimal(page) + "." + signed_decimal(line)
+}
+
+// A reference as the editor's map has it, given the volume's place and the file's own page.
+pub spec fn printed_text(map: PageMap, volume: Int, page: Int, line: Int) -> [u8] {
+  if not 1 <= volume <= map.volumes.size { return [] }
+  (style, number) = map.volumes[volume - 1].numbering_at(page)
+  page_text = if style is :roman { roman.numeral_text(number) } else { signed_decimal(number) }
+  " " + map.volumes[volume - 1].label.bytes + "." + page_text + "." + signed_decimal(line)
 }
 
 pub spec fn heading_text(headword: [u8], count: Int) -> [u8] {
@@ -36,6 +46,22 @@ pub inline fn reference_size(reference: Reference) -> Size {
   claim result <= longest_reference
 
   3 + digits(reference.volume) + digits(reference.page) + digits(reference.line)
+}
+
+// A page past the last numeral has none. If it has a word, the map is refused after the counting.
+pub inline fn printed_size(map: PageMap, reference: Reference) -> Size {
+  claim result == printed_text(map, reference.volume, reference.page, reference.line).size
+  claim result <= longest_reference
+
+  volume = map.volume(reference.volume)
+  section = volume.section_of(reference.page)
+  number = section.number_of(reference.page)
+  page_size = match section.style {
+    :roman => if number <= roman.largest { roman.numeral(number).size } else { 0 }
+    :arabic | :skipped => digits(number)
+  }
+
+  3 + volume.label.size + page_size + digits(reference.line)
 }
 
 pub fn heading_size(headword: [u8], count: Size) -> Size {
@@ -90,6 +116,30 @@ pub inline fn put_reference(edit lists: Lists, list: Size, layout: Layout, place
   } else {
     put_long_reference(edit lists, list, layout.unpack(place))
   }
+}
+
+pub inline fn put_printed(edit lists: Lists, list: Size, map: PageMap, reference: Reference) {
+  claim lists.extends(
+    old lists,
+    list,
+    printed_text(map, reference.volume, reference.page, reference.line),
+  )
+
+  volume = map.volume(reference.volume)
+  section = volume.section_of(reference.page)
+  number = section.number_of(reference.page)
+  lists.put_text(list, " ")
+  lists.put_text(list, volume.label)
+  match section.style {
+    :arabic => put_number(edit lists, list, after_dot, number)
+    :roman => {
+      lists.put_text(list, ".")
+      lists.put_text(list, roman.numeral(number))
+    }
+    :skipped => panic("a skipped page has no counted lines")
+  }
+
+  put_number(edit lists, list, after_dot, reference.line)
 }
 
 // What's put for a reference's place is that reference, in the bytes that were counted for it.

@@ -32,3 +32,31 @@ test "a headword may be of any size" {
   headword = "a".repeat(each(1, 2, 65_537))
   expect_plain_text(headword, Reference { volume: 12, page: 3, line: 1 << 55 }, 3, 2)
 }
+
+// Fills two lists in turn, with exactly the bytes that were counted, and returns one reference.
+fn printed(label: pages.Label, style: pages.Style, number: Size, line: Size) -> Text {
+  var map = PageMap(2)
+  map.volumes[1] = pages.Volume(label)
+  map.volumes[1].change(7, pages.Changes { numbering: (style, number) })
+  reference = Reference { volume: 2, page: 7, line }
+  extent = lists.Extent { heading: 6, list: printed_size(map, reference) }
+  var memory = Lists(2 * extent.size())
+  memory.lay_out([extent, extent])
+  for list in reverse 0..2 { put_printed(edit memory, list, map, reference) }
+  memory.finish((_, edit heading) => heading.fill('-'))
+  expect memory.held(0) == memory.held(1)
+  memory.held(0).utf8_lossy()
+}
+
+test "a printed reference fills its bytes, whatever the size of each part" {
+  label = "Supplement12".first_bytes(each(1..=12))
+  for line in [Size(1), 9999, 10_000, 1 << 55] {
+    for number in [Size(1), 9999, 10_000, 1_000_000_000] {
+      expect printed(label, :arabic, number, line) == " {label}.{number}.{line}"
+    }
+
+    for number in [Size(1), 38, 88, 388, 1888, 3888, 3999] {
+      expect printed(label, :roman, number, line) == " {label}.{roman.numeral(number)}.{line}"
+    }
+  }
+}

@@ -126,6 +126,14 @@ pub inline fn Lists.put_three(
   room.store_le64(first.size() + second.size(), third.bits)
 }
 
+// Does as `put` does, for text of any size.
+pub inline fn Lists.put_text(edit self, list: Size, text: [u8]) {
+  claim @extends(old self, list, text)
+
+  at = @advance(list, text.size)
+  @text[at..at + text.size].copy_from(text)
+}
+
 // Returns where the list's next bytes go.
 inline fn Lists.advance(edit self, list: Size, size: Size) -> Size {
   edit space = @spaces[list]

@@ -43,8 +43,20 @@ pub fn Volume.change(edit self, page: Size, changes: Changes) {
   })
 }
 
+// The last section that begins at or before a page.
+pub spec fn Volume.section_at(self, page: Int) -> Section {
+  @sections[@sections.find_last_where(section => section.first_page <= page) else 0]
+}
+
+// A page's style and number in print.
+pub spec fn Volume.numbering_at(self, page: Int) -> (Style, Int) {
+  section = @section_at(page)
+  (section.style, section.first_number + page - section.first_page)
+}
+
 pub inline fn Volume.section_of(self, page: Size) -> Section {
   require page >= 1
+  claim result == @section_at(page)
 
   @sections[@sections.partition_point(section => section.first_page <= page) - 1]
 }

@@ -23,9 +23,13 @@ fn spell_digit(digit: Int, one: Str, five: Str, ten: Str) -> Text {
   }
 }
 
+pub spec fn numeral_text(number: Int) -> [u8] {
+  if 1 <= number <= largest { numerals[number].bytes } else { [] }
+}
+
 pub inline fn numeral(number: Int) -> Str {
   require 1 <= number <= largest
-  claim result.size <= 15
+  claim result.bytes == numeral_text(number) and result.size <= 15
 
   numerals[number]
 }
