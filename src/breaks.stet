@@ -52,6 +52,26 @@ pub inline fn Breaks.last_line(self, start: Reference) -> Reference {
   Reference { ..first, line: first.line + lines - 1 }
 }
 
+// Returns the breaks that the stretch would have if only some of its lines were counted. Each of
+// those gets a line feed of its own, even before a page end. `moved` gets each line's new index.
+pub fn Breaks.keeping(self, is_kept: [Bool], edit moved: List<u32>) -> Breaks {
+  require @are_in_order(), is_kept.size == @count + 1
+
+  var kept = Breaks {}
+  moved.clear()
+  for passed in 0..@count {
+    moved.push(u32(kept.count))
+    kept.count += Int(is_kept[passed])
+    if @page_ends.get(kept.page_ends.size) == passed {
+      kept.page_ends.push(kept.count)
+      kept.count += 1
+    }
+  }
+
+  moved.push(u32(kept.count))
+  kept
+}
+
 proof fn pages_count_up(breaks: Breaks, start: Reference, page: Int) {
   require breaks.are_in_order(), 0 <= page <= breaks.page_ends.size
   claim breaks.line_after(breaks.lines_before(page), start)

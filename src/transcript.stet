@@ -125,6 +125,19 @@ pub type Passage {
   pub readonly end: Size,  // where it ends in the file
 }
 
+// Reads the passage that the bytes begin with, which is at `start` in the file.
+inline fn Passage.read(bytes: [u8], start: Size, new_volume: Size?) -> Passage {
+  header = Header.read(bytes)
+  page_ends = bytes[header_bytes..header.codes_start()].load_le16s(number => Size(number))
+  Passage {
+    header,
+    new_volume,
+    breaks: Breaks { count: header.break_count, page_ends },
+    codes: bytes[header.codes_start()..header.end()],
+    end: start + header.end(),
+  }
+}
+
 // How many words ahead of its turn a word's form is passed to `prepare`.
 const lookahead = 16
 
@@ -155,13 +168,28 @@ pub inline fn Transcript.replay<E>(self, file: io.File, visit: fn(Passage) fails
     if reader.fill(header_bytes) < header_bytes { fail file.error(:changed) }
     header = Header.read(reader.buffered())
     if reader.fill(header.end()) < header.end() { fail file.error(:changed) }
-    bytes = reader.buffered()[..header.end()]
-    page_ends = bytes[header_bytes..header.codes_start()].load_le16s(number => Size(number))
-    breaks = Breaks { count: header.break_count, page_ends }
-    end = reader.position() + header.end()
     new_volume = if header.begins_volume { some(@volumes[volumes_begun]) } else { none }
     volumes_begun += Int(header.begins_volume)
-    visit(Passage { header, new_volume, breaks, codes: bytes[header.codes_start()..], end })
+    visit(Passage.read(reader.buffered(), reader.position(), new_volume))
     reader.skip(header.end())
   }
+}
+
+// Replays the passages, and then forgets them. If they all fit in the buffer, the file isn't used.
+pub fn Transcript.drain<E>(edit self, file: io.File, visit: fn(Passage) fails E) {
+  require @volumes.is_empty()
+
+  if @size > 0 {
+    @write(file, @pending)
+    @replay(file, visit)
+  }
+
+  var at: Size = 0
+  while at < @pending {
+    passage = Passage.read(@buffer[at..@pending], at, none)
+    visit(passage)
+    at = passage.end
+  }
+
+  (@size, @pending) = (0, 0)
 }

@@ -48,3 +48,19 @@ test "a transcript that has been cut short fails the replay" {
   file.resize(transcript.size / 2 + each(0, 4, header_bytes + 4))
   expect transcript.replay(file, _ => {}) fails io.Error { reason: :changed, .. }
 }
+
+// Each passage takes a little more than a quarter of a piece.
+test "a drained transcript gives each passage once, whether or not it has reached the file" {
+  file = file_changes.create_unnamed(".")
+  var transcript = Transcript()
+  size = scratch.piece_bytes / 16
+  for count in [1, 9, 0, 3, 4, 2] {
+    for form in 0..count {
+      transcript.add(file, Breaks {}, List.filled(size, Form(form)), List.filled(size, u32(0)), 9)
+    }
+
+    var found = List<Form>()
+    transcript.drain(file, passage => passage.each_word(_ => {}, (form, _) => found.push(form)))
+    expect found == List.filled_by(count * size, index => Form(index / size))
+  }
+}

@@ -94,6 +94,13 @@ pub inline fn Window.breaks_before(self, offset: u16) -> u32 {
   @earlier_breaks[group] + u32(bits.count_ones())
 }
 
+// Returns whether each of the window's lines has a word in it.
+pub simd fn Window.lines_with_words(self) -> List<Bool> {
+  var has_word = List.filled(@breaks.count + 1, false)
+  for word in 0..@word_count { has_word[@breaks_before(@bounds(word).0)] = true }
+  has_word
+}
+
 // Finds the piece's words and breaks, and returns the number of bytes that they cover. Unless
 // `is_last`, that leaves out a word or a character that may go on in the next piece of the text.
 pub fn Window.scan(edit self, piece: [u8], is_last: Bool) -> Size {

@@ -1,0 +1,134 @@
+// With a map, stands between finding the words and counting them. It passes on only the words of
+// the counted lines, with breaks that number those lines as they're printed.
+//
+// A line can't be told from the foot until its page ends, so the text is held back until then. A
+// long page is held in a scratch file, and so takes no more memory than a short one.
+import io
+import ./breaks { Breaks }
+import ./lexicon { Form }
+import ./pages { PageMap, Section, Volume }
+import ./places { Reference }
+import ./transcript { Passage, Transcript }
+
+pub type Trimmer {
+  map: read PageMap,
+  file: io.File,                    // for what's held
+  held: Transcript = Transcript(),  // each of its passages ends on the page that's being read
+  form_count: Size = 0,             // every form that it has held is below this
+
+  // These count the lines that have a word, even in the head or the foot.
+  held_from: Reference = places.before_first_volume,
+  at: Reference = places.before_first_volume,
+
+  line_has_word: Bool = false,  // so far, in the line that's being read
+  pub readonly last_word_page: Size = 0,
+}
+
+pub fn Trimmer.new(map: PageMap, take file: io.File) -> Trimmer { Trimmer { map, file } }
+
+pub fn Trimmer.begin_volume(edit self, index: Size) {
+  @at = places.start_of_volume(index)
+  @held_from = @at
+  @last_word_page = 0
+}
+
+// Takes the next stretch of the volume. `has_word` says which of its lines have any word, even one
+// that's excluded. The rest are as for `Transcript.add`, and so is what's passed on.
+pub fn Trimmer.add(
+  edit self,
+  take has_word: List<Bool>,
+  breaks: Breaks,
+  forms: [Form],
+  lines: [u32],
+  form_count: Size,
+  pass_on: fn(Breaks, [Form], [u32], Size) fails io.Error,
+) {
+  var is_kept = has_word, moved = List<u32>()
+  if @line_has_word { is_kept[0] = true }
+  @line_has_word = is_kept[breaks.count]
+  if is_kept.find_last_where(kept => kept) is some(line) {
+    @last_word_page = @at.page + breaks.page_ends.count(page_end => page_end < line)
+  }
+
+  worded = breaks.keeping(is_kept, edit moved)
+  if not worded.page_ends.is_empty() { @release(lines_of_ended(worded, 0, @at), pass_on) }
+  @form_count = max(@form_count, form_count)
+  @held.add(@file, worded, forms, lines.map(line => moved[line]), @form_count)
+  @at = worded.last_line(@at)
+}
+
+// The end of a volume ends its last page, just as a form feed would.
+pub fn Trimmer.end_volume(edit self, pass_on: fn(Breaks, [Form], [u32], Size) fails io.Error) {
+  @add([false, false], Breaks { count: 1, page_ends: [0] }, [], [], 0, pass_on)
+  @release(0, pass_on)
+}
+
+// Passes on all that's held, now that the page that it ends on is known to have `line_count` lines.
+fn Trimmer.release(
+  edit self,
+  line_count: Size,
+  pass_on: fn(Breaks, [Form], [u32], Size) fails io.Error,
+) {
+  volume = @map.volume(@at.volume)
+  @held.drain(@file, passage => {
+    var moved = List<u32>()
+    is_counted = counted_lines(passage.breaks, @held_from, volume, line_count)
+    counted = passage.breaks.keeping(is_counted, edit moved)
+    (forms, lines) = counted_words(passage, is_counted, moved)
+    pass_on(counted, forms, lines, @form_count)
+    @held_from = passage.breaks.last_line(@held_from)
+  })
+}
+
+// Returns the number of lines on a page that ends in the stretch. Each has its own line feed, so
+// the page ends with one more, which is empty.
+fn lines_of_ended(worded: Breaks, page: Size, start: Reference) -> Size {
+  require worded.are_in_order(), page < worded.page_ends.size
+
+  (first, count) = worded.page(page, start)
+  first.line + count - 2
+}
+
+// `line` is from 1, among the `line_count` on its page that have a word.
+inline fn is_counted(section: Section, line: Int, line_count: Size) -> Bool {
+  section.style is not :skipped and section.head < line <= line_count - section.foot
+}
+
+// Returns whether each of a stretch's lines is counted. Its last page has `last_count` in all.
+fn counted_lines(worded: Breaks, start: Reference, volume: Volume, last_count: Size) -> List<Bool> {
+  require worded.are_in_order()
+
+  var counted = List<Bool>()
+  counted.reserve(worded.count + 1)
+  for page in 0..worded.page_ends.size + 1 {
+    (first, count) = worded.page(page, start)
+    section = volume.section_of(first.page)
+    line_count = if page < worded.page_ends.size {
+      lines_of_ended(worded, page, start)
+    } else {
+      last_count
+    }
+
+    for line in 0..count {
+      counted.push(is_counted(section, first.line + line, line_count))
+    }
+  }
+
+  counted
+}
+
+// Returns the forms of the words on the counted lines, and those lines' new indexes.
+fn counted_words(passage: Passage, is_counted: [Bool], moved: [u32]) -> (List<Form>, List<u32>) {
+  var forms = List<Form>(), lines = List<u32>()
+  passage.each_word(
+    _ => {},
+    (form, line) => {
+      if is_counted[line] {
+        forms.push(form)
+        lines.push(moved[line])
+      }
+    },
+  )
+
+  (forms, lines)
+}

@@ -1,0 +1,102 @@
+import file_changes
+import system { FakeDisk }
+import ./map_file
+import ./words
+
+with Fs, Disk, FileInfo, FileControl = FakeDisk.new()
+
+// Each letter is a word, whose form is its byte, and "x" is excluded.
+fn Trimmer.add_text(edit self, text: Str, pass_on: fn(Breaks, [Form], [u32], Size) fails io.Error) {
+  var window = Box.of(words.Window()), forms = List<Form>(), lines = List<u32>()
+  _ = window.value.scan(text, true)
+  for offset, byte in text.bytes {
+    if byte is 'a'..='w' {
+      forms.push(byte)
+      lines.push(window.value.breaks_before(u16(offset)))
+    }
+  }
+
+  @add(window.value.lines_with_words(), window.value.breaks, forms, lines, 256, pass_on)
+}
+
+// Returns the words that are passed on, like "a2.1", and the page of the last word. The volume is
+// trimmed twice, since the first time mustn't change the second.
+fn trimmed(settings: Str, stretches: [Text]) -> (List<Text>, Size) {
+  map = map_file.parse("volume 1\n{settings}", 1)
+  var trimmer = Trimmer(map, file_changes.create_unnamed(".")), found = List<Text>()
+  for _ in 0..2 {
+    var passed = List<(Breaks, List<Form>, List<u32>)>()
+    trimmer.begin_volume(0)
+    for text in stretches {
+      trimmer.add_text(text, (breaks, forms, lines, _) => passed.push((breaks, forms, lines)))
+    }
+
+    trimmer.end_volume((breaks, forms, lines, _) => passed.push((breaks, forms, lines)))
+    found = referenced(passed)
+  }
+
+  (found, trimmer.last_word_page)
+}
+
+fn referenced(passed: [(Breaks, List<Form>, List<u32>)]) -> List<Text> {
+  var found = List<Text>(), references: List<Reference> = [places.start_of_volume(0)]
+  for (breaks, forms, lines) in passed {
+    references = [references[references.size - 1]]
+    for end in 0..breaks.count {
+      references.push(references[end].after(if breaks.page_ends.has(end) { :page } else { :line }))
+    }
+
+    for i, form in forms {
+      found.push("{Char(u8(form))}{references[lines[i]].page}.{references[lines[i]].line}")
+    }
+  }
+
+  found
+}
+
+test "only lines that have a word are counted, even if it's excluded" {
+  expect trimmed("", ["\n\na\r\n* *\nx\nb c\u{c}\u{c}\nd\n\u{c}\n"])
+    == (["a1.1", "b1.3", "c1.3", "d3.1"], 3)
+}
+
+test "a head and a foot may be all of a page" {
+  expect trimmed("page 1 head 1 foot 1", ["a\nb\nc\u{c}d\ne\n\n\u{c}f"]) == (["b1.1"], 3)
+}
+
+test "a page may be longer than the buffer that holds it" {
+  stretches = List.filled(5, "a a a a a a a\n".repeat(1000)) + ["\u{c}b"]
+  (found, _) = trimmed("page 1 head 1 foot 4997\npage 2 head 0 foot 0", stretches)
+  expect found == List<Text>.filled(7, "a1.1") + List<Text>.filled(7, "a1.2") + ["b2.1"]
+}
+
+table Piece | text: Str {
+  word      | "a "
+  line      | "b\n"
+  excluded  | "x "
+  blank     | "\n"
+  page      | "\u{c}"
+}
+
+type Few = Int where 0 <= it <= 2
+
+test "wherever a volume is cut into stretches, it's trimmed as its whole pages would be" (
+  cut: List<List<Piece>>,
+  head: Few,
+  foot: Few,
+) {
+  stretches = cut.map(pieces => pieces.map(piece => piece.text).join(""))
+  var expected = List<Text>(), last_page: Size = 0
+  for index, page in stretches.join("").split('\u{c}').list() {
+    lines = page.split('\n').filter(line => not line.is_empty())
+    if not lines.is_empty() { last_page = index + 1 }
+    if index + 1 == 3 { continue }
+    for line in head..lines.size - foot {
+      for word in lines[line].words() {
+        if word != "x" { expected.push("{word}{index + 1}.{line - head + 1}") }
+      }
+    }
+  }
+
+  expect trimmed("page 1 head {head} foot {foot}\npage 3 skip\npage 4 as 4", stretches)
+    == (expected, last_page)
+}
