@@ -7,7 +7,8 @@ import ./editorial { Editorial }
 import ./entries { Entries, Entry }
 import ./listing
 import ./lists { Extent, Lists }
-import ./places { Layout }
+import ./pages { PageMap }
+import ./places { Layout, Place }
 import ./plan { Limits, Load }
 import ./routing { Routes }
 import ./scratch
@@ -20,6 +21,7 @@ pub type Concordance {
   pub readonly budget: Budget,
   entries: Entries,
   layout: Layout,
+  map: PageMap?,
   limits: Limits,
   loads: List<Load>,
   starts: List<Start>,  // for each load, and then for the end
@@ -36,12 +38,13 @@ pub fn Concordance.prepare(
   take editorial: Editorial,
   budget: Budget,
   take files: List<io.File>,
+  take map: PageMap? = none,  // the one that the census was counted with
 ) -> Concordance {
   require files.size <= budget.cores
   claim if succeeds { result.budget == budget }
   claim before Regions.of(_, _, memory) { memory == budget.each }
 
-  Census { forms, tally, transcripts, largest } = take census
+  Census { forms, tally, transcripts, largest, .. } = take census
   layout = Layout.fitting(largest) else fail ReferencesTooLarge {}
   Vocabulary { entries, headword_of } = Vocabulary.of(forms, tally, editorial)
   (loads, limits, format) = routing.divide(line_sizes(entries), budget.each, layout)
@@ -49,7 +52,7 @@ pub fn Concordance.prepare(
   routes = Routes.of(headword_of, loads, format)
   dealt =
     Distribution.of(transcripts, files, routes, layout, Regions.of(counts, format, budget.each))
-  Concordance { budget, entries, layout, limits, loads, starts, distribution: dealt }
+  Concordance { budget, entries, layout, map, limits, loads, starts, distribution: dealt }
 }
 
 inline fn extent_of(entry: Entry) -> Extent {
@@ -154,6 +157,13 @@ fn slots_needed(loads: [Load], limits: Limits) -> Size {
   most
 }
 
+inline fn put(edit memory: Lists, list: Size, layout: Layout, map: PageMap?, place: Place) {
+  match map {
+    some(given) => listing.put_printed(edit memory, list, given, layout.unpack(place))
+    none => listing.put_reference(edit memory, list, layout, place)
+  }
+}
+
 // The load has one headword, so its occurrences are already that headword's list.
 simd fn Concordance.stream_load(
   self,
@@ -170,7 +180,7 @@ simd fn Concordance.stream_load(
   memory.lay_out([streamed_piece])
   layout = @layout
   @distribution.each_occurrence(index, edit buffer, (_, place) => {
-    listing.put_reference(edit memory, 0, layout, place)
+    put(edit memory, 0, layout, @map, place)
     if memory.held(0).size > streamed_piece.list - listing.longest_reference {
       write(memory.held(0))
       memory.lay_out([streamed_piece])
@@ -197,7 +207,7 @@ simd fn Concordance.fill_load(
   memory.lay_out(extents)
   layout = @layout
   @distribution.each_occurrence(index, edit buffer, (list, place) => {
-    listing.put_reference(edit memory, list, layout, place)
+    put(edit memory, list, layout, @map, place)
   })
 
   memory.finish((_, edit heading) => {

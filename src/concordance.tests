@@ -12,7 +12,7 @@ with Fs, Disk, FileInfo, FileControl = FakeDisk.new()
 fn prepared(volume: Str, memory: Size, alter: fn(edit Census)) -> Concordance {
   io.save("volume", volume)
   files: List<io.File> = [file_changes.create_unnamed(".")]
-  var census = counting.count(["volume"], [sharing.Share { first: 0, end: 1 }], files, [])
+  var census = counting.count(["volume"], [sharing.Share { first: 0, end: 1 }], files, ".", [])
   alter(edit census)
   Concordance.prepare(census, Editorial(), Budget(memory, 1), files)
 }

@@ -1,14 +1,17 @@
 // The first pass, which reads each volume once, counts its words and transcribes it.
 import cores
+import file_changes
 import io
 import ./breaks { Breaks }
 import ./finding { Finder }
 import ./lexicon { Forms, Known, Lexicon }
 import ./listing
+import ./pages { PageMap }
 import ./places { Reference }
 import ./sharing { Share }
 import ./tally { Tally }
 import ./transcript { Transcript }
+import ./trimming { Stretch, Trimmer }
 import ./words { Window }
 
 pub data NotUtf8 { at: Reference }
@@ -18,28 +21,39 @@ pub data Census {
   tally: Tally,
   transcripts: List<Transcript>,  // one for each core
   largest: Reference,             // the largest volume, page and line, which needn't occur together
+  last_word_pages: List<Size>,    // with a map, the page of each volume's last word, or 0
 }
 
 // Guesses how many forms a text of this size has, by Heaps' law. A larger vocabulary is left to
 // grow.
 pub fn guess_forms(bytes: F64) -> Size { Size((12.0 * bytes.sqrt()).to_int_clamped(0, 350_000)) }
 
-// Counts the shares on a core for each of the files, which gets that core's transcript.
+// Counts the shares on a core for each of the files, which gets that core's transcript. With a
+// map, each core makes one more file in `scratch`, for as long as it's counting.
 pub fn count(
   volumes: [Path],
   shares: [Share],
   files: [io.File],
+  scratch: Path,
   leaving_out: [Text],
   expected_forms: Size = 0,
+  map: PageMap? = none,
 ) -> Census {
   with Known = Lexicon(leaving_out, expected_forms), Work = Sheet(shares, files.size) {
-    cores.each(files.size, core => count_shares(volumes, core, files[core], expected_forms))
+    cores.each(files.size, core => {
+      ledger = Ledger { file: files[core], map, tally: Tally(expected_forms) }
+      count_shares(volumes, core, Counter { ledger, trimmer: new_trimmer(map, scratch) })
+    })
+
     Work.finish(Known.finish())
   }
 }
 
-fn count_shares(volumes: [Path], core: Size, file: io.File, expected_forms: Size) {
-  var counter = Counter { file, tally: Tally(expected_forms) }
+fn new_trimmer(map: PageMap?, scratch: Path) -> Trimmer? {
+  Trimmer(try map, file_changes.create_unnamed(scratch))
+}
+
+fn count_shares(volumes: [Path], core: Size, take counter: Counter) {
   while Work.next_share() is some(share) {
     for index in share.first..share.end {
       counter.add_volume(index, volumes[index]) catch failure {
@@ -51,11 +65,15 @@ fn count_shares(volumes: [Path], core: Size, file: io.File, expected_forms: Size
     }
   }
 
-  counter.transcript.flush(file) catch error { return Work.give_up(volumes.size, :failed(error)) }
-  Work.hand_in(core, take counter.tally, take counter.transcript, counter.largest)
+  var ledger = take counter.ledger
+  ledger.transcript.flush(ledger.file) catch error {
+    return Work.give_up(volumes.size, :failed(error))
+  }
+
+  Work.hand_in(core, take ledger.tally, take ledger.transcript, ledger.largest)
 }
 
-locked port Work = Sheet { next_share, give_up, hand_in, finish }
+locked port Work = Sheet { next_share, end_volume, give_up, hand_in, finish }
 
 // The shares that are still to be counted, and what has come of the others.
 type Sheet {
@@ -63,6 +81,7 @@ type Sheet {
   tally: Tally = Tally(),
   transcripts: List<Transcript>,
   largest: Reference = places.before_first_volume,
+  last_word_pages: List<Size> = [],
   first_failure: (Size, Failure)? = none,  // with its volume
 }
 
@@ -73,6 +92,11 @@ fn Sheet.new(shares: [Share], core_count: Size) -> Sheet {
 }
 
 fn Sheet.next_share(edit self) -> Share? { @waiting.pop() }
+
+fn Sheet.end_volume(edit self, index: Size, last_word_page: Size) {
+  @last_word_pages.grow_to(index + 1, 0)
+  @last_word_pages[index] = last_word_page
+}
 
 // The earlier shares have all begun, and go on. So the failure that's reported is the one that a
 // single core would have met.
@@ -103,41 +127,46 @@ fn Sheet.finish(edit self, take forms: Forms) -> Census fails NotUtf8 | io.Error
       tally: replace(edit @tally, Tally()),
       transcripts: replace(edit @transcripts, []),
       largest: @largest,
+      last_word_pages: @last_word_pages,
     }
   }
 }
 
 type Counter {
-  file: read io.File,  // the transcript's
-  transcript: Transcript = Transcript(),
-  tally: Tally,
-  at: Reference = places.before_first_volume,
-  largest: Reference = places.before_first_volume,
+  ledger: Ledger,
+  trimmer: Trimmer?,  // with a map, the words pass through this on their way to the ledger
+  at: Reference = places.before_first_volume,  // with the file's own page and line
 
   window: Box<Window> = Box.of(Window()),
   finder: Box<Finder> = Box.of(Finder()),
-  line_totals: List<tally.Packed> = [],  // what an occurrence adds, for each line of the window
 }
 
 fn Counter.add_volume(edit self, index: Size, path: Path) {
   var reader = io.reader(path)
   @at = places.start_of_volume(index)
-  @transcript.begin_volume(index)
+  @ledger.begin_volume(index)
+  if edit @trimmer is some(trimmer) { trimmer.begin_volume(index) }
   loop {
     is_last = reader.fill(words.window_bytes) < words.window_bytes
     covered = @add_piece(reader.buffered().first_items(words.window_bytes), is_last)
-    if is_last { return }
+    if is_last { break }
     reader.skip(covered)
     if covered == 0 { @add_long_word(edit reader) }
+  }
+
+  if edit @trimmer is some(trimmer) {
+    trimmer.end_volume(stretch => @ledger.add(stretch))
+    Work.end_volume(index, trimmer.last_word_page)
   }
 }
 
 // Counts a word that's too long for a window.
 fn Counter.add_long_word(edit self, edit reader: io.Reader) {
   form = Known.add_word(read_long_word(edit reader).lower_ascii())
-  @tally.make_room(Int(form) + 1)
-  @tally.add_all([form], [0], [tally.one_of_size(listing.reference_size(@at))])
-  @transcript.add(@file, Breaks {}, [form], [0], Int(form) + 1)
+  (no_breaks, forms, lines) = (Breaks {}, [form], [u32(0)])
+  word = Stretch { breaks: no_breaks, forms, lines, form_count: Int(form) + 1 }
+  edit trimmer = @trimmer else return @ledger.add(word)
+  trimmer.add(word, [true], stretch => @ledger.add(stretch))
 }
 
 // Invisible joiners are dropped along the way, so a run of them is never held whole.
@@ -166,28 +195,65 @@ fn Counter.add_piece(edit self, piece: [u8], is_last: Bool) -> Size {
     fail NotUtf8 { at: reference_after(piece[..offset], @at) }
   }
 
-  @at = size_lines(@window.value.breaks, @at, edit @line_totals, edit @largest)
   @finder.value.find(@window.value)
-  forms = @finder.value.found_forms()
-  lines = @finder.value.found_lines()
-  form_count = @finder.value.form_count
-  @tally.make_room(form_count)
-  @tally.add_all(forms, lines, @line_totals)
-  @transcript.add(@file, @window.value.breaks, forms, lines, form_count)
+  found = Stretch {
+    breaks: @window.value.breaks,
+    forms: @finder.value.found_forms(),
+    lines: @finder.value.found_lines(),
+    form_count: @finder.value.form_count,
+  }
+
+  if edit @trimmer is some(trimmer) {
+    trimmer.add(found, @window.value.lines_with_words(), stretch => @ledger.add(stretch))
+  } else {
+    @ledger.add(found)
+  }
+
+  @at = end_of(found.breaks, @at)
   covered
 }
 
-// Finds what an occurrence adds for each line of a window, and returns the reference of the last.
+fn end_of(breaks: Breaks, start: Reference) -> Reference {
+  require breaks.are_in_order()
+
+  breaks.last_line(start)
+}
+
+// What one core has counted and transcribed.
+type Ledger {
+  file: read io.File,  // the transcript's
+  map: read PageMap?,
+  transcript: Transcript = Transcript(),
+  tally: Tally,
+  at: Reference = places.before_first_volume,
+  largest: Reference = places.before_first_volume,
+  line_totals: List<tally.Packed> = [],  // what an occurrence adds, for each line of the stretch
+}
+
+fn Ledger.begin_volume(edit self, index: Size) {
+  @at = places.start_of_volume(index)
+  @transcript.begin_volume(index)
+}
+
+fn Ledger.add(edit self, stretch: Stretch) {
+  @at = size_lines(stretch.breaks, @at, @map, edit @line_totals, edit @largest)
+  @tally.make_room(stretch.form_count)
+  @tally.add_all(stretch.forms, stretch.lines, @line_totals)
+  @transcript.add(@file, stretch.breaks, stretch.forms, stretch.lines, stretch.form_count)
+}
+
+// Finds what an occurrence adds for each line of a stretch, and returns the reference of the last.
 fn size_lines(
   breaks: Breaks,
   start: Reference,
+  map: PageMap?,
   edit totals: List<tally.Packed>,
   edit largest: Reference,
 ) -> Reference {
   require breaks.are_in_order()
   claim totals.size == breaks.count + 1
     and result.numbers() == breaks.line_after(breaks.count, start)
-  claim every passed, total in totals { is_one_at(total, breaks.line_after(passed, start)) }
+  claim every passed, total in totals { is_one_at(total, map, breaks.line_after(passed, start)) }
   claim largest.covers((old largest).numbers())
   claim every passed in 0..totals.size { largest.covers(breaks.line_after(passed, start)) }
 
@@ -197,17 +263,17 @@ fn size_lines(
 
     (first, count) = breaks.page(page, start)
     largest = largest.widened_to(Reference { ..first, line: first.line + count - 1 })
-    size_page(first, count, edit totals)
+    size_page(first, count, map, edit totals)
   }
 
   breaks.last_line(start)
 }
 
 // A reference's size only changes where a line's number gains a digit.
-inline fn size_page(first: Reference, count: Size, edit totals: List<tally.Packed>) {
+inline fn size_page(first: Reference, count: Size, map: PageMap?, edit totals: List<tally.Packed>) {
   claim totals.size == old totals.size + count and totals[..old totals.size] == old totals
   claim every line in 0..count {
-    is_one_at(totals[old totals.size + line], (first.volume, first.page, first.line + line))
+    is_one_at(totals[old totals.size + line], map, (first.volume, first.page, first.line + line))
   }
 
   var line = first.line
@@ -216,17 +282,28 @@ inline fn size_page(first: Reference, count: Size, edit totals: List<tally.Packe
     invariant first.line <= line <= end and totals.size == old totals.size + line - first.line
 
     next = min(end, listing.next_with_more_digits(line))
-    size = listing.reference_size(Reference { ..first, line })
+    reference = Reference { ..first, line }
+    size = match map {
+      some(given) => listing.printed_size(given, reference)
+      none => listing.reference_size(reference)
+    }
+
     totals.grow_by(next - line, tally.one_of_size(size))
     line = next
   }
 }
 
 // Whether this is the total of one occurrence, with the bytes that its reference is written in.
-spec fn is_one_at(total: tally.Packed, numbers: (Int, Int, Int)) -> Bool {
+spec fn is_one_at(total: tally.Packed, map: PageMap?, numbers: (Int, Int, Int)) -> Bool {
+  (volume, page, line) = numbers
+  text = match map {
+    some(given) => listing.printed_text(given, volume, page, line)
+    none => listing.reference_text(volume, page, line)
+  }
+
   tally.is_sound(total)
     and tally.unpack(total).count == 1
-    and tally.unpack(total).bytes == listing.reference_text(numbers.0, numbers.1, numbers.2).size
+    and tally.unpack(total).bytes == text.size
 }
 
 fn reference_after(text: [u8], start: Reference) -> Reference {

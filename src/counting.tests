@@ -12,7 +12,7 @@ fn counted(volumes: [[u8]]) -> Counted {
   paths = List<Path>.filled_by(volumes.size, index => "./volume{index}")
   shares = List.filled_by(volumes.size, index => Share { first: index, end: index + 1 })
   files = shares.map(_ => file_changes.create_unnamed("."))
-  census = count(paths, shares, files, [])
+  census = count(paths, shares, files, ".", [])
   Counted { census, files }
 }
 

@@ -7,10 +7,13 @@ import settings
 import sockets
 import system
 import unix
+import ./clashes { Clash }
 import ./concordance { Concordance }
 import ./counting
 import ./editorial { BadLine, Editorial }
+import ./map_file
 import ./output
+import ./pages { PageMap }
 import ./sharing { Budget, Share }
 
 // Lists every word of an edition, with the volume, page and line of each occurrence. Each VOLUME is
@@ -19,6 +22,7 @@ data Options {
   volumes: Volumes,
   spellings: cli.File?,  // a table of equivalent spellings, with lines like "love: loue, luv"
   exclude: cli.File?,  // a list of words to leave out
+  pages: cli.File?,  // a map of the printed pages, with lines like "page 25 as 1 head 1"
   memory: Memory = Memory { bytes: 8 << 20 },  // the memory for occurrences, such as 512K or 64M
   out: cli.File?,  // save the concordance here, instead of printing it
   scratch: cli.File?,  // the folder for scratch files, instead of $TMPDIR or /tmp
@@ -28,6 +32,7 @@ Options is cli.Cli {
   volumes as "VOLUME"
   spellings as "-s --spellings FILE"
   exclude as "-x --exclude FILE"
+  pages as "-p --pages FILE"
   memory as "-m --memory SIZE"
   out as "-o --out FILE"
   scratch as "--scratch FOLDER"
@@ -63,6 +68,7 @@ fn Options.inputs(self) -> List<Path> {
   var inputs = @volumes.map(volume => volume.path())
   if @spellings is some(table) { inputs.push(table.path()) }
   if @exclude is some(list) { inputs.push(list.path()) }
+  if @pages is some(map) { inputs.push(map.path()) }
   inputs
 }
 
@@ -97,6 +103,13 @@ fn read_editorial(options: Options) -> Editorial {
   decisions
 }
 
+fn read_map(options: Options) -> PageMap? {
+  file = try options.pages
+  map_file.parse(io.read(file.path()), options.volumes.size) catch BadLine(line) {
+    fail bad_line(file, line)
+  }
+}
+
 // Returns none unless the volumes are all ordinary files.
 fn sizes_of(volumes: [Path]) -> List<Size>? {
   var sizes = List<Size>()
@@ -109,7 +122,12 @@ fn sizes_of(volumes: [Path]) -> List<Size>? {
   sizes
 }
 
-fn prepare(options: Options, take decisions: Editorial, core_count: Size) -> Concordance {
+fn prepare(
+  options: Options,
+  take decisions: Editorial,
+  take map: PageMap?,
+  core_count: Size,
+) -> Concordance {
   claim if succeeds { result.budget.total == options.memory.bytes }
 
   volumes = options.volumes.map(volume => volume.path())
@@ -123,13 +141,14 @@ fn prepare(options: Options, take decisions: Editorial, core_count: Size) -> Con
   files = List.filled_by(min(core_count, shares.size), _ => file_changes.create_unnamed(scratch))
   leaving_out = decisions.excluded_spellings()
   census = counting.count(
-    volumes, shares, files, leaving_out, expected_forms,
+    volumes, shares, files, scratch, leaving_out, expected_forms, map,
   ) catch counting.NotUtf8 { at } {
     volume = options.volumes[at.volume - 1]
     fail BadInput { message: "{volume}: page {at.page}, line {at.line}: the text isn't UTF-8" }
   }
 
-  Concordance.prepare(census, decisions, Budget(options.memory.bytes, core_count), files)
+  if map is some(given) { clashes.check(given, census.last_word_pages) }
+  Concordance.prepare(census, decisions, Budget(options.memory.bytes, core_count), files, map)
 }
 
 fn build(options: Options, core_count: Size) {
@@ -150,9 +169,9 @@ fn build(options: Options, core_count: Size) {
     fail OutputIsInput.printed
   }
 
-  var decisions = read_editorial(options)
+  var decisions = read_editorial(options), map = read_map(options)
   output.save_or_print(out, () => {
-    prepared = prepare(options, replace(edit decisions, Editorial()), core_count)
+    prepared = prepare(options, replace(edit decisions, Editorial()), map.take(), core_count)
     if out is none and prints_into_an_input(options) { fail OutputIsInput.printed }
     prepared
   })
@@ -164,6 +183,7 @@ fn run(options: Options, core_count: Size) -> u8 {
   build(options, core_count) catch failure {
     return match failure {
       BadInput(bad) => io.report(1, "concord: {system.unquoted_line(bad.message)}")
+      Clash(clash) => io.report(1, "concord: {system.unquoted_line("{clash}")}")
       concordance.ReferencesTooLarge(_) =>
         io.report(1, "concord: the largest volume, page and line numbers need more than 63 bits")
       OutputIsInput(:saved) => cli.report(cli.invalid("concord", "--out is one of the inputs"))

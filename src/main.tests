@@ -368,11 +368,12 @@ test "a bad command line is refused" with scenarios {
   })
 }
 
-test "a second table or list of exclusions is refused, and the first is unharmed" with scenarios {
+test "a second table, list of exclusions or map is refused, and the first is unharmed"
+    with scenarios {
   with_tool(() => {
     write_file("first", "")
     write_file("second", "")
-    option = each("--spellings", "--exclude")
+    option = each("--spellings", "--exclude", "--pages")
     expect run_command("one {option} first {option} second {each("", "-o first")}")
       == CommandResult { exit_code: 2, stderr: "concord: {option} was given twice (see --help)\n" }
     expect read_file("first") == ""
@@ -401,9 +402,10 @@ test "--out can't be one of the inputs" with scenarios {
   with_tool(() => {
     write_file("table", "be: bee")
     write_file("stop", "to")
-    out = each("two", "./table", "stop")
+    write_file("map", "volume 1 as I\n")
+    out = each("two", "./table", "stop", "map")
     before = read_file(out)
-    expect run_command("one two -s table -x stop -o {out}") == CommandResult {
+    expect run_command("one two -s table -x stop -p map -o {out}") == CommandResult {
       exit_code: 2,
       stderr: "concord: --out is one of the inputs (see --help)\n",
     }
@@ -422,8 +424,8 @@ test "standard output can't be one of the inputs" with scenarios {
   with_tool(() => {
     write_file("table", "be: bee")
     write_file("stop", "to")
-    redirect_stdout(each("/here/two", "/here/table", "/here/stop"))
-    expect run_command("one two -s table -x stop") == CommandResult {
+    redirect_stdout(each("/here/two", "/here/table", "/here/stop", "/here/empty"))
+    expect run_command("one two -s table -x stop -p empty") == CommandResult {
       exit_code: 2,
       stderr: "concord: standard output is one of the inputs (see --help)\n",
     }
@@ -489,5 +491,92 @@ test "a scratch disk that fills up in either pass fails the run" with scenarios 
     main_host().edit_disk(disk => { disk.free_bytes = free_bytes })
     result = run_command("one empty two -m 24")
     expect result.exit_code == 3 and result.stdout == ""
+  })
+}
+
+// Returns the result for some volumes, with a map.
+fn mapped(volumes: [Str], map: Str, options: Str = "") -> CommandResult {
+  write_file("map", map)
+  var arguments = "-p map {options}"
+  for index, volume in volumes {
+    write_file("v{index}", volume)
+    arguments.add(" v{index}")
+  }
+
+  run_command(arguments)
+}
+
+test "a map gives references as they're printed, without front matter, heads or feet"
+    with scenarios {
+  with_tool(() => {
+    write_file("t", "love: loue\n")
+    volume = "POEMS\u{c}\u{c}Of loue\n\nv\n\u{c}read on\nvi\n\u{c}1 POEMS\n\nLove is\n\nnot love\n"
+      + "\u{c}2 POEMS\nis love\n\u{c}"
+    map = "# The first edition\nvolume 1 as IIa\npage 1 skip\npage 3 as v foot 1  # the preface\n\n"
+      + "page 5 as 1 head 1 foot 0\n"
+    expect mapped([volume], map, "-s t") == CommandResult {
+      stdout: "is (2): IIa.1.1 IIa.2.1\nlove (4): IIa.v.1 IIa.1.1 IIa.1.2 IIa.2.1\n"
+        + "not (1): IIa.1.2\nof (1): IIa.v.1\non (1): IIa.vi.1\nread (1): IIa.vi.1\n",
+    }
+  })
+}
+
+test "even with an empty map, only lines that have a word are counted" with scenarios {
+  with_tool(() => {
+    write_file("a", "\n\nrose\r\n \t\r\n* * *\nthe\n\u{ad}\n12\nrose\u{c}\u{c}\nrose\n")
+    write_file("b", "\n—\nthe rose\n")
+    write_file("x", "the\n")
+    expect run_command("a b --pages empty -x x")
+      == CommandResult { stdout: "12 (1): 1.1.3\nrose (4): 1.1.1 1.1.4 1.3.1 2.1.1\n" }
+  })
+}
+
+test "lists stay in reading order, whatever the labels and numbers" with scenarios {
+  with_tool(() => {
+    map = "volume 3 as A\npage 1 as 20\npage 2 as 3\npage 3 as iii\n"
+      + "volume 2 as Z\npage 1 as 11\npage 40 skip\nvolume 1 as Z\npage 1 as 9\n"
+    expect mapped(["sea\u{c}sea\u{c}", "sea\u{c}\n", "sea\u{c}sea\u{c}sea", "sea"], map)
+      == CommandResult { stdout: "sea (7): Z.9.1 Z.10.1 Z.11.1 A.20.1 A.3.1 A.iii.1 4.1.1\n" }
+  })
+}
+
+test "a setting holds through skipped pages, but not into the next volume" with scenarios {
+  with_tool(() => {
+    volume =
+      "top\nsun\nend\nend\u{c}plate\nplate\nplate\nplate\u{c}top\nplate\u{c}end\nend\u{c}\u{c}"
+        + "top\n\nsun\nmoon\n\nend\n\nend\n\n"
+    map = "volume 1\npage 1 foot 2 head 1\npage 2 skip\npage 3 foot 0\npage 4 foot 2 as 2\n"
+    expect mapped([volume, "top\nsun\n"], map)
+      == CommandResult { stdout: "moon (1): 1.4.2\nsun (3): 1.1.1 1.4.1 2.1.2\ntop (1): 2.1.1\n" }
+  })
+}
+
+test "the longest labels and numbers fill their space, streamed or not" with scenarios {
+  with_tool(() => {
+    map = "volume 1 as Supplement12\npage 1 as xxxviii\npage 4 as 9999\npage 6 as mmmcmxcviii\n"
+      + "page 8 as 999999999\n"
+    numbers = "xxxviii xxxix xl 9999 10000 10000 mmmcmxcviii mmmcmxcix 999999999"
+    references = numbers.words().map(number => " Supplement12.{number}.1").join("")
+    expect mapped(["o\u{c}o\u{c}o\u{c}o\u{c}o o\u{c}o\u{c}o\u{c}o ah\u{c}"], map, each("-m 8", ""))
+      == CommandResult { stdout: "ah (1): Supplement12.999999999.1\no (9):{references}\n" }
+  })
+}
+
+test "a map that's refused prints nothing, and leaves the old output" with scenarios {
+  with_tool(() => {
+    write_file("out", "last year's")
+    (map, message) = each(
+      (
+        "volume 1 as II\npage 1 as 5\nvolume 2 as II\npage 1 as 7\n",
+        "two pages would both be II.7",
+      ),
+      ("volume 1\npage 2 as mmmcmxcix\n", "page 3 of volume 1 would pass mmmcmxcix"),
+      ("\nvolume 3\n", "map: line 2: that volume wasn't named"),
+      ("volume 1\npage 1 as iiii\n", "map: line 2: {map_file.Mistake.bad_page_number.message}"),
+    )
+
+    expect mapped(["one\u{c}two\u{c}three\n", "four\n"], map, each("", "-o out"))
+      == CommandResult { exit_code: 1, stderr: "concord: {message}\n" }
+    expect read_file("out") == "last year's"
   })
 }

@@ -24,7 +24,7 @@ fn prepared() -> Concordance {
   paths = List<Path>.filled_by(volumes.size, index => "./volume{index}")
   shares = sharing.divide([1, 1, 1], 3)
   files = shares.map(_ => file_changes.create_unnamed("."))
-  census = counting.count(paths, shares, files, [])
+  census = counting.count(paths, shares, files, ".", [])
   Concordance.prepare(census, Editorial(), sharing.Budget(3 * 30, 3), files)
 }
 

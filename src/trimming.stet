@@ -10,6 +10,9 @@ import ./pages { PageMap, Section, Volume }
 import ./places { Reference }
 import ./transcript { Passage, Transcript }
 
+// Some text, whose forms are below `form_count`. `lines` has the number of breaks before each.
+pub data Stretch { breaks: read Breaks, forms: [Form], lines: [u32], form_count: Size }
+
 pub type Trimmer {
   map: read PageMap,
   file: io.File,                    // for what's held
@@ -33,16 +36,14 @@ pub fn Trimmer.begin_volume(edit self, index: Size) {
 }
 
 // Takes the next stretch of the volume. `has_word` says which of its lines have any word, even one
-// that's excluded. The rest are as for `Transcript.add`, and so is what's passed on.
+// that's excluded.
 pub fn Trimmer.add(
   edit self,
+  stretch: Stretch,
   take has_word: List<Bool>,
-  breaks: Breaks,
-  forms: [Form],
-  lines: [u32],
-  form_count: Size,
-  pass_on: fn(Breaks, [Form], [u32], Size) fails io.Error,
+  pass_on: fn(Stretch) fails io.Error,
 ) {
+  Stretch { breaks, forms, lines, form_count } = stretch
   var is_kept = has_word, moved = List<u32>()
   if @line_has_word { is_kept[0] = true }
   @line_has_word = is_kept[breaks.count]
@@ -58,24 +59,21 @@ pub fn Trimmer.add(
 }
 
 // The end of a volume ends its last page, just as a form feed would.
-pub fn Trimmer.end_volume(edit self, pass_on: fn(Breaks, [Form], [u32], Size) fails io.Error) {
-  @add([false, false], Breaks { count: 1, page_ends: [0] }, [], [], 0, pass_on)
+pub fn Trimmer.end_volume(edit self, pass_on: fn(Stretch) fails io.Error) {
+  form_feed = Breaks { count: 1, page_ends: [0] }
+  @add(Stretch { breaks: form_feed, forms: [], lines: [], form_count: 0 }, [false, false], pass_on)
   @release(0, pass_on)
 }
 
 // Passes on all that's held, now that the page that it ends on is known to have `line_count` lines.
-fn Trimmer.release(
-  edit self,
-  line_count: Size,
-  pass_on: fn(Breaks, [Form], [u32], Size) fails io.Error,
-) {
+fn Trimmer.release(edit self, line_count: Size, pass_on: fn(Stretch) fails io.Error) {
   volume = @map.volume(@at.volume)
   @held.drain(@file, passage => {
     var moved = List<u32>()
     is_counted = counted_lines(passage.breaks, @held_from, volume, line_count)
     counted = passage.breaks.keeping(is_counted, edit moved)
     (forms, lines) = counted_words(passage, is_counted, moved)
-    pass_on(counted, forms, lines, @form_count)
+    pass_on(Stretch { breaks: counted, forms, lines, form_count: @form_count })
     @held_from = passage.breaks.last_line(@held_from)
   })
 }

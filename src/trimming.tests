@@ -6,7 +6,7 @@ import ./words
 with Fs, Disk, FileInfo, FileControl = FakeDisk.new()
 
 // Each letter is a word, whose form is its byte, and "x" is excluded.
-fn Trimmer.add_text(edit self, text: Str, pass_on: fn(Breaks, [Form], [u32], Size) fails io.Error) {
+fn Trimmer.add_text(edit self, text: Str, pass_on: fn(Stretch) fails io.Error) {
   var window = Box.of(words.Window()), forms = List<Form>(), lines = List<u32>()
   _ = window.value.scan(text, true)
   for offset, byte in text.bytes {
@@ -16,7 +16,8 @@ fn Trimmer.add_text(edit self, text: Str, pass_on: fn(Breaks, [Form], [u32], Siz
     }
   }
 
-  @add(window.value.lines_with_words(), window.value.breaks, forms, lines, 256, pass_on)
+  stretch = Stretch { breaks: window.value.breaks, forms, lines, form_count: 256 }
+  @add(stretch, window.value.lines_with_words(), pass_on)
 }
 
 // Returns the words that are passed on, like "a2.1", and the page of the last word. The volume is
@@ -28,10 +29,10 @@ fn trimmed(settings: Str, stretches: [Text]) -> (List<Text>, Size) {
     var passed = List<(Breaks, List<Form>, List<u32>)>()
     trimmer.begin_volume(0)
     for text in stretches {
-      trimmer.add_text(text, (breaks, forms, lines, _) => passed.push((breaks, forms, lines)))
+      trimmer.add_text(text, kept => passed.push((kept.breaks, kept.forms, kept.lines)))
     }
 
-    trimmer.end_volume((breaks, forms, lines, _) => passed.push((breaks, forms, lines)))
+    trimmer.end_volume(kept => passed.push((kept.breaks, kept.forms, kept.lines)))
     found = referenced(passed)
   }
 

@@ -22,7 +22,7 @@ pub fn Vocabulary.of(
   take tally: Tally,
   take editorial: Editorial,
 ) -> Vocabulary {
-  keys = into_sort_keys(forms, editorial)
+  keys = into_sort_keys(forms, tally, editorial)
   gather(sorted_forms(keys), keys, tally)
 }
 
@@ -157,15 +157,16 @@ proof fn sum_gains_a_form(
 
 const lookahead = 16
 
-// Replaces each form's text with its headword's sort key, or with nothing if it's left out. It
-// takes a round of parts at a time, so that few new keys are held twice.
-fn into_sort_keys(take forms: Forms, take editorial: Editorial) -> Forms {
+// Replaces each form's text with its headword's sort key, or with nothing if it's left out, as it
+// is if it's on no counted line. It takes a round of parts at a time, so that few new keys are held
+// twice.
+fn into_sort_keys(take forms: Forms, tally: Tally, take editorial: Editorial) -> Forms {
   (part_size, parts_per_round) = (1024, 32)
   var keys = forms
   for round in 1..keys.count() by part_size * parts_per_round {
     changes = parallel.filled_by(parts_per_round, part => {
       first = round + part * part_size
-      changed_keys(keys, first, min(first + part_size, keys.count()), editorial)
+      changed_keys(keys, first, min(first + part_size, keys.count()), tally, editorial)
     })
 
     for part in changes {
@@ -181,10 +182,16 @@ fn changed_keys(
   forms: Forms,
   first: Size,
   end: Size,
+  tally: Tally,
   editorial: Editorial,
 ) -> List<(Form, List<u8>)> {
   var changed = List<(Form, List<u8>)>()
   for form in first..end {
+    if tally.total(Form(form)).count == 0 {
+      changed.push((Form(form), []))
+      continue
+    }
+
     text = forms.at(Form(form)).utf8() else panic("the scanner only finds words that are UTF-8")
     if spelling.is_plain(text) and not editorial.mentions(text) { continue }
     key = editorial.headword_of(text).map(headword => spelling.sort_key(headword)) else []
