@@ -157,9 +157,16 @@ fn slots_needed(loads: [Load], limits: Limits) -> Size {
   most
 }
 
-inline fn put(edit memory: Lists, list: Size, layout: Layout, map: PageMap?, place: Place) {
+inline fn put(
+  edit memory: Lists,
+  list: Size,
+  layout: Layout,
+  map: PageMap?,
+  place: Place,
+  edit hint: Size,
+) {
   match map {
-    some(given) => listing.put_printed(edit memory, list, given, layout.unpack(place))
+    some(given) => listing.put_printed(edit memory, list, given, layout.unpack(place), edit hint)
     none => listing.put_reference(edit memory, list, layout, place)
   }
 }
@@ -179,8 +186,9 @@ simd fn Concordance.stream_load(
 
   memory.lay_out([streamed_piece])
   layout = @layout
+  var hint: Size = 0
   @distribution.each_occurrence(index, edit buffer, (_, place) => {
-    put(edit memory, 0, layout, @map, place)
+    put(edit memory, 0, layout, @map, place, edit hint)
     if memory.held(0).size > streamed_piece.list - listing.longest_reference {
       write(memory.held(0))
       memory.lay_out([streamed_piece])
@@ -206,8 +214,9 @@ simd fn Concordance.fill_load(
   )
   memory.lay_out(extents)
   layout = @layout
+  var hint: Size = 0
   @distribution.each_occurrence(index, edit buffer, (list, place) => {
-    put(edit memory, list, layout, @map, place)
+    put(edit memory, list, layout, @map, place, edit hint)
   })
 
   memory.finish((_, edit heading) => {

@@ -1,6 +1,6 @@
 // The concordance's text, which has a line such as "love (2): 1.4.17 3.120.2" for each headword.
 import ./lists { Lists, Snippet }
-import ./pages { PageMap }
+import ./pages { PageMap, Style }
 import ./places { Layout, Place, Reference }
 import ./roman
 
@@ -14,8 +14,12 @@ pub spec fn reference_text(volume: Int, page: Int, line: Int) -> [u8] {
 pub spec fn printed_text(map: PageMap, volume: Int, page: Int, line: Int) -> [u8] {
   if not 1 <= volume <= map.volumes.size { return [] }
   (style, number) = map.volumes[volume - 1].numbering_at(page)
+  labelled_text(map.volumes[volume - 1].label, style, number, line)
+}
+
+spec fn labelled_text(label: [u8], style: Style, number: Int, line: Int) -> [u8] {
   page_text = if style is :roman { roman.numeral_text(number) } else { signed_decimal(number) }
-  " " + map.volumes[volume - 1].label.bytes + "." + page_text + "." + signed_decimal(line)
+  " " + label + "." + page_text + "." + signed_decimal(line)
 }
 
 pub spec fn heading_text(headword: [u8], count: Int) -> [u8] {
@@ -118,7 +122,14 @@ pub inline fn put_reference(edit lists: Lists, list: Size, layout: Layout, place
   }
 }
 
-pub inline fn put_printed(edit lists: Lists, list: Size, map: PageMap, reference: Reference) {
+// `hint` is kept from one call to the next, for `Volume.section_near`.
+pub inline fn put_printed(
+  edit lists: Lists,
+  list: Size,
+  map: PageMap,
+  reference: Reference,
+  edit hint: Size,
+) {
   claim lists.extends(
     old lists,
     list,
@@ -126,11 +137,31 @@ pub inline fn put_printed(edit lists: Lists, list: Size, map: PageMap, reference
   )
 
   volume = map.volume(reference.volume)
-  section = volume.section_of(reference.page)
-  number = section.number_of(reference.page)
+  section = volume.section_near(reference.page, edit hint)
+  (number, line) = (section.number_of(reference.page), reference.line)
+  if volume.short_label is some(label)
+      and section.style is :arabic
+      and number < group_limit
+      and line < group_limit {
+    lists.put_three(list, label, after_dot.snippets[number], after_dot.snippets[line])
+  } else {
+    put_long_printed(edit lists, list, volume.label, section.style, number, line)
+  }
+}
+
+fn put_long_printed(
+  edit lists: Lists,
+  list: Size,
+  label: Str,
+  style: Style,
+  number: Size,
+  line: Size,
+) {
+  claim lists.extends(old lists, list, labelled_text(label, style, number, line))
+
   lists.put_text(list, " ")
-  lists.put_text(list, volume.label)
-  match section.style {
+  lists.put_text(list, label)
+  match style {
     :arabic => put_number(edit lists, list, after_dot, number)
     :roman => {
       lists.put_text(list, ".")
@@ -139,7 +170,7 @@ pub inline fn put_printed(edit lists: Lists, list: Size, map: PageMap, reference
     :skipped => panic("a skipped page has no counted lines")
   }
 
-  put_number(edit lists, list, after_dot, reference.line)
+  put_number(edit lists, list, after_dot, line)
 }
 
 // What's put for a reference's place is that reference, in the bytes that were counted for it.

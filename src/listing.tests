@@ -34,15 +34,15 @@ test "a headword may be of any size" {
 }
 
 // Fills two lists in turn, with exactly the bytes that were counted, and returns one reference.
-fn printed(label: pages.Label, style: pages.Style, number: Size, line: Size) -> Text {
+fn printed(label: pages.Label, style: Style, number: Size, line: Size) -> Text {
   var map = PageMap(2)
   map.volumes[1] = pages.Volume(label)
   map.volumes[1].change(7, pages.Changes { numbering: (style, number) })
   reference = Reference { volume: 2, page: 7, line }
   extent = lists.Extent { heading: 6, list: printed_size(map, reference) }
-  var memory = Lists(2 * extent.size())
+  var memory = Lists(2 * extent.size()), hint: Size = 0
   memory.lay_out([extent, extent])
-  for list in reverse 0..2 { put_printed(edit memory, list, map, reference) }
+  for list in reverse 0..2 { put_printed(edit memory, list, map, reference, edit hint) }
   memory.finish((_, edit heading) => heading.fill('-'))
   expect memory.held(0) == memory.held(1)
   memory.held(0).utf8_lossy()

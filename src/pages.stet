@@ -1,5 +1,6 @@
 // What the editor's map says of each page: its label and number in print, and its head and foot.
 // Volumes and pages count from 1, as they were named and as they are in the file.
+import ./lists { Snippet }
 
 pub type Label = Text where 1 <= it.size <= 12
 
@@ -15,13 +16,21 @@ pub inline fn Section.number_of(self, page: Size) -> Size { @first_number + page
 // What one line of the map changes. A skipped page's number means nothing.
 pub data Changes { numbering: (Style, Size)? = none, head: Size? = none, foot: Size? = none }
 
-pub type Volume { pub readonly label: Label, pub readonly sections: List<Section> }
+pub type Volume {
+  pub readonly label: Label,
+  pub readonly short_label: Snippet?,  // a space and the label, if they fit
+  pub readonly sections: List<Section>,
+}
+  claim if @short_label is some(snippet) { snippet.text() == " " + @label.bytes }
   claim @sections.size >= 1 and @sections[0].first_page == 1
   claim every later in 0..@sections.size {
     every earlier in 0..later { @sections[earlier].first_page <= @sections[later].first_page }
   }
 
-pub fn Volume.new(take label: Label) -> Volume { Volume { label, sections: [usual] } }
+pub fn Volume.new(take label: Label) -> Volume {
+  short_label = if label.size < 7 { some(Snippet(concat([" ", label]))) } else { none }
+  Volume { label, short_label, sections: [usual] }
+}
 
 // Returns the last page that the map has a line for, or 0.
 pub fn Volume.last_changed(self) -> Size {
@@ -58,7 +67,27 @@ pub inline fn Volume.section_of(self, page: Size) -> Section {
   require page >= 1
   claim result == @section_at(page)
 
-  @sections[@sections.partition_point(section => section.first_page <= page) - 1]
+  @sections[@search(page)]
+}
+
+// Does as `section_of` does, but is quick for pages that come in order, even if the map has a line
+// for each. It looks on from the index in `hint`, and leaves the section's there for the next time.
+pub inline fn Volume.section_near(self, page: Size, edit hint: Size) -> Section {
+  require page >= 1
+  claim result == @section_at(page)
+
+  if hint >= @sections.size or @sections[hint].first_page > page { hint = 0 }
+  var steps = 0
+  while hint + 1 < @sections.size and @sections[hint + 1].first_page <= page {
+    hint = if steps < 16 { hint + 1 } else { @search(page) }
+    steps += 1
+  }
+
+  @sections[hint]
+}
+
+fn Volume.search(self, page: Size) -> Size {
+  @sections.partition_point(section => section.first_page <= page) - 1
 }
 
 // It has every volume that was named.
