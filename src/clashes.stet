@@ -9,7 +9,7 @@ Clash is Shown {
     match self {
       :same_number(label, number) => "two pages would both be {label}.{number}"
       :past_last_numeral(volume, page) =>
-        "page {page} of volume {volume} would pass {roman.numeral(roman.largest)}"
+        "page {page} of volume {volume} would pass {roman.spell(roman.largest)}"
     }
   }
 }
@@ -29,7 +29,7 @@ pub fn check(map: PageMap, last_pages: [Size]) {
     if earlier.label == later.label
         and earlier.style == later.style
         and later.first <= earlier.last {
-      number = if later.style is :roman { "{roman.numeral(later.first)}" } else { "{later.first}" }
+      number = if later.style is :roman { roman.spell(later.first) } else { "{later.first}" }
       fail Clash.same_number(later.label, number)
     }
   }

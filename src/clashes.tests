@@ -54,7 +54,7 @@ test "a map is refused just if listing all of its pages gives one twice" (
     for page in 1..=last_page {
       (style, number) = starts.get(page) else (style, number + 1)
       if style is :arabic { names.push("{volume.label}.{number}") }
-      if style is :roman { names.push("{volume.label}.{roman.numeral(number)}") }
+      if style is :roman { names.push("{volume.label}.{roman.spell(number)}") }
     }
 
     map.volumes.push(volume)

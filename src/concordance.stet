@@ -8,7 +8,7 @@ import ./entries { Entries, Entry }
 import ./listing
 import ./lists { Extent, Lists }
 import ./pages { PageMap }
-import ./places { Layout, Place }
+import ./places { Layout }
 import ./plan { Limits, Load }
 import ./routing { Routes }
 import ./scratch
@@ -157,17 +157,27 @@ fn slots_needed(loads: [Load], limits: Limits) -> Size {
   most
 }
 
-inline fn put(
+// Puts each of a load's references in its list, and calls `after_each` every time. The kind of
+// reference is chosen outside the loop, so that a run without a map pays nothing for it.
+inline fn Concordance.put_references(
+  self,
+  index: Size,
   edit memory: Lists,
-  list: Size,
-  layout: Layout,
-  map: PageMap?,
-  place: Place,
-  edit hint: Size,
+  edit buffer: List<u8>,
+  after_each: fn(edit Lists) fails io.Error,
 ) {
-  match map {
-    some(given) => listing.put_printed(edit memory, list, given, layout.unpack(place), edit hint)
-    none => listing.put_reference(edit memory, list, layout, place)
+  layout = @layout
+  if @map is some(map) {
+    var hint: Size = 0
+    @distribution.each_occurrence(index, edit buffer, (list, place) => {
+      listing.put_printed(edit memory, list, map, layout.unpack(place), edit hint)
+      after_each(edit memory)
+    })
+  } else {
+    @distribution.each_occurrence(index, edit buffer, (list, place) => {
+      listing.put_reference(edit memory, list, layout, place)
+      after_each(edit memory)
+    })
   }
 }
 
@@ -185,13 +195,10 @@ simd fn Concordance.stream_load(
   write(heading)
 
   memory.lay_out([streamed_piece])
-  layout = @layout
-  var hint: Size = 0
-  @distribution.each_occurrence(index, edit buffer, (_, place) => {
-    put(edit memory, 0, layout, @map, place, edit hint)
-    if memory.held(0).size > streamed_piece.list - listing.longest_reference {
-      write(memory.held(0))
-      memory.lay_out([streamed_piece])
+  @put_references(index, edit memory, edit buffer, (edit piece) => {
+    if piece.held(0).size > streamed_piece.list - listing.longest_reference {
+      write(piece.held(0))
+      piece.lay_out([streamed_piece])
     }
   })
 
@@ -213,12 +220,7 @@ simd fn Concordance.fill_load(
     entry => extents.push(extent_of(entry)),
   )
   memory.lay_out(extents)
-  layout = @layout
-  var hint: Size = 0
-  @distribution.each_occurrence(index, edit buffer, (list, place) => {
-    put(edit memory, list, layout, @map, place, edit hint)
-  })
-
+  @put_references(index, edit memory, edit buffer, (edit _) => {})
   memory.finish((_, edit heading) => {
     (entry, next) = @entries.at(offset)
     listing.write_heading(edit heading, entry.headword, entry.total.count)

@@ -56,7 +56,7 @@ test "a printed reference fills its bytes, whatever the size of each part" {
     }
 
     for number in [Size(1), 38, 88, 388, 1888, 3888, 3999] {
-      expect printed(label, :roman, number, line) == " {label}.{roman.numeral(number)}.{line}"
+      expect printed(label, :roman, number, line) == " {label}.{roman.spell(number)}.{line}"
     }
   }
 }

@@ -29,10 +29,10 @@ fn plain_numeral(number: Int) -> Text {
 
 // Since each reads back, no two numbers have the same numeral.
 test "every number has its usual numeral, which reads back" {
-  expect numeral(largest) == "mmmcmxcix"
+  expect spell(largest) == "mmmcmxcix"
   for number in 1..=largest {
-    expect numeral(number) == plain_numeral(number)
-    expect parse(numeral(number)) == Size(number)
+    expect spell(number) == plain_numeral(number) and numeral(number) == spell(number).bytes
+    expect parse(spell(number)) == Size(number)
   }
 }
 
