@@ -3,6 +3,7 @@ import file_details
 import server/scenarios {
   CommandResult, check_all_or_nothing, main_host, read_file, run_command, start_command, write_file,
 }
+import ./roman
 import ./words
 
 fn sample_files() -> List<(Str, [u8])> {
@@ -578,5 +579,191 @@ test "a map that's refused prints nothing, and leaves the old output" with scena
     expect mapped(["one\u{c}two\u{c}three\n", "four\n"], map, each("", "-o out"))
       == CommandResult { exit_code: 1, stderr: "concord: {message}\n" }
     expect read_file("out") == "last year's"
+  })
+}
+
+test "text that isn't UTF-8 is refused where it's left out, with the file's own page and line"
+    with scenarios {
+  with_tool(() => {
+    write_file("latin1", concat(["a\u{c}\n\nb\n\ncaf", [u8(0xe9)]]))
+    write_file(
+      "map",
+      "volume 1 as I\npage 1 as x\npage 2 {each("skip", "head 9", "foot 1", "as 7")}",
+    )
+    expect run_command("latin1 -p map") == CommandResult {
+      exit_code: 1,
+      stderr: "concord: latin1: page 2, line 5: the text isn't UTF-8\n",
+    }
+  })
+}
+
+test "a headword is counted without its forms that are only left out" with scenarios {
+  with_tool(() => {
+    write_file("table", "love: loue\nzeal: ardour")
+    expect mapped(
+      ["Loue ardour Élan\nlove\nélan loue"],
+      "volume 1\npage 1 head 1 foot 1",
+      "-s table",
+    ) == CommandResult { stdout: "love (1): 1.1.1\n" }
+    expect mapped(["a b"], "volume 1\npage 1 skip") == CommandResult {}
+  })
+}
+
+test "a volume's last word may be one that's excluded or left out" with scenarios {
+  with_tool(() => {
+    write_file("stop", "the")
+    (volume, settings) = each(
+      ("a\u{c}the", "page 2 as 1"),
+      ("a\u{c}b", "page 2 as 1 head 1"),
+      ("a\u{c}\u{c}b", "page 2 as 1\npage 3 skip"),
+    )
+
+    expect mapped([volume], "volume 1\n{settings}", "-x stop")
+      == CommandResult { exit_code: 1, stderr: "concord: two pages would both be 1.1\n" }
+    expect mapped(["a\u{c}* *\n\u{c}"], "volume 1\n{settings}")
+      == CommandResult { stdout: "a (1): 1.1.1\n" }
+  })
+}
+
+test "a line is counted once, even if it or its word is longer than a window" with scenarios {
+  with_tool(() => {
+    size = words.window_bytes + each(-2, 0, 1, words.window_bytes)
+    (long, gap) = ("w".repeat(size), " ".repeat(size))
+    volume = "{long}\n{gap}\n{long} a\nb{gap}{gap}\n{gap}c{gap}d\n{long}"
+    expect mapped([volume], "volume 1 as IV\npage 1 as iii head 1 foot 1") == CommandResult {
+      stdout: "a (1): IV.iii.1\nb (1): IV.iii.2\nc (1): IV.iii.3\nd (1): IV.iii.3\n"
+        + "{long} (1): IV.iii.1\n",
+    }
+  })
+}
+
+type Few = Int where 0 <= it <= 2
+type Numbering = keep | skip | arabic(Few) | roman(Few) | near_last_roman(Few)
+
+// What the map says at one page. A book has one for each of its first pages.
+data PageLine { numbering: Numbering, head: Few?, foot: Few? }
+
+// A page is a list of lines, and a line of words. A line with none has a row of stars.
+data Book { pages: List<List<List<Word>>>, label: Few?, lines: List<PageLine> }
+type Books = List<Book> where 1 <= it.size <= 3
+
+const labels = ["2", "IIa", "Supplement12"]
+
+// Returns whether the number is roman, and its value.
+fn first_number(numbering: Numbering) -> (Bool, Int)? {
+  match numbering {
+    :arabic(step) => (false, 1 + 4 * step)
+    :roman(step) => (true, 1 + 3 * step)
+    :near_last_roman(step) => (true, 3999 - 5 * step)
+    :keep | :skip => none
+  }
+}
+
+fn number_text(is_roman: Bool, number: Int) -> Text {
+  if is_roman { roman.spell(number) } else { "{number}" }
+}
+
+fn map_of(books: [Book]) -> Text {
+  var map = ""
+  for index, book in reverse books {
+    map.add("volume {index + 1}{book.label.map(label => " as {labels[label]}") else ""}\n")
+    for page, line in book.lines {
+      var settings = if line.numbering is :skip { " skip" } else { "" }
+      if line.foot is some(foot) { settings.add(" foot {foot}") }
+      if first_number(line.numbering) is some((is_roman, number)) {
+        settings.add(" as {number_text(is_roman, number)}")
+      }
+
+      if line.head is some(head) { settings.add(" head {head}") }
+      if not settings.is_empty() { map.add("page {page + 1}{settings}\n") }
+    }
+  }
+
+  map
+}
+
+// Returns each word on a counted line with its reference, or none if the map has to be refused.
+fn plain_occurrences(books: [Book]) -> List<(Word, Text)>? {
+  var found = List<(Word, Text)>(), names = List<Text>()
+  for index, book in books {
+    label = book.label.map(chosen => "{labels[chosen]}") else "{index + 1}"
+    last = book.pages.find_last_where(page => page.any(line => not line.is_empty())) else continue
+    var numbering: (Bool, Int)? = (false, 1), head = 0, foot = 0
+    for page in 0..=last {
+      if book.lines.get(page) is some(line) {
+        if line.numbering is not :keep { numbering = first_number(line.numbering) }
+        (head, foot) = (line.head else head, line.foot else foot)
+      }
+
+      (is_roman, number) = numbering else continue
+      numbering = (is_roman, number + 1)
+      name = "{label}.{number_text(is_roman, number)}"
+      if names.has(name) or (is_roman and number > 3999) { return none }
+      names.push(name)
+      lines = book.pages[page].filter(line => not line.is_empty())
+      for line in head..lines.size - foot {
+        for word in lines[line] { found.push((word, "{name}.{line - head + 1}")) }
+      }
+    }
+  }
+
+  found
+}
+
+// Returns the exit code and the concordance.
+fn plain_result(books: [Book]) -> (Int, Text) {
+  occurrences = plain_occurrences(books) else return (1, "")
+  var output = ""
+  for headword in alphabetical {
+    references = occurrences.filter(((word, _)) => word.headword == headword).map(pair => pair.1)
+    if not references.is_empty() {
+      output.add("{headword} ({references.size}): {references.join(" ")}\n")
+    }
+  }
+
+  (0, output)
+}
+
+fn line_text(line: [Word]) -> Text {
+  if line.is_empty() { "* * *" } else { line.map(word => word.form).join(" ") }
+}
+
+fn real_result(books: [Book], memory: Int) -> (Int, Text) {
+  write_file("table", sample_table)
+  write_file("stop", "the")
+  volumes = books.map(book => book.pages.map(page => page.map(line_text).join("\n")).join("\u{c}"))
+  result = mapped(volumes.map(text => text[..]), map_of(books), "-s table -x stop -m {memory}")
+  (result.exit_code, result.stdout)
+}
+
+test "with a map, it matches a plain concordance" (books: Books, memory: SmallMemory)
+    with scenarios {
+  with_tool(() => { expect real_result(books, memory) == plain_result(books) })
+}
+
+// The books are repeated without their labels, so that a core has several, and few of them clash.
+test "with a map, on several cores, in any order, it matches a plain concordance" (
+  drawn: Books,
+  memory_each: SmallMemory,
+  core_count: SeveralCores,
+) with scenarios {
+  unlabelled = drawn.map(book => Book { ..book, label: none })
+  books = unlabelled + unlabelled + drawn
+  expected = plain_result(books)
+  simulate(only: [], () => scenarios.run(() => main_on_cores(core_count), autostart: false, () => {
+    expect real_result(books, core_count * memory_each) == expected
+  }))
+}
+
+// The first page is too long to be held in memory.
+test "with a map, whatever fails, only a run that prints the whole concordance exits with 0"
+    with scenarios {
+  with_tool(() => {
+    write_file("long", "head\nb\n" + "a ".repeat(20_000) + "\u{c}head\nc\nfoot")
+    write_file("map", "volume 1 as I\npage 1 head 1 foot 1")
+    whole = "b (1): I.1.1\nc (1): I.2.1\n"
+    result = simulate(() => run_command("long -p map"))
+    expect whole.starts_with(result.stdout)
+    expect result.exit_code != 0 or result.stdout == whole
   })
 }
