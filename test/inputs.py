@@ -7,8 +7,8 @@ import socket
 import subprocess
 
 PROGRAM = os.environ["PROGRAM"]
-INPUTS = {"one": b"loue the\n", "two": b"love\n", "table": b"love: loue\n", "stop": b"the\n"}
-COMMAND = '"$PROGRAM" {one} {two} -s {table} -x {stop}'
+INPUTS = {"one": b"loue the\n", "two": b"love\n", "table": b"love: loue\n", "stop": b"the\n", "map": b"volume 1\n"}
+COMMAND = '"$PROGRAM" {one} {two} -s {table} -x {stop} -p {map}'
 LISTED = b"love (2): 1.1.1 2.1.1\n"
 
 # Each of these leads to the file {}, which is also open as standard input.

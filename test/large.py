@@ -44,15 +44,40 @@ def alphabetical(headword):
     return bare.casefold(), accents > 0, headword != bare.casefold(), headword
 
 
-def plain_concordance(volumes, headwords, excluded):
+def plain_lines(volume, text):
+    for page, page_text in enumerate(text.split("\f"), 1):
+        for line, line_text in enumerate(page_text.split("\n"), 1):
+            yield f"{volume}.{page}.{line}", line_text
+
+
+def roman(number):
+    text = "i" * number
+    for many, one in [("iiiii", "v"), ("vv", "x"), ("xxxxx", "l"), ("ll", "c"), ("ccccc", "d"), ("dd", "m"),
+                      ("dcccc", "cm"), ("cccc", "cd"), ("lxxxx", "xc"), ("xxxx", "xl"), ("viiii", "ix"), ("iiii", "iv")]:
+        text = text.replace(many, one)
+    return text
+
+
+def printed_lines(label, changes, text):
+    """`changes` has the map's settings, by page. A numbering is a style and a number, or None to skip."""
+    settings = {"numbering": (str, 1), "head": 0, "foot": 0}
+    for page, page_text in enumerate(text.split("\f"), 1):
+        settings.update(changes.get(page, {}))
+        if settings["numbering"]:
+            style, number = settings["numbering"]
+            settings["numbering"] = style, number + 1
+            lines = [line for line in page_text.split("\n") if WORD.search(line)]
+            for line, line_text in enumerate(lines[settings["head"]:max(len(lines) - settings["foot"], 0)], 1):
+                yield f"{label}.{style(number)}.{line}", line_text
+
+
+def plain_concordance(volumes, headwords, excluded, pages=None):
     lists = {}
-    for volume, text in enumerate(volumes, 1):
-        for page, page_text in enumerate(as_read(text).split("\f"), 1):
-            for line, line_text in enumerate(page_text.split("\n"), 1):
-                reference = f"{volume}.{page}.{line}"
-                for form in WORD.findall(line_text):
-                    word = spelling(form)
-                    lists.setdefault(headwords.get(word, word), []).append(reference)
+    for volume, text in enumerate(map(as_read, volumes), 1):
+        for reference, line_text in printed_lines(*pages[volume], text) if pages else plain_lines(volume, text):
+            for form in WORD.findall(line_text):
+                word = spelling(form)
+                lists.setdefault(headwords.get(word, word), []).append(reference)
 
     return "".join(
         f"{headword} ({len(lists[headword])}): {' '.join(lists[headword])}\n"
@@ -102,6 +127,8 @@ def check_against_plain_concordance():
     os.symlink("out", "link")
     for _ in range(5):
         check_on_several_cores(draw_edition(rng, volumes), headwords, excluded)
+    for edition in [volumes[-3:], draw_edition(rng, volumes)]:
+        check_on_several_cores(edition, headwords, excluded, draw_map(rng, edition))
 
 
 def draw_edition(rng, texts):
@@ -116,15 +143,40 @@ def draw_edition(rng, texts):
     return volumes
 
 
-def check_on_several_cores(volumes, headwords, excluded):
+def draw_map(rng, volumes):
+    """Writes a map in which no pages clash, and returns each volume's label and changes."""
+    pages, parts = {}, []
+    for volume, text in enumerate(volumes, 1):
+        label = "Supplement"[:rng.randint(0, 10)] + str(volume)
+        page_count, lines, changes = text.count("\f") + 1, [f"volume {volume} as {label}\n"], {}
+        for page in [1] + [page for page in range(2, page_count + 9) if rng.random() < 0.3]:
+            style = roman if page_count < 1000 and rng.random() < 0.3 else str
+            head, foot = (rng.choice([0, 1, 2, text.count("\n") // page_count // 3]) for _ in range(2))
+            options = [
+                ("numbering", None, "skip") if page > 1 and rng.random() < 0.2
+                else ("numbering", (style, 3 * page), f"as {style(3 * page)}"),
+                ("head", head, f"head {head}"),
+                ("foot", foot, f"foot {foot}"),
+            ]
+            chosen = rng.sample(options, 3 if page == 1 else rng.randint(1, 3))
+            changes[page] = {name: value for name, value, _ in chosen}
+            lines.append(f"page {page} {' '.join(written for _, _, written in chosen)}\n")
+        pages[volume] = label, changes
+        parts.append("".join(lines))
+
+    write("map", retyped(rng, "".join(rng.sample(parts, len(parts)))))
+    return pages
+
+
+def check_on_several_cores(volumes, headwords, excluded, pages=None):
     """Each core has the least memory that it can, and they may be more than the machine has."""
     names = [f"volume{index}" for index in range(len(volumes))]
     for name, text in zip(names, volumes):
         write(name, text)
-    expected = plain_concordance(volumes, headwords, excluded).encode()
+    expected = plain_concordance(volumes, headwords, excluded, pages).encode()
 
     for cores in [2, 3, 4, 7]:
-        command = [PROGRAM, *names, "-s", "table", "-x", "stop", "-m", f"{2 * cores}M"]
+        command = [PROGRAM, *names, "-s", "table", "-x", "stop", "-m", f"{2 * cores}M", *(["-p", "map"] if pages else [])]
         env = {**os.environ, "STET_CORES": str(cores)}
         printed = subprocess.run(command, env=env, stdout=subprocess.PIPE, check=True).stdout
         assert printed == expected, f"{len(volumes)} volumes differ when {cores} cores print them"

@@ -1,6 +1,6 @@
 #!/usr/bin/env python3
 """Checks that several cores share --memory, and don't each take all of it, and that a long run of
-invisible characters isn't held.
+invisible characters isn't held, nor a long page whose foot is still to be found.
 
 This is apart from large.py, because a child's peak includes the memory of the process that starts it.
 """
@@ -51,6 +51,23 @@ def check_invisible_runs():
     assert usage.ru_maxrss / 1024 < 1 + BESIDE_MB, f"the peak was {usage.ru_maxrss} KB"
 
 
+def check_long_page():
+    """The page has 20 million lines, in a pipe. All but three are in its head or its foot."""
+    with open("map", "w") as pages:
+        pages.write("volume 1 as I\npage 1 as iv head 4999997 foot 15000000\n")
+
+    command = [PROGRAM, "/dev/stdin", "-p", "map", "-m", "1M"]
+    with subprocess.Popen(command, stdin=subprocess.PIPE, stdout=subprocess.PIPE) as process:
+        for _ in range(1000):
+            process.stdin.write(b"a\n\nb\n" * 10_000)
+        process.stdin.close()
+        assert process.stdout.read() == b"a (1): I.iv.2\nb (2): I.iv.1 I.iv.3\n"
+        _, status, usage = os.wait4(process.pid, 0)
+
+    assert status == 0, status
+    assert usage.ru_maxrss / 1024 < 1 + BESIDE_MB, f"the peak was {usage.ru_maxrss} KB"
+
+
 with open("volume", "w") as volume:
     volume.write((" ".join(f"w{word}" for word in range(WORDS)) + "\f") * PAGES)
 
@@ -58,3 +75,4 @@ for cores in [1, 2, 4]:
     check_peak(cores, [])
 check_peak(4, ["-o", "out"])
 check_invisible_runs()
+check_long_page()
