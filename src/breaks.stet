@@ -1,5 +1,5 @@
 // Works out the reference of each line in a stretch of text, a page at a time.
-import ./places { Reference }
+import ./places { Break, Reference }
 
 // The ends of the lines in a stretch of text. They're numbered from 0, and some end a page too.
 pub data Breaks { count: Size = 0, page_ends: List<Size> = [] }
@@ -52,24 +52,94 @@ pub inline fn Breaks.last_line(self, start: Reference) -> Reference {
   Reference { ..first, line: first.line + lines - 1 }
 }
 
+// As `line_after`, but a line that isn't kept adds nothing to the next one's number.
+pub spec fn Breaks.kept_line_after(
+  self,
+  passed: Int,
+  start: Reference,
+  is_kept: [Bool],
+) -> (Int, Int, Int) {
+  if passed <= 0 { return start.numbers() }
+  (volume, page, line) = @kept_line_after(passed - 1, start, is_kept)
+  ends_page = any page_end in @page_ends { page_end == passed - 1 }
+  if ends_page { return (volume, page + 1, 1) }
+  (volume, page, if is_kept.get(passed - 1) == true { line + 1 } else { line })
+}
+
 // Returns the breaks that the stretch would have if only some of its lines were counted. Each of
 // those gets a line feed of its own, even before a page end. `moved` gets each line's new index.
 pub fn Breaks.keeping(self, is_kept: [Bool], edit moved: List<u32>) -> Breaks {
   require @are_in_order(), is_kept.size == @count + 1
+  claim result.are_in_order() and moved.size == @count + 1 and moved[@count] == result.count
+  claim every start: Reference {
+    every passed, index in moved {
+      result.line_after(index, start) == @kept_line_after(passed, start, is_kept)
+    }
+  }
 
   var kept = Breaks {}
   moved.clear()
   for passed in 0..@count {
-    moved.push(u32(kept.count))
-    kept.count += Int(is_kept[passed])
-    if @page_ends.get(kept.page_ends.size) == passed {
-      kept.page_ends.push(kept.count)
-      kept.count += 1
+    invariant kept.are_in_order() and moved.size == passed
+    invariant kept.page_ends.size <= @page_ends.size
+      and every i, page_end in @page_ends { (page_end < passed) == (i < kept.page_ends.size) }
+    invariant every start: Reference {
+      kept.line_after(kept.count, start) == @kept_line_after(passed, start, is_kept)
     }
+
+    invariant every start: Reference {
+      every earlier, index in moved {
+        index <= kept.count
+          and kept.line_after(index, start) == @kept_line_after(earlier, start, is_kept)
+      }
+    }
+
+    moved.push(u32(kept.count))
+    ends_page = @page_ends.get(kept.page_ends.size) == passed
+    if is_kept[passed] { kept.push(:line) }
+    if ends_page { kept.push(:page) }
   }
 
   moved.push(u32(kept.count))
   kept
+}
+
+inline fn Breaks.push(edit self, kind: Break) {
+  proved require @are_in_order()
+  claim @are_in_order() and @count == old @count + 1
+  claim @page_ends.size == old @page_ends.size + Int(kind is :page)
+  claim every start: Reference {
+    every passed in 0..@count {
+      @line_after(passed, start) == (old self).line_after(passed, start)
+    }
+  }
+
+  claim every start: Reference {
+    (volume, page, line) = (old self).line_after(old @count, start)
+    @line_after(@count, start)
+      == if kind is :page { (volume, page + 1, 1) } else { (volume, page, line + 1) }
+  }
+
+  spec before = self
+  if kind is :page { @page_ends.push(@count) }
+  @count += 1
+  prove every start: Reference {
+    every passed in 0..@count {
+      @line_after(passed, start) == before.line_after(passed, start)
+    }
+  } by {
+    later_breaks_change_nothing(before, self, start, before.count)
+  }
+}
+
+proof fn later_breaks_change_nothing(short: Breaks, long: Breaks, start: Reference, last: Int) {
+  require last <= short.count
+  require long.page_ends == short.page_ends or long.page_ends == short.page_ends + [short.count]
+  claim every passed in 0..=last {
+    long.line_after(passed, start) == short.line_after(passed, start)
+  }
+
+  if last > 0 { later_breaks_change_nothing(short, long, start, last - 1) }
 }
 
 proof fn pages_count_up(breaks: Breaks, start: Reference, page: Int) {

@@ -28,6 +28,13 @@ pub type Volume {
   }
 
 pub fn Volume.new(take label: Label) -> Volume {
+  claim result.label == label and result.last_changed() == 0
+  claim every page: Int {
+    result.numbering_at(page) == (:arabic, page)
+      and result.section_at(page).head == 0
+      and result.section_at(page).foot == 0
+  }
+
   short_label = if label.size < 7 { some(Snippet(concat([" ", label]))) } else { none }
   Volume { label, short_label, sections: [usual] }
 }
@@ -40,6 +47,19 @@ pub fn Volume.last_changed(self) -> Size {
 // Each setting holds from this page until it's changed.
 pub fn Volume.change(edit self, page: Size, changes: Changes) {
   require page > @last_changed()
+  claim @label == old @label and @last_changed() == page
+  claim every earlier in 1..page { @section_at(earlier) == (old self).section_at(earlier) }
+  claim every later: Int {
+    if later >= page {
+      (now, was) = (@section_at(later), (old self).section_at(later))
+      now.head == (changes.head else was.head)
+        and now.foot == (changes.foot else was.foot)
+        and @numbering_at(later) == match changes.numbering {
+          some((style, number)) => (style, number + later - page)
+          none => (old self).numbering_at(later)
+        }
+    }
+  }
 
   before = @sections[@sections.size - 1]
   (style, first_number) = changes.numbering else (before.style, before.number_of(page))

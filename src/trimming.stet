@@ -6,7 +6,7 @@
 import io
 import ./breaks { Breaks }
 import ./lexicon { Form }
-import ./pages { PageMap, Section, Volume }
+import ./pages { PageMap, Volume }
 import ./places { Reference }
 import ./transcript { Passage, Transcript }
 
@@ -70,9 +70,9 @@ fn Trimmer.release(edit self, line_count: Size, pass_on: fn(Stretch) fails io.Er
   volume = @map.volume(@at.volume)
   @held.drain(@file, passage => {
     var moved = List<u32>()
-    is_counted = counted_lines(passage.breaks, @held_from, volume, line_count)
-    counted = passage.breaks.keeping(is_counted, edit moved)
-    (forms, lines) = counted_words(passage, is_counted, moved)
+    is_kept = counted_lines(passage.breaks, @held_from, volume, line_count)
+    counted = passage.breaks.keeping(is_kept, edit moved)
+    (forms, lines) = counted_words(passage, is_kept, moved)
     pass_on(Stretch { breaks: counted, forms, lines, form_count: @form_count })
     @held_from = passage.breaks.last_line(@held_from)
   })
@@ -82,23 +82,39 @@ fn Trimmer.release(edit self, line_count: Size, pass_on: fn(Stretch) fails io.Er
 // the page ends with one more, which is empty.
 fn lines_of_ended(worded: Breaks, page: Size, start: Reference) -> Size {
   require worded.are_in_order(), page < worded.page_ends.size
+  claim result == worded.line_after(worded.page_ends[page], start).2 - 1
 
   (first, count) = worded.page(page, start)
   first.line + count - 2
 }
 
-// `line` is from 1, among the `line_count` on its page that have a word.
-inline fn is_counted(section: Section, line: Int, line_count: Size) -> Bool {
-  section.style is not :skipped and section.head < line <= line_count - section.foot
+// Whether a line is counted, given its place among the `line_count` on its page that have a word.
+spec fn is_counted(volume: Volume, numbers: (Int, Int, Int), line_count: Int) -> Bool {
+  section = volume.section_at(numbers.1)
+  (lines_above, lines_below) = (numbers.2 - 1, line_count - numbers.2)
+  section.style is not :skipped and lines_above >= section.head and lines_below >= section.foot
+}
+
+spec fn lines_on_page(worded: Breaks, page: Int, start: Reference, last_count: Int) -> Int {
+  page_end = worded.page_ends.get(page) else return last_count
+  worded.line_after(page_end, start).2 - 1
 }
 
 // Returns whether each of a stretch's lines is counted. Its last page has `last_count` in all.
 fn counted_lines(worded: Breaks, start: Reference, volume: Volume, last_count: Size) -> List<Bool> {
   require worded.are_in_order()
+  claim result.size == worded.count + 1
+  claim every passed, answer in result {
+    numbers = worded.line_after(passed, start)
+    line_count = lines_on_page(worded, numbers.1 - start.page, start, last_count)
+    answer == is_counted(volume, numbers, line_count)
+  }
 
   var counted = List<Bool>()
   counted.reserve(worded.count + 1)
   for page in 0..worded.page_ends.size + 1 {
+    invariant counted.size == worded.lines_before(page)
+
     (first, count) = worded.page(page, start)
     section = volume.section_of(first.page)
     line_count = if page < worded.page_ends.size {
@@ -107,8 +123,9 @@ fn counted_lines(worded: Breaks, start: Reference, volume: Volume, last_count: S
       last_count
     }
 
+    last_counted = if section.style is :skipped { 0 } else { line_count - section.foot }
     for line in 0..count {
-      counted.push(is_counted(section, first.line + line, line_count))
+      counted.push(section.head < first.line + line <= last_counted)
     }
   }
 
@@ -116,12 +133,12 @@ fn counted_lines(worded: Breaks, start: Reference, volume: Volume, last_count: S
 }
 
 // Returns the forms of the words on the counted lines, and those lines' new indexes.
-fn counted_words(passage: Passage, is_counted: [Bool], moved: [u32]) -> (List<Form>, List<u32>) {
+fn counted_words(passage: Passage, is_kept: [Bool], moved: [u32]) -> (List<Form>, List<u32>) {
   var forms = List<Form>(), lines = List<u32>()
   passage.each_word(
     _ => {},
     (form, line) => {
-      if is_counted[line] {
+      if is_kept[line] {
         forms.push(form)
         lines.push(moved[line])
       }
