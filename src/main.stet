@@ -129,6 +129,9 @@ fn prepare(
   core_count: Size,
 ) -> Concordance {
   claim if succeeds { result.budget.total == options.memory.bytes }
+  claim before Concordance.prepare(_, _, _, _, used) {
+    if used is some(given) { clashes.check(given, _) returned _ }
+  }
 
   volumes = options.volumes.map(volume => volume.path())
   sizes = sizes_of(volumes)
