@@ -81,7 +81,7 @@ fn Trimmer.release(edit self, line_count: Size, pass_on: fn(Stretch) fails io.Er
 // Returns the number of lines on a page that ends in the stretch. Each has its own line feed, so
 // the page ends with one more, which is empty.
 fn lines_of_ended(worded: Breaks, page: Size, start: Reference) -> Size {
-  require worded.are_in_order(), page < worded.page_ends.size
+  proved require worded.are_in_order() and page < worded.page_ends.size
   claim result == worded.line_after(worded.page_ends[page], start).2 - 1
 
   (first, count) = worded.page(page, start)
