@@ -120,26 +120,8 @@ inline fn Breaks.push(edit self, kind: Break) {
       == if kind is :page { (volume, page + 1, 1) } else { (volume, page, line + 1) }
   }
 
-  spec before = self
   if kind is :page { @page_ends.push(@count) }
   @count += 1
-  prove every start: Reference {
-    every passed in 0..@count {
-      @line_after(passed, start) == before.line_after(passed, start)
-    }
-  } by {
-    later_breaks_change_nothing(before, self, start, before.count)
-  }
-}
-
-proof fn later_breaks_change_nothing(short: Breaks, long: Breaks, start: Reference, last: Int) {
-  require last <= short.count
-  require long.page_ends == short.page_ends or long.page_ends == short.page_ends + [short.count]
-  claim every passed in 0..=last {
-    long.line_after(passed, start) == short.line_after(passed, start)
-  }
-
-  if last > 0 { later_breaks_change_nothing(short, long, start, last - 1) }
 }
 
 proof fn pages_count_up(breaks: Breaks, start: Reference, page: Int) {

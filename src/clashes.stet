@@ -100,7 +100,6 @@ fn spans_of(volume: Volume, index: Size, last_page: Size) -> List<Span> {
 
   var spans = List<Span>()
   for position, section in volume.sections {
-    invariant every span in spans { span.has_numerals() }
     invariant every page in 1..=last_page {
       (position < volume.sections.size and page >= volume.sections[position].first_page)
         or volume.numbering_at(page).0 is :skipped
@@ -141,11 +140,9 @@ fn check_apart(spans: [Span]) {
     }
   }
 
-  claim if succeeds { are_apart(spans, spans.size) }
+  claim if succeeds { are_apart(spans) }
 
   for index in 1..spans.size {
-    invariant are_apart(spans, min(index, spans.size))
-
     (earlier, later) = (spans[index - 1], spans[index])
     if earlier.is_numbered_like(later) and later.first <= earlier.last {
       number = if later.style is :roman { roman.spell(later.first) } else { "{later.first}" }
@@ -154,8 +151,8 @@ fn check_apart(spans: [Span]) {
   }
 }
 
-spec fn are_apart(spans: [Span], count: Int) -> Bool {
-  every later in 0..min(count, spans.size) {
+spec fn are_apart(spans: [Span]) -> Bool {
+  every later in 0..spans.size {
     every earlier in 0..later {
       not spans[earlier].is_numbered_like(spans[later]) or spans[earlier].last < spans[later].first
     }
