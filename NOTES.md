@@ -1,9 +1,14 @@
 # Notes
 
 ## Open questions
-- **Is a volume's "last word" its last in the file, even if the map leaves that out?** It's read so.
-  A last page with only a running head can therefore clash with another, and so can an empty page
-  that comes before a skipped index. `skip` on those pages mends it.
+- **With `--join` and a map, is the "next line of text" the next that the map doesn't leave out?**
+  It's read so, or a word that's broken at the end of a page would be joined to the running head. So
+  a word is joined across heads, feet and skipped pages, and no word in those is ever a part. If a
+  word really does go on into one of them, or come out of one, its counted part is listed by itself,
+  or joined to the next counted line.
+- **Should a rule under a running head, or over the footnotes, keep a word's parts apart?** It does,
+  like any line that has no word and isn't blank, unless its page is skipped. A head or a foot only
+  has lines with words, and the ticket joins nothing if anything else comes before the second part.
 
 ## Rules that must always hold
 1. Every occurrence of an included word is listed once, with its true volume, page and line, and
@@ -25,11 +30,22 @@
     sync of that file fail.
 11. No two lines of the edition ever get the same reference.
 12. Memory doesn't grow with the number of lines on a page, whatever the map's `head` and `foot`.
+13. With `--join`, a broken word is listed once, whole, at the line where it begins, unless it's
+    excluded. Its parts aren't listed by themselves.
+14. Without `--join`, nothing is joined, and joining costs no time or memory.
 
 ## Other rules
 - Every word that isn't on the editor's list of exclusions is included.
 - Only form feeds mark pages. Each volume's pages count from 1, unless the map numbers them.
-- Every hyphen separates words, even at a line's end, so the editor has to rejoin broken words first.
+- Without `--join`, every hyphen separates words, even at a line's end.
+- With `--join`, a word is broken if `-` or U+2010 comes right after it and ends its line or page,
+  and the volume's next line of text begins with a word. Only spaces, tabs, carriage returns, blank
+  lines and page breaks may come between the hyphen and that word. A digit from 0 to 9 on either side
+  of the break keeps the parts apart. The table and the exclusions see only the whole word.
+- An apostrophe on either side of a break isn't in a word, so it keeps the parts apart. A soft hyphen
+  is an invisible joiner, so it never breaks a word, even at a line's end.
+- `--join` changes no line's number, and no map's refusal. A line that has only a later part of a word
+  still has a word.
 - A word is a run of letters and digits in any script, with their accents. Private-use characters
   count as letters. A script that's written without spaces isn't divided into words.
 - The apostrophes are ', ‘, ’ and ʼ (U+02BC). One inside a word belongs to it, and is printed as '.
@@ -62,6 +78,8 @@
 - A map is refused if two pages that aren't skipped would get the same label and number, or if a
   roman page would pass mmmcmxcix. Pages after a volume's last word don't count for either, so both
   are found only once every volume has been read.
+- A volume's last word is its last in the file, even if it's excluded or the map leaves it out. So a
+  last page with only a running head can clash with another. `skip` on that page mends it.
 - Labels are compared as they're printed, so `IIa` isn't `IIA`, and a volume that's labelled `2`
   shares its label with an unlabelled second volume. Pages `v` and `5` are different pages.
 - A page's number may count on past nine digits.
@@ -82,7 +100,7 @@
 - `--memory` bounds only the occurrences that are held at once. The vocabulary is held beside them,
   and so are each core's buffers and cache, which take about 2 MB. A streamed list passes through
   256K, even if `--memory` is less. The map is held too, and the vocabulary has the words that it
-  leaves out.
+  leaves out. With `--join`, it has the parts of broken words.
 - `--memory` is at least 8 bytes, and its units are powers of 1,024. While occurrences are being
   distributed, each load gets room for at least one, even if that's more than `--memory` in all.
 - An edition is refused if its largest volume, page and line numbers need more than 63 bits together.
