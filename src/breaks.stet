@@ -52,6 +52,22 @@ pub inline fn Breaks.last_line(self, start: Reference) -> Reference {
   Reference { ..first, line: first.line + lines - 1 }
 }
 
+// Returns the reference of each of the stretch's lines, given that of its first.
+pub fn Breaks.references(self, start: Reference) -> List<Reference> {
+  require @are_in_order()
+
+  var references = List<Reference>()
+  references.reserve(@count + 1)
+  for page in 0..@page_ends.size + 1 {
+    (first, count) = @page(page, start)
+    for line in 0..count {
+      references.push(Reference { ..first, line: first.line + line })
+    }
+  }
+
+  references
+}
+
 // As `line_after`, but a line that isn't kept adds nothing to the next one's number.
 pub spec fn Breaks.kept_line_after(
   self,
@@ -104,7 +120,7 @@ pub fn Breaks.keeping(self, is_kept: [Bool], edit moved: List<u32>) -> Breaks {
   kept
 }
 
-inline fn Breaks.push(edit self, kind: Break) {
+pub inline fn Breaks.push(edit self, kind: Break) {
   proved require @are_in_order()
   claim @are_in_order() and @count == old @count + 1
   claim @page_ends.size == old @page_ends.size + Int(kind is :page)

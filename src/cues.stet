@@ -12,6 +12,8 @@ pub table Cue | form: Form {
   wordless    | 3  // The line has no word, but isn't blank.
 }
 
+pub inline fn is_cue(form: Form) -> Bool { form <= Cue.wordless.form }
+
 // What a line has had so far, apart from invisible joiners. A part doesn't end with a digit.
 type Progress = blank | wordless | part | part_and_hyphen | other
 

@@ -97,7 +97,7 @@ fn Forms.push(edit self, word: [u8], key: Key) {
 }
 
 // All the cores share one lexicon. They only hold one another up to add a word that's new.
-pub locked port Known = Lexicon { find, add, add_word, finish }
+pub locked port Known = Lexicon { find, add, add_word, write_out, finish }
 
 // A hash table with linear probing, which is never more than three quarters full. A bucket has a
 // form, and in the bits above that some of its hash, so that few keys are read in vain.
@@ -119,6 +119,10 @@ pub fn Lexicon.new(leaving_out: [Text], expected: Size = 0) -> Lexicon {
   lexicon.first_included = lexicon.forms.count()
   lexicon
 }
+
+// From now on, words that are left out are reported by their own forms. Returns the first form that
+// isn't one of theirs.
+pub fn Lexicon.report_every_form(edit self) -> Size { replace(edit @first_included, 1) }
 
 // Empties the lexicon, and returns the forms that it had.
 pub fn Lexicon.finish(edit self) -> Forms {
@@ -193,6 +197,18 @@ pub fn Lexicon.find_word(self, word: [u8]) -> Form? {
   hash = hash_of(query.key)
   form = @form_in(@probe(@candidate(@first_bucket(hash), hash), hash, word, query))
   if form == empty { none } else { @reported(form) }
+}
+
+// Returns the forms' text end to end, and the offset of each one in it, and then of the end.
+pub fn Lexicon.write_out(self, forms: [Form]) -> (List<u8>, List<Size>) {
+  var text = List<u8>(), offsets: List<Size> = [0]
+  for form in forms { @forms.prefetch(form) }
+  for form in forms {
+    text.extend(@forms.at(form))
+    offsets.push(text.size)
+  }
+
+  (text, offsets)
 }
 
 inline fn Lexicon.reported(self, form: Form) -> Form {
