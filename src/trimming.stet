@@ -5,6 +5,7 @@
 // long page is held in a scratch file, and so takes no more memory than a short one.
 import io
 import ./breaks { Breaks }
+import ./cues { Cue }
 import ./lexicon { Form }
 import ./pages { PageMap, Volume }
 import ./places { Reference }
@@ -15,6 +16,7 @@ pub data Stretch { breaks: read Breaks, forms: [Form], lines: [u32], form_count:
 
 pub type Trimmer {
   map: read PageMap,
+  has_cues: Bool,                   // among the forms
   file: io.File,                    // for what's held
   held: Transcript = Transcript(),  // each of its passages ends on the page that's being read
   form_count: Size = 0,             // every form that it has held is below this
@@ -27,7 +29,9 @@ pub type Trimmer {
   pub readonly last_word_page: Size = 0,
 }
 
-pub fn Trimmer.new(map: PageMap, take file: io.File) -> Trimmer { Trimmer { map, file } }
+pub fn Trimmer.new(map: PageMap, take file: io.File, has_cues: Bool = false) -> Trimmer {
+  Trimmer { map, has_cues, file }
+}
 
 pub fn Trimmer.begin_volume(edit self, index: Size) {
   @at = places.start_of_volume(index)
@@ -72,10 +76,24 @@ fn Trimmer.release(edit self, line_count: Size, pass_on: fn(Stretch) fails io.Er
     var moved = List<u32>()
     is_kept = counted_lines(passage.breaks, @held_from, volume, line_count)
     counted = passage.breaks.keeping(is_kept, edit moved)
-    (forms, lines) = counted_words(passage, is_kept, moved)
+
+    // The cue of a line that has no word has moved to the next line. It's in no head or foot even
+    // if that one is, so it's only left out with a whole page.
+    (forms, lines) = kept_words(passage, moved, (form, line) => {
+      is_kept[line]
+        or (@has_cues
+          and form == Cue.wordless.form
+          and not is_skipped(passage.breaks, @held_from, volume, line))
+    })
+
     pass_on(Stretch { breaks: counted, forms, lines, form_count: @form_count })
     @held_from = passage.breaks.last_line(@held_from)
   })
+}
+
+inline fn is_skipped(worded: Breaks, start: Reference, volume: Volume, line: Size) -> Bool {
+  page = start.page + worded.page_ends.partition_point(page_end => page_end < line)
+  volume.section_of(page).style is :skipped
 }
 
 // Returns the number of lines on a page that ends in the stretch. Each has its own line feed, so
@@ -132,13 +150,17 @@ fn counted_lines(worded: Breaks, start: Reference, volume: Volume, last_count: S
   counted
 }
 
-// Returns the forms of the words on the counted lines, and those lines' new indexes.
-fn counted_words(passage: Passage, is_kept: [Bool], moved: [u32]) -> (List<Form>, List<u32>) {
+// Returns the forms that are kept, and their lines' new indexes.
+fn kept_words(
+  passage: Passage,
+  moved: [u32],
+  is_kept: fn(Form, Size) -> Bool,
+) -> (List<Form>, List<u32>) {
   var forms = List<Form>(), lines = List<u32>()
   passage.each_word(
     _ => {},
     (form, line) => {
-      if is_kept[line] {
+      if is_kept(form, line) {
         forms.push(form)
         lines.push(moved[line])
       }

@@ -5,13 +5,14 @@ import ./words
 
 with Fs, Disk, FileInfo, FileControl = FakeDisk.new()
 
-// Each letter is a word, whose form is its byte, and "x" is excluded.
+// Each letter is a word, whose form is its byte, and "x" is excluded. A "~" is the cue for a line
+// that has no word.
 fn Trimmer.add_text(edit self, text: Str, pass_on: fn(Stretch) fails io.Error) {
   var window = Box.of(words.Window()), forms = List<Form>(), lines = List<u32>()
   _ = window.value.scan(text, true)
   for offset, byte in text.bytes {
-    if byte is 'a'..='w' {
-      forms.push(byte)
+    if byte is 'a'..='w' | '~' {
+      forms.push(if byte == '~' { Cue.wordless.form } else { Form(byte) })
       lines.push(window.value.breaks_before(u16(offset)))
     }
   }
@@ -22,9 +23,9 @@ fn Trimmer.add_text(edit self, text: Str, pass_on: fn(Stretch) fails io.Error) {
 
 // Returns the words that are passed on, like "a2.1", and the page of the last word. The volume is
 // trimmed twice, since the first time mustn't change the second.
-fn trimmed(settings: Str, stretches: [Text]) -> (List<Text>, Size) {
+fn trimmed(settings: Str, stretches: [Text], has_cues: Bool = false) -> (List<Text>, Size) {
   map = map_file.parse("volume 1\n{settings}", 1)
-  var trimmer = Trimmer(map, file_changes.create_unnamed(".")), found = List<Text>()
+  var trimmer = Trimmer(map, file_changes.create_unnamed("."), has_cues), found = List<Text>()
   for _ in 0..2 {
     var passed = List<(Breaks, List<Form>, List<u32>)>()
     trimmer.begin_volume(0)
@@ -48,7 +49,8 @@ fn referenced(passed: [(Breaks, List<Form>, List<u32>)]) -> List<Text> {
     }
 
     for i, form in forms {
-      found.push("{Char(u8(form))}{references[lines[i]].page}.{references[lines[i]].line}")
+      name = if form == Cue.wordless.form { '~' } else { Char(u8(form)) }
+      found.push("{name}{references[lines[i]].page}.{references[lines[i]].line}")
     }
   }
 
@@ -62,6 +64,13 @@ test "only lines that have a word are counted, even if it's excluded" {
 
 test "a head and a foot may be all of a page" {
   expect trimmed("page 1 head 1 foot 1", ["a\nb\nc\u{c}d\ne\n\n\u{c}f"]) == (["b1.1"], 3)
+}
+
+test "the cue of a line that has no word is passed on, unless its page is skipped" {
+  settings = "page 1 head 1 foot 1\npage 2 skip\npage 3 as 3"
+  stretches: List<Text> = ["~\na\nb\n~\nc\n~\n\u{c}~\n", "~\u{c}~\u{c}d"]
+  expect trimmed(settings, stretches, has_cues: true).0 == ["~1.1", "b1.1", "~1.2", "~1.2", "~3.1"]
+  expect trimmed(settings, stretches).0 == ["b1.1"]
 }
 
 test "a page may be longer than the buffer that holds it" {
