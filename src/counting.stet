@@ -3,7 +3,9 @@ import cores
 import file_changes
 import io
 import ./breaks { Breaks }
+import ./cues { Prompter }
 import ./finding { Finder }
+import ./joining { Joiner }
 import ./lexicon { Forms, Known, Lexicon }
 import ./listing
 import ./pages { PageMap }
@@ -38,19 +40,30 @@ pub fn count(
   leaving_out: [Text],
   expected_forms: Size = 0,
   map: PageMap? = none,
+  joins: Bool = false,  // whether broken words are rejoined
 ) -> Census {
-  with Known = Lexicon(leaving_out, expected_forms), Work = Sheet(shares, files.size) {
+  (known, first_included) = if joins {
+    joining.new_lexicon(leaving_out, expected_forms)
+  } else {
+    (Lexicon(leaving_out, expected_forms), 1)
+  }
+
+  with Known = take known, Work = Sheet(shares, files.size) {
     cores.each(files.size, core => {
-      ledger = Ledger { file: files[core], map, tally: Tally(expected_forms) }
-      count_shares(volumes, core, Counter { ledger, trimmer: new_trimmer(map, scratch) })
+      count_shares(volumes, core, Counter {
+        ledger: Ledger { file: files[core], map, tally: Tally(expected_forms) },
+        prompter: if joins { some(Prompter()) } else { none },
+        trimmer: new_trimmer(map, scratch, joins),
+        joiner: if joins { some(Joiner(first_included)) } else { none },
+      })
     })
 
     Work.finish(Known.finish())
   }
 }
 
-fn new_trimmer(map: PageMap?, scratch: Path) -> Trimmer? {
-  Trimmer(try map, file_changes.create_unnamed(scratch))
+fn new_trimmer(map: PageMap?, scratch: Path, has_cues: Bool) -> Trimmer? {
+  Trimmer(try map, file_changes.create_unnamed(scratch), has_cues)
 }
 
 fn count_shares(volumes: [Path], core: Size, take counter: Counter) {
@@ -134,7 +147,12 @@ fn Sheet.finish(edit self, take forms: Forms) -> Census fails NotUtf8 | io.Error
 
 type Counter {
   ledger: Ledger,
-  trimmer: Trimmer?,  // with a map, the words pass through this on their way to the ledger
+
+  // The words pass through these in turn, on their way to the ledger.
+  prompter: Prompter?,  // with --join
+  trimmer: Trimmer?,    // with a map
+  joiner: Joiner?,      // with --join
+
   at: Reference = places.before_first_volume,  // with the file's own page and line
 
   window: Box<Window> = Box.of(Window()),
@@ -145,7 +163,9 @@ fn Counter.add_volume(edit self, index: Size, path: Path) {
   var reader = io.reader(path)
   @at = places.start_of_volume(index)
   @ledger.begin_volume(index)
+  if edit @prompter is some(prompter) { prompter = Prompter() }
   if edit @trimmer is some(trimmer) { trimmer.begin_volume(index) }
+  if edit @joiner is some(joiner) { joiner.begin_volume(index) }
   loop {
     is_last = reader.fill(words.window_bytes) < words.window_bytes
     covered = @add_piece(reader.buffered().first_items(words.window_bytes), is_last)
@@ -155,22 +175,36 @@ fn Counter.add_volume(edit self, index: Size, path: Path) {
   }
 
   if edit @trimmer is some(trimmer) {
-    trimmer.end_volume(stretch => @ledger.add(stretch))
+    trimmer.end_volume(stretch => record(stretch, edit @joiner, edit @ledger))
     Work.end_volume(index, trimmer.last_word_page)
   }
+
+  if edit @joiner is some(joiner) { joiner.end_volume(whole => @ledger.add(whole)) }
+}
+
+fn record(stretch: Stretch, edit joiner: Joiner?, edit ledger: Ledger) {
+  edit given = joiner else return ledger.add(stretch)
+  given.add(stretch, whole => ledger.add(whole))
 }
 
 // Counts a word that's too long for a window.
 fn Counter.add_long_word(edit self, edit reader: io.Reader) {
-  form = Known.add_word(read_long_word(edit reader).lower_ascii())
+  (text, size) = read_long_word(edit reader)
+  form = Known.add_word(text[..size].lower_ascii())
   (no_breaks, forms, lines) = (Breaks {}, [form], [u32(0)])
-  word = Stretch { breaks: no_breaks, forms, lines, form_count: Int(form) + 1 }
-  edit trimmer = @trimmer else return @ledger.add(word)
-  trimmer.add(word, [true], stretch => @ledger.add(stretch))
+  var word = Stretch { breaks: no_breaks, forms, lines, form_count: Int(form) + 1 }
+  if edit @prompter is some(prompter) {
+    prompter.read_word(text[..size], form, text[size..])
+    word = Stretch { ..word, forms: prompter.forms, lines: prompter.lines }
+  }
+
+  edit trimmer = @trimmer else return record(word, edit @joiner, edit @ledger)
+  trimmer.add(word, [true], stretch => record(stretch, edit @joiner, edit @ledger))
 }
 
-// Invisible joiners are dropped along the way, so a run of them is never held whole.
-fn read_long_word(edit reader: io.Reader) -> List<u8> {
+// Returns the text that the reader has passed, and the size of the word that begins it. Invisible
+// joiners are dropped along the way, so a run of them is never held whole.
+fn read_long_word(edit reader: io.Reader) -> (List<u8>, Size) {
   var text = List<u8>()
   loop {
     passed = text.size
@@ -180,8 +214,8 @@ fn read_long_word(edit reader: io.Reader) -> List<u8> {
     if words.first_word_size(text, is_last) is some(size) {
       // The reader may already be past an apostrophe that turns out not to be in the word.
       if size > passed { reader.skip(size - passed) }
-      text.truncate(size)
-      return text
+      text.truncate(max(size, passed))
+      return (text, size)
     }
 
     so_far = text.trim_partial_char().utf8() else panic("it's all the start of a word")
@@ -196,17 +230,26 @@ fn Counter.add_piece(edit self, piece: [u8], is_last: Bool) -> Size {
   }
 
   @finder.value.find(@window.value)
-  found = Stretch {
+  var found = Stretch {
     breaks: @window.value.breaks,
     forms: @finder.value.found_forms(),
     lines: @finder.value.found_lines(),
     form_count: @finder.value.form_count,
   }
 
+  if edit @prompter is some(prompter) {
+    prompter.read_window(@window.value, covered, found.forms, found.lines)
+    found = Stretch { ..found, forms: prompter.forms, lines: prompter.lines }
+  }
+
   if edit @trimmer is some(trimmer) {
-    trimmer.add(found, @window.value.lines_with_words(), stretch => @ledger.add(stretch))
+    trimmer.add(
+      found,
+      @window.value.lines_with_words(),
+      stretch => record(stretch, edit @joiner, edit @ledger),
+    )
   } else {
-    @ledger.add(found)
+    record(found, edit @joiner, edit @ledger)
   }
 
   @at = end_of(found.breaks, @at)

@@ -23,6 +23,7 @@ data Options {
   spellings: cli.File?,  // a table of equivalent spellings, with lines like "love: loue, luv"
   exclude: cli.File?,  // a list of words to leave out
   pages: cli.File?,  // a map of the printed pages, with lines like "page 25 as 1 head 1"
+  join: Bool,  // rejoin words that a hyphen breaks at the end of a line or a page
   memory: Memory = Memory { bytes: 8 << 20 },  // the memory for occurrences, such as 512K or 64M
   out: cli.File?,  // save the concordance here, instead of printing it
   scratch: cli.File?,  // the folder for scratch files, instead of $TMPDIR or /tmp
@@ -33,6 +34,7 @@ Options is cli.Cli {
   spellings as "-s --spellings FILE"
   exclude as "-x --exclude FILE"
   pages as "-p --pages FILE"
+  join as "-j --join"
   memory as "-m --memory SIZE"
   out as "-o --out FILE"
   scratch as "--scratch FOLDER"
@@ -144,7 +146,7 @@ fn prepare(
   files = List.filled_by(min(core_count, shares.size), _ => file_changes.create_unnamed(scratch))
   leaving_out = decisions.excluded_spellings()
   census = counting.count(
-    volumes, shares, files, scratch, leaving_out, expected_forms, map,
+    volumes, shares, files, scratch, leaving_out, expected_forms, map, options.join,
   ) catch counting.NotUtf8 { at } {
     volume = options.volumes[at.volume - 1]
     fail BadInput { message: "{volume}: page {at.page}, line {at.line}: the text isn't UTF-8" }

@@ -767,3 +767,74 @@ test "with a map, whatever fails, only a run that prints the whole concordance e
     expect result.exit_code != 0 or result.stdout == whole
   })
 }
+
+// Returns what's printed for some volumes, with --join.
+fn rejoined(volumes: [Str], options: Str = "") -> Text {
+  var arguments = "--join {options}"
+  for index, volume in volumes {
+    write_file("v{index}", volume)
+    arguments.add(" v{index}")
+  }
+
+  result = run_command(arguments)
+  expect result.exit_code == 0 and result.stderr == ""
+  result.stdout
+}
+
+test "a broken word is listed whole at the line where it begins, but only with -j" with scenarios {
+  with_tool(() => {
+    write_file("a", "A con-\ncordance of love,\nand a concordance.\n")
+    (first, last) = ("a (2): 1.1.1 1.1.3\nand (1): 1.1.3\n", "love (1): 1.1.2\nof (1): 1.1.2\n")
+    expect run_command("-j a")
+      == CommandResult { stdout: "{first}concordance (2): 1.1.1 1.1.3\n{last}" }
+    expect run_command("a") == CommandResult {
+      stdout: "{first}con (1): 1.1.1\nconcordance (1): 1.1.3\ncordance (1): 1.1.2\n{last}",
+    }
+  })
+}
+
+test "spacing, blank lines and page breaks may come between the parts" with scenarios {
+  with_tool(() => {
+    volume = "true al- \t\r\n\r\n \tters not\r\nbrief ho\u{2010}\n\n\u{c}urs and we-\u{c}eks go\n"
+    expect rejoined([volume])
+      == "alters (1): 1.1.1\nand (1): 1.2.1\nbrief (1): 1.1.4\n"
+        + "go (1): 1.3.1\nhours (1): 1.1.4\nnot (1): 1.1.3\ntrue (1): 1.1.1\nweeks (1): 1.2.1\n"
+  })
+}
+
+test "the table and the exclusions see the whole word, and not its parts" with scenarios {
+  with_tool(() => {
+    write_file("s", "love: loue\nbehold: lo\n")
+    write_file("x", "the upon me\n")
+    expect rejoined(["the THE-\natre lo-\nue up-\non the-\nme lo\n"], "-s s -x x")
+      == "behold (1): 1.1.5\nlove (1): 1.1.2\ntheatre (1): 1.1.1\ntheme (1): 1.1.4\n"
+  })
+}
+
+test "a word may be broken twice, and is spelled as if it had been written whole" with scenarios {
+  with_tool(() => {
+    volume = "im-\npedi-\nment's self-\nlove self-love ΚΟΣ-\nΜΟΣ κοσμος café-\ns end\n"
+    expect rejoined([volume], "-m 8")
+      == "cafés (1): 1.1.5\nend (1): 1.1.6\n"
+        + "impediment's (1): 1.1.1\nlove (1): 1.1.4\nself (1): 1.1.4\nselflove (1): 1.1.3\n"
+        + "κοσμος (2): 1.1.4 1.1.5\n"
+  })
+}
+
+test "nothing is joined across a dash, other punctuation or a digit" with scenarios {
+  with_tool(() => {
+    volume = "a—\nb--\nc\u{2011}\nd -\ne-\n“f-\n* * *\ng 1914-\n18 h-\n2 3-\ni\n"
+    expect rejoined([volume])
+      == "18 (1): 1.1.9\n1914 (1): 1.1.8\n2 (1): 1.1.10\n3 (1): 1.1.10\n"
+        + "a (1): 1.1.1\nb (1): 1.1.2\nc (1): 1.1.3\nd (1): 1.1.4\ne (1): 1.1.5\nf (1): 1.1.6\n"
+        + "g (1): 1.1.8\nh (1): 1.1.9\ni (1): 1.1.11\n"
+  })
+}
+
+test "nothing is joined from one volume to the next" with scenarios {
+  with_tool(() => {
+    expect rejoined(["some-\nthing some-\n", "thing some-"])
+      == "some (2): 1.1.2 2.1.1\nsomething (1): 1.1.1\nthing (1): 2.1.1\n"
+    expect rejoined(["a-", "", "\nb", "-\nc"]) == "a (1): 1.1.1\nb (1): 3.1.2\nc (1): 4.1.2\n"
+  })
+}
