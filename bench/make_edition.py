@@ -1,8 +1,9 @@
 #!/usr/bin/env python3
-"""Writes the edition that the program is timed on: make_edition.py FOLDER [VOLUMES]
+"""Writes the edition that the program is timed on: make_edition.py FOLDER [VOLUMES] [BROKEN]
 
 Each volume has 800 pages of 40 lines of 11 words. The 250,000 words are made up, and as uneven as
 those of real prose. The folder also gets a table of spellings and a list of exclusions.
+For --join, BROKEN is the share of lines, from 0 to 1, whose last word is broken if it has room.
 """
 import itertools
 import multiprocessing
@@ -47,8 +48,8 @@ WEIGHTS = list(itertools.accumulate(
 ))
 
 
-def write_volume(folder, number):
-    rng = random.Random(number)
+def write_volume(folder, number, broken):
+    rng, breaking = random.Random(number), random.Random(f"breaks {number}")
     parts, begins_sentence = [], True
     for count, word in enumerate(rng.choices(WORDS, cum_weights=WEIGHTS, k=800 * 40 * 11), 1):
         parts.append(word[0].upper() + word[1:] if begins_sentence else word)
@@ -56,7 +57,11 @@ def write_volume(folder, number):
         gap = rng.choice(STOPS if begins_sentence else GAPS)
         if count % 11 == 0:
             end = "\n\f" if count % (40 * 11) == 0 else "\n"
-            gap = gap.replace(" ", end) if " " in gap else gap + end
+            if breaking.random() < broken and (size := len(word.split("’")[0])) >= 4:
+                cut = breaking.randint(2, size - 2)
+                parts[-1] = f"{parts[-1][:cut]}-{end}{parts[-1][cut:]}"
+            else:
+                gap = gap.replace(" ", end) if " " in gap else gap + end
         parts.append(gap)
     (folder / f"volume{number:03}.txt").write_text("".join(parts), encoding="utf-8")
 
@@ -75,7 +80,8 @@ def write_editors_files(folder):
 if __name__ == "__main__":
     folder = pathlib.Path(sys.argv[1])
     volumes = int(sys.argv[2]) if len(sys.argv) > 2 else 300
+    broken = float(sys.argv[3]) if len(sys.argv) > 3 else 0
     folder.mkdir(parents=True, exist_ok=True)
     write_editors_files(folder)
     with multiprocessing.Pool() as pool:
-        pool.starmap(write_volume, [(folder, number) for number in range(1, volumes + 1)])
+        pool.starmap(write_volume, [(folder, number, broken) for number in range(1, volumes + 1)])
