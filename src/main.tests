@@ -838,3 +838,105 @@ test "nothing is joined from one volume to the next" with scenarios {
     expect rejoined(["a-", "", "\nb", "-\nc"]) == "a (1): 1.1.1\nb (1): 3.1.2\nc (1): 4.1.2\n"
   })
 }
+
+fn rejoined_with_map(volume: Str, settings: Str) -> Text {
+  write_file("map", "volume 1\n{settings}")
+  rejoined([volume], "-p map")
+}
+
+test "with a map, a word is joined across a foot, a skipped page and a head" with scenarios {
+  with_tool(() => {
+    volume = "POEMS\na con-\n— 7 —\n\u{c}A plate\n* * *\n\u{c}8 POEMS\n\ncordance\nends\n[8]"
+    expect rejoined_with_map(volume, "page 1 as 7 head 1 foot 1\npage 2 skip\npage 3 as 8")
+      == "a (1): 1.7.1\nconcordance (1): 1.7.1\nends (1): 1.8.2\n"
+  })
+}
+
+test "a word that the map leaves out is never a part" with scenarios {
+  with_tool(() => {
+    expect rejoined_with_map("head-\na\nfoot-\u{c}head\nb-\nfoot", "page 1 head 1 foot 1")
+      == "a (1): 1.1.1\nb (1): 1.2.1\n"
+    expect rejoined_with_map("title-\u{c}a", "page 1 skip\npage 2 as 1") == "a (1): 1.1.1\n"
+  })
+}
+
+test "with a map too, a line that has no word and isn't blank keeps the parts apart"
+    with scenarios {
+  with_tool(() => {
+    expect rejoined_with_map("a-\n* * *\nb", "") == "a (1): 1.1.1\nb (1): 1.1.2\n"
+    between = each(
+      "*\nfoot\u{c}head\n",
+      "foot\n*\u{c}head\n",
+      "foot\u{c}*\u{c}head\n",
+      "foot\u{c}*\nhead\n",
+      "foot\u{c}head\n*\n",
+    )
+
+    expect rejoined_with_map("head\na-\n{between}b\nfoot", "page 1 head 1 foot 1")
+      == "a (1): 1.1.1\nb (1): 1.{1 + between.count("\u{c}")}.1\n"
+  })
+}
+
+test "a page that has only a second part still has a word, and so can clash" with scenarios {
+  with_tool(() => {
+    expect mapped(["con-\u{c}cordance"], "volume 1\npage 2 as 1", "-j")
+      == CommandResult { exit_code: 1, stderr: "concord: two pages would both be 1.1\n" }
+  })
+}
+
+test "a break is found wherever a window ends in it" with scenarios {
+  with_tool(() => {
+    text = "né\u{2010} \r\n\u{c} e’s b’-\nc"
+    options = each("", "-p empty")
+    for cut in 0..=text.size {
+      expect rejoined([" ".repeat(words.window_bytes - cut) + text], options)
+        == "b (1): 1.2.1\nc (1): 1.2.2\nnée's (1): 1.1.1\n"
+    }
+  })
+}
+
+test "a part, or the space between two, may be longer than a window" with scenarios {
+  with_tool(() => {
+    size = words.window_bytes + each(-1, 0, 1, words.window_bytes)
+    (long, gap) = ("W".repeat(size), " ".repeat(size))
+    volume = "{long}-{gap}\n{gap}{long}-\nb {long}1-\nc-\n1{long} d-\n{gap}“{long}"
+    expected = "1{long} (1): 1.1.5\nc (1): 1.1.4\nd (1): 1.1.5\n{long} (1): 1.1.6\n"
+      + "{long}1 (1): 1.1.3\n{long}{long}b (1): 1.1.1\n"
+    expect rejoined([volume], each("", "-p empty")) == expected.lower_ascii()
+  })
+}
+
+test "a run of invisible joiners changes no join, even if it's longer than a window"
+    with scenarios {
+  with_tool(() => {
+    plain = "a-\nb'-\nc1-\nd-\n2"
+    expected = "2 (1): 1.1.5\nab (1): 1.1.1\nc1 (1): 1.1.3\nd (1): 1.1.4\n"
+    run = "\u{ad}".repeat(each(1, words.window_bytes))
+    for at in 0..=plain.size {
+      before = plain.first_bytes(at)
+      expect rejoined([before + run + plain[before.size..]]) == expected
+    }
+  })
+}
+
+test "text that isn't UTF-8 is refused at its own line, even in a second part" with scenarios {
+  with_tool(() => {
+    write_file("latin1", concat(["a-\nb-\n\u{c}\nf", [u8(0xe9)]]))
+    expect run_command("latin1 -j") == CommandResult {
+      exit_code: 1,
+      stderr: "concord: latin1: page 2, line 2: the text isn't UTF-8\n",
+    }
+  })
+}
+
+test "with --join, whatever fails, only a run that prints the whole concordance exits with 0"
+    with scenarios {
+  with_tool(() => {
+    write_file("broken", "head\na con-\n\u{c}head\ncord-\nance")
+    write_file("map", "volume 1\npage 1 head 1")
+    whole = "a (1): 1.1.1\nconcordance (1): 1.1.1\n"
+    result = simulate(() => run_command("broken -j -p map"))
+    expect whole.starts_with(result.stdout)
+    expect result.exit_code != 0 or result.stdout == whole
+  })
+}
