@@ -940,3 +940,65 @@ test "with --join, whatever fails, only a run that prints the whole concordance 
     expect result.exit_code != 0 or result.stdout == whole
   })
 }
+
+// Breaks the last word of every line and page, which leaves each word beginning where it did.
+fn with_broken_words(volume: Volume, cut: Size) -> Text {
+  var text = ""
+  for index, (word, gap) in volume {
+    first = word.form.first_bytes(1 + (cut + index) % (word.form.size - 1))
+    second = word.form[first.size..]
+    is_broken = gap is :line | :crlf | :page
+      and not first.is_empty()
+      and not first.ends_with("’")
+      and not second.starts_with("’")
+    end = gap.text.trim_prefix(".")
+    text.add(if is_broken { "{first}-{end}{second} " } else { word.form + gap.text })
+  }
+
+  text
+}
+
+test "with --join, breaking words changes nothing, on any cores and in any order" (
+  volumes: Edition,
+  cut: u8,
+  memory_each: SmallMemory,
+  core_count: SeveralCores,
+) with scenarios {
+  edition = volumes + volumes
+  expected = plain_concordance(edition)
+  simulate(only: [], () => scenarios.run(() => main_on_cores(core_count), autostart: false, () => {
+    arguments = "{write_edition(edition)} -j -m {core_count * memory_each}"
+    for index, volume in edition { write_file("v{index}", with_broken_words(volume, cut)) }
+    expect run_command(arguments) == CommandResult { stdout: expected }
+  }))
+}
+
+fn hyphenated(scraps: [(Scrap, Bool)]) -> Text {
+  scraps
+    .map(((scrap, has_hyphen)) => if has_hyphen { "{scrap.text}-\n" } else { "{scrap.text}" })
+    .join("")
+}
+
+// Counts a letter in every occurrence that a concordance lists.
+fn times_listed(letter: Str, output: Str) -> Int {
+  output.lines().sum(line => line.cut(' ').0.count(letter) * (line.words().count() - 2))
+}
+
+test "with --join, no letter is lost or listed twice" (scraps: List<(Scrap, Bool)>) with scenarios {
+  with_tool(() => {
+    volume = hyphenated(scraps)
+    expect times_listed("b", rejoined([volume], each("", "-p empty")))
+      == volume.lower_ascii().count("b")
+  })
+}
+
+test "with --join, apostrophes' styles and invisible joiners change nothing" (
+  scraps: List<(Scrap, Bool)>,
+  runs: Runs,
+  styles: Styles,
+) with scenarios {
+  with_tool(() => {
+    volume = hyphenated(scraps)
+    expect rejoined([sprinkled(restyled(volume, styles), runs)]) == rejoined([volume])
+  })
+}
