@@ -1,4 +1,4 @@
-"""Draws large editions, and makes their plain concordances, for large.py and pages.py."""
+"""Draws large editions, and makes their plain concordances, for large.py, pages.py and joins.py."""
 import itertools
 import os
 import re

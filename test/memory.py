@@ -1,6 +1,7 @@
 #!/usr/bin/env python3
 """Checks that several cores share --memory, and don't each take all of it, and that a long run of
-invisible characters isn't held, nor a long page whose foot is still to be found.
+invisible characters isn't held, nor a long page whose foot is still to be found, nor all that's
+between the parts of a broken word.
 
 This is apart from large.py, because a child's peak includes the memory of the process that starts it.
 """
@@ -68,6 +69,23 @@ def check_long_page():
     assert usage.ru_maxrss / 1024 < 1 + BESIDE_MB, f"the peak was {usage.ru_maxrss} KB"
 
 
+def check_far_parts(options, last_line):
+    """Between the parts, in a pipe, are 20 MB of spaces, 10 million pages and 20 million lines."""
+    command = [PROGRAM, "/dev/stdin", "-j", "-m", "1M", *options]
+    with subprocess.Popen(command, stdin=subprocess.PIPE, stdout=subprocess.PIPE) as process:
+        process.stdin.write(b"con-")
+        for filler in [b" \t", b"\f", b"\n\n"]:
+            for _ in range(1000):
+                process.stdin.write(filler * 10_000)
+        process.stdin.write(b"cord ends")
+        process.stdin.close()
+        assert process.stdout.read() == f"concord (1): 1.1.1\nends (1): 1.10000001.{last_line}\n".encode()
+        _, status, usage = os.wait4(process.pid, 0)
+
+    assert status == 0, status
+    assert usage.ru_maxrss / 1024 < 1 + BESIDE_MB, f"the peak was {usage.ru_maxrss} KB"
+
+
 with open("volume", "w") as volume:
     volume.write((" ".join(f"w{word}" for word in range(WORDS)) + "\f") * PAGES)
 
@@ -76,3 +94,5 @@ for cores in [1, 2, 4]:
 check_peak(4, ["-o", "out"])
 check_invisible_runs()
 check_long_page()
+check_far_parts([], 20_000_001)
+check_far_parts(["-p", "/dev/null"], 1)
