@@ -55,10 +55,14 @@ pub inline fn Breaks.last_line(self, start: Reference) -> Reference {
 // Returns the reference of each of the stretch's lines, given that of its first.
 pub fn Breaks.references(self, start: Reference) -> List<Reference> {
   require @are_in_order()
+  claim result.size == @count + 1
+  claim every passed, reference in result { reference.numbers() == @line_after(passed, start) }
 
   var references = List<Reference>()
   references.reserve(@count + 1)
   for page in 0..@page_ends.size + 1 {
+    invariant references.size == @lines_before(page)
+
     (first, count) = @page(page, start)
     for line in 0..count {
       references.push(Reference { ..first, line: first.line + line })

@@ -76,7 +76,8 @@ const batch_size = 2048
 // The words that are waiting to be passed on. The broken ones are looked up together, since the
 // cores share the lexicon.
 type Batch {
-  end: Reference,  // of its last line
+  start: Reference,  // of its first line
+  end: Reference,    // of its last line
   breaks: Breaks = Breaks {},
   forms: List<Form> = [],
   lines: List<u32> = [],
@@ -84,16 +85,38 @@ type Batch {
   broken: List<Broken> = [],
   parts: List<Form> = [],
 }
+  claim @breaks.are_in_order() and @breaks.line_after(@breaks.count, @start) == @end.numbers()
+  claim @lines.size == @forms.size and every line in @lines { line <= @breaks.count }
+
+// The volume, page and line that one of its words will be counted at.
+spec fn Batch.place_of(self, word: Int) -> (Int, Int, Int) {
+  @breaks.line_after(@lines.get(word) else 0, @start)
+}
 
 // A word's index among a batch's forms, and where it is among the parts.
 data Broken { index: Size, first_part: Size, end_part: Size }
 
-fn Batch.new(start: Reference) -> Batch { Batch { end: start } }
+fn Batch.new(start: Reference) -> Batch { Batch { start, end: start } }
 
 // Adds the breaks that lead to a word's line, and then the word. Returns false if the batch fills
 // up before the word is in.
 inline fn Batch.add(edit self, parts: [Form], at: Reference) -> Bool {
+  require at.volume == @end.volume, at.line >= 1, (@end.page, @end.line) <= (at.page, at.line)
+  claim @start == old @start and @forms.size == old @forms.size + Int(result)
+  claim result or @forms.size == batch_size or @breaks.count == batch_size
+  claim if result { @place_of(old @forms.size) == at.numbers() }
+  claim every word in 0..old @forms.size {
+    @forms[word] == (old @forms)[word] and @place_of(word) == (old self).place_of(word)
+  }
+
   while (@end.page, @end.line) < (at.page, at.line) {
+    invariant @breaks.are_in_order() and @breaks.count >= old @breaks.count
+    invariant @breaks.line_after(@breaks.count, @start) == @end.numbers()
+    invariant at.volume == @end.volume and (@end.page, @end.line) <= (at.page, at.line)
+    invariant every passed in 0..=old @breaks.count {
+      @breaks.line_after(passed, @start) == (old @breaks).line_after(passed, @start)
+    }
+
     if @breaks.count == batch_size { return false }
     kind: places.Break = if @end.page < at.page { :page } else { :line }
     @breaks.push(kind)
@@ -113,11 +136,14 @@ inline fn Batch.add(edit self, parts: [Form], at: Reference) -> Bool {
 }
 
 fn Batch.flush(edit self, pass_on: fn(Stretch) fails io.Error) {
+  claim if succeeds { @start == old @end and @forms.is_empty() }
+
   look_up(@broken, @parts, edit @forms)
   var last_form: Form = 0
   for form in @forms { last_form = max(last_form, form) }
   pass_on(Stretch { breaks: @breaks, forms: @forms, lines: @lines, form_count: Int(last_form) + 1 })
 
+  @start = @end
   @breaks = Breaks {}
   @forms.clear()
   @lines.clear()
