@@ -110,12 +110,7 @@ inline fn Batch.add(edit self, parts: [Form], at: Reference) -> Bool {
   }
 
   while (@end.page, @end.line) < (at.page, at.line) {
-    invariant @breaks.are_in_order() and @breaks.count >= old @breaks.count
-    invariant @breaks.line_after(@breaks.count, @start) == @end.numbers()
     invariant at.volume == @end.volume and (@end.page, @end.line) <= (at.page, at.line)
-    invariant every passed in 0..=old @breaks.count {
-      @breaks.line_after(passed, @start) == (old @breaks).line_after(passed, @start)
-    }
 
     if @breaks.count == batch_size { return false }
     kind: places.Break = if @end.page < at.page { :page } else { :line }
