@@ -43,7 +43,7 @@
   lines and page breaks may come between the hyphen and that word. A digit from 0 to 9 on either side
   of the break keeps the parts apart. The table and the exclusions see only the whole word.
 - An apostrophe on either side of a break isn't in a word, so it keeps the parts apart. A soft hyphen
-  is an invisible joiner, so it never breaks a word, even at a line's end.
+  is an invisible joiner, so it never rejoins a word, even at a line's end.
 - `--join` changes no line's number, and no map's refusal. A line that has only a later part of a word
   still has a word.
 - A word is a run of letters and digits in any script, with their accents. Private-use characters
@@ -96,7 +96,8 @@
   it's an ordinary file. Either is refused with 2, before any input is read. The map is an input too.
 - Standard error isn't compared with the inputs. So `concord a >> a 2>&1` is refused, but the refusal
   itself is added to the volume.
-- An option that's given twice is refused, so there's one table, one list of exclusions and one map.
+- An option with a value is refused if it's given twice, so there's one table, one list of exclusions
+  and one map. A second `--join` changes nothing.
 - `--memory` bounds only the occurrences that are held at once. The vocabulary is held beside them,
   and so are each core's buffers and cache, which take about 2 MB. A streamed list passes through
   256K, even if `--memory` is less. The map is held too, and the vocabulary has the words that it
