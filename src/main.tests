@@ -68,6 +68,27 @@ fn result_for(volume: Str, spellings: Str = "", exclusions: Str = "") -> Command
   run_command("volume -s table -x stop")
 }
 
+test "a spelling of two words is refused" with scenarios {
+  with_tool(() => {
+    expect result_for("my love\nI my selfe come\n", "love: loue\nmyself: myselfe, my selfe\n")
+      == CommandResult {
+        exit_code: 1,
+        stderr: "concord: table: line 2: \"my selfe\" isn't one word\n",
+      }
+  })
+}
+
+test "spacing around an item, empty items and spaces between exclusions are allowed"
+    with scenarios {
+  with_tool(() => {
+    spellings = "love:\tloue ,, luv,  # two old ones\r\nmyself : myselfe\nalone:\n"
+    expect result_for("my loue\nI myselfe come\nluv my selfe\n", spellings, "I come\n")
+      == CommandResult {
+        stdout: "love (2): 1.1.1 1.1.3\nmy (2): 1.1.1 1.1.3\nmyself (1): 1.1.2\nselfe (1): 1.1.3\n",
+      }
+  })
+}
+
 test "an apostrophe of any style inside a word belongs to it" with scenarios {
   with_tool(() => {
     expect result_for("don't don’t don‘t don\u{2bc}t\nM‘Donald and M'Donald\n") == CommandResult {
