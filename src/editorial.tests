@@ -46,6 +46,50 @@ test "a line that can't be understood is refused" {
   expect Editorial.from_table(['a', ':', 0xe9]) fails BadLine { number: 1, problem: :not_utf8 }
 }
 
+table Spacing | text: Str {
+  space       | " "
+  spaces      | "   "
+  tab         | "\t"
+  old_mac     | "\r"
+  form_feed   | "\u{c}"
+}
+
+type Variant = loue | luv | my | selfe
+
+// What stands between two commas.
+type Item = empty | one(Variant) | two(Variant, Spacing, Variant)
+
+fn Item.written(self) -> Text {
+  match self {
+    :empty => ""
+    :one(word) => word.name
+    :two(first, between, second) => "{first}{between.text}{second}"
+  }
+}
+
+fn refusal_of(table: [u8]) -> BadLine? {
+  _ = Editorial.from_table(table) catch bad { return bad }
+  none
+}
+
+test "a table is refused, or files just the spellings that stand whole between its commas" (
+  items: List<Item>,
+  around: Spacing?,
+) {
+  spacing = around?.text else ""
+  table = "love:{items.map(item => "{spacing}{item.written()}{spacing}").join(",")}\n"
+  if items.first_where(item => item is :two(_, _, _)) is some(several) {
+    expect refusal_of(table) == BadLine { number: 1, problem: :not_one_word(several.written()) }
+    return
+  }
+
+  editorial = Editorial.from_table(table)
+  for variant in Variant.all {
+    headword = if items.has(:one(variant)) { "love" } else { variant.name }
+    expect editorial.headword_of(variant.name) == headword
+  }
+}
+
 test "excluding any spelling of a word excludes them all" {
   var editorial = Editorial.from_table("the: ye\nlove: loue")
   editorial.exclude("AND, of\n{each("the", "ye")} # love")
