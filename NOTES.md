@@ -33,6 +33,8 @@
 13. With `--join`, a broken word is listed once, whole, at the line where it begins, unless it's
     excluded. Its parts aren't listed by themselves.
 14. Without `--join`, nothing is joined, and joining costs no time or memory.
+15. A table is either refused, or files under a headword only the spellings that stand whole between
+    its commas.
 
 ## Other rules
 - Every word that isn't on the editor's list of exclusions is included.
@@ -86,7 +88,9 @@
 - A word that occurs twice on a line has that reference twice.
 - The table may give a headword several lines. It's refused if it puts a spelling under two
   headwords, or a headword under another. A headword that never occurs isn't listed.
-- Each item of the table and the exclusions has to be one word, or the file is refused.
+- Each item of the table and the exclusions has to be one word, or the file is refused. An item may
+  have spacing around it, or be empty. A table's line that has several words before its colon is
+  refused as having no headword.
 - Excluding any spelling of a word excludes its headword, with all of its spellings.
 - Text that isn't UTF-8 is refused, with the file's own page and line, before anything is printed,
   even where the map leaves it out. If several volumes are bad or unreadable, the first is the one

@@ -59,7 +59,7 @@ pub fn Editorial.from_table(table: [u8]) -> Editorial {
     (left, some(right)) = line.cut(':') else fail Problem.no_headword
     [headword] = spellings_in(left) else fail Problem.no_headword
     editorial.file_under(headword, headword)
-    for variant in spellings_in(right) { editorial.file_under(variant, headword) }
+    for variant in variants_in(right) { editorial.file_under(variant, headword) }
   })
 
   editorial
@@ -115,10 +115,18 @@ pub fn each_line(file: [u8], handle: fn(Str) fails Problem) {
   }
 }
 
-// An item such as "to-day" could never match a word of the text, so it's refused.
+// Commas or spaces separate the items.
 fn spellings_in(items: Str) -> List<Text> {
-  items.replace(",", " ").words().map(item => {
-    if not words.is_one_word(item) { fail Problem.not_one_word(item) }
-    spelling.of(item)
-  })
+  items.replace(",", " ").words().map(item => spelling_of(item))
+}
+
+// Only commas separate the items.
+fn variants_in(items: Str) -> List<Text> {
+  items.split(',').filter(item => not item.trim().is_empty()).map(item => spelling_of(item.trim()))
+}
+
+// An item such as "to-day" or "my selfe" could never match a word of the text, so it's refused.
+fn spelling_of(item: Str) -> Text {
+  if not words.is_one_word(item) { fail Problem.not_one_word(item) }
+  spelling.of(item)
 }

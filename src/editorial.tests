@@ -7,7 +7,7 @@ test "a spelling is listed under its headword, and any other word under itself" 
 }
 
 test "a headword may have several lines, and a spelling may be repeated" {
-  editorial = Editorial.from_table("love: loue love\nlove: luv loue\nalone:")
+  editorial = Editorial.from_table("love: loue, love\nlove: luv, loue\nalone:")
   for form in ["love", "loue", "luv"] { expect editorial.headword_of(form) == "love" }
 }
 
@@ -36,6 +36,11 @@ test "a line that can't be understood is refused" {
   expect Editorial.from_table("\ntoday: to-day") fails BadLine {
     number: 2,
     problem: :not_one_word("to-day"),
+  }
+
+  expect Editorial.from_table("love: luv loue") fails BadLine {
+    number: 1,
+    problem: :not_one_word("luv loue"),
   }
 
   expect Editorial.from_table("it: 'tis") fails BadLine {
