@@ -1,5 +1,6 @@
 // These tests run the real main on a simulated machine.
 import file_details
+import sim
 import server/scenarios {
   CommandResult, check_all_or_nothing, main_host, read_file, run_command, start_command, write_file,
 }
@@ -378,6 +379,29 @@ test "a bad volume is reported before anything is printed" with scenarios {
 
     expect run_command("one lost")
       == CommandResult { exit_code: 3, stderr: "concord: \"lost\": no such file or folder\n" }
+  })
+}
+
+// Runs a command, and calls `change` just before its `operation`th file operation. Returns none if
+// it has fewer.
+fn interrupted(arguments: Str, operation: Int, change: fn() fails io.Error) -> CommandResult? {
+  (result, changed) =
+    sim.pause_at_file_operation(operation, 1m, () => run_command(arguments), _ => change())
+  if changed is none { none } else { result }
+}
+
+fn overwrite(path: Path, text: [u8]) { io.open_to_write(path).write_at(0, text) }
+
+test "a volume that's saved over while it's read gives no word that nobody wrote" with scenarios {
+  with_tool(() => {
+    old_text = "love\n".repeat(4000)
+    for operation in 1..100 {
+      write_file("a", old_text)
+      result = interrupted("a", operation, () => overwrite("a", "O\n{old_text}")) else return
+      expect result.exit_code == 3 or result.stdout.starts_with("love (4000):")
+    }
+
+    panic("some operations weren't tried")
   })
 }
 
