@@ -308,13 +308,15 @@ fn plain_concordance(edition: [Volume]) -> Text {
   output
 }
 
+fn text_of(volume: Volume) -> Text { volume.map(((word, gap)) => word.form + gap.text).join("") }
+
 // Writes an edition's files, and returns the arguments that name them.
 fn write_edition(edition: [Volume]) -> Text {
   write_file("table", sample_table)
   write_file("stop", "the")
   var arguments = "-s table -x stop"
   for index, volume in edition {
-    write_file("v{index}", volume.map(((word, gap)) => word.form + gap.text).join(""))
+    write_file("v{index}", text_of(volume))
     arguments.add(" v{index}")
   }
 
@@ -399,6 +401,87 @@ test "a volume that's saved over while it's read gives no word that nobody wrote
       write_file("a", old_text)
       result = interrupted("a", operation, () => overwrite("a", "O\n{old_text}")) else return
       expect result.exit_code == 3 or result.stdout.starts_with("love (4000):")
+    }
+
+    panic("some operations weren't tried")
+  })
+}
+
+// The ways to put a new text in place of an old one that has the same size.
+type Saving = same_size | longer | emptied_first | shorter | renamed
+
+fn save_over(path: Path, text: Str, way: Saving) {
+  if way is :renamed { return io.save(path, text) }
+  if way is :emptied_first | :shorter { io.open_to_write(path).resize(0) }
+  overwrite(path, match way {
+    :longer => "{text}  "
+    :shorter => text.trim_chars(" ")
+    else => text
+  })
+}
+
+// The spaces make it take several reads, and the first ends near the start of the second copy.
+fn twice_over(volume: Volume, cut: u8) -> Text {
+  text = text_of(volume)
+  half = 4096 - Int(cut) % 16
+  concat([text, " ".repeat(half - text.size), text, " ".repeat(half - text.size)]).utf8_lossy()
+}
+
+type ShortVolume = Volume where it.size <= 20
+
+test "whenever a volume is saved over, the run gives the old text or the new, or is refused" (
+  before: ShortVolume,
+  after: ShortVolume,
+  cut: u8,
+  way: Saving,
+  is_saved: Bool,
+) with scenarios {
+  (of_old, of_new) = (plain_concordance([before + before]), plain_concordance([after + after]))
+  with_tool(() => {
+    arguments = write_edition([before]) + (if is_saved { " -o out" } else { "" })
+    for operation in 1..100 {
+      write_file("v0", twice_over(before, cut))
+      write_file("out", "last year's")
+      result = interrupted(arguments, operation, () => save_over("v0", twice_over(after, cut), way))
+        else return
+      if result.exit_code == 0 or way is :renamed {
+        given = if is_saved { read_file("out") } else { result.stdout }
+        expect result.exit_code == 0 and (given == of_old or given == of_new)
+      } else {
+        expect result == CommandResult {
+          exit_code: 3,
+          stderr: "concord: \"v0\": it has changed since it was read\n",
+        }
+
+        expect read_file("out") == "last year's"
+      }
+    }
+
+    panic("some operations weren't tried")
+  })
+}
+
+test "nor is a table, a list of exclusions or a map read as a mixture" with scenarios {
+  (option, before, after) = each(
+    ("-s", ("nor: or", "am: be"), ("and: or", "is: be")),
+    ("-x", ("or", "be"), ("to", "I ")),
+    ("-p", ("volume 1 as A", "page 1 as 5"), ("volume 1 as B", "page 1 as 7")),
+  )
+
+  spacing = "\n".repeat(100_000)
+  (old_text, new_text) = (before.0 + spacing + before.1, after.0 + spacing + after.1)
+  with_tool(() => {
+    arguments = "one {option} file"
+    whole = [old_text, new_text].map(text => {
+      write_file("file", text)
+      run_command(arguments)
+    })
+
+    way = each(Saving.all)
+    for operation in 1..100 {
+      write_file("file", old_text)
+      result = interrupted(arguments, operation, () => save_over("file", new_text, way)) else return
+      expect whole.has(result)
     }
 
     panic("some operations weren't tried")
