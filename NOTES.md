@@ -35,6 +35,7 @@
 14. Without `--join`, nothing is joined, and joining costs no time or memory.
 15. A table is either refused, or files under a headword only the spellings that stand whole between
     its commas.
+16. A volume that's seen to change while it's read never gives a mixture of two texts.
 
 ## Other rules
 - Every word that isn't on the editor's list of exclusions is included.
@@ -96,6 +97,9 @@
   even where the map leaves it out. If several volumes are bad or unreadable, the first is the one
   that's reported. But an input that can't even be compared with `--out` is reported before any is
   read.
+- A volume that's only added to or touched while it's read is refused too, and a change is reported
+  ahead of any mistake in that volume's text. The table, the exclusions and the map are read again if
+  they change, and are refused with 3 if that keeps happening.
 - `--out` can't be one of the inputs, under any name. Without `--out`, nor can standard output, if
   it's an ordinary file. Either is refused with 2, before any input is read. The map is an input too.
 - Standard error isn't compared with the inputs. So `concord a >> a 2>&1` is refused, but the refusal

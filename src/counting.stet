@@ -10,6 +10,7 @@ import ./lexicon { Forms, Known, Lexicon }
 import ./listing
 import ./pages { PageMap }
 import ./places { Reference }
+import ./reading
 import ./sharing { Share }
 import ./tally { Tally }
 import ./transcript { Transcript }
@@ -69,7 +70,9 @@ fn new_trimmer(map: PageMap?, scratch: Path, has_cues: Bool) -> Trimmer? {
 fn count_shares(volumes: [Path], core: Size, take counter: Counter) {
   while Work.next_share() is some(share) {
     for index in share.first..share.end {
-      counter.add_volume(index, volumes[index]) catch failure {
+      reading.in_pieces(volumes[index], (edit reader) => {
+        counter.add_volume(index, edit reader)
+      }) catch failure {
         return Work.give_up(index, match failure {
           NotUtf8(bad) => :not_utf8(bad)
           io.Error(error) => :failed(error)
@@ -159,8 +162,7 @@ type Counter {
   finder: Box<Finder> = Box.of(Finder()),
 }
 
-fn Counter.add_volume(edit self, index: Size, path: Path) {
-  var reader = io.reader(path)
+fn Counter.add_volume(edit self, index: Size, edit reader: io.Reader) {
   @at = places.start_of_volume(index)
   @ledger.begin_volume(index)
   if edit @prompter is some(prompter) { prompter = Prompter() }

@@ -14,6 +14,7 @@ import ./editorial { BadLine, Editorial }
 import ./map_file
 import ./output
 import ./pages { PageMap }
+import ./reading
 import ./sharing { Budget, Share }
 
 // Lists every word of an edition, with the volume, page and line of each occurrence. Each VOLUME is
@@ -93,13 +94,13 @@ fn bad_line(file: cli.File, line: BadLine) -> BadInput {
 fn read_editorial(options: Options) -> Editorial {
   var decisions = Editorial()
   if options.spellings is some(file) {
-    decisions = Editorial.from_table(io.read(file.path())) catch BadLine(line) {
+    decisions = Editorial.from_table(reading.whole(file.path())) catch BadLine(line) {
       fail bad_line(file, line)
     }
   }
 
   if options.exclude is some(file) {
-    decisions.exclude(io.read(file.path())) catch BadLine(line) { fail bad_line(file, line) }
+    decisions.exclude(reading.whole(file.path())) catch BadLine(line) { fail bad_line(file, line) }
   }
 
   decisions
@@ -107,7 +108,7 @@ fn read_editorial(options: Options) -> Editorial {
 
 fn read_map(options: Options) -> PageMap? {
   file = try options.pages
-  map_file.parse(io.read(file.path()), options.volumes.size) catch BadLine(line) {
+  map_file.parse(reading.whole(file.path()), options.volumes.size) catch BadLine(line) {
     fail bad_line(file, line)
   }
 }

@@ -407,6 +407,19 @@ test "a volume that's saved over while it's read gives no word that nobody wrote
   })
 }
 
+test "a mixture that isn't UTF-8 is reported as a change, and not as a mistake" with scenarios {
+  with_tool(() => {
+    (old_text, new_text) = ("é".repeat(4000) + " ", " " + "é".repeat(4000))
+    for operation in 1..100 {
+      write_file("a", old_text)
+      result = interrupted("a", operation, () => overwrite("a", new_text)) else return
+      expect result.exit_code == 3 or result.stdout == "{old_text.trim()} (1): 1.1.1\n"
+    }
+
+    panic("some operations weren't tried")
+  })
+}
+
 // The ways to put a new text in place of an old one that has the same size.
 type Saving = same_size | longer | emptied_first | shorter | renamed
 
