@@ -384,6 +384,22 @@ test "a bad volume is reported before anything is printed" with scenarios {
   })
 }
 
+const old_mac = "lines have to end with line feeds, and not only with carriage returns"
+
+test "an input whose lines end only with carriage returns is refused" with scenarios {
+  with_tool(() => {
+    write_file("a", "love\r\n")
+    write_file("b", "the love\ris\rlove\r")
+    expect run_command("a b")
+      == CommandResult { exit_code: 1, stderr: "concord: b: page 1, line 1: {old_mac}\n" }
+
+    write_file("a", "the love\nis\n")
+    write_file("x", "# small words\rthe\ris\r")
+    expect run_command("a -x x")
+      == CommandResult { exit_code: 1, stderr: "concord: x: line 1: {old_mac}\n" }
+  })
+}
+
 // Runs a command, and calls `change` just before its `operation`th file operation. Returns none if
 // it has fewer.
 fn interrupted(arguments: Str, operation: Int, change: fn() fails io.Error) -> CommandResult? {
