@@ -400,6 +400,63 @@ test "an input whose lines end only with carriage returns is refused" with scena
   })
 }
 
+// The arguments that make the file "input" each kind of input.
+table Role   | arguments: Str {
+  volume     | "one input"
+  joined     | "one input -j"
+  skipped    | "one input -p skipping"
+  spellings  | "one -s input"
+  exclusions | "one -x input"
+  map        | "one -p input"
+}
+
+fn Role.is_volume(self) -> Bool { self is :volume | :joined | :skipped }
+
+// Returns the exit code and the message. A run that's refused has to leave the old output.
+fn verdict_on(text: [u8], role: Role, is_saved: Bool) -> (Int, Text) {
+  write_file("input", text)
+  write_file("skipping", "volume 2\npage 1 skip\n")
+  write_file("out", "last year's")
+  result = run_command(role.arguments + (if is_saved { " -o out" } else { "" }))
+  expect result.exit_code == 0 or (result.stdout == "" and read_file("out") == "last year's")
+  (result.exit_code, result.stderr)
+}
+
+// Any of these make a good volume, and good comments in the editor's files.
+type Filler = word | long_word | long_gap | line_feed | carriage_return | form_feed
+
+type Fillers = List<Filler> where it.size <= 6
+
+fn filled(fillers: [Filler]) -> Text {
+  var text = ""
+  for filler in fillers {
+    text.add(match filler {
+      :word => "#né"
+      :long_word => "#" + "w".repeat(words.window_bytes)
+      :long_gap => " ".repeat(words.window_bytes - 2)
+      :line_feed => "\n"
+      :carriage_return => "\r"
+      :form_feed => "\u{c}"
+    })
+  }
+
+  text
+}
+
+test "any input is refused just if it has a carriage return and no line feed" (
+  fillers: Fillers,
+  is_saved: Bool,
+) with scenarios {
+  is_refused = fillers.has(:carriage_return) and not fillers.has(:line_feed)
+  with_tool(() => {
+    for role in Role.all {
+      place = if role.is_volume() { "page 1, line 1" } else { "line 1" }
+      expect verdict_on(filled(fillers), role, is_saved)
+        == (if is_refused { (1, "concord: input: {place}: {old_mac}\n") } else { (0, "") })
+    }
+  })
+}
+
 // Runs a command, and calls `change` just before its `operation`th file operation. Returns none if
 // it has fewer.
 fn interrupted(arguments: Str, operation: Int, change: fn() fails io.Error) -> CommandResult? {
