@@ -73,6 +73,8 @@
   Other marks, such as Devanagari's vowel signs, count as letters.
 - Only a line feed ends a line, and a page's first line begins right after its form feed. Without a
   map, blank lines count. Empty pages and volumes keep their numbers.
+- An input that has a carriage return and no line feed is refused at its line 1, even if it has form
+  feeds or only one line. If it isn't UTF-8 either, that's what's reported.
 - With a map, even an empty one, only lines that have a word are counted, in every volume, from 1
   after the head. An excluded word is still a word. What's left out adds to no count, and a headword
   that's found only there isn't listed.

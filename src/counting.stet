@@ -5,6 +5,7 @@ import io
 import ./breaks { Breaks }
 import ./cues { Prompter }
 import ./finding { Finder }
+import ./flaws { Flaw, LineEnds }
 import ./joining { Joiner }
 import ./lexicon { Forms, Known, Lexicon }
 import ./listing
@@ -17,7 +18,7 @@ import ./transcript { Transcript }
 import ./trimming { Stretch, Trimmer }
 import ./words { Window }
 
-pub data NotUtf8 { at: Reference }
+pub data BadText { at: Reference, flaw: Flaw }
 
 pub data Census {
   forms: Forms,
@@ -74,7 +75,7 @@ fn count_shares(volumes: [Path], core: Size, take counter: Counter) {
         counter.add_volume(index, edit reader)
       }) catch failure {
         return Work.give_up(index, match failure {
-          NotUtf8(bad) => :not_utf8(bad)
+          BadText(bad) => :bad_text(bad)
           io.Error(error) => :failed(error)
         })
       }
@@ -101,7 +102,7 @@ type Sheet {
   first_failure: (Size, Failure)? = none,  // with its volume
 }
 
-type Failure = not_utf8(NotUtf8) | failed(io.Error)
+type Failure = bad_text(BadText) | failed(io.Error)
 
 fn Sheet.new(shares: [Share], core_count: Size) -> Sheet {
   Sheet { waiting: shares.reversed(), transcripts: List.filled(core_count, Transcript()) }
@@ -134,9 +135,9 @@ fn Sheet.hand_in(
   @largest = @largest.widened_to(largest)
 }
 
-fn Sheet.finish(edit self, take forms: Forms) -> Census fails NotUtf8 | io.Error {
+fn Sheet.finish(edit self, take forms: Forms) -> Census fails BadText | io.Error {
   match @first_failure {
-    some((_, :not_utf8(bad))) => fail bad
+    some((_, :bad_text(bad))) => fail bad
     some((_, :failed(error))) => fail error
     none => Census {
       forms,
@@ -168,12 +169,19 @@ fn Counter.add_volume(edit self, index: Size, edit reader: io.Reader) {
   if edit @prompter is some(prompter) { prompter = Prompter() }
   if edit @trimmer is some(trimmer) { trimmer.begin_volume(index) }
   if edit @joiner is some(joiner) { joiner.begin_volume(index) }
+  var line_ends = LineEnds.neither
   loop {
     is_last = reader.fill(words.window_bytes) < words.window_bytes
-    covered = @add_piece(reader.buffered().first_items(words.window_bytes), is_last)
+    piece = reader.buffered().first_items(words.window_bytes)
+    line_ends = line_ends.after(piece)
+    covered = @add_piece(piece, is_last)
     if is_last { break }
     reader.skip(covered)
     if covered == 0 { @add_long_word(edit reader) }
+  }
+
+  if line_ends is :only_returns {
+    fail BadText { at: places.start_of_volume(index), flaw: :only_returns }
   }
 
   if edit @trimmer is some(trimmer) {
@@ -228,7 +236,7 @@ fn read_long_word(edit reader: io.Reader) -> (List<u8>, Size) {
 
 fn Counter.add_piece(edit self, piece: [u8], is_last: Bool) -> Size {
   covered = @window.value.scan(piece, is_last) catch words.NotUtf8 { offset } {
-    fail NotUtf8 { at: reference_after(piece[..offset], @at) }
+    fail BadText { at: reference_after(piece[..offset], @at), flaw: :not_utf8 }
   }
 
   @finder.value.find(@window.value)

@@ -82,8 +82,9 @@ test "a long word is read whole, wherever its characters and its end fall among 
 
 test "text that isn't UTF-8 is refused after a long run of invisible joiners" {
   start = each("\na", "\na'") + "\u{ad}".repeat(each(1, 4) * words.window_bytes)
-  expect census_of([concat([start, [u8(each(0xa9, 0xc3))], each("", "b")])]) fails NotUtf8 {
+  expect census_of([concat([start, [u8(each(0xa9, 0xc3))], each("", "b")])]) fails BadText {
     at: Reference { volume: 1, page: 1, line: 2 },
+    flaw: :not_utf8,
   }
 }
 
@@ -94,8 +95,9 @@ test "a word that's longer than a window is counted with the size of its own ref
 }
 
 test "text that isn't UTF-8 is refused, with its reference" {
-  expect census_of(["a", concat(["\u{c}\n\nb", [u8(0xe9)]])]) fails NotUtf8 {
+  expect census_of(["a", concat(["\u{c}\n\nb", [u8(0xe9)]])]) fails BadText {
     at: Reference { volume: 2, page: 2, line: 3 },
+    flaw: :not_utf8,
   }
 }
 
@@ -108,8 +110,19 @@ test "a reference's size is counted as its numbers gain digits" {
 test "the first bad volume is the one that's reported" {
   bad = concat(["\n", [u8(0xe9)]])
   simulate(only: [], () => {
-    expect census_of(["a", concat([" ".repeat(words.window_bytes), bad]), bad]) fails NotUtf8 {
+    expect census_of(["a", concat([" ".repeat(words.window_bytes), bad]), bad]) fails BadText {
       at: Reference { volume: 2, page: 1, line: 2 },
+      flaw: :not_utf8,
+    }
+  })
+}
+
+test "so it is if its flaw is only known at its end" {
+  old_mac = "\r" + " ".repeat(3 * words.window_bytes)
+  simulate(only: [], () => {
+    expect census_of(["a\r\n", old_mac, [0xe9]]) fails BadText {
+      at: Reference { volume: 2, page: 1, line: 1 },
+      flaw: :only_returns,
     }
   })
 }

@@ -1,11 +1,12 @@
 // The editor's decisions: which spellings share a headword, and which words are left out.
+import ./flaws { Flaw, LineEnds }
 import ./lexicon { Form, Lexicon }
 import ./map_file
 import ./spelling
 import ./words
 
 pub type Problem =
-  | not_utf8
+  | in_text(Flaw)
   | no_headword
   | not_one_word(Text)
   | two_headwords(spelling: Text, first: Text, second: Text)
@@ -14,7 +15,7 @@ pub type Problem =
 Problem is Shown {
   fn text(self) -> Text {
     match self {
-      :not_utf8 => "the text isn't UTF-8"
+      :in_text(flaw) => flaw.message
       :no_headword => "expected a headword, a colon and its other spellings"
       :not_one_word(item) => "\"{item}\" isn't one word"
       :two_headwords(spelling, first, second) =>
@@ -107,8 +108,10 @@ pub fn Editorial.excluded_spellings(self) -> List<Text> {
 // Passes on each line that has more than a comment, which begins with #. Invisible joiners are left
 // out, even before a byte-order mark.
 pub fn each_line(file: [u8], handle: fn(Str) fails Problem) {
+  line_ends = LineEnds.neither.after(file)
   for index, bytes in (words.skip_invisible(file).strip_prefix("\u{feff}") else file).lines() {
-    line = bytes.utf8() else fail BadLine { number: index + 1, problem: :not_utf8 }
+    line = bytes.utf8() else fail BadLine { number: index + 1, problem: :in_text(:not_utf8) }
+    if line_ends is :only_returns { fail BadLine { number: 1, problem: :in_text(:only_returns) } }
     content = words.without_invisible(line.cut('#').0)
     if content.is_blank() { continue }
     handle(content) catch problem { fail BadLine { number: index + 1, problem } }

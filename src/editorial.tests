@@ -48,7 +48,10 @@ test "a line that can't be understood is refused" {
     problem: :not_one_word("'tis"),
   }
 
-  expect Editorial.from_table(['a', ':', 0xe9]) fails BadLine { number: 1, problem: :not_utf8 }
+  expect Editorial.from_table(['a', ':', 0xe9]) fails BadLine {
+    number: 1,
+    problem: :in_text(:not_utf8),
+  }
 }
 
 table Spacing | text: Str {

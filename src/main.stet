@@ -148,9 +148,9 @@ fn prepare(
   leaving_out = decisions.excluded_spellings()
   census = counting.count(
     volumes, shares, files, scratch, leaving_out, expected_forms, map, options.join,
-  ) catch counting.NotUtf8 { at } {
+  ) catch counting.BadText { at, flaw } {
     volume = options.volumes[at.volume - 1]
-    fail BadInput { message: "{volume}: page {at.page}, line {at.line}: the text isn't UTF-8" }
+    fail BadInput { message: "{volume}: page {at.page}, line {at.line}: {flaw.message}" }
   }
 
   if map is some(given) { clashes.check(given, census.last_word_pages) }

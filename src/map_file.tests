@@ -96,6 +96,6 @@ test "a bad setting is refused, with its line" {
 test "a map that isn't UTF-8 is refused, even in a comment" {
   expect parse(concat(["volume 1\n# ", [u8(0xe9)]]), 1) fails BadLine {
     number: 2,
-    problem: :not_utf8,
+    problem: :in_text(:not_utf8),
   }
 }

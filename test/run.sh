@@ -41,6 +41,14 @@ seq 200000 > numbers
 cat numbers | expect_exit 0 env STET_CORES=4 "$PROGRAM" /dev/stdin /dev/stdin
 cmp whole out
 
+# A pipe's line ends are judged as a file's are.
+for option in "" -s -x -p; do
+  printf '# one\rtwo\r' | expect_exit 1 "$PROGRAM" in $option /dev/stdin
+  expect_text err '/dev/stdin: '
+  expect_text err 'carriage returns'
+  diff /dev/null out
+done
+
 if [ -w /dev/full ] && "$PROGRAM" in > /dev/full 2> err; then
   echo "lost output went unnoticed"
   exit 1
