@@ -457,6 +457,18 @@ test "any input is refused just if it has a carriage return and no line feed" (
   })
 }
 
+const zero_byte = "the text isn't UTF-8: it has a zero byte, as UTF-16 does"
+
+test "UTF-16 with no byte-order mark is refused, even where the map leaves it out" with scenarios {
+  with_tool(() => {
+    write_file("a", "love\n")
+    write_file("wide", "l\0o\0v\0e\0 \0i\0s\0\n\0")
+    write_file("m", "volume 2\npage 1 skip\n")
+    expect run_command(each("a wide", "a wide -p m"))
+      == CommandResult { exit_code: 1, stderr: "concord: wide: page 1, line 1: {zero_byte}\n" }
+  })
+}
+
 // Runs a command, and calls `change` just before its `operation`th file operation. Returns none if
 // it has fewer.
 fn interrupted(arguments: Str, operation: Int, change: fn() fails io.Error) -> CommandResult? {
