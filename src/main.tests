@@ -469,6 +469,23 @@ test "UTF-16 with no byte-order mark is refused, even where the map leaves it ou
   })
 }
 
+test "a zero byte anywhere in any input is refused, with its place" (
+  before: Fillers,
+  after: Fillers,
+  is_saved: Bool,
+) with scenarios {
+  start = filled(before)
+  pages = start.split('\u{c}').list()
+  in_volume = "page {pages.size}, line {1 + pages[pages.size - 1].count("\n")}"
+  with_tool(() => {
+    for role in Role.all {
+      place = if role.is_volume() { in_volume } else { "line {1 + start.count("\n")}" }
+      expect verdict_on("{start}\0{filled(after)}", role, is_saved)
+        == (1, "concord: input: {place}: {zero_byte}\n")
+    }
+  })
+}
+
 // Runs a command, and calls `change` just before its `operation`th file operation. Returns none if
 // it has fewer.
 fn interrupted(arguments: Str, operation: Int, change: fn() fails io.Error) -> CommandResult? {
