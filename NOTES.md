@@ -74,7 +74,7 @@
 - Only a line feed ends a line, and a page's first line begins right after its form feed. Without a
   map, blank lines count. Empty pages and volumes keep their numbers.
 - An input that has a carriage return and no line feed is refused at its line 1, even if it has form
-  feeds or only one line. If it isn't UTF-8 either, that's what's reported.
+  feeds or only one line. If it also has a zero byte or isn't UTF-8, that's what's reported.
 - With a map, even an empty one, only lines that have a word are counted, in every volume, from 1
   after the head. An excluded word is still a word. What's left out adds to no count, and a headword
   that's found only there isn't listed.
@@ -95,10 +95,10 @@
   have spacing around it, or be empty. A table's line that has several words before its colon is
   refused as having no headword.
 - Excluding any spelling of a word excludes its headword, with all of its spellings.
-- Text that isn't UTF-8 is refused, with the file's own page and line, before anything is printed,
-  even where the map leaves it out. If several volumes are bad or unreadable, the first is the one
-  that's reported. But an input that can't even be compared with `--out` is reported before any is
-  read.
+- Text that isn't UTF-8, or has a zero byte, is refused with its line and a volume's own page, before
+  anything is printed, even in a comment or where the map leaves it out. If several volumes are bad or
+  unreadable, the first is the one that's reported. But an input that can't even be compared with
+  `--out` is reported before any is read.
 - A volume that's only added to or touched while it's read is refused too, and a change is reported
   ahead of any mistake in that volume's text. The table, the exclusions and the map are read again if
   they change, and are refused with 3 if that keeps happening.

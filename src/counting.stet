@@ -235,8 +235,8 @@ fn read_long_word(edit reader: io.Reader) -> (List<u8>, Size) {
 }
 
 fn Counter.add_piece(edit self, piece: [u8], is_last: Bool) -> Size {
-  covered = @window.value.scan(piece, is_last) catch words.NotUtf8 { offset } {
-    fail BadText { at: reference_after(piece[..offset], @at), flaw: :not_utf8 }
+  covered = @window.value.scan(piece, is_last) catch words.Flawed { offset, flaw } {
+    fail BadText { at: reference_after(piece[..offset], @at), flaw }
   }
 
   @finder.value.find(@window.value)

@@ -111,6 +111,10 @@ pub fn each_line(file: [u8], handle: fn(Str) fails Problem) {
   line_ends = LineEnds.neither.after(file)
   for index, bytes in (words.skip_invisible(file).strip_prefix("\u{feff}") else file).lines() {
     line = bytes.utf8() else fail BadLine { number: index + 1, problem: :in_text(:not_utf8) }
+    if line.has('\0') {
+      fail BadLine { number: index + 1, problem: :in_text(:zero_byte) }
+    }
+
     if line_ends is :only_returns { fail BadLine { number: 1, problem: :in_text(:only_returns) } }
     content = words.without_invisible(line.cut('#').0)
     if content.is_blank() { continue }

@@ -1,6 +1,7 @@
 // What makes a text unfit to read, whether it's a volume or one of the editor's files.
 pub table Flaw | message: Str {
   not_utf8     | "the text isn't UTF-8"
+  zero_byte    | "the text isn't UTF-8: it has a zero byte, as UTF-16 does"
   only_returns | "lines have to end with line feeds, and not only with carriage returns"
 }
 

@@ -6,8 +6,9 @@
 import masks
 import unicode
 import ./breaks { Breaks }
+import ./flaws { Flaw }
 
-pub data NotUtf8 { offset: Size }
+pub data Flawed { offset: Size, flaw: Flaw }
 
 pub const form_feed: u8 = 0x0c
 
@@ -205,7 +206,7 @@ data Classes {
   apostrophes: u64,
   line_feeds: u64,
   form_feeds: u64,
-  not_ascii: u64,
+  not_plain: u64,          // zero bytes, and all that isn't ASCII
   latin_letters: u64,      // nearly all of U+00C0 to U+027F, which take two bytes
   punctuation: u64,        // U+2010 to U+2027, the dashes and curly quotes, which take three
   curly_apostrophes: u64,  // U+2018 and U+2019
@@ -224,7 +225,7 @@ inline fn classify(view: [u8; view_size]) -> Classes {
     apostrophes: masks.bitmask_x64(k => view[k] == '\''),
     line_feeds: masks.bitmask_x64(k => view[k] == '\n'),
     form_feeds: masks.bitmask_x64(k => view[k] == form_feed),
-    not_ascii: masks.bitmask_x64(k => view[k] >= 0x80),
+    not_plain: masks.bitmask_x64(k => view[k] -% 1 >= 0x7f),
     latin_letters: masks.bitmask_x64(k => view[k] -% 0xc3 < 7) & (ends_letter >> 1),
     punctuation,
     curly_apostrophes: punctuation & (masks.bitmask_x64(k => view[k] | 1 == 0x99) >> 2),
@@ -255,7 +256,7 @@ inline fn judge_common(classes: Classes, carry: Carry) -> Judged? {
   characters =
     two_bytes(classes.latin_letters & block_bits) | three_bytes(classes.punctuation & block_bits)
   known = carry.bytes | two_bytes(classes.latin_letters) | three_bytes(classes.punctuation)
-  if classes.not_ascii & ~known & judged_bits != 0 { return none }
+  if classes.not_plain & ~known & judged_bits != 0 { return none }
 
   letters = classes.letters | two_bytes(classes.latin_letters) | carry.in_word
   follows_word = (letters <<% 1) | carry.follows_word
@@ -264,9 +265,9 @@ inline fn judge_common(classes: Classes, carry: Carry) -> Judged? {
   Judged { in_word: letters | inner, characters }
 }
 
-// Judges a block by decoding its apostrophes, and all that isn't ASCII.
+// Judges a block by decoding its apostrophes, and all that isn't plain.
 inline fn judge_any(text: [u8], start: Size, classes: Classes, carry: Carry) -> Judged {
-  to_decode = (classes.not_ascii | classes.apostrophes) & block_bits & ~carry.bytes
+  to_decode = (classes.not_plain | classes.apostrophes) & block_bits & ~carry.bytes
   decode(text, start, to_decode, classes.letters | carry.in_word, carry.follows_word)
 }
 
@@ -274,7 +275,9 @@ fn decode(text: [u8], start: Size, to_decode: u64, letters: u64, was_in_word: u6
   var judged = Judged { in_word: letters, characters: 0 }, rest = to_decode
   while rest != 0 {
     bit = rest.trailing_zeros()
-    (char, size) = text.decode_char(start + bit) else fail NotUtf8 { offset: start + bit }
+    (char, size) = text.decode_char(start + bit)
+      else fail Flawed { offset: start + bit, flaw: :not_utf8 }
+    if char == '\0' { fail Flawed { offset: start + bit, flaw: :zero_byte } }
     follows_word = (((judged.in_word <<% 1) | was_in_word) >> bit) & 1 == 1
     char_bits = ((u64(1) << size) - 1) << bit
     if is_in_word(char, follows_word, text[start + bit + size..]) { judged.in_word |= char_bits }

@@ -82,9 +82,9 @@ test "only a line feed ends a line, and only a form feed ends a page" {
 }
 
 test "text that isn't UTF-8 is refused" {
-  expect tokens([0xff, 0xfe]) fails NotUtf8 { offset: 0 }
-  expect tokens(['a', 0xe9, 'b']) fails NotUtf8 { offset: 1 }
-  expect tokens(['a', 0xc3]) fails NotUtf8 { offset: 1 }
+  expect tokens([0xff, 0xfe]) fails Flawed { offset: 0, flaw: :not_utf8 }
+  expect tokens(['a', 0xe9, 'b']) fails Flawed { offset: 1, flaw: :not_utf8 }
+  expect tokens(['a', 0xc3]) fails Flawed { offset: 1, flaw: :not_utf8 }
 }
 
 table Fragment | text: Str {
@@ -140,9 +140,14 @@ test "every three fragments match the plain version, all across the end of a blo
   }
 }
 
-test "each ASCII character matches the plain version" {
-  text = "a{Char(u8(each(0..128)))}b"
+test "each ASCII character but zero matches the plain version" {
+  text = "a{Char(u8(each(1..128)))}b"
   expect tokens(text) == plain_tokens(text)
+}
+
+test "a zero byte is refused after any fragment, all across the end of a block" {
+  before = text_of(each(block_size - 9..=block_size), [each(Fragment.all)])
+  expect tokens("{before}\0b") fails Flawed { offset: before.size, flaw: :zero_byte }
 }
 
 test "each character in or near a class matches the plain version" {
@@ -171,7 +176,10 @@ test "a word of any size ends where the plain version ends it" (
 test "a common character that's cut short is refused" {
   cut_short = each("é".bytes[..1], "é".bytes[1..], "’".bytes[..2], "’".bytes[1..])
   indent = each(block_size - 3..=view_size)
-  expect tokens(concat(["a".repeat(indent), cut_short, "a"])) fails NotUtf8 { offset: indent }
+  expect tokens(concat(["a".repeat(indent), cut_short, "a"])) fails Flawed {
+    offset: indent,
+    flaw: :not_utf8,
+  }
 }
 
 test "a full window can have a word or a break in every other byte" {
@@ -179,11 +187,14 @@ test "a full window can have a word or a break in every other byte" {
   expect tokens(text) == plain_tokens(text)
 }
 
-test "any bytes are refused exactly if they aren't UTF-8" (indent: Indent, tail: List<u8>) {
+test "any bytes are refused exactly if they aren't UTF-8, or have a zero" (
+  indent: Indent,
+  tail: List<u8>,
+) {
   text = concat([" ".repeat(indent), tail])
-  if text.find_invalid_utf8() is some(offset) {
+  if (text.cut(0).0.find_invalid_utf8() else text.find(0)) is some(offset) {
     var found = Window()
-    expect (found.scan(text, true) catch NotUtf8(bad) { bad.offset }) == offset
+    expect (found.scan(text, true) catch Flawed(bad) { bad.offset }) == offset
   } else {
     expect tokens(text) == plain_tokens(text.utf8_lossy())
   }

@@ -41,11 +41,16 @@ seq 200000 > numbers
 cat numbers | expect_exit 0 env STET_CORES=4 "$PROGRAM" /dev/stdin /dev/stdin
 cmp whole out
 
-# A pipe's line ends are judged as a file's are.
+# A pipe's line ends and zero bytes are judged as a file's are.
 for option in "" -s -x -p; do
   printf '# one\rtwo\r' | expect_exit 1 "$PROGRAM" in $option /dev/stdin
   expect_text err '/dev/stdin: '
   expect_text err 'carriage returns'
+  diff /dev/null out
+
+  printf '\n# \000\n' | expect_exit 1 "$PROGRAM" in $option /dev/stdin
+  expect_text err 'line 2: '
+  expect_text err 'zero byte'
   diff /dev/null out
 done
 
