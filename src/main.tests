@@ -367,6 +367,19 @@ test "a word whose letters take four bytes is listed" with scenarios {
   })
 }
 
+test "a letter that would be spelled out with a space stays as it's written" with scenarios {
+  with_tool(() => {
+    write_file("a", "\u{fdfa} b \u{37a}\rα\u{37a}\r\nyᵉ \u{fdfb} \u{fe70}\n")
+    write_file("b", "\u{fdfa}")
+    write_file("t", "praise: \u{fdfb}\n")
+    write_file("x", "\u{fe70}\n")
+    expect run_command("a b -s t -x x") == CommandResult {
+      stdout: "b (1): 1.1.1\npraise (1): 1.1.2\nye (1): 1.1.2\n"
+        + "\u{37a} (1): 1.1.1\nα\u{37a} (1): 1.1.1\n\u{fdfa} (2): 1.1.1 2.1.1\n",
+    }
+  })
+}
+
 test "an edition with no words has an empty concordance" with scenarios {
   with_tool(() => { expect run_command("empty") == CommandResult {} })
 }
