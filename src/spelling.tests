@@ -150,6 +150,27 @@ test "no letter is spelled with another style of apostrophe, or with one at its 
   expect of("ŉ") == "n" and of("sŉ") == "s'n"
 }
 
+test "no word is spelled with a space, whatever character it has" {
+  for char in chars_in(each("L", "M", "N", "P", "S", "Z", "Cf", "Co")) {
+    for form in ["{char}", "a{char}", "Σ{char}\u{301}ﬁ"] {
+      if words.is_one_word(form) { expect not of(form).chars.any(spelled => spelled.is_space()) }
+    }
+  }
+}
+
+test "a letter that Unicode spells with a space is kept and ordered as itself, and no other is" {
+  for letter in chars_in("L").map(char => "{char}").filter(text => words.is_one_word(text)) {
+    spelled_out = unicode.nfkc(letter)
+    if spelled_out.has(' ') {
+      expect of(letter) == letter and sort_key(letter) == letter.bytes
+      expect of("ﬁE\u{301}{letter}{letter}ᴱ\u{301}") == "fié{letter}{letter}é"
+      expect of("ΑΣ{letter}Α") == unicode.lower("ΑΣ{letter}Α")
+    } else if letter is not "ϲ" | "ŉ" {
+      expect of(letter) == of(spelled_out)
+    }
+  }
+}
+
 // A variation selector changes the look of its letter, and so may a script's own invisible marks.
 test "nothing invisible that any word can hold makes a difference, but a variation selector" {
   for char in chars_in("M") + chars_in("Cf") {
