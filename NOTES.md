@@ -36,6 +36,7 @@
 15. A table is either refused, or files under a headword only the spellings that stand whole between
     its commas.
 16. A volume that's seen to change while it's read never gives a mixture of two texts.
+17. No headword has a space in it.
 
 ## Other rules
 - Every word that isn't on the editor's list of exclusions is included.
@@ -62,8 +63,9 @@
 - No language's own case is assumed, so Turkish İ and I aren't the capitals of i and ı. A variation
   selector makes another spelling. The editor's table can join such words, one at a time.
 - Unicode's other compatibility forms are spelled out too, so "yᵉ" is under "ye" and "Ⅳ" under "iv".
-  A few give a headword with a space or a dot in it, as ﷺ and ŀ do. The letter ŉ is read as 'n, so
-  by itself it's under "n".
+  The letter ŀ gives a headword with a dot in it, and ŉ is read as 'n, so by itself it's under "n".
+  A letter that would be spelled out with a space, as ﷺ and ͺ would, stays as it's written, in the
+  table and the exclusions too, and is ordered by its own code point.
 - σ and ς are different spellings, which keeps ὅσ’ apart from ὅς. A capital or lunate sigma (Σ, Ϲ, ϲ)
   is read as ς at the end of a word, and as σ elsewhere.
 - Headwords are ordered by the code points of their letters, ignoring accents and apostrophes except

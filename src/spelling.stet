@@ -18,7 +18,22 @@ pub fn of(form: Str) -> Text {
     }
   }
 
-  unicode.nfkc(unicode.lower(unicode.nfkc(visible)))
+  spelled_out(unicode.lower(spelled_out(visible)))
+}
+
+// Returns a word in NFKC, but keeps any letter that would then have a space in it, such as U+FDFA.
+fn spelled_out(word: Str) -> Text {
+  whole = unicode.nfkc(word)
+  if not whole.has(' ') { return whole }
+  var spelled = "", start: Size = 0
+  for (at, char) in unicode.char_indices(word) {
+    if unicode.nfkc("{char}").has(' ') {
+      spelled.add("{unicode.nfkc(word[start..at])}{char}")
+      start = at + char.utf8_size()
+    }
+  }
+
+  spelled + unicode.nfkc(word[start..])
 }
 
 // Whether a form is its own spelling, and its own sort key.
