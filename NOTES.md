@@ -1,14 +1,7 @@
 # Notes
 
 ## Open questions
-- **With `--join` and a map, is the "next line of text" the next that the map doesn't leave out?**
-  It's read so, or a word that's broken at the end of a page would be joined to the running head. So
-  a word is joined across heads, feet and skipped pages, and no word in those is ever a part. If a
-  word really does go on into one of them, or come out of one, its counted part is listed by itself,
-  or joined to the next counted line.
-- **Should a rule under a running head, or over the footnotes, keep a word's parts apart?** It does,
-  like any line that has no word and isn't blank, unless its page is skipped. A head or a foot only
-  has lines with words, and the ticket joins nothing if anything else comes before the second part.
+None.
 
 ## Rules that must always hold
 1. Every occurrence of an included word is listed once, with its true volume, page and line, and
@@ -46,6 +39,13 @@
   and the volume's next line of text begins with a word. Only spaces, tabs, carriage returns, blank
   lines and page breaks may come between the hyphen and that word. A digit from 0 to 9 on either side
   of the break keeps the parts apart. The table and the exclusions see only the whole word.
+- With a map, the next line of text is the next that the map doesn't leave out. So if a word really
+  does go on into a head, a foot or a skipped page, or come out of one, its counted part is listed by
+  itself, or joined to the next counted line.
+- A line that has no word and isn't blank keeps the parts apart, but a map passes over it on a skipped
+  page, or if its page's `head` is above 0 and no counted line comes before it there, or if its page's
+  `foot` is above 0 and no counted line comes after it there. So on a page with no counted line, either
+  setting is enough, even if the page has no word at all.
 - An apostrophe on either side of a break isn't in a word, so it keeps the parts apart. A soft hyphen
   is an invisible joiner, so it never rejoins a word, even at a line's end.
 - `--join` changes no line's number, and no map's refusal. A line that has only a later part of a word
