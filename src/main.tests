@@ -1116,7 +1116,7 @@ test "a word that the map leaves out is never a part" with scenarios {
   })
 }
 
-test "with a map too, a line that has no word and isn't blank keeps the parts apart"
+test "with a map too, a line that has no word keeps the parts apart, unless it's by a head or a foot"
     with scenarios {
   with_tool(() => {
     expect rejoined_with_map("a-\n* * *\nb", "") == "a (1): 1.1.1\nb (1): 1.1.2\n"
@@ -1129,7 +1129,28 @@ test "with a map too, a line that has no word and isn't blank keeps the parts ap
     )
 
     expect rejoined_with_map("head\na-\n{between}b\nfoot", "page 1 head 1 foot 1")
-      == "a (1): 1.1.1\nb (1): 1.{1 + between.count("\u{c}")}.1\n"
+      == "ab (1): 1.1.1\n"
+  })
+}
+
+test "a word is joined across a rule under a running head or over the footnotes" with scenarios {
+  with_tool(() => {
+    volume = "HEAD\nthe con-\n______\nA note\n* * *\n\u{c}===\nHEAD\n______\ncordance is al-\n"
+      + "* * *\nways so-\nnote\n\u{c}HEAD\n______\nnote\n\u{c}HEAD\nber\nnote\n"
+    expect rejoined_with_map(volume, "page 1 head 1 foot 1\n")
+      == "al (1): 1.2.1\nconcordance (1): 1.1.1\nis (1): 1.2.1\nsober (1): 1.2.2\n"
+        + "the (1): 1.1.1\nways (1): 1.2.2\n"
+  })
+}
+
+test "a rule is only passed over at the end of a page that has a head or a foot there"
+    with scenarios {
+  with_tool(() => {
+    volume = "HEAD\nbe-\n___\n\u{c}HEAD\n___\ncome for-\n\u{c}HEAD\n___\nget up-\n"
+      + "\u{c}___\non to-\n___\nnote\n\u{c}day\nnote\n"
+    expect rejoined_with_map(volume, "page 1 head 1\npage 4 head 0 foot 1\n")
+      == "be (1): 1.1.1\ncome (1): 1.2.1\nforget (1): 1.2.1\non (1): 1.4.1\n"
+        + "today (1): 1.4.1\nup (1): 1.3.1\n"
   })
 }
 

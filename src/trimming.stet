@@ -77,23 +77,18 @@ fn Trimmer.release(edit self, line_count: Size, pass_on: fn(Stretch) fails io.Er
     is_kept = counted_lines(passage.breaks, @held_from, volume, line_count)
     counted = passage.breaks.keeping(is_kept, edit moved)
 
-    // The cue of a line that has no word has moved to the next line. It's in no head or foot even
-    // if that one is, so it's only left out with a whole page.
+    // The cue of a line that has no word has moved to the next line, but doesn't share its fate.
     (forms, lines) = kept_words(passage, moved, (form, line) => {
-      is_kept[line]
-        or (@has_cues
-          and form == Cue.wordless.form
-          and not is_skipped(passage.breaks, @held_from, volume, line))
+      if @has_cues and form == Cue.wordless.form {
+        not is_passed_over(passage.breaks, @held_from, volume, line_count, line)
+      } else {
+        is_kept[line]
+      }
     })
 
     pass_on(Stretch { breaks: counted, forms, lines, form_count: @form_count })
     @held_from = passage.breaks.last_line(@held_from)
   })
-}
-
-inline fn is_skipped(worded: Breaks, start: Reference, volume: Volume, line: Size) -> Bool {
-  page = start.page + worded.page_ends.partition_point(page_end => page_end < line)
-  volume.section_of(page).style is :skipped
 }
 
 // Returns the number of lines on a page that ends in the stretch. Each has its own line feed, so
@@ -104,6 +99,13 @@ fn lines_of_ended(worded: Breaks, page: Size, start: Reference) -> Size {
 
   (first, count) = worded.page(page, start)
   first.line + count - 2
+}
+
+// Returns the number of lines on any of the stretch's pages. Its last has `last_count`.
+inline fn lines_of(worded: Breaks, page: Size, start: Reference, last_count: Size) -> Size {
+  proved require worded.are_in_order()
+
+  if page < worded.page_ends.size { lines_of_ended(worded, page, start) } else { last_count }
 }
 
 // Whether a line is counted, given its place among the `line_count` on its page that have a word.
@@ -135,12 +137,7 @@ fn counted_lines(worded: Breaks, start: Reference, volume: Volume, last_count: S
 
     (first, count) = worded.page(page, start)
     section = volume.section_of(first.page)
-    line_count = if page < worded.page_ends.size {
-      lines_of_ended(worded, page, start)
-    } else {
-      last_count
-    }
-
+    line_count = lines_of(worded, page, start, last_count)
     last_counted = if section.style is :skipped { 0 } else { line_count - section.foot }
     for line in 0..count {
       counted.push(section.head < first.line + line <= last_counted)
@@ -148,6 +145,58 @@ fn counted_lines(worded: Breaks, start: Reference, volume: Volume, last_count: S
   }
 
   counted
+}
+
+// Whether a broken word is joined across a line that has no word, such as a rule, given the line of
+// the stretch that it's just above.
+fn is_passed_over(
+  worded: Breaks,
+  start: Reference,
+  volume: Volume,
+  last_count: Size,
+  below: Size,
+) -> Bool {
+  require worded.are_in_order(), below <= worded.count
+  claim {
+    numbers = worded.line_after(below, start)
+    line_count = lines_on_page(worded, numbers.1 - start.page, start, last_count)
+    result == is_outside_text(volume, numbers, line_count)
+  }
+
+  page = worded.page_ends.partition_point(page_end => page_end < below)
+  (first, _) = worded.page(page, start)
+  section = volume.section_of(first.page)
+  lines_above = first.line - 1 + below - worded.lines_before(page)
+  line_count = lines_of(worded, page, start, last_count)
+  last_counted = line_count - section.foot
+
+  // If any line is counted before it, or after it, then the first that could be is.
+  spec (first_before, first_after) = (section.head + 1, max(lines_above, section.head) + 1)
+  prove worded.line_after(below, start) == (first.volume, first.page, lines_above + 1)
+  prove section.style is :skipped
+    or is_counted(volume, (first.volume, first.page, first_before), line_count)
+      == (first_before <= last_counted)
+  prove section.style is :skipped
+    or is_counted(volume, (first.volume, first.page, first_after), line_count)
+      == (first_after <= last_counted)
+  section.style is :skipped
+    or (section.head > 0 and min(lines_above, last_counted) <= section.head)
+    or (section.foot > 0 and last_counted <= max(lines_above, section.head))
+}
+
+// Whether the space above a line is on a skipped page, or by a head with no counted line before it,
+// or by a foot with none after it.
+spec fn is_outside_text(volume: Volume, numbers: (Int, Int, Int), line_count: Int) -> Bool {
+  (index, page, below) = numbers
+  section = volume.section_at(page)
+  is_after_text = any line in 1..below { is_counted(volume, (index, page, line), line_count) }
+  is_before_text = any line in below..line_count + 1 {
+    is_counted(volume, (index, page, line), line_count)
+  }
+
+  section.style is :skipped
+    or (section.head > 0 and not is_after_text)
+    or (section.foot > 0 and not is_before_text)
 }
 
 // Returns the forms that are kept, and their lines' new indexes.

@@ -66,11 +66,22 @@ test "a head and a foot may be all of a page" {
   expect trimmed("page 1 head 1 foot 1", ["a\nb\nc\u{c}d\ne\n\n\u{c}f"]) == (["b1.1"], 3)
 }
 
-test "the cue of a line that has no word is passed on, unless its page is skipped" {
-  settings = "page 1 head 1 foot 1\npage 2 skip\npage 3 as 3"
+test "the cue of a line that has no word is passed on, unless it's skipped or by a head or a foot" {
   stretches: List<Text> = ["~\na\nb\n~\nc\n~\n\u{c}~\n", "~\u{c}~\u{c}d"]
-  expect trimmed(settings, stretches, has_cues: true).0 == ["~1.1", "b1.1", "~1.2", "~1.2", "~3.1"]
-  expect trimmed(settings, stretches).0 == ["b1.1"]
+  (settings, expected) = each(
+    ("head 0", "~1.1 a1.1 b1.2 ~1.3 c1.3 ~1.4 ~3.1 d4.1"),
+    ("head 1", "b1.1 ~1.2 c1.2 ~1.3"),
+    ("foot 1", "~1.1 a1.1 b1.2"),
+    ("head 1 foot 1", "b1.1"),
+  )
+
+  (found, _) = trimmed("page 1 {settings}\npage 2 skip\npage 3 as 3", stretches, has_cues: true)
+  expect found.join(" ") == expected
+}
+
+test "without cues, a form that has a cue's number is a word like any other" {
+  expect trimmed("page 1 head 1", ["a ~\nb ~\n"]).0 == ["b1.1", "~1.1"]
+  expect trimmed("page 1 foot 1", ["a ~\nb ~\n"]).0 == ["a1.1", "~1.1"]
 }
 
 test "a page may be longer than the buffer that holds it" {
@@ -109,4 +120,28 @@ test "wherever a volume is cut into stretches, it's trimmed as its whole pages w
 
   expect trimmed("page 1 head {head} foot {foot}\npage 3 skip\npage 4 as 4", stretches)
     == (expected, last_page)
+}
+
+test "wherever a volume is cut, a line with no word is passed over just as its whole page says" (
+  cut: List<List<Piece?>>,
+  head: Few,
+  foot: Few,
+) {
+  stretches = cut.map(pieces => pieces.map(piece => piece?.text else "\n~\n").join(""))
+  var expected = List<Text>()
+  for index, page in stretches.join("").split('\u{c}').list() {
+    if index + 1 == 3 { continue }
+    lines = page.split('\n').filter(line => not line.is_empty())
+    worded = List.filled_by(lines.size, at => at).filter(at => lines[at] != "~")
+    counted = if head + foot < worded.size { worded[head..worded.size - foot] } else { [] }
+    for at, line in lines {
+      (before, after) = (counted.count(other => other < at), counted.count(other => other > at))
+      if line == "~" and not (head > 0 and before == 0) and not (foot > 0 and after == 0) {
+        expected.push("~{index + 1}.{before + 1}")
+      }
+    }
+  }
+
+  (found, _) = trimmed("page 1 head {head} foot {foot}\npage 3 skip\npage 4 as 4", stretches, true)
+  expect found.filter(name => name.starts_with("~")) == expected
 }

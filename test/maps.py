@@ -16,7 +16,8 @@ def roman(number):
 
 def printed_lines(label, changes, text):
     """`changes` has the map's settings, by page. A numbering is a style and a number, or None to skip.
-    A line that has no word comes with no reference, unless its page is skipped.
+    A line that has no word comes with no reference, unless its page is skipped, or has a head and
+    no counted line before it, or a foot and none after it.
     """
     settings = {"numbering": (str, 1), "head": 0, "foot": 0}
     for page, page_text in enumerate(text.split("\f"), 1):
@@ -27,10 +28,11 @@ def printed_lines(label, changes, text):
             lines = page_text.split("\n")
             worded = [index for index, line_text in enumerate(lines) if WORD.search(line_text)]
             counted = dict(zip(worded[settings["head"]:max(len(worded) - settings["foot"], 0)], itertools.count(1)))
+            first, last = min(counted, default=len(lines)), max(counted, default=-1)
             for index, line_text in enumerate(lines):
                 if index in counted:
                     yield f"{label}.{style(number)}.{counted[index]}", line_text
-                elif not WORD.search(line_text):
+                elif not (WORD.search(line_text) or settings["head"] and index < first or settings["foot"] and index > last):
                     yield None, line_text
 
 
