@@ -170,15 +170,11 @@ fn is_passed_over(
   line_count = lines_of(worded, page, start, last_count)
   last_counted = line_count - section.foot
 
-  // If any line is counted before it, or after it, then the first that could be is.
-  spec (first_before, first_after) = (section.head + 1, max(lines_above, section.head) + 1)
-  prove worded.line_after(below, start) == (first.volume, first.page, lines_above + 1)
+  // If any of the page's lines is counted, the first after its head is.
   prove section.style is :skipped
-    or is_counted(volume, (first.volume, first.page, first_before), line_count)
-      == (first_before <= last_counted)
-  prove section.style is :skipped
-    or is_counted(volume, (first.volume, first.page, first_after), line_count)
-      == (first_after <= last_counted)
+    or is_counted(volume, (first.volume, first.page, section.head + 1), line_count)
+      == (section.head < last_counted)
+
   section.style is :skipped
     or (section.head > 0 and min(lines_above, last_counted) <= section.head)
     or (section.foot > 0 and last_counted <= max(lines_above, section.head))
