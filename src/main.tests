@@ -499,40 +499,52 @@ test "a zero byte anywhere in any input is refused, with its place" (
   })
 }
 
-// Runs a command, and calls `change` just before its `operation`th file operation. Returns none if
-// it has fewer.
-fn interrupted(arguments: Str, operation: Int, change: fn() fails io.Error) -> CommandResult? {
-  (result, changed) =
-    sim.pause_at_file_operation(operation, 1m, () => run_command(arguments), _ => change())
-  if changed is none { none } else { result }
+// Runs a command once for each of its file operations, and calls `change` just before that one.
+fn interrupt_each_operation(
+  arguments: Str,
+  set_up: fn(),
+  change: fn() fails io.Error,
+  judge: fn(CommandResult),
+) {
+  for operation in 1..100 {
+    set_up()
+    (result, changed) =
+      sim.pause_at_file_operation(operation, 1m, () => run_command(arguments), _ => change())
+    if changed is none { return }
+    judge(result)
+  }
+
+  panic("some operations weren't tried")
 }
 
 fn overwrite(path: Path, text: [u8]) { io.open_to_write(path).write_at(0, text) }
 
 test "a volume that's saved over while it's read gives no word that nobody wrote" with scenarios {
-  with_tool(() => {
-    old_text = "love\n".repeat(4000)
-    for operation in 1..100 {
-      write_file("a", old_text)
-      result = interrupted("a", operation, () => overwrite("a", "O\n{old_text}")) else return
-      expect result.exit_code == 3 or result.stdout.starts_with("love (4000):")
-    }
-
-    panic("some operations weren't tried")
-  })
+  text = "love\n".repeat(4000)
+  with_tool(
+    () => interrupt_each_operation(
+      "a",
+      () => write_file("a", text),
+      () => overwrite("a", "O\n{text}"),
+      result => {
+        expect result.exit_code == 3 or result.stdout.starts_with("love (4000):")
+      },
+    )
+  )
 }
 
 test "a mixture that isn't UTF-8 is reported as a change, and not as a mistake" with scenarios {
-  with_tool(() => {
-    (old_text, new_text) = ("é".repeat(4000) + " ", " " + "é".repeat(4000))
-    for operation in 1..100 {
-      write_file("a", old_text)
-      result = interrupted("a", operation, () => overwrite("a", new_text)) else return
-      expect result.exit_code == 3 or result.stdout == "{old_text.trim()} (1): 1.1.1\n"
-    }
-
-    panic("some operations weren't tried")
-  })
+  word = "é".repeat(4000)
+  with_tool(
+    () => interrupt_each_operation(
+      "a",
+      () => write_file("a", "{word} "),
+      () => overwrite("a", " {word}"),
+      result => {
+        expect result.exit_code == 3 or result.stdout == "{word} (1): 1.1.1\n"
+      },
+    )
+  )
 }
 
 // The ways to put a new text in place of an old one that has the same size.
@@ -551,8 +563,7 @@ fn save_over(path: Path, text: Str, way: Saving) {
 // The spaces make it take several reads, and the first ends near the start of the second copy.
 fn twice_over(volume: Volume, cut: u8) -> Text {
   text = text_of(volume)
-  half = 4096 - Int(cut) % 16
-  concat([text, " ".repeat(half - text.size), text, " ".repeat(half - text.size)]).utf8_lossy()
+  (text + " ".repeat(4096 - Int(cut) % 16 - text.size)).repeat(2)
 }
 
 type ShortVolume = Volume where it.size <= 20
@@ -565,28 +576,26 @@ test "whenever a volume is saved over, the run gives the old text or the new, or
   is_saved: Bool,
 ) with scenarios {
   (of_old, of_new) = (plain_concordance([before + before]), plain_concordance([after + after]))
-  with_tool(() => {
-    arguments = write_edition([before]) + (if is_saved { " -o out" } else { "" })
-    for operation in 1..100 {
-      write_file("v0", twice_over(before, cut))
-      write_file("out", "last year's")
-      result = interrupted(arguments, operation, () => save_over("v0", twice_over(after, cut), way))
-        else return
-      if result.exit_code == 0 or way is :renamed {
-        given = if is_saved { read_file("out") } else { result.stdout }
-        expect result.exit_code == 0 and (given == of_old or given == of_new)
-      } else {
-        expect result == CommandResult {
-          exit_code: 3,
-          stderr: "concord: \"v0\": it has changed since it was read\n",
+  with_tool(
+    () => interrupt_each_operation(
+      write_edition([before]) + (if is_saved { " -o out" } else { "" }),
+      () => {
+        write_file("v0", twice_over(before, cut))
+        write_file("out", "last year's")
+      },
+      () => save_over("v0", twice_over(after, cut), way),
+      result => {
+        if result.exit_code == 0 or way is :renamed {
+          given = if is_saved { read_file("out") } else { result.stdout }
+          expect result.exit_code == 0 and (given == of_old or given == of_new)
+        } else {
+          message = "concord: \"v0\": it has changed since it was read\n"
+          expect result == CommandResult { exit_code: 3, stderr: message }
+          expect read_file("out") == "last year's"
         }
-
-        expect read_file("out") == "last year's"
-      }
-    }
-
-    panic("some operations weren't tried")
-  })
+      },
+    )
+  )
 }
 
 test "nor is a table, a list of exclusions or a map read as a mixture" with scenarios {
@@ -606,13 +615,12 @@ test "nor is a table, a list of exclusions or a map read as a mixture" with scen
     })
 
     way = each(Saving.all)
-    for operation in 1..100 {
-      write_file("file", old_text)
-      result = interrupted(arguments, operation, () => save_over("file", new_text, way)) else return
-      expect whole.has(result)
-    }
-
-    panic("some operations weren't tried")
+    interrupt_each_operation(
+      arguments,
+      () => write_file("file", old_text),
+      () => save_over("file", new_text, way),
+      result => { expect whole.has(result) },
+    )
   })
 }
 
