@@ -102,8 +102,8 @@ None.
   unreadable, the first is the one that's reported. But an input that can't even be compared with
   `--out` is reported before any is read.
 - A volume that's only added to or touched while it's read is refused too, and a change is reported
-  ahead of any mistake in that volume's text. The table, the exclusions and the map are read again if
-  they change, and are refused with 3 if that keeps happening.
+  ahead of any mistake in that volume's text. A table, a list of exclusions or a map that keeps
+  changing each time it's read again is refused with 3.
 - `--out` can't be one of the inputs, under any name. Without `--out`, nor can standard output, if
   it's an ordinary file. Either is refused with 2, before any input is read. The map is an input too.
 - Standard error isn't compared with the inputs. So `concord a >> a 2>&1` is refused, but the refusal
