@@ -58,8 +58,9 @@ None.
 - The invisible joiners are U+00AD (the soft hyphen), U+034F, U+200C, U+200D and U+2060. Volumes, the
   table, the exclusions and the map are read as if those had been deleted, wherever they stand and
   however many there are.
-- Case, the style of an apostrophe, invisible joiners, ligatures, the long s and the way an accent
-  was typed make no difference to a spelling. Accents do. Headwords are printed in lower case.
+- Case, the style of an apostrophe, invisible joiners, a printer's ligatures such as ﬁ, the long s and
+  the way an accent was typed make no difference to a spelling. Accents do, and ß, æ and œ are letters
+  of their own, so "Straße" and "STRASSE" are two headwords. Headwords are printed in lower case.
 - No language's own case is assumed, so Turkish İ and I aren't the capitals of i and ı. A variation
   selector makes another spelling. The editor's table can join such words, one at a time.
 - Unicode's other compatibility forms are spelled out too, so "yᵉ" is under "ye" and "Ⅳ" under "iv".
@@ -70,6 +71,7 @@ None.
   is read as ς at the end of a word, and as σ elsewhere.
 - Headwords are ordered by the code points of their letters, ignoring accents and apostrophes except
   to break a tie, in which the bare word comes first. So digits come before a, and æ and þ after z.
+  But ß is ordered as ss, and ς as σ.
 - For that order, the accents are the marks of Latin, Greek (with its iota subscript), Cyrillic,
   Coptic, Hebrew, Arabic and Syriac, and any that scripts share, such as the voicing marks of kana.
   Other marks, such as Devanagari's vowel signs, count as letters.
