@@ -69,6 +69,23 @@ fn result_for(volume: Str, spellings: Str = "", exclusions: Str = "") -> Command
   run_command("volume -s table -x stop")
 }
 
+test "excluding a spelling excludes its headword, and one that never occurs isn't listed"
+    with scenarios {
+  with_tool(() => {
+    expect result_for("the ye Ye love\nloue and\n", "the: ye\nlove: loue\nzeal: ardour\n", "ye\n")
+      == CommandResult { stdout: "and (1): 1.1.2\nlove (2): 1.1.1 1.1.2\n" }
+  })
+}
+
+test "a table's line with two words before its colon has no headword" with scenarios {
+  with_tool(() => {
+    expect result_for("love\n", "love: loue\ntrue love: truloue\n") == CommandResult {
+      exit_code: 1,
+      stderr: "concord: table: line 2: expected a headword, a colon and its other spellings\n",
+    }
+  })
+}
+
 test "a spelling of two words is refused" with scenarios {
   with_tool(() => {
     expect result_for("my love\nI my selfe come\n", "love: loue\nmyself: myselfe, my selfe\n")
@@ -380,6 +397,24 @@ test "a letter that would be spelled out with a space stays as it's written" wit
   })
 }
 
+test "ß and œ are letters of their own, though ß is ordered as ss" with scenarios {
+  with_tool(() => {
+    expect result_for("Straße STRASSE cœur coeur\nmast maße masse czar\n") == CommandResult {
+      stdout: "coeur (1): 1.1.1\nczar (1): 1.1.2\ncœur (1): 1.1.1\nmasse (1): 1.1.2\n"
+        + "maße (1): 1.1.2\nmast (1): 1.1.2\nstrasse (1): 1.1.1\nstraße (1): 1.1.1\n",
+    }
+  })
+}
+
+test "brackets divide a word, and a raised letter joins its word, but a raised digit doesn't"
+    with scenarios {
+  with_tool(() => {
+    expect result_for("l[ov]e loveᵃ\nlove²\n") == CommandResult {
+      stdout: "e (1): 1.1.1\nl (1): 1.1.1\nlove (1): 1.1.2\nlovea (1): 1.1.1\nov (1): 1.1.1\n",
+    }
+  })
+}
+
 test "an edition with no words has an empty concordance" with scenarios {
   with_tool(() => { expect run_command("empty") == CommandResult {} })
 }
@@ -479,6 +514,22 @@ test "UTF-16 with no byte-order mark is refused, even where the map leaves it ou
     write_file("m", "volume 2\npage 1 skip\n")
     expect run_command(each("a wide", "a wide -p m"))
       == CommandResult { exit_code: 1, stderr: "concord: wide: page 1, line 1: {zero_byte}\n" }
+  })
+}
+
+test "a zero byte is reported ahead of lines that end only with carriage returns" with scenarios {
+  with_tool(() => {
+    expect result_for("the love\n", exclusions: "# small words\rthe\0\r")
+      == CommandResult { exit_code: 1, stderr: "concord: stop: line 1: {zero_byte}\n" }
+  })
+}
+
+test "a missing volume is reported ahead of a later one that has a zero byte" with scenarios {
+  with_tool(() => {
+    write_file("a", "love\n")
+    write_file("wide", "l\0o\0")
+    expect run_command("a lost wide")
+      == CommandResult { exit_code: 3, stderr: "concord: \"lost\": no such file or folder\n" }
   })
 }
 
@@ -793,6 +844,14 @@ test "even with an empty map, only lines that have a word are counted" with scen
     write_file("x", "the\n")
     expect run_command("a b --pages empty -x x")
       == CommandResult { stdout: "12 (1): 1.1.3\nrose (4): 1.1.1 1.1.4 1.3.1 2.1.1\n" }
+  })
+}
+
+test "a line of dots isn't counted, and a map's line for a page past the end is ignored"
+    with scenarios {
+  with_tool(() => {
+    expect mapped(["rose\n. . . . .\nrose\u{c}thorn\n"], "volume 1 as I\npage 9 as 1\n")
+      == CommandResult { stdout: "rose (2): I.1.1 I.1.2\nthorn (1): I.2.1\n" }
   })
 }
 
@@ -1113,6 +1172,16 @@ test "with a map, a word is joined across a foot, a skipped page and a head" wit
     volume = "POEMS\na con-\n— 7 —\n\u{c}A plate\n* * *\n\u{c}8 POEMS\n\ncordance\nends\n[8]"
     expect rejoined_with_map(volume, "page 1 as 7 head 1 foot 1\npage 2 skip\npage 3 as 8")
       == "a (1): 1.7.1\nconcordance (1): 1.7.1\nends (1): 1.8.2\n"
+  })
+}
+
+test "with a map, a first part that's an excluded word is still joined" with scenarios {
+  with_tool(() => {
+    write_file("x", "the\n")
+    volume = "POEMS\nin the the-\n7\n\u{c}A plate\n* * *\n\u{c}POEMS\natre the end\n8\n"
+    map = "volume 1 as II\npage 1 as 7 head 1 foot 1\npage 2 skip\npage 3 as 8\n"
+    expect mapped([volume], map, "-j -x x")
+      == CommandResult { stdout: "end (1): II.8.1\nin (1): II.7.1\ntheatre (1): II.7.1\n" }
   })
 }
 
