@@ -1,7 +1,7 @@
 // Takes a counted edition through the remaining passes: it plans the loads, distributes the
 // occurrences among them, and then fills and lists one load at a time.
 import io
-import ./counting { Census }
+import ./census { Census }
 import ./distribution { Distribution, Regions }
 import ./editorial { Editorial }
 import ./entries { Entries, Entry }

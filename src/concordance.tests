@@ -2,6 +2,7 @@ import file_changes
 import sim
 import system { FakeDisk }
 import tasks
+import ./counting
 import ./places { Reference }
 import ./sharing
 import ./tally

@@ -1,6 +1,7 @@
 import file_changes
 import system { FakeDisk }
 import ./scratch
+import ./tally
 
 with Fs, Disk, FileInfo, FileControl = FakeDisk.new()
 

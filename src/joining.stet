@@ -8,7 +8,7 @@ import ./breaks { Breaks }
 import ./cues { Cue }
 import ./lexicon { Form, Known, Lexicon, Query }
 import ./places { Reference }
-import ./trimming { Stretch }
+import ./stretch { Stretch }
 
 // Returns a lexicon that gives every word a form, since one that's left out may be a part of one
 // that isn't. The forms before the number that comes with it are the cues' and those words'.

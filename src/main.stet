@@ -7,6 +7,7 @@ import settings
 import sockets
 import system
 import unix
+import ./census { BadText }
 import ./clashes { Clash }
 import ./concordance { Concordance }
 import ./counting
@@ -148,7 +149,7 @@ fn prepare(
   leaving_out = decisions.excluded_spellings()
   census = counting.count(
     volumes, shares, files, scratch, leaving_out, expected_forms, map, options.join,
-  ) catch counting.BadText { at, flaw } {
+  ) catch BadText { at, flaw } {
     volume = options.volumes[at.volume - 1]
     fail BadInput { message: "{volume}: page {at.page}, line {at.line}: {flaw.message}" }
   }

@@ -9,10 +9,8 @@ import ./cues { Cue }
 import ./lexicon { Form }
 import ./pages { PageMap, Volume }
 import ./places { Reference }
+import ./stretch { Stretch }
 import ./transcript { Passage, Transcript }
-
-// Some text, whose forms are below `form_count`. `lines` has the number of breaks before each.
-pub data Stretch { breaks: read Breaks, forms: [Form], lines: [u32], form_count: Size }
 
 pub type Trimmer {
   map: read PageMap,
