@@ -4,7 +4,6 @@ import file_changes
 import io
 import ./breaks { Breaks }
 import ./census { BadText, Census, Sheet, Work }
-import ./cues { Prompter }
 import ./finding { Finder }
 import ./flaws { LineEnds }
 import ./joining { Joiner }
@@ -15,6 +14,7 @@ import ./pages { PageMap }
 import ./places { Reference }
 import ./reading
 import ./sharing { Share }
+import ./stages { Stages }
 import ./stretch { Stretch }
 import ./trimming { Trimmer }
 import ./words { Window }
@@ -43,12 +43,10 @@ pub fn count(
 
   with Known = take known, Work = Sheet(shares, files.size) {
     cores.each(files.size, core => {
-      count_shares(volumes, core, Counter {
-        ledger: Ledger(files[core], map, expected_forms),
-        prompter: if joins { some(Prompter()) } else { none },
-        trimmer: new_trimmer(map, scratch, joins),
-        joiner: if joins { some(Joiner(first_included)) } else { none },
-      })
+      trimmer = new_trimmer(map, scratch, joins)
+      joiner = if joins { some(Joiner(first_included)) } else { none }
+      stages = Stages(trimmer, joiner, Ledger(files[core], map, expected_forms))
+      count_shares(volumes, core, Counter { stages })
     })
 
     Work.finish(Known.finish())
@@ -73,31 +71,22 @@ fn count_shares(volumes: [Path], core: Size, take counter: Counter) {
     }
   }
 
-  ledger = take counter.ledger
-  counted = ledger.finish() catch error { return Work.give_up(volumes.size, :failed(error)) }
+  stages = take counter.stages
+  counted = stages.finish() catch error { return Work.give_up(volumes.size, :failed(error)) }
   Work.hand_in(core, counted)
 }
 
+// Finds the words in one core's volumes, a window at a time, and gives them to the stages.
 type Counter {
-  ledger: Ledger,
-
-  // The words pass through these in turn, on their way to the ledger.
-  prompter: Prompter?,  // with --join
-  trimmer: Trimmer?,    // with a map
-  joiner: Joiner?,      // with --join
-
+  stages: Stages,
   at: Reference = places.before_first_volume,  // with the file's own page and line
-
   window: Box<Window> = Box.of(Window()),
   finder: Box<Finder> = Box.of(Finder()),
 }
 
 fn Counter.add_volume(edit self, index: Size, edit reader: io.Reader) {
   @at = places.start_of_volume(index)
-  @ledger.begin_volume(index)
-  if edit @prompter is some(prompter) { prompter = Prompter() }
-  if edit @trimmer is some(trimmer) { trimmer.begin_volume(index) }
-  if edit @joiner is some(joiner) { joiner.begin_volume(index) }
+  @stages.begin_volume(index)
   var line_ends = LineEnds.neither
   loop {
     is_last = reader.fill(words.window_bytes) < words.window_bytes
@@ -113,17 +102,27 @@ fn Counter.add_volume(edit self, index: Size, edit reader: io.Reader) {
     fail BadText { at: places.start_of_volume(index), flaw: :only_returns }
   }
 
-  if edit @trimmer is some(trimmer) {
-    trimmer.end_volume(stretch => record(stretch, edit @joiner, edit @ledger))
-    Work.end_volume(index, trimmer.last_word_page)
-  }
-
-  if edit @joiner is some(joiner) { joiner.end_volume(whole => @ledger.add(whole)) }
+  @stages.end_volume()
+  if @stages.last_word_page() is some(page) { Work.end_volume(index, page) }
 }
 
-fn record(stretch: stretch.Stretch, edit joiner: Joiner?, edit ledger: Ledger) {
-  edit given = joiner else return ledger.add(stretch)
-  given.add(stretch, whole => ledger.add(whole))
+// Returns the number of the piece's bytes that were counted.
+fn Counter.add_piece(edit self, piece: [u8], is_last: Bool) -> Size {
+  covered = @window.value.scan(piece, is_last) catch words.Flawed { offset, flaw } {
+    fail BadText { at: reference_after(piece[..offset], @at), flaw }
+  }
+
+  @finder.value.find(@window.value)
+  found = Stretch {
+    breaks: @window.value.breaks,
+    forms: @finder.value.found_forms(),
+    lines: @finder.value.found_lines(),
+    form_count: @finder.value.form_count,
+  }
+
+  @stages.add(found, :window(@window.value, covered))
+  @at = end_of(found.breaks, @at)
+  covered
 }
 
 // Counts a word that's too long for a window.
@@ -131,46 +130,8 @@ fn Counter.add_long_word(edit self, edit reader: io.Reader) {
   (text, size) = long_word.read(edit reader)
   form = Known.add_word(text[..size].lower_ascii())
   (no_breaks, forms, lines) = (Breaks {}, [form], [u32(0)])
-  var word = stretch.Stretch { breaks: no_breaks, forms, lines, form_count: Int(form) + 1 }
-  if edit @prompter is some(prompter) {
-    prompter.read_word(text[..size], form, text[size..])
-    word = stretch.Stretch { ..word, forms: prompter.forms, lines: prompter.lines }
-  }
-
-  edit trimmer = @trimmer else return record(word, edit @joiner, edit @ledger)
-  trimmer.add(word, [true], stretch => record(stretch, edit @joiner, edit @ledger))
-}
-
-fn Counter.add_piece(edit self, piece: [u8], is_last: Bool) -> Size {
-  covered = @window.value.scan(piece, is_last) catch words.Flawed { offset, flaw } {
-    fail BadText { at: reference_after(piece[..offset], @at), flaw }
-  }
-
-  @finder.value.find(@window.value)
-  var found = stretch.Stretch {
-    breaks: @window.value.breaks,
-    forms: @finder.value.found_forms(),
-    lines: @finder.value.found_lines(),
-    form_count: @finder.value.form_count,
-  }
-
-  if edit @prompter is some(prompter) {
-    prompter.read_window(@window.value, covered, found.forms, found.lines)
-    found = stretch.Stretch { ..found, forms: prompter.forms, lines: prompter.lines }
-  }
-
-  if edit @trimmer is some(trimmer) {
-    trimmer.add(
-      found,
-      @window.value.lines_with_words(),
-      stretch => record(stretch, edit @joiner, edit @ledger),
-    )
-  } else {
-    record(found, edit @joiner, edit @ledger)
-  }
-
-  @at = end_of(found.breaks, @at)
-  covered
+  found = Stretch { breaks: no_breaks, forms, lines, form_count: Int(form) + 1 }
+  @stages.add(found, :long_word(text[..size], text[size..]))
 }
 
 fn end_of(breaks: Breaks, start: Reference) -> Reference {
