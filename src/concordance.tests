@@ -2,10 +2,10 @@ import file_changes
 import sim
 import system { FakeDisk }
 import tasks
-import ./counting
+import ./counting { Rules }
 import ./places { Reference }
-import ./sharing
 import ./tally
+import ./workload { Workload }
 
 with Fs, Disk, FileInfo, FileControl = FakeDisk.new()
 
@@ -13,7 +13,7 @@ with Fs, Disk, FileInfo, FileControl = FakeDisk.new()
 fn prepared(volume: Str, memory: Size, alter: fn(edit Census)) -> Concordance {
   io.save("volume", volume)
   files: List<io.File> = [file_changes.create_unnamed(".")]
-  var census = counting.count(["volume"], [sharing.Share { first: 0, end: 1 }], files, ".", [])
+  var census = counting.count(Workload.of(["volume"], 1), Rules {}, files, ".")
   alter(edit census)
   Concordance.prepare(census, Editorial(), Budget(memory, 1), files)
 }

@@ -13,40 +13,34 @@ import ./long_word
 import ./pages { PageMap }
 import ./places { Reference }
 import ./reading
-import ./sharing { Share }
 import ./stages { Stages }
 import ./stretch { Stretch }
 import ./trimming { Trimmer }
 import ./words { Window }
+import ./workload { Workload }
 
-// Guesses how many forms a text of this size has, by Heaps' law. A larger vocabulary is left to
-// grow.
-pub fn guess_forms(bytes: F64) -> Size { Size((12.0 * bytes.sqrt()).to_int_clamped(0, 350_000)) }
-
-// Counts the shares on a core for each of the files, which gets that core's transcript. With a
-// map, each core makes one more file in `scratch`, for as long as it's counting.
-pub fn count(
-  volumes: [Path],
-  shares: [Share],
-  files: [io.File],
-  scratch: Path,
-  leaving_out: [Text],
-  expected_forms: Size = 0,
-  map: PageMap? = none,
+// What the editor has asked for, as far as counting has to know.
+pub data Rules {
+  leaving_out: List<Text> = [],  // spellings that needn't be counted
+  map: read PageMap? = none,
   joins: Bool = false,  // whether broken words are rejoined
-) -> Census {
-  (known, first_included) = if joins {
-    joining.new_lexicon(leaving_out, expected_forms)
+}
+
+// Counts the volumes on a core for each of the files, which gets that core's transcript. With a
+// map, each core makes one more file in `scratch`, for as long as it's counting.
+pub fn count(work: Workload, rules: Rules, files: [io.File], scratch: Path) -> Census {
+  (known, first_included) = if rules.joins {
+    joining.new_lexicon(rules.leaving_out, work.expected_forms)
   } else {
-    (Lexicon(leaving_out, expected_forms), 1)
+    (Lexicon(rules.leaving_out, work.expected_forms), 1)
   }
 
-  with Known = take known, Work = Sheet(shares, files.size) {
+  with Known = take known, Work = Sheet(work.shares, files.size) {
     cores.each(files.size, core => {
-      trimmer = new_trimmer(map, scratch, joins)
-      joiner = if joins { some(Joiner(first_included)) } else { none }
-      stages = Stages(trimmer, joiner, Ledger(files[core], map, expected_forms))
-      count_shares(volumes, core, Counter { stages })
+      trimmer = new_trimmer(rules.map, scratch, rules.joins)
+      joiner = if rules.joins { some(Joiner(first_included)) } else { none }
+      stages = Stages(trimmer, joiner, Ledger(files[core], rules.map, work.expected_forms))
+      count_shares(work.volumes, core, Counter { stages })
     })
 
     Work.finish(Known.finish())

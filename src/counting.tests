@@ -1,6 +1,7 @@
 import file_changes
 import system { FakeDisk }
 import ./scratch
+import ./sharing { Share }
 import ./tally
 
 with Fs, Disk, FileInfo, FileControl = FakeDisk.new()
@@ -13,7 +14,7 @@ fn counted(volumes: [[u8]]) -> Counted {
   paths = List<Path>.filled_by(volumes.size, index => "./volume{index}")
   shares = List.filled_by(volumes.size, index => Share { first: index, end: index + 1 })
   files = shares.map(_ => file_changes.create_unnamed("."))
-  census = count(paths, shares, files, ".", [])
+  census = count(Workload { volumes: paths, shares }, Rules {}, files, ".")
   Counted { census, files }
 }
 

@@ -10,13 +10,14 @@ import unix
 import ./census { BadText }
 import ./clashes { Clash }
 import ./concordance { Concordance }
-import ./counting
+import ./counting { Rules }
 import ./editorial { BadLine, Editorial }
 import ./map_file
 import ./output
 import ./pages { PageMap }
 import ./reading
-import ./sharing { Budget, Share }
+import ./sharing { Budget }
+import ./workload { Workload }
 
 // Lists every word of an edition, with the volume, page and line of each occurrence. Each VOLUME is
 // a UTF-8 text, in which a form feed ends a page.
@@ -114,18 +115,6 @@ fn read_map(options: Options) -> PageMap? {
   }
 }
 
-// Returns none unless the volumes are all ordinary files.
-fn sizes_of(volumes: [Path]) -> List<Size>? {
-  var sizes = List<Size>()
-  for volume in volumes {
-    stat = io.stat(volume) catch _ { none }  // Reading it will report the failure, in its turn.
-    some(io.Stat { kind: :file, size, .. }) = stat else return none
-    sizes.push(Size(size))
-  }
-
-  sizes
-}
-
 fn prepare(
   options: Options,
   take decisions: Editorial,
@@ -137,19 +126,12 @@ fn prepare(
     if used is some(given) { clashes.check(given, _) returned _ }
   }
 
-  volumes = options.volumes.map(volume => volume.path())
-  sizes = sizes_of(volumes)
-  expected_forms = counting.guess_forms((sizes else []).sum(size => F64(size)))
-
-  // Other volumes are read in turn, since two may be the same pipe.
-  shares = sizes.map(known => sharing.divide(known, core_count))
-    else [Share { first: 0, end: volumes.size }]
+  work = Workload.of(options.volumes.map(volume => volume.path()), core_count)
   scratch = options.scratch?.path() else io.temp_folder()
-  files = List.filled_by(min(core_count, shares.size), _ => file_changes.create_unnamed(scratch))
-  leaving_out = decisions.excluded_spellings()
-  census = counting.count(
-    volumes, shares, files, scratch, leaving_out, expected_forms, map, options.join,
-  ) catch BadText { at, flaw } {
+  file_count = min(core_count, work.shares.size)
+  files = List.filled_by(file_count, _ => file_changes.create_unnamed(scratch))
+  rules = Rules { leaving_out: decisions.excluded_spellings(), map, joins: options.join }
+  census = counting.count(work, rules, files, scratch) catch BadText { at, flaw } {
     volume = options.volumes[at.volume - 1]
     fail BadInput { message: "{volume}: page {at.page}, line {at.line}: {flaw.message}" }
   }

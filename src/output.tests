@@ -1,9 +1,10 @@
 import file_changes
 import sim
 import system { FakeDisk, FakeStdout }
-import ./counting
+import ./counting { Rules }
 import ./editorial { Editorial }
 import ./sharing
+import ./workload { Workload }
 
 with Fs, Disk, FileInfo, FileControl = FakeDisk.new()
 
@@ -24,7 +25,7 @@ fn prepared() -> Concordance {
   paths = List<Path>.filled_by(volumes.size, index => "./volume{index}")
   shares = sharing.divide([1, 1, 1], 3)
   files = shares.map(_ => file_changes.create_unnamed("."))
-  census = counting.count(paths, shares, files, ".", [])
+  census = counting.count(Workload { volumes: paths, shares }, Rules {}, files, ".")
   Concordance.prepare(census, Editorial(), sharing.Budget(3 * 30, 3), files)
 }
 
