@@ -13,6 +13,7 @@ import ./long_word
 import ./pages { PageMap }
 import ./places { Reference }
 import ./reading
+import ./sieve { Sieve }
 import ./stages { Stages }
 import ./stretch { Stretch }
 import ./trimming { Trimmer }
@@ -29,26 +30,21 @@ pub data Rules {
 // Counts the volumes on a core for each of the files, which gets that core's transcript. With a
 // map, each core makes one more file in `scratch`, for as long as it's counting.
 pub fn count(work: Workload, rules: Rules, files: [io.File], scratch: Path) -> Census {
-  (known, first_included) = if rules.joins {
-    joining.new_lexicon(rules.leaving_out, work.expected_forms)
+  var known = if rules.joins {
+    joining.new_lexicon(work.expected_forms)
   } else {
-    (Lexicon(rules.leaving_out, work.expected_forms), 1)
+    Lexicon(work.expected_forms)
   }
 
+  exclusions = Sieve(edit known, rules.leaving_out)
   with Known = take known, Work = Sheet(work.shares, files.size) {
     cores.each(files.size, core => {
-      trimmer = new_trimmer(rules.map, scratch, rules.joins)
-      joiner = if rules.joins { some(Joiner(first_included)) } else { none }
-      stages = Stages(trimmer, joiner, Ledger(files[core], rules.map, work.expected_forms))
-      count_shares(work.volumes, core, Counter { stages })
+      ledger = Ledger(files[core], rules.map, work.expected_forms)
+      count_shares(work.volumes, core, Counter(rules, exclusions, ledger, scratch))
     })
 
     Work.finish(Known.finish())
   }
-}
-
-fn new_trimmer(map: PageMap?, scratch: Path, has_cues: Bool) -> Trimmer? {
-  Trimmer(try map, file_changes.create_unnamed(scratch), has_cues)
 }
 
 fn count_shares(volumes: [Path], core: Size, take counter: Counter) {
@@ -75,7 +71,20 @@ type Counter {
   stages: Stages,
   at: Reference = places.before_first_volume,  // with the file's own page and line
   window: Box<Window> = Box.of(Window()),
-  finder: Box<Finder> = Box.of(Finder()),
+  finder: Box<Finder>,
+}
+
+fn Counter.new(rules: Rules, exclusions: Sieve, take ledger: Ledger, scratch: Path) -> Counter {
+  // A word that's left out may be a part of one that isn't, so with --join it's dropped by the
+  // joiner, and not as soon as it's found.
+  on_finding = if rules.joins { sieve.keeping_all } else { exclusions }
+  joiner = if rules.joins { some(Joiner(exclusions)) } else { none }
+  stages = Stages(new_trimmer(rules.map, scratch, rules.joins), joiner, ledger)
+  Counter { stages, finder: Box.of(Finder(on_finding)) }
+}
+
+fn new_trimmer(map: read PageMap?, scratch: Path, has_cues: Bool) -> Trimmer? {
+  Trimmer(try map, file_changes.create_unnamed(scratch), has_cues)
 }
 
 fn Counter.add_volume(edit self, index: Size, edit reader: io.Reader) {
@@ -122,7 +131,7 @@ fn Counter.add_piece(edit self, piece: [u8], is_last: Bool) -> Size {
 // Counts a word that's too long for a window.
 fn Counter.add_long_word(edit self, edit reader: io.Reader) {
   (text, size) = long_word.read(edit reader)
-  form = Known.add_word(text[..size].lower_ascii())
+  form = @finder.value.find_long(text[..size])
   (no_breaks, forms, lines) = (Breaks {}, [form], [u32(0)])
   found = Stretch { breaks: no_breaks, forms, lines, form_count: Int(form) + 1 }
   @stages.add(found, :long_word(text[..size], text[size..]))

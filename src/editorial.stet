@@ -29,7 +29,7 @@ pub data BadLine { number: Int, problem: Problem }
 
 pub type Editorial {
   // Every spelling that the editor mentions, including each headword's own.
-  spellings: Lexicon = Lexicon([]),
+  spellings: Lexicon = Lexicon(),
 
   // These are by the number of a spelling. Only a headword is marked as excluded.
   headwords: List<Form> = [lexicon.left_out],

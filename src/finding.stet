@@ -5,6 +5,7 @@ import cpu/simd
 import cpu/simd512
 import ./lexicon { Form, Known, Query }
 import ./packing
+import ./sieve { Sieve }
 import ./words { Window }
 
 const cache_bits = 16
@@ -24,6 +25,7 @@ const missed = Form.max_value()
 const most_words = words.window_bytes / 2
 
 pub type Finder {
+  sieve: Sieve,
   cache: Cache = [Slot {}; 1 << cache_bits],
   pub readonly form_count: Size = 1,  // every form that it has found is below this
 
@@ -38,25 +40,32 @@ pub type Finder {
   queried: List<Size> = [],
 }
 
-pub fn Finder.new() -> Finder { Finder {} }
+pub fn Finder.new(sieve: Sieve) -> Finder { Finder { sieve } }
 
 pub inline fn Finder.found_forms(self) -> [Form] { @forms[..@count] }
 
 // Returns the number of breaks before each word.
 pub inline fn Finder.found_lines(self) -> [u32] { @lines[..@count] }
 
-// Finds the window's words in order. Nearly all of those that are left out are dropped, and the
-// rest have the form `left_out`.
+// Finds the window's words in order. Nearly all of those that the sieve doesn't keep are dropped,
+// and the rest have the form `left_out`.
 pub fn Finder.find(edit self, window: Window) {
   @try_cache(window)
   @find_lines(window)
   if not Known.find(window.text, edit @queries) { Known.add(window.text, edit @queries) }
   for i, query in @queries {
-    form = query.form else panic("the lexicon answers every query")
+    form = @sifted(query.form else panic("the lexicon answers every query"))
     @forms[@queried[i]] = form
     @form_count = max(@form_count, Int(form) + 1)
     if query.end - query.start <= longest_cached { remember(edit @cache, query.key, form) }
   }
+}
+
+// Finds the form of a word that's too long for a window.
+pub fn Finder.find_long(self, word: [u8]) -> Form { @sifted(Known.add_word(word.lower_ascii())) }
+
+inline fn Finder.sifted(self, form: Form) -> Form {
+  if @sieve.keeps(form) { form } else { lexicon.left_out }
 }
 
 inline fn slot_of(low: u64, high: u64) -> SlotIndex {

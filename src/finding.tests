@@ -1,5 +1,3 @@
-with Known = lexicon.Lexicon(["the"])
-
 // These lie on both sides of the sizes at which a word fills half of its slot, and all of it.
 table Sample     | text: Str {
   the            | "The"
@@ -16,21 +14,24 @@ table Sample     | text: Str {
 
 // Finds the words of each text in turn, with "the" left out, and compares with the lexicon alone.
 fn expect_same_as_the_lexicon(texts: [Text]) {
-  var finder = Box.of(Finder()), window = Window()
-  for text in texts {
-    _ = window.scan(text, true)
-    finder.value.find(window)
-    found = List.filled_by(
-      finder.value.count,
-      i => (finder.value.forms[i], u16(finder.value.kept[i] >> 32)),
-    )
-    var expected = List<(Form, u16)>(), start = 0
-    for word in text.lower_ascii().split(' ') {
-      if word is not "" | "the" { expected.push((Known.add_word(word), u16(start))) }
-      start += word.size + 1
-    }
+  var known = lexicon.Lexicon()
+  var finder = Box.of(Finder(Sieve(edit known, ["the"]))), window = Window()
+  with Known = take known {
+    for text in texts {
+      _ = window.scan(text, true)
+      finder.value.find(window)
+      found = List.filled_by(
+        finder.value.count,
+        i => (finder.value.forms[i], u16(finder.value.kept[i] >> 32)),
+      )
+      var expected = List<(Form, u16)>(), start = 0
+      for word in text.lower_ascii().split(' ') {
+        if word is not "" | "the" { expected.push((Known.add_word(word), u16(start))) }
+        start += word.size + 1
+      }
 
-    expect found.filter(word => word.0 != lexicon.left_out) == expected
+      expect found.filter(word => word.0 != lexicon.left_out) == expected
+    }
   }
 }
 
@@ -46,4 +47,13 @@ test "words that share a slot are told apart" {
 
 test "a window can be full of words" {
   expect_same_as_the_lexicon(List.filled(2, "a ".repeat(most_words)))
+}
+
+test "a word that's too long for a window is sifted like any other" {
+  var known = lexicon.Lexicon()
+  finder = Box.of(Finder(Sieve(edit known, ["the"])))
+  with Known = take known {
+    expect finder.value.find_long("The") == lexicon.left_out
+    expect finder.value.find_long("Them") == Known.add_word("them")
+  }
 }

@@ -8,18 +8,18 @@ import ./breaks { Breaks }
 import ./cues { Cue }
 import ./lexicon { Form, Known, Lexicon, Query }
 import ./places { Reference }
+import ./sieve { Sieve }
 import ./stretch { Stretch }
 
-// Returns a lexicon that gives every word a form, since one that's left out may be a part of one
-// that isn't. The forms before the number that comes with it are the cues' and those words'.
-pub fn new_lexicon(leaving_out: [Text], expected_forms: Size) -> (Lexicon, Size) {
-  var known = Lexicon(Cue.all.map(cue => "<{cue.name}>") + leaving_out, expected_forms)
-  first_included = known.report_every_form()
-  (known, first_included)
+// Returns a lexicon whose first forms are the cues'.
+pub fn new_lexicon(expected_forms: Size) -> Lexicon {
+  var known = Lexicon(expected_forms)
+  for cue in Cue.all { _ = known.add_word("<{cue.name}>") }
+  known
 }
 
 pub type Joiner {
-  first_included: Size,
+  sieve: Sieve,                                // for the words that turn out not to be parts
   at: Reference = places.before_first_volume,  // where the next stretch begins
   batch: Batch = Batch(places.before_first_volume),
 
@@ -29,7 +29,7 @@ pub type Joiner {
   is_broken: Bool = false,
 }
 
-pub fn Joiner.new(first_included: Size) -> Joiner { Joiner { first_included } }
+pub fn Joiner.new(sieve: Sieve) -> Joiner { Joiner { sieve } }
 
 pub fn Joiner.begin_volume(edit self, index: Size) {
   @at = places.start_of_volume(index)
@@ -63,7 +63,7 @@ pub fn Joiner.end_volume(edit self, pass_on: fn(Stretch) fails io.Error) {
 }
 
 inline fn Joiner.end_word(edit self, pass_on: fn(Stretch) fails io.Error) {
-  if @parts.size > 1 or (@parts.size == 1 and @parts[0] >= @first_included) {
+  if @parts.size > 1 or (@parts.size == 1 and @sieve.keeps(@parts[0])) {
     while not @batch.add(@parts, @word_at) { @batch.flush(pass_on) }
   }
 

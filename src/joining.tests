@@ -17,9 +17,10 @@ fn Joiner.add_text(edit self, text: Str, pass_on: fn(Stretch) fails io.Error) {
 // Returns the words that are passed on, like "a2.1". The word "the" is left out. The volume is
 // joined twice, since the first time mustn't change the second.
 fn joined(stretches: [Text]) -> List<Text> {
-  (known, first_included) = new_lexicon(["the"], 0)
+  var known = new_lexicon(0)
+  exclusions = Sieve(edit known, ["the"])
   with Known = take known {
-    var joiner = Joiner(first_included), found = List<Text>()
+    var joiner = Joiner(exclusions), found = List<Text>()
     for _ in 0..2 {
       var at = places.start_of_volume(0)
       found.clear()
@@ -50,9 +51,9 @@ fn show(stretch: Stretch, edit at: Reference, edit found: List<Text>) {
 }
 
 test "the lexicon has the cues under their own forms" {
-  (known, first_included) = new_lexicon(["the"], 0)
+  var known = new_lexicon(0)
   for cue in Cue.all { expect known.find_word("<{cue.name}>") == cue.form }
-  expect known.find_word("the") == 4 and first_included == 5
+  expect known.add_word("the") == 4
   expect Cue.all.all(cue => cues.is_cue(cue.form)) and not cues.is_cue(4)
 }
 

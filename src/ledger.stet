@@ -22,7 +22,7 @@ pub type Ledger {
   line_totals: List<tally.Packed> = [],  // what an occurrence adds, for each line of the stretch
 }
 
-pub fn Ledger.new(file: io.File, map: PageMap?, expected_forms: Size) -> Ledger {
+pub fn Ledger.new(file: io.File, map: read PageMap?, expected_forms: Size) -> Ledger {
   Ledger { file, map, tally: Tally(expected_forms) }
 }
 

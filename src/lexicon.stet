@@ -101,28 +101,18 @@ pub locked port Known = Lexicon { find, add, add_word, write_out, finish }
 
 // A hash table with linear probing, which is never more than three quarters full. A bucket has a
 // form, and in the bits above that some of its hash, so that few keys are read in vain.
-pub type Lexicon {
-  pub readonly forms: Forms = Forms {},
-  buckets: List<u32>,
-  first_included: Size = 1,  // the forms before this one are reported as `left_out`
-}
+pub type Lexicon { pub readonly forms: Forms = Forms {}, buckets: List<u32> }
 
 const empty: u32 = 0
 
 // `expected` is a guess at the number of forms. Growing would hold up every core, and leave memory
 // behind that's of no use.
-pub fn Lexicon.new(leaving_out: [Text], expected: Size = 0) -> Lexicon {
+pub fn Lexicon.new(expected: Size = 0) -> Lexicon {
   size = 1 << u64(max(expected * 4 / 3, 15)).bit_width()
   var lexicon = Lexicon { buckets: List.filled(size, empty) }
   lexicon.forms.keys.reserve(expected * key_bytes)
-  for word in leaving_out { _ = lexicon.add_word(word) }
-  lexicon.first_included = lexicon.forms.count()
   lexicon
 }
-
-// From now on, words that are left out are reported by their own forms. Returns the first form that
-// isn't one of theirs.
-pub fn Lexicon.report_every_form(edit self) -> Size { replace(edit @first_included, 1) }
 
 // Empties the lexicon, and returns the forms that it had.
 pub fn Lexicon.finish(edit self) -> Forms {
@@ -174,7 +164,7 @@ pub simd fn Lexicon.find(self, text: [u8], edit queries: [Query]) -> Bool {
 
     for i in 0..batch.size {
       form = @form_in(@probe(buckets[i], hashes[i], text, batch[i]))
-      if form == empty { found_all = false } else { batch[i].form = @reported(form) }
+      if form == empty { found_all = false } else { batch[i].form = form }
     }
   }
 
@@ -184,19 +174,19 @@ pub simd fn Lexicon.find(self, text: [u8], edit queries: [Query]) -> Bool {
 // Answers the rest of the queries, adding the words that are new.
 pub fn Lexicon.add(edit self, text: [u8], edit queries: [Query]) {
   for edit query in queries {
-    if query.form is none { query.form = @reported(@find_or_insert(text, query)) }
+    if query.form is none { query.form = @find_or_insert(text, query) }
   }
 }
 
 pub fn Lexicon.add_word(edit self, word: [u8]) -> Form {
-  @reported(@find_or_insert(word, Query.of_word(word)))
+  @find_or_insert(word, Query.of_word(word))
 }
 
 pub fn Lexicon.find_word(self, word: [u8]) -> Form? {
   query = Query.of_word(word)
   hash = hash_of(query.key)
   form = @form_in(@probe(@candidate(@first_bucket(hash), hash), hash, word, query))
-  if form == empty { none } else { @reported(form) }
+  if form == empty { none } else { form }
 }
 
 // Returns the forms' text end to end, and the offset of each one in it, and then of the end.
@@ -209,10 +199,6 @@ pub fn Lexicon.write_out(self, forms: [Form]) -> (List<u8>, List<Size>) {
   }
 
   (text, offsets)
-}
-
-inline fn Lexicon.reported(self, form: Form) -> Form {
-  if form < @first_included { left_out } else { form }
 }
 
 // Returns the bucket that has the word, or else the empty one where it belongs.

@@ -12,7 +12,7 @@ fn Lexicon.forms_of(edit self, words: [Text]) -> List<Form?> {
 }
 
 fn expect_same_as_a_map(words: [Text]) {
-  var lexicon = Lexicon([]), model = Map<Text, Form>()
+  var lexicon = Lexicon(), model = Map<Text, Form>()
   expected: List<Form?> = words.map(word => {
     next_form = Form(model.size + 1)
     some(model.get_or_insert(word, next_form))
@@ -52,13 +52,8 @@ test "forms keep their numbers as the table grows" {
 }
 
 test "two long words with the same key are still two forms" {
-  var lexicon = Lexicon([])
+  var lexicon = Lexicon()
   (long, other) = ("honorificabilitudinitatibus", "something else altogether")
   _ = lexicon.find_or_insert(other, Query { ..Query.of(long, 0, long.size), end: other.size })
   expect lexicon.forms_of([long, long]) == [2, 2]
-}
-
-test "the words that are left out have no forms of their own" {
-  var lexicon = Lexicon(["a", "honorificabilitudinitatibus"])
-  expect lexicon.forms_of(["a", "b", "honorificabilitudinitatibus"]) == [left_out, 3, left_out]
 }

@@ -3,7 +3,7 @@ import tasks
 import ./words
 
 fn vocabulary_of(text: Str, editorial: Editorial) -> Vocabulary {
-  var known = lexicon.Lexicon([]), counted = Tally()
+  var known = lexicon.Lexicon(), counted = Tally()
   for word in text.words() {
     form = known.add_word(word)
     counted.make_room(Int(form) + 1)
@@ -52,7 +52,7 @@ test "words that begin with the same eight bytes are ordered by the rest" {
 }
 
 test "a form that's sorted into two places stops the program" {
-  var known = lexicon.Lexicon([])
+  var known = lexicon.Lexicon()
   _ = known.add_word("a")
   keys = known.finish()
   order = sorted_forms(keys)
@@ -64,7 +64,7 @@ test "a form that's sorted into two places stops the program" {
 }
 
 test "a form that the sort drops stops the program" {
-  var known = lexicon.Lexicon([])
+  var known = lexicon.Lexicon()
   for word in ["a", "b", "c"] { _ = known.add_word(word) }
   keys = known.finish()
   var order = sorted_forms(keys)
