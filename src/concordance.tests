@@ -45,9 +45,10 @@ test "a streamed list can be longer than the piece that it passes through" {
 // Returns the concordance of one word, whose reference was counted as having this size.
 fn written_if_counted_as(size: Size, memory: Size) -> Text {
   concordance = prepared("a", memory, (edit census) => {
+    form_count = census.forms.count()
     census.tally = tally.Tally()
-    census.tally.make_room(2)
-    census.tally.add_all([1], [0], [tally.one_of_size(size)])
+    census.tally.make_room(form_count)
+    census.tally.add_all([u32(form_count - 1)], [0], [tally.one_of_size(size)])
   })
 
   tasks.isolated(() => concordance.text())

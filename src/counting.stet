@@ -4,11 +4,12 @@ import file_changes
 import io
 import ./breaks { Breaks }
 import ./census { BadText, Census, Sheet, Work }
+import ./cues
 import ./finding { Finder }
 import ./flaws { LineEnds }
 import ./joining { Joiner }
 import ./ledger { Ledger }
-import ./lexicon { Known, Lexicon }
+import ./lexicon { Known }
 import ./long_word
 import ./pages { PageMap }
 import ./places { Reference }
@@ -30,12 +31,7 @@ pub data Rules {
 // Counts the volumes on a core for each of the files, which gets that core's transcript. With a
 // map, each core makes one more file in `scratch`, for as long as it's counting.
 pub fn count(work: Workload, rules: Rules, files: [io.File], scratch: Path) -> Census {
-  var known = if rules.joins {
-    joining.new_lexicon(work.expected_forms)
-  } else {
-    Lexicon(work.expected_forms)
-  }
-
+  var known = cues.new_lexicon(work.expected_forms)
   exclusions = Sieve(edit known, rules.leaving_out)
   with Known = take known, Work = Sheet(work.shares, files.size) {
     cores.each(files.size, core => {
@@ -79,12 +75,12 @@ fn Counter.new(rules: Rules, exclusions: Sieve, take ledger: Ledger, scratch: Pa
   // joiner, and not as soon as it's found.
   on_finding = if rules.joins { sieve.keeping_all } else { exclusions }
   joiner = if rules.joins { some(Joiner(exclusions)) } else { none }
-  stages = Stages(new_trimmer(rules.map, scratch, rules.joins), joiner, ledger)
+  stages = Stages(new_trimmer(rules.map, scratch), joiner, ledger)
   Counter { stages, finder: Box.of(Finder(on_finding)) }
 }
 
-fn new_trimmer(map: read PageMap?, scratch: Path, has_cues: Bool) -> Trimmer? {
-  Trimmer(try map, file_changes.create_unnamed(scratch), has_cues)
+fn new_trimmer(map: read PageMap?, scratch: Path) -> Trimmer? {
+  Trimmer(try map, file_changes.create_unnamed(scratch))
 }
 
 fn Counter.add_volume(edit self, index: Size, edit reader: io.Reader) {

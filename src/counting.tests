@@ -133,7 +133,7 @@ test "cores that meet the same new words at once give each one form" {
   simulate(only: [], () => {
     found = counted(["a b c", "c b d", "d a b"])
     census = found.census
-    expect census.forms.count() == 1 + 4 and census.total("b").count == 3
+    expect census.forms.count() == 1 + cues.Cue.all.size + 4 and census.total("b").count == 3
     expect found.replayed().join(" ") == "<volume> a b c <volume> c b d <volume> d a b"
   })
 }

@@ -2,10 +2,11 @@
 //
 // Whether it is broken is decided later. With a map, that depends on which lines are left out, and
 // by the time that's known the text is gone.
-import ./lexicon { Form }
+import ./lexicon { Form, Lexicon }
 import ./words { Window }
 
-// Each has a form that no word has, and is on the line that it describes.
+// Each is on the line that it describes. No word has its form, since `new_lexicon` sets those
+// aside.
 pub table Cue | form: Form {
   hyphen      | 1  // The line ends with what may be a word's first part.
   bad_start   | 2  // The line's first word can't be a second part.
@@ -13,6 +14,14 @@ pub table Cue | form: Form {
 }
 
 pub inline fn is_cue(form: Form) -> Bool { form <= Cue.wordless.form }
+
+// Returns the lexicon for an edition. It's the same without --join, so that no stage has to know
+// whether a form may be a cue.
+pub fn new_lexicon(expected_forms: Size = 0) -> Lexicon {
+  var known = Lexicon(expected_forms)
+  for cue in Cue.all { known.set_aside(cue.form) }
+  known
+}
 
 // What a line has had so far, apart from invisible joiners. A part doesn't end with a digit.
 type Progress = blank | wordless | part | part_and_hyphen | other

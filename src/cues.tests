@@ -30,6 +30,14 @@ fn cued(text: Str) -> Text {
   whole
 }
 
+test "no word has a cue's form, even once the lexicon has grown" {
+  var known = new_lexicon()
+  written = Cue.all.map(cue => "{cue.name}") + List.filled_by(100, i => "w".repeat(i + 1))
+  forms = written.map(word => known.add_word(word))
+  expect forms == List.filled_by(written.size, i => Form(4 + i))
+  expect Cue.all.all(cue => is_cue(cue.form)) and not forms.any(form => is_cue(form))
+}
+
 test "a hyphen that's right after a word and ends its line or page has a cue" {
   (hyphen, spacing, end) = (each("-", "\u{2010}"), each("", " \t\r"), each("\n", "\u{c}"))
   expect cued("a b{hyphen}{spacing}{end}{spacing}{end}{spacing}c") == "w1 w1 hyphen1 w3"

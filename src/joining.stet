@@ -6,17 +6,10 @@
 import io
 import ./breaks { Breaks }
 import ./cues { Cue }
-import ./lexicon { Form, Known, Lexicon, Query }
+import ./lexicon { Form, Known, Query }
 import ./places { Reference }
 import ./sieve { Sieve }
 import ./stretch { Stretch }
-
-// Returns a lexicon whose first forms are the cues'.
-pub fn new_lexicon(expected_forms: Size) -> Lexicon {
-  var known = Lexicon(expected_forms)
-  for cue in Cue.all { _ = known.add_word("<{cue.name}>") }
-  known
-}
 
 pub type Joiner {
   sieve: Sieve,                                // for the words that turn out not to be parts

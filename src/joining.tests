@@ -6,7 +6,8 @@ fn Joiner.add_text(edit self, text: Str, pass_on: fn(Stretch) fails io.Error) {
     if item is "/" | "//" {
       breaks.count += 1
     } else {
-      forms.push(Known.add_word(item))
+      cue = Cue.all.first_where(named => item == "<{named.name}>")
+      forms.push(cue?.form else Known.add_word(item))
       lines.push(u32(breaks.count))
     }
   }
@@ -17,7 +18,7 @@ fn Joiner.add_text(edit self, text: Str, pass_on: fn(Stretch) fails io.Error) {
 // Returns the words that are passed on, like "a2.1". The word "the" is left out. The volume is
 // joined twice, since the first time mustn't change the second.
 fn joined(stretches: [Text]) -> List<Text> {
-  var known = new_lexicon(0)
+  var known = cues.new_lexicon()
   exclusions = Sieve(edit known, ["the"])
   with Known = take known {
     var joiner = Joiner(exclusions), found = List<Text>()
@@ -48,13 +49,6 @@ fn show(stretch: Stretch, edit at: Reference, edit found: List<Text>) {
     Reference { page, line, .. } = references[stretch.lines[i]]
     found.push("{Known.write_out([form]).0.utf8_lossy()}{page}.{line}")
   }
-}
-
-test "the lexicon has the cues under their own forms" {
-  var known = new_lexicon(0)
-  for cue in Cue.all { expect known.find_word("<{cue.name}>") == cue.form }
-  expect known.add_word("the") == 4
-  expect Cue.all.all(cue => cues.is_cue(cue.form)) and not cues.is_cue(4)
 }
 
 test "a broken word is passed on whole, at the line where it begins" {

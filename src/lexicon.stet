@@ -114,6 +114,14 @@ pub fn Lexicon.new(expected: Size = 0) -> Lexicon {
   lexicon
 }
 
+// Uses up the next form, so that no word ever has it. Its text is empty.
+pub fn Lexicon.set_aside(edit self, form: Form) {
+  require form == @forms.count()
+
+  @forms.push("", Key { low: 0, high: 0 })
+  if @is_crowded() { @grow() }
+}
+
 // Empties the lexicon, and returns the forms that it had.
 pub fn Lexicon.finish(edit self) -> Forms {
   @buckets = List.filled(16, empty)
@@ -218,9 +226,11 @@ fn Lexicon.find_or_insert(edit self, text: [u8], query: Query) -> Form {
   form = Form(@forms.count())
   @forms.push(text[query.start..query.end], query.key)
   @buckets[bucket] = @tag(hash) | form
-  if @forms.count() * 4 > @buckets.size * 3 { @grow() }
+  if @is_crowded() { @grow() }
   form
 }
+
+inline fn Lexicon.is_crowded(self) -> Bool { @forms.count() * 4 > @buckets.size * 3 }
 
 fn Lexicon.grow(edit self) {
   size = @buckets.size * 2

@@ -920,6 +920,15 @@ test "text that isn't UTF-8 is refused where it's left out, with the file's own 
   })
 }
 
+// The first words would have the cues' forms, if those weren't set aside.
+test "without --join, no word is taken for a cue" with scenarios {
+  with_tool(() => {
+    volume = "a b c\nc b a\n"
+    expect mapped([volume], "volume 1\npage 1 {each("head 1", "foot 1")}")
+      == CommandResult { stdout: "a (1): 1.1.1\nb (1): 1.1.1\nc (1): 1.1.1\n" }
+  })
+}
+
 test "a headword is counted without its forms that are only left out" with scenarios {
   with_tool(() => {
     write_file("table", "love: loue\nzeal: ardour")

@@ -14,7 +14,6 @@ import ./transcript { Passage, Transcript }
 
 pub type Trimmer {
   map: read PageMap,
-  has_cues: Bool,                   // among the forms
   file: io.File,                    // for what's held
   held: Transcript = Transcript(),  // each of its passages ends on the page that's being read
   form_count: Size = 0,             // every form that it has held is below this
@@ -27,9 +26,7 @@ pub type Trimmer {
   pub readonly last_word_page: Size = 0,
 }
 
-pub fn Trimmer.new(map: PageMap, take file: io.File, has_cues: Bool = false) -> Trimmer {
-  Trimmer { map, has_cues, file }
-}
+pub fn Trimmer.new(map: PageMap, take file: io.File) -> Trimmer { Trimmer { map, file } }
 
 pub fn Trimmer.begin_volume(edit self, index: Size) {
   @at = places.start_of_volume(index)
@@ -77,7 +74,7 @@ fn Trimmer.release(edit self, line_count: Size, pass_on: fn(Stretch) fails io.Er
 
     // The cue of a line that has no word has moved to the next line, but doesn't share its fate.
     (forms, lines) = kept_words(passage, moved, (form, line) => {
-      if @has_cues and form == Cue.wordless.form {
+      if form == Cue.wordless.form {
         not is_passed_over(passage.breaks, @held_from, volume, line_count, line)
       } else {
         is_kept[line]

@@ -23,9 +23,9 @@ fn Trimmer.add_text(edit self, text: Str, pass_on: fn(Stretch) fails io.Error) {
 
 // Returns the words that are passed on, like "a2.1", and the page of the last word. The volume is
 // trimmed twice, since the first time mustn't change the second.
-fn trimmed(settings: Str, stretches: [Text], has_cues: Bool = false) -> (List<Text>, Size) {
+fn trimmed(settings: Str, stretches: [Text]) -> (List<Text>, Size) {
   map = map_file.parse("volume 1\n{settings}", 1)
-  var trimmer = Trimmer(map, file_changes.create_unnamed("."), has_cues), found = List<Text>()
+  var trimmer = Trimmer(map, file_changes.create_unnamed(".")), found = List<Text>()
   for _ in 0..2 {
     var passed = List<(Breaks, List<Form>, List<u32>)>()
     trimmer.begin_volume(0)
@@ -75,13 +75,8 @@ test "the cue of a line that has no word is passed on, unless it's skipped or by
     ("head 1 foot 1", "b1.1"),
   )
 
-  (found, _) = trimmed("page 1 {settings}\npage 2 skip\npage 3 as 3", stretches, has_cues: true)
+  (found, _) = trimmed("page 1 {settings}\npage 2 skip\npage 3 as 3", stretches)
   expect found.join(" ") == expected
-}
-
-test "without cues, a form that has a cue's number is a word like any other" {
-  expect trimmed("page 1 head 1", ["a ~\nb ~\n"]).0 == ["b1.1", "~1.1"]
-  expect trimmed("page 1 foot 1", ["a ~\nb ~\n"]).0 == ["a1.1", "~1.1"]
 }
 
 test "a page may be longer than the buffer that holds it" {
@@ -142,6 +137,6 @@ test "wherever a volume is cut, a line with no word is passed over just as its w
     }
   }
 
-  (found, _) = trimmed("page 1 head {head} foot {foot}\npage 3 skip\npage 4 as 4", stretches, true)
+  (found, _) = trimmed("page 1 head {head} foot {foot}\npage 3 skip\npage 4 as 4", stretches)
   expect found.filter(name => name.starts_with("~")) == expected
 }

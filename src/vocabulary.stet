@@ -158,8 +158,8 @@ proof fn sum_gains_a_form(
 const lookahead = 16
 
 // Replaces each form's text with its headword's sort key, or with nothing if it's left out, as it
-// is if it's on no counted line. It takes a round of parts at a time, so that few new keys are held
-// twice.
+// is if it's a cue's or on no counted line. It takes a round of parts at a time, so that few new
+// keys are held twice.
 fn into_sort_keys(take forms: Forms, tally: Tally, take editorial: Editorial) -> Forms {
   (part_size, parts_per_round) = (1024, 32)
   var keys = forms
