@@ -7,7 +7,7 @@ import io
 import ./breaks { Breaks }
 import ./cues { Cue }
 import ./lexicon { Form }
-import ./pages { PageMap, Volume }
+import ./pages { PageMap, Section, Volume }
 import ./places { Reference }
 import ./stretch { Stretch }
 import ./transcript { Passage, Transcript }
@@ -115,6 +115,18 @@ spec fn lines_on_page(worded: Breaks, page: Int, start: Reference, last_count: I
   worded.line_after(page_end, start).2 - 1
 }
 
+// The lines `first..=last` of a page are counted, among those that have a word. There may be none.
+data Body { first: Int, last: Int }
+
+inline fn Body.of(section: Section, line_count: Size) -> Body {
+  last = if section.style is :skipped { 0 } else { line_count - section.foot }
+  Body { first: section.head + 1, last }
+}
+
+inline fn Body.has(self, line: Int) -> Bool { @first <= line <= @last }
+inline fn Body.has_line_before(self, line: Int) -> Bool { @has(@first) and @first < line }
+inline fn Body.has_line_from(self, line: Int) -> Bool { @has(@last) and line <= @last }
+
 // Returns whether each of a stretch's lines is counted. Its last page has `last_count` in all.
 fn counted_lines(worded: Breaks, start: Reference, volume: Volume, last_count: Size) -> List<Bool> {
   require worded.are_in_order()
@@ -131,12 +143,8 @@ fn counted_lines(worded: Breaks, start: Reference, volume: Volume, last_count: S
     invariant counted.size == worded.lines_before(page)
 
     (first, count) = worded.page(page, start)
-    section = volume.section_of(first.page)
-    line_count = lines_of(worded, page, start, last_count)
-    last_counted = if section.style is :skipped { 0 } else { line_count - section.foot }
-    for line in 0..count {
-      counted.push(section.head < first.line + line <= last_counted)
-    }
+    body = Body.of(volume.section_of(first.page), lines_of(worded, page, start, last_count))
+    for line in 0..count { counted.push(body.has(first.line + line)) }
   }
 
   counted
@@ -161,18 +169,17 @@ fn is_passed_over(
   page = worded.page_ends.partition_point(page_end => page_end < below)
   (first, _) = worded.page(page, start)
   section = volume.section_of(first.page)
-  lines_above = first.line - 1 + below - worded.lines_before(page)
   line_count = lines_of(worded, page, start, last_count)
-  last_counted = line_count - section.foot
+  body = Body.of(section, line_count)
+  line = first.line + below - worded.lines_before(page)
 
   // If any of the page's lines is counted, the first after its head is.
-  prove section.style is :skipped
-    or is_counted(volume, (first.volume, first.page, section.head + 1), line_count)
-      == (section.head < last_counted)
+  prove is_counted(volume, (first.volume, first.page, body.first), line_count)
+    == body.has(body.first)
 
   section.style is :skipped
-    or (section.head > 0 and min(lines_above, last_counted) <= section.head)
-    or (section.foot > 0 and last_counted <= max(lines_above, section.head))
+    or (section.head > 0 and not body.has_line_before(line))
+    or (section.foot > 0 and not body.has_line_from(line))
 }
 
 // Whether the space above a line is on a skipped page, or by a head with no counted line before it,
