@@ -1,31 +1,24 @@
 // The editor's decisions: which spellings share a headword, and which words are left out.
-import ./flaws { Flaw, LineEnds }
+import ./editors_file
 import ./lexicon { Form, Lexicon }
-import ./map_file
 import ./spelling
 import ./words
 
 pub type Problem =
-  | in_text(Flaw)
   | no_headword
   | not_one_word(Text)
   | two_headwords(spelling: Text, first: Text, second: Text)
-  | in_map(map_file.Mistake)
 
-Problem is Shown {
+pub Problem is Shown {
   fn text(self) -> Text {
     match self {
-      :in_text(flaw) => flaw.message
       :no_headword => "expected a headword, a colon and its other spellings"
       :not_one_word(item) => "\"{item}\" isn't one word"
       :two_headwords(spelling, first, second) =>
         "\"{spelling}\" can't be under both \"{first}\" and \"{second}\""
-      :in_map(mistake) => mistake.message
     }
   }
 }
-
-pub data BadLine { number: Int, problem: Problem }
 
 pub type Editorial {
   // Every spelling that the editor mentions, including each headword's own.
@@ -56,11 +49,13 @@ fn Editorial.mention(edit self, spelled: Str, headword: Form? = none) -> Form {
 // Reads a table whose lines are like "love: loue, luv".
 pub fn Editorial.from_table(table: [u8]) -> Editorial {
   var editorial = Editorial()
-  each_line(table, line => {
+  editors_file.each_line(table, line => {
     (left, some(right)) = line.cut(':') else fail Problem.no_headword
-    [headword] = spellings_in(left) else fail Problem.no_headword
+    [headword] = split_at_commas_and_spaces(left).map(spelling_of) else fail Problem.no_headword
     editorial.file_under(headword, headword)
-    for variant in variants_in(right) { editorial.file_under(variant, headword) }
+    for variant in split_at_commas(right).map(spelling_of) {
+      editorial.file_under(variant, headword)
+    }
   })
 
   editorial
@@ -75,8 +70,8 @@ fn Editorial.file_under(edit self, variant: Str, headword: Str) {
 // Reads a list of words to leave out. Each takes all of its equivalent spellings with it, since a
 // list that lacked some of them would look complete.
 pub fn Editorial.exclude(edit self, list: [u8]) {
-  each_line(list, line => {
-    for word in spellings_in(line) {
+  editors_file.each_line(list, line => {
+    for word in split_at_commas_and_spaces(line).map(spelling_of) {
       headword = @mention(word)
       @is_excluded[headword] = true
     }
@@ -105,31 +100,12 @@ pub fn Editorial.excluded_spellings(self) -> List<Text> {
   spellings.filter(spelled => @headword_of(spelled) is none)
 }
 
-// Passes on each line that has more than a comment, which begins with #. Invisible joiners are left
-// out, even before a byte-order mark.
-pub fn each_line(file: [u8], handle: fn(Str) fails Problem) {
-  line_ends = LineEnds.neither.after(file)
-  for index, bytes in (words.skip_invisible(file).strip_prefix("\u{feff}") else file).lines() {
-    line = bytes.utf8() else fail BadLine { number: index + 1, problem: :in_text(:not_utf8) }
-    if line.has('\0') {
-      fail BadLine { number: index + 1, problem: :in_text(:zero_byte) }
-    }
-
-    if line_ends is :only_returns { fail BadLine { number: 1, problem: :in_text(:only_returns) } }
-    content = words.without_invisible(line.cut('#').0)
-    if content.is_blank() { continue }
-    handle(content) catch problem { fail BadLine { number: index + 1, problem } }
-  }
+fn split_at_commas(items: Str) -> List<Str> {
+  items.split(',').map(item => item.trim()).filter(item => not item.is_empty())
 }
 
-// Commas or spaces separate the items.
-fn spellings_in(items: Str) -> List<Text> {
-  items.replace(",", " ").words().map(item => spelling_of(item))
-}
-
-// Only commas separate the items.
-fn variants_in(items: Str) -> List<Text> {
-  items.split(',').filter(item => not item.trim().is_empty()).map(item => spelling_of(item.trim()))
+fn split_at_commas_and_spaces(items: Str) -> List<Str> {
+  items.split(',').list().flat_map(item => item.words().list())
 }
 
 // An item such as "to-day" or "my selfe" could never match a word of the text, so it's refused.

@@ -1,3 +1,5 @@
+import ./editors_file { BadLine }
+
 test "a spelling is listed under its headword, and any other word under itself" {
   editorial =
     Editorial.from_table("\u{feff}# The First Folio\r\nLove: loue, LUV  # common\n\nover:o’er")
@@ -14,43 +16,43 @@ test "a headword may have several lines, and a spelling may be repeated" {
 test "a spelling can't have two headwords" {
   expect Editorial.from_table("than: then\nthem: then") fails BadLine {
     number: 2,
-    problem: :two_headwords("then", "than", "them"),
+    fault: :mistake(:two_headwords("then", "than", "them")),
   }
 
   expect Editorial.from_table("a: b\nb: c") fails BadLine {
     number: 2,
-    problem: :two_headwords("b", "a", "b"),
+    fault: :mistake(:two_headwords("b", "a", "b")),
   }
 
   expect Editorial.from_table("b: c\na: b") fails BadLine {
     number: 2,
-    problem: :two_headwords("b", "b", "a"),
+    fault: :mistake(:two_headwords("b", "b", "a")),
   }
 }
 
 test "a line that can't be understood is refused" {
   for line in ["love loue", ": loue", "true love: loue"] {
-    expect Editorial.from_table(line) fails BadLine { number: 1, problem: :no_headword }
+    expect Editorial.from_table(line) fails BadLine { number: 1, fault: :mistake(:no_headword) }
   }
 
   expect Editorial.from_table("\ntoday: to-day") fails BadLine {
     number: 2,
-    problem: :not_one_word("to-day"),
+    fault: :mistake(:not_one_word("to-day")),
   }
 
   expect Editorial.from_table("love: luv loue") fails BadLine {
     number: 1,
-    problem: :not_one_word("luv loue"),
+    fault: :mistake(:not_one_word("luv loue")),
   }
 
   expect Editorial.from_table("it: 'tis") fails BadLine {
     number: 1,
-    problem: :not_one_word("'tis"),
+    fault: :mistake(:not_one_word("'tis")),
   }
 
   expect Editorial.from_table(['a', ':', 0xe9]) fails BadLine {
     number: 1,
-    problem: :in_text(:not_utf8),
+    fault: :in_text(:not_utf8),
   }
 }
 
@@ -75,7 +77,7 @@ fn Item.written(self) -> Text {
   }
 }
 
-fn refusal_of(table: [u8]) -> BadLine? {
+fn refusal_of(table: [u8]) -> BadLine<Problem>? {
   _ = Editorial.from_table(table) catch bad { return bad }
   none
 }
@@ -87,7 +89,8 @@ test "a table is refused, or files just the spellings that stand whole between i
   spacing = around?.text else ""
   table = "love:{items.map(item => "{spacing}{item.written()}{spacing}").join(",")}\n"
   if items.first_where(item => item is :two(_, _, _)) is some(several) {
-    expect refusal_of(table) == BadLine { number: 1, problem: :not_one_word(several.written()) }
+    expect refusal_of(table)
+      == BadLine { number: 1, fault: :mistake(:not_one_word(several.written())) }
     return
   }
 

@@ -11,7 +11,8 @@ import ./census { BadText }
 import ./clashes { Clash }
 import ./concordance { Concordance }
 import ./counting { Rules }
-import ./editorial { BadLine, Editorial }
+import ./editorial { Editorial }
+import ./editors_file { BadLine }
 import ./map_file
 import ./output
 import ./pages { PageMap }
@@ -89,8 +90,13 @@ fn prints_into(input: Path) -> Bool {
 
 fn prints_into_an_input(options: Options) -> Bool { options.inputs().any(prints_into) }
 
-fn bad_line(file: cli.File, line: BadLine) -> BadInput {
-  BadInput { message: "{file}: line {line.number}: {line.problem}" }
+fn bad_line<M: Shown>(file: cli.File, line: BadLine<M>) -> BadInput {
+  reason = match line.fault {
+    :in_text(flaw) => "{flaw.message}"
+    :mistake(mistake) => "{mistake}"
+  }
+
+  BadInput { message: "{file}: line {line.number}: {reason}" }
 }
 
 fn read_editorial(options: Options) -> Editorial {

@@ -1,5 +1,5 @@
 // Reads the editor's map, whose lines are like "volume 2 as IIa" and "page 5 as v foot 1".
-import ./editorial { Problem }
+import ./editors_file
 import ./pages { Changes, Label, PageMap, Style, Volume }
 import ./roman
 
@@ -18,12 +18,13 @@ pub table Mistake   | message: Str {
   as_with_skip      | "one line can't have both \"as\" and \"skip\""
 }
 
+pub Mistake is Shown {
+  fn text(self) -> Text { @message }
+}
+
 pub fn parse(file: [u8], volume_count: Size) -> PageMap {
   var reader = Reader { map: PageMap(volume_count) }
-  editorial.each_line(file, line => {
-    reader.add(line.words().list()) catch mistake { fail Problem.in_map(mistake) }
-  })
-
+  editors_file.each_line(file, line => reader.add(line.words().list()))
   take reader.map
 }
 

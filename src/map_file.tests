@@ -1,4 +1,4 @@
-import ./editorial { BadLine }
+import ./editors_file { BadLine }
 
 // Returns a page's style, number, head and foot.
 fn PageMap.settings(self, volume: Size, page: Size) -> (Style, Size, Size, Size) {
@@ -42,7 +42,7 @@ fn expect_refused(mistake: Mistake, lines: [Str]) {
   for line in lines {
     expect parse("volume 1\n# a comment\npage 3 as 1\n{line}\nnonsense", 2) fails BadLine {
       number: 4,
-      problem: :in_map(found),
+      fault: :mistake(found),
     } and found == mistake
   }
 }
@@ -68,10 +68,10 @@ test "a bad page is refused, with its line" {
     "page 1000000000 skip",
   ])
   expect_refused(:page_out_of_order, ["page 3 skip", "page 2 skip"])
-  expect parse("\npage 1 skip", 1) fails BadLine { number: 2, problem: :in_map(:no_volume) }
+  expect parse("\npage 1 skip", 1) fails BadLine { number: 2, fault: :mistake(:no_volume) }
   expect parse("volume 1\npage 1 skip\npage 1 skip", 1) fails BadLine {
     number: 3,
-    problem: :in_map(:page_out_of_order),
+    fault: :mistake(:page_out_of_order),
   }
 }
 
@@ -96,6 +96,6 @@ test "a bad setting is refused, with its line" {
 test "a map that isn't UTF-8 is refused, even in a comment" {
   expect parse(concat(["volume 1\n# ", [u8(0xe9)]]), 1) fails BadLine {
     number: 2,
-    problem: :in_text(:not_utf8),
+    fault: :in_text(:not_utf8),
   }
 }
