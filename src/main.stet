@@ -13,6 +13,7 @@ import ./concordance { Concordance }
 import ./counting { Rules }
 import ./editorial { Editorial }
 import ./editors_file { BadLine }
+import ./input_guard { OutputIsInput }
 import ./map_file
 import ./output
 import ./pages { PageMap }
@@ -68,8 +69,6 @@ Memory is FromText {
 // Something is wrong in one of the editor's files.
 data BadInput { message: Text }
 
-type OutputIsInput = saved | printed
-
 fn Options.inputs(self) -> List<Path> {
   var inputs = @volumes.map(volume => volume.path())
   if @spellings is some(table) { inputs.push(table.path()) }
@@ -77,18 +76,6 @@ fn Options.inputs(self) -> List<Path> {
   if @pages is some(map) { inputs.push(map.path()) }
   inputs
 }
-
-fn is_an_input(out: Path, options: Options) -> Bool {
-  options.inputs().any(input => io.is_same_file(out, input))
-}
-
-// A terminal, a pipe or a device may be both read and printed to.
-fn prints_into(input: Path) -> Bool {
-  some(printed) = io.stat("/dev/stdout") else return false
-  printed.kind is :file and io.stat(input) is some(stat) and stat.is_same_file(printed)
-}
-
-fn prints_into_an_input(options: Options) -> Bool { options.inputs().any(prints_into) }
 
 fn bad_line<M: Shown>(file: cli.File, line: BadLine<M>) -> BadInput {
   reason = match line.fault {
@@ -148,26 +135,21 @@ fn prepare(
 
 fn build(options: Options, core_count: Size) {
   claim before output.save_or_print(out, _) {
-    if out is some(path) { is_an_input(path, _) returned false }
+    if out is some(path) { input_guard.is_an_input(path, _) returned false }
   }
 
-  claim before output.print(_) { prints_into_an_input returned false }
+  claim before output.print(_) { input_guard.prints_into_an_input(_, :give_up) returned false }
   claim never uses Stdout except [output.print, io.save_or_print]
   claim if succeeds { output.save_or_print returned _ }
 
   out = options.out?.path()
-  if out is some(path) and is_an_input(path, options) { fail OutputIsInput.saved }
-
-  // An input that can't be compared is passed over for now, so that reading it reports the failure
-  // in its turn. In case it can be read after all, they're compared again before printing.
-  if out is none and options.inputs().any(input => prints_into(input) catch _ { false }) {
-    fail OutputIsInput.printed
-  }
-
+  input_guard.check_before_reading(out, options.inputs())
   var decisions = read_editorial(options), map = read_map(options)
   output.save_or_print(out, () => {
+    // A closure doesn't own these, so passing them would copy them, and the originals would take up
+    // memory until the run ends.
     prepared = prepare(options, replace(edit decisions, Editorial()), map.take(), core_count)
-    if out is none and prints_into_an_input(options) { fail OutputIsInput.printed }
+    if out is none { input_guard.check_before_printing(options.inputs()) }
     prepared
   })
 }
