@@ -27,7 +27,7 @@ pub type Concordance {
   starts: List<Start>,  // for each load, and then for the end
   distribution: Distribution,
 }
-  claim @limits.slots == @budget.each
+  claim @limits.bytes == @budget.each
 
 // Where a load begins, among the entries and in the concordance's text.
 data Start { entry: Size, text: Size }
@@ -100,7 +100,7 @@ pub fn Concordance.new_memory(self) -> Memory {
     load.size > @budget.each or load.size <= result.lists.capacity()
   }
 
-  Memory { lists: Lists(max(slots_needed(@loads, @limits), streamed_piece.size())) }
+  Memory { lists: Lists(max(bytes_needed(@loads, @limits), streamed_piece.size())) }
 }
 
 // Passes on each piece of a load's text, with its offset in the concordance. A load that doesn't
@@ -145,8 +145,8 @@ pub fn Concordance.free_scratch(self, core: Size, core_count: Size) {
   for index in core..@distribution.files.size by core_count { @distribution.files[index].resize(0) }
 }
 
-fn slots_needed(loads: [Load], limits: Limits) -> Size {
-  claim result <= limits.slots
+fn bytes_needed(loads: [Load], limits: Limits) -> Size {
+  claim result <= limits.bytes
   claim every load in loads { load.is_streamed(limits) or load.size <= result }
 
   var most: Size = 0

@@ -24,9 +24,11 @@ const listed = """
 
   """
 
-// With 8 bytes every word is streamed, with 21 only "i" is, and with 96 there's one load.
+// With 8 bytes every word is streamed, with 21 only "i" is, and with 100 there's one load.
 test "a concordance worked by hand, whatever the memory" with scenarios {
-  memory = each("", "-m 8", "-m 16", "-m 21", "-m 31", "-m 40", "-m 80", "-m 96", "--memory 1T")
+  memory =
+    each("", "-m 8", "-m 16", "-m 21", "-m 31", "-m 40", "-m 80", "-m 96", "-m 100", "--memory 1T")
+
   with_tool(() => {
     expect run_command("one empty two {memory}") == CommandResult { stdout: listed }
   })

@@ -1,18 +1,18 @@
 // Divides the vocabulary into loads that fit in memory.
 //
-// Imagine all the lists end to end, in the order of their headwords, with a slot for each
-// occurrence. The counts fix which slots each list has. A load is a run of whole lists.
+// Imagine the concordance's lines end to end, one for each headword. Counting has fixed the size of
+// each line in bytes, and so where it sits. A load is a run of whole lines.
 
-// The headwords `first..end`, whose lists have `size` slots in all.
+// The headwords `first..end`, whose lines take `size` bytes in all.
 pub data Load { first: Size, end: Size, size: Size }
 
 pub data Limits {
-  slots: Size,      // how many fit in memory
+  bytes: Size,      // how many fit in memory
   headwords: Size,  // how many a load can tell apart
 }
 
 // A load that doesn't fit in memory is copied to the output a piece at a time.
-pub fn Load.is_streamed(self, limits: Limits) -> Bool { @size > limits.slots }
+pub fn Load.is_streamed(self, limits: Limits) -> Bool { @size > limits.bytes }
 
 // Whether the loads have each of the first `end` headwords once, in order.
 spec fn covers(loads: [Load], end: Int) -> Bool {
@@ -22,35 +22,35 @@ spec fn covers(loads: [Load], end: Int) -> Bool {
     and every i in 1..loads.size { loads[i].first == loads[i - 1].end }
 }
 
-spec fn has_counted_size(load: Load, counts: [Size]) -> Bool {
-  load.first < load.end <= counts.size and load.size == counts[load.first..load.end].sum()
+spec fn has_counted_size(load: Load, sizes: [Size]) -> Bool {
+  load.first < load.end <= sizes.size and load.size == sizes[load.first..load.end].sum()
 }
 
-spec fn has_room_for_next(load: Load, counts: [Size], limits: Limits) -> Bool {
-  load.end < counts.size
-    and load.size + counts[load.end] <= limits.slots
+spec fn has_room_for_next(load: Load, sizes: [Size], limits: Limits) -> Bool {
+  load.end < sizes.size
+    and load.size + sizes[load.end] <= limits.bytes
     and load.end - load.first < limits.headwords
 }
 
-pub fn divide(counts: [Size], limits: Limits) -> List<Load> {
+pub fn divide(sizes: [Size], limits: Limits) -> List<Load> {
   require limits.headwords >= 1
 
-  claim covers(result, counts.size)
-  claim every load in result { has_counted_size(load, counts) }
+  claim covers(result, sizes.size)
+  claim every load in result { has_counted_size(load, sizes) }
   claim every load in result { load.end - load.first <= limits.headwords }
 
-  // Every occurrence has a slot, and no slot is spare.
-  claim result.sum(load => load.size) == counts.sum()
+  // Every line has its bytes, and no byte is spare.
+  claim result.sum(load => load.size) == sizes.sum()
 
   // Only a headword that's by itself can be too large for memory.
-  claim every load in result { load.size <= limits.slots or load.end == load.first + 1 }
+  claim every load in result { load.size <= limits.bytes or load.end == load.first + 1 }
 
   // No load ends sooner than it has to.
-  claim every load in result { not has_room_for_next(load, counts, limits) }
+  claim every load in result { not has_room_for_next(load, sizes, limits) }
 
   var loads = List<Load>(), first: Size = 0
-  while first < counts.size {
-    load = longest_load(counts, first, limits)
+  while first < sizes.size {
+    load = longest_load(sizes, first, limits)
     loads.push(load)
     first = load.end
   }
@@ -58,19 +58,17 @@ pub fn divide(counts: [Size], limits: Limits) -> List<Load> {
   loads
 }
 
-fn longest_load(counts: [Size], first: Size, limits: Limits) -> Load {
-  require first < counts.size, limits.headwords >= 1
+fn longest_load(sizes: [Size], first: Size, limits: Limits) -> Load {
+  require first < sizes.size, limits.headwords >= 1
 
-  claim result.first == first and has_counted_size(result, counts)
+  claim result.first == first and has_counted_size(result, sizes)
   claim result.end - first <= limits.headwords
-  claim result.size <= limits.slots or result.end == first + 1
-  claim not has_room_for_next(result, counts, limits)
+  claim result.size <= limits.bytes or result.end == first + 1
+  claim not has_room_for_next(result, sizes, limits)
 
-  var end = first + 1, size = counts[first]
-  while end < counts.size
-      and size + counts[end] <= limits.slots
-      and end - first < limits.headwords {
-    size += counts[end]
+  var end = first + 1, size = sizes[first]
+  while end < sizes.size and size + sizes[end] <= limits.bytes and end - first < limits.headwords {
+    size += sizes[end]
     end += 1
   }
 

@@ -61,15 +61,15 @@ pub proof fn record_reads_back(format: Format, list: u64, place: Place, bytes: [
   prove format.own_bytes(bytes.load_le64(at)) == record by { cases format.record_bytes }
 }
 
-// Divides the lists into loads of `memory` bytes, whose lists a record can tell apart. A route has
-// to number the loads too, so if there are very many, each is allowed fewer lists.
+// Divides lines of these sizes into loads of `memory` bytes, whose lists a record can tell apart. A
+// route has to number the loads too, so if there are very many, each is allowed fewer lists.
 pub fn divide(sizes: [Size], memory: Size, layout: Layout) -> (List<Load>, Limits, Format) {
-  claim result.1.slots == memory and result.0 == plan.divide(sizes, result.1)
+  claim result.1.bytes == memory and result.0 == plan.divide(sizes, result.1)
   claim result.2.place_bits == layout.bits and can_route(result.0, result.2)
 
   var format = Format.widest(layout)
   loop {
-    limits = Limits { slots: memory, headwords: 1 << format.list_bits }
+    limits = Limits { bytes: memory, headwords: 1 << format.list_bits }
     loads = plan.divide(sizes, limits)
     if loads.size < 1 << (32 - format.list_bits) { return (loads, limits, format) }
     format.list_bits -= 1

@@ -116,7 +116,7 @@ test "of two words with the same letters, a bare one comes first" (
 }
 
 test "a key gives its spelling back" (word: Text) {
-  if word.has('\0') { return }  // It separates words, so no spelling has one.
+  if word.has('\0') { return }  // An input that has one is refused, so no spelling does.
   expect from_sort_key(sort_key(word)) == word.bytes
 }
 

@@ -1,7 +1,11 @@
-// The volumes that one core has counted, in a scratch file, as a passage for each window of text.
+// Words and breaks in a scratch file, as a passage for each stretch. It has two uses.
 //
-// The second pass reads this and not the volumes. So no word is scanned or looked up twice, a
-// volume can be a pipe, and the passes can't disagree because a volume changed between them.
+// Each core's ledger transcribes its volumes, and the second pass replays that and not the volumes.
+// So no word is scanned or looked up twice, a volume can be a pipe, and the passes can't disagree
+// because a volume changed between them.
+//
+// With a map, the trimmer holds each page in a transcript of its own, which has no volumes, and
+// drains it when the page ends.
 import io
 import ./breaks { Breaks }
 import ./lexicon { Form }
