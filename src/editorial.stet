@@ -51,11 +51,9 @@ pub fn Editorial.from_table(table: [u8]) -> Editorial {
   var editorial = Editorial()
   editors_file.each_line(table, line => {
     (left, some(right)) = line.cut(':') else fail Problem.no_headword
-    [headword] = split_at_commas_and_spaces(left).map(spelling_of) else fail Problem.no_headword
+    [headword] = spellings_in(left, commas_and_spaces) else fail Problem.no_headword
     editorial.file_under(headword, headword)
-    for variant in split_at_commas(right).map(spelling_of) {
-      editorial.file_under(variant, headword)
-    }
+    for variant in spellings_in(right, commas) { editorial.file_under(variant, headword) }
   })
 
   editorial
@@ -71,7 +69,7 @@ fn Editorial.file_under(edit self, variant: Str, headword: Str) {
 // list that lacked some of them would look complete.
 pub fn Editorial.exclude(edit self, list: [u8]) {
   editors_file.each_line(list, line => {
-    for word in split_at_commas_and_spaces(line).map(spelling_of) {
+    for word in spellings_in(line, commas_and_spaces) {
       headword = @mention(word)
       @is_excluded[headword] = true
     }
@@ -100,12 +98,18 @@ pub fn Editorial.excluded_spellings(self) -> List<Text> {
   spellings.filter(spelled => @headword_of(spelled) is none)
 }
 
-fn split_at_commas(items: Str) -> List<Str> {
-  items.split(',').map(item => item.trim()).filter(item => not item.is_empty())
-}
+const commas = ascii_set(",")
+const commas_and_spaces = ascii_set_where(byte => byte == ',' or byte.is_space())
 
-fn split_at_commas_and_spaces(items: Str) -> List<Str> {
-  items.split(',').list().flat_map(item => item.words().list())
+// An item may have spacing around it, or be empty.
+fn spellings_in(items: Str, separators: AsciiSet) -> List<Text> {
+  var spellings = List<Text>()
+  for spaced in items.split_in(separators) {
+    item = spaced.trim()
+    if not item.is_empty() { spellings.push(spelling_of(item)) }
+  }
+
+  spellings
 }
 
 // An item such as "to-day" or "my selfe" could never match a word of the text, so it's refused.
