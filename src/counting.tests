@@ -119,7 +119,7 @@ test "the first bad volume is the one that's reported" {
   })
 }
 
-test "so it is if its flaw is only known at its end" {
+test "the first bad volume is reported even if its flaw is only known at its end" {
   old_mac = "\r" + " ".repeat(3 * words.window_bytes)
   simulate(only: [], () => {
     expect census_of(["a\r\n", old_mac, [0xe9]]) fails BadText {

@@ -43,7 +43,7 @@ test "a hyphen that's right after a word and ends its line or page has a cue" {
   expect cued("a b{hyphen}{spacing}{end}{spacing}{end}{spacing}c") == "w1 w1 hyphen1 w3"
 }
 
-test "no other end of a line has one" {
+test "a line that ends with a dash, or any hyphen that can't break a word, has no cue" {
   end = each("", "—", "–", "--", "\u{2011}", " -", "- -", "-.", "'-", "-\u{a0}", "\u{ad}", "1-")
   expect cued("a{end}\nb") == "w1 w2"
   expect cued("a-b\nc- d\ne-") == "w1 w1 w2 w2 w3"
@@ -54,7 +54,7 @@ test "a line that begins with a digit, or with anything but a word, has a cue" {
   expect cued("a\n{start}b 2 “c") == "w1 bad_start2 w2 w2 w2"
 }
 
-test "so has a line that has no word but isn't blank" {
+test "a line that has no word but isn't blank has a cue" {
   expect cued("* * *\n \t\r\n-\u{c}a") == "wordless1 wordless3 w4"
 }
 

@@ -56,7 +56,7 @@ test "a broken word is passed on whole, at the line where it begins" {
     == ["a1.1", "impediment1.1", "b2.2", "c2.3"]
 }
 
-test "any other cue keeps the parts apart, and so does the end of a volume" {
+test "any cue but a hyphen keeps the parts apart, and so does the end of a volume" {
   expect joined(["a <hyphen> / <bad_start> b <hyphen> / <wordless> / c <hyphen> /"])
     == ["a1.1", "b1.2", "c1.4"]
 }

@@ -15,6 +15,62 @@ fn with_tool(scene: fn()) {
   scenarios.run(main, autostart: false, files: sample_files(), scene)
 }
 
+// Runs the tool on this many cores, whatever `--memory` is. The real main only uses several if each
+// gets 2M, and then a small edition is a single load.
+fn with_cores(core_count: Size, scene: fn()) {
+  scenarios.run(() => main_on_cores(core_count), autostart: false, files: sample_files(), scene)
+}
+
+fn main_on_cores(core_count: Size) -> u8 {
+  options = read_options() catch e { return cli.report(e) }
+  run(options, core_count)
+}
+
+// Writes the files "v0", "v1" and so on, and any "table", "stop" and "map". Returns the arguments
+// that name them.
+fn write_inputs(
+  volumes: [Text],
+  spellings: Str? = none,
+  exclusions: Str? = none,
+  map: Str? = none,
+) -> Text {
+  var arguments = List<Text>()
+  for (option, name, given) in [
+    ("-s", "table", spellings),
+    ("-x", "stop", exclusions),
+    ("-p", "map", map),
+  ] {
+    text = given else continue
+    write_file(name, text)
+    arguments.push("{option} {name}")
+  }
+
+  for index, volume in volumes {
+    write_file("v{index}", volume)
+    arguments.push("v{index}")
+  }
+
+  arguments.join(" ")
+}
+
+fn run_on(
+  volumes: [Text],
+  options: Str = "",
+  spellings: Str? = none,
+  exclusions: Str? = none,
+  map: Str? = none,
+) -> CommandResult {
+  run_command("{options} {write_inputs(volumes, spellings, exclusions, map)}")
+}
+
+// Whatever fails, what's printed is the start of the concordance, and all of it if the exit code
+// is 0.
+fn expect_whole_or_failed(arguments: Str, whole: Str) {
+  result = simulate(() => run_command(arguments))
+  expect whole.starts_with(result.stdout)
+  expect result.exit_code != 0 or result.stdout == whole
+}
+
 const listed = """
   be (2): 1.1.1 1.1.2
   i (3): 1.2.1 3.3.2 3.3.2
@@ -63,25 +119,20 @@ test "a mistake in the table or the exclusions is reported with its line" with s
   })
 }
 
-// Returns the result for one volume, with a table and exclusions.
-fn result_for(volume: Str, spellings: Str = "", exclusions: Str = "") -> CommandResult {
-  write_file("volume", volume)
-  write_file("table", spellings)
-  write_file("stop", exclusions)
-  run_command("volume -s table -x stop")
-}
-
 test "excluding a spelling excludes its headword, and one that never occurs isn't listed"
     with scenarios {
   with_tool(() => {
-    expect result_for("the ye Ye love\nloue and\n", "the: ye\nlove: loue\nzeal: ardour\n", "ye\n")
-      == CommandResult { stdout: "and (1): 1.1.2\nlove (2): 1.1.1 1.1.2\n" }
+    expect run_on(
+      ["the ye Ye love\nloue and\n"],
+      spellings: "the: ye\nlove: loue\nzeal: ardour\n",
+      exclusions: "ye\n",
+    ) == CommandResult { stdout: "and (1): 1.1.2\nlove (2): 1.1.1 1.1.2\n" }
   })
 }
 
 test "a table's line with two words before its colon has no headword" with scenarios {
   with_tool(() => {
-    expect result_for("love\n", "love: loue\ntrue love: truloue\n") == CommandResult {
+    expect run_on(["love\n"], spellings: "love: loue\ntrue love: truloue\n") == CommandResult {
       exit_code: 1,
       stderr: "concord: table: line 2: expected a headword, a colon and its other spellings\n",
     }
@@ -90,11 +141,11 @@ test "a table's line with two words before its colon has no headword" with scena
 
 test "a spelling of two words is refused" with scenarios {
   with_tool(() => {
-    expect result_for("my love\nI my selfe come\n", "love: loue\nmyself: myselfe, my selfe\n")
-      == CommandResult {
-        exit_code: 1,
-        stderr: "concord: table: line 2: \"my selfe\" isn't one word\n",
-      }
+    spellings = "love: loue\nmyself: myselfe, my selfe\n"
+    expect run_on(["my love\nI my selfe come\n"], spellings: spellings) == CommandResult {
+      exit_code: 1,
+      stderr: "concord: table: line 2: \"my selfe\" isn't one word\n",
+    }
   })
 }
 
@@ -102,16 +153,16 @@ test "spacing around an item, empty items and spaces between exclusions are allo
     with scenarios {
   with_tool(() => {
     spellings = "love:\tloue ,, luv,  # two old ones\r\nmyself : myselfe\nalone:\n"
-    expect result_for("my loue\nI myselfe come\nluv my selfe\n", spellings, "I come\n")
-      == CommandResult {
-        stdout: "love (2): 1.1.1 1.1.3\nmy (2): 1.1.1 1.1.3\nmyself (1): 1.1.2\nselfe (1): 1.1.3\n",
-      }
+    volume = "my loue\nI myselfe come\nluv my selfe\n"
+    expect run_on([volume], spellings: spellings, exclusions: "I come\n") == CommandResult {
+      stdout: "love (2): 1.1.1 1.1.3\nmy (2): 1.1.1 1.1.3\nmyself (1): 1.1.2\nselfe (1): 1.1.3\n",
+    }
   })
 }
 
 test "an apostrophe of any style inside a word belongs to it" with scenarios {
   with_tool(() => {
-    expect result_for("don't don’t don‘t don\u{2bc}t\nM‘Donald and M'Donald\n") == CommandResult {
+    expect run_on(["don't don’t don‘t don\u{2bc}t\nM‘Donald and M'Donald\n"]) == CommandResult {
       stdout: "and (1): 1.1.2\ndon't (4): 1.1.1 1.1.1 1.1.1 1.1.1\nm'donald (2): 1.1.2 1.1.2\n",
     }
   })
@@ -120,7 +171,7 @@ test "an apostrophe of any style inside a word belongs to it" with scenarios {
 test "no apostrophe belongs at a word's end or beside another, but an ʻokina does" with scenarios {
   with_tool(() => {
     volume = "‘Love,’ \u{2bc}tis dogs\u{2bc} \u{2bc}\nx‘’y x\u{2bc}\u{2bc}y Hawai\u{2bb}i\n"
-    expect result_for(volume) == CommandResult {
+    expect run_on([volume]) == CommandResult {
       stdout: "dogs (1): 1.1.1\nhawai\u{2bb}i (1): 1.1.2\nlove (1): 1.1.1\ntis (1): 1.1.1\n"
         + "x (2): 1.1.2 1.1.2\ny (2): 1.1.2 1.1.2\n",
     }
@@ -136,7 +187,7 @@ test "the table and the exclusions may have apostrophes of any style" with scena
     expect run_command("a b -s t -x x")
       == CommandResult { stdout: "ne'er (1): 2.1.2\nover (3): 1.1.1 1.2.1 2.1.2\n" }
 
-    expect result_for("tis\n", "tis: \u{2bc}tis\n") == CommandResult {
+    expect run_on(["tis\n"], spellings: "tis: \u{2bc}tis\n") == CommandResult {
       exit_code: 1,
       stderr: "concord: table: line 1: \"\u{2bc}tis\" isn't one word\n",
     }
@@ -147,7 +198,7 @@ test "invisible joiners don't divide a word, however many there are" with scenar
   with_tool(() => {
     volume = "o’\u{ad}clock o\u{ad}’clock o'clock\n"
       + "con\u{ad}\u{ad}cord con\u{200d}\u{ad}\u{2060}\u{200c}cord\n"
-    expect result_for(volume)
+    expect run_on([volume])
       == CommandResult { stdout: "concord (2): 1.1.2 1.1.2\no'clock (3): 1.1.1 1.1.1 1.1.1\n" }
   })
 }
@@ -155,7 +206,7 @@ test "invisible joiners don't divide a word, however many there are" with scenar
 test "an invisible joiner doesn't keep an apostrophe in a word" with scenarios {
   with_tool(() => {
     volume = "cats'\u{34f} cats'\u{ad} \u{ad}cats\nx'\u{ad}'y \u{ad}\u{200d} x'\u{34f}'y\n"
-    expect result_for(volume) == CommandResult {
+    expect run_on([volume]) == CommandResult {
       stdout: "cats (3): 1.1.1 1.1.1 1.1.1\nx (2): 1.1.2 1.1.2\ny (2): 1.1.2 1.1.2\n",
     }
   })
@@ -164,7 +215,7 @@ test "an invisible joiner doesn't keep an apostrophe in a word" with scenarios {
 test "invisible joiners in the table and the exclusions are passed over" with scenarios {
   with_tool(() => {
     (spellings, exclusions) = ("\u{2060}love: loue\u{ad}\n\u{ad}\n", "o’\u{ad}clock, \u{200d}\n")
-    expect result_for("loue o'clock love\n", spellings, exclusions)
+    expect run_on(["loue o'clock love\n"], spellings: spellings, exclusions: exclusions)
       == CommandResult { stdout: "love (2): 1.1.1 1.1.1\n" }
   })
 }
@@ -193,8 +244,8 @@ fn expect_no_difference(inputs: Inputs, retype: fn(Str) -> Text) {
   volume = "{joined(inputs.volume)} x{headword}x y{variant}y {stop}"
   spellings = "\u{feff}x{headword}x: y{variant}y, a'b # a comment\n\n"
   for (table, exclusions) in [("", ""), (spellings[..], ""), ("", stop[..])] {
-    plain = result_for(volume, table, exclusions)
-    retyped = result_for(retype(volume), retype(table), retype(exclusions))
+    plain = run_on([volume], spellings: table, exclusions: exclusions)
+    retyped = run_on([retype(volume)], spellings: retype(table), exclusions: retype(exclusions))
     expect (retyped.exit_code, retyped.stdout) == (plain.exit_code, plain.stdout)
   }
 }
@@ -256,13 +307,13 @@ test "a run of invisible joiners changes nothing, even if it's longer than a win
     with scenarios {
   with_tool(() => {
     plain = "a'b c''d e' \u{301}f\ng"
-    expected = result_for(plain)
+    expected = run_on([plain])
     invisible = each(Invisible.soft_hyphen, Invisible.word_joiner).text
     for size in [words.window_bytes - 4, words.window_bytes, 2 * words.window_bytes + 4] {
       run = invisible.repeat(size / invisible.size)
       for at in 0..=plain.size {
         before = plain.first_bytes(at)
-        expect result_for(before + run + plain[before.size..]) == expected
+        expect run_on([before + run + plain[before.size..]]) == expected
       }
     }
   })
@@ -331,35 +382,22 @@ fn text_of(volume: Volume) -> Text { volume.map(((word, gap)) => word.form + gap
 
 // Writes an edition's files, and returns the arguments that name them.
 fn write_edition(edition: [Volume]) -> Text {
-  write_file("table", sample_table)
-  write_file("stop", "the")
-  var arguments = "-s table -x stop"
-  for index, volume in edition {
-    write_file("v{index}", text_of(volume))
-    arguments.add(" v{index}")
-  }
-
-  arguments
+  write_inputs(edition.map(text_of), sample_table, "the")
 }
 
-test "it matches a plain concordance" (edition: Edition, memory: SmallMemory) with scenarios {
+test "a drawn edition's concordance matches a plain one" (edition: Edition, memory: SmallMemory)
+    with scenarios {
   with_tool(() => {
     expect run_command("{write_edition(edition)} -m {memory}")
       == CommandResult { stdout: plain_concordance(edition) }
   })
 }
 
-// The real main only uses several cores if each gets 2M, and then a drawn edition is a single load.
-fn main_on_cores(core_count: Size) -> u8 {
-  options = read_options() catch e { return cli.report(e) }
-  run(options, core_count)
-}
-
 type SeveralCores = Int where 2 <= it <= 5
 type Order = List<u8> where 5 <= it.size <= 16
 
 // The drawn volumes are repeated, so that a core has several runs, with other cores' between them.
-test "on several cores, in any order, it matches a plain concordance" (
+test "on several cores, in any order, the concordance matches a plain one" (
   volumes: Edition,
   order: Order,
   memory_each: SmallMemory,
@@ -368,7 +406,7 @@ test "on several cores, in any order, it matches a plain concordance" (
 ) with scenarios {
   edition = order.map(index => volumes[Int(index) % volumes.size])
   expected = plain_concordance(edition)
-  simulate(only: [], () => scenarios.run(() => main_on_cores(core_count), autostart: false, () => {
+  simulate(only: [], () => with_cores(core_count, () => {
     arguments = "{write_edition(edition)} -m {core_count * memory_each}"
     if is_saved {
       expect run_command("{arguments} -o out") == CommandResult {}
@@ -381,7 +419,7 @@ test "on several cores, in any order, it matches a plain concordance" (
 
 test "a word whose letters take four bytes is listed" with scenarios {
   with_tool(() => {
-    expect result_for("guth 𐌲𐌿𐌸 guth\n")
+    expect run_on(["guth 𐌲𐌿𐌸 guth\n"])
       == CommandResult { stdout: "guth (2): 1.1.1 1.1.1\n𐌲𐌿𐌸 (1): 1.1.1\n" }
   })
 }
@@ -401,7 +439,7 @@ test "a letter that would be spelled out with a space stays as it's written" wit
 
 test "ß and œ are letters of their own, though ß is ordered as ss" with scenarios {
   with_tool(() => {
-    expect result_for("Straße STRASSE cœur coeur\nmast maße masse czar\n") == CommandResult {
+    expect run_on(["Straße STRASSE cœur coeur\nmast maße masse czar\n"]) == CommandResult {
       stdout: "coeur (1): 1.1.1\nczar (1): 1.1.2\ncœur (1): 1.1.1\nmasse (1): 1.1.2\n"
         + "maße (1): 1.1.2\nmast (1): 1.1.2\nstrasse (1): 1.1.1\nstraße (1): 1.1.1\n",
     }
@@ -411,7 +449,7 @@ test "ß and œ are letters of their own, though ß is ordered as ss" with scena
 test "brackets divide a word, and a raised letter joins its word, but a raised digit doesn't"
     with scenarios {
   with_tool(() => {
-    expect result_for("l[ov]e loveᵃ\nlove²\n") == CommandResult {
+    expect run_on(["l[ov]e loveᵃ\nlove²\n"]) == CommandResult {
       stdout: "e (1): 1.1.1\nl (1): 1.1.1\nlove (1): 1.1.2\nlovea (1): 1.1.1\nov (1): 1.1.1\n",
     }
   })
@@ -521,7 +559,7 @@ test "UTF-16 with no byte-order mark is refused, even where the map leaves it ou
 
 test "a zero byte is reported ahead of lines that end only with carriage returns" with scenarios {
   with_tool(() => {
-    expect result_for("the love\n", exclusions: "# small words\rthe\0\r")
+    expect run_on(["the love\n"], exclusions: "# small words\rthe\0\r")
       == CommandResult { exit_code: 1, stderr: "concord: stop: line 1: {zero_byte}\n" }
   })
 }
@@ -651,7 +689,8 @@ test "whenever a volume is saved over, the run gives the old text or the new, or
   )
 }
 
-test "nor is a table, a list of exclusions or a map read as a mixture" with scenarios {
+test "a table, a list of exclusions or a map that's saved over is never read as a mixture"
+    with scenarios {
   (option, before, after) = each(
     ("-s", ("nor: or", "am: be"), ("and: or", "is: be")),
     ("-x", ("or", "be"), ("to", "I ")),
@@ -758,16 +797,16 @@ test "whatever fails, nothing is printed into an input" with scenarios {
   })
 }
 
-test "whatever fails, the output is the old one or the new one" with scenarios {
+test "whatever fails, the saved output is the old one or the new one" with scenarios {
   with_tool(() => {
     write_file("out", "last year's")
     check_all_or_nothing("one two -m 24 -o out")
   })
 }
 
-test "on several cores too, whatever fails, the output is the old one or the new one"
+test "on several cores, whatever fails, the saved output is the old one or the new one"
     with scenarios {
-  scenarios.run(() => main_on_cores(3), autostart: false, files: sample_files(), () => {
+  with_cores(3, () => {
     write_file("out", "last year's")
     check_all_or_nothing("one empty two -m 72 -o out")
   })
@@ -787,10 +826,8 @@ test "a sync that fails just once makes the run exit with 3, and leaves the old 
 
 test "whatever fails, only a run that prints the whole concordance exits with 0" with scenarios {
   core_count = each(1, 3)
-  scenarios.run(() => main_on_cores(core_count), autostart: false, files: sample_files(), () => {
-    result = simulate(() => run_command("one empty two -m {24 * core_count}"))
-    expect listed.starts_with(result.stdout)
-    expect result.exit_code != 0 or result.stdout == listed
+  with_cores(core_count, () => {
+    expect_whole_or_failed("one empty two -m {24 * core_count}", listed)
   })
 }
 
@@ -812,27 +849,14 @@ test "a scratch disk that fills up in either pass fails the run" with scenarios 
   })
 }
 
-// Returns the result for some volumes, with a map.
-fn mapped(volumes: [Str], map: Str, options: Str = "") -> CommandResult {
-  write_file("map", map)
-  var arguments = "-p map {options}"
-  for index, volume in volumes {
-    write_file("v{index}", volume)
-    arguments.add(" v{index}")
-  }
-
-  run_command(arguments)
-}
-
 test "a map gives references as they're printed, without front matter, heads or feet"
     with scenarios {
   with_tool(() => {
-    write_file("t", "love: loue\n")
     volume = "POEMS\u{c}\u{c}Of loue\n\nv\n\u{c}read on\nvi\n\u{c}1 POEMS\n\nLove is\n\nnot love\n"
       + "\u{c}2 POEMS\nis love\n\u{c}"
     map = "# The first edition\nvolume 1 as IIa\npage 1 skip\npage 3 as v foot 1  # the preface\n\n"
       + "page 5 as 1 head 1 foot 0\n"
-    expect mapped([volume], map, "-s t") == CommandResult {
+    expect run_on([volume], spellings: "love: loue\n", map: map) == CommandResult {
       stdout: "is (2): IIa.1.1 IIa.2.1\nlove (4): IIa.v.1 IIa.1.1 IIa.1.2 IIa.2.1\n"
         + "not (1): IIa.1.2\nof (1): IIa.v.1\non (1): IIa.vi.1\nread (1): IIa.vi.1\n",
     }
@@ -852,7 +876,7 @@ test "even with an empty map, only lines that have a word are counted" with scen
 test "a line of dots isn't counted, and a map's line for a page past the end is ignored"
     with scenarios {
   with_tool(() => {
-    expect mapped(["rose\n. . . . .\nrose\u{c}thorn\n"], "volume 1 as I\npage 9 as 1\n")
+    expect run_on(["rose\n. . . . .\nrose\u{c}thorn\n"], map: "volume 1 as I\npage 9 as 1\n")
       == CommandResult { stdout: "rose (2): I.1.1 I.1.2\nthorn (1): I.2.1\n" }
   })
 }
@@ -861,7 +885,7 @@ test "lists stay in reading order, whatever the labels and numbers" with scenari
   with_tool(() => {
     map = "volume 3 as A\npage 1 as 20\npage 2 as 3\npage 3 as iii\n"
       + "volume 2 as Z\npage 1 as 11\npage 40 skip\nvolume 1 as Z\npage 1 as 9\n"
-    expect mapped(["sea\u{c}sea\u{c}", "sea\u{c}\n", "sea\u{c}sea\u{c}sea", "sea"], map)
+    expect run_on(["sea\u{c}sea\u{c}", "sea\u{c}\n", "sea\u{c}sea\u{c}sea", "sea"], map: map)
       == CommandResult { stdout: "sea (7): Z.9.1 Z.10.1 Z.11.1 A.20.1 A.3.1 A.iii.1 4.1.1\n" }
   })
 }
@@ -872,7 +896,7 @@ test "a setting holds through skipped pages, but not into the next volume" with 
       "top\nsun\nend\nend\u{c}plate\nplate\nplate\nplate\u{c}top\nplate\u{c}end\nend\u{c}\u{c}"
         + "top\n\nsun\nmoon\n\nend\n\nend\n\n"
     map = "volume 1\npage 1 foot 2 head 1\npage 2 skip\npage 3 foot 0\npage 4 foot 2 as 2\n"
-    expect mapped([volume, "top\nsun\n"], map)
+    expect run_on([volume, "top\nsun\n"], map: map)
       == CommandResult { stdout: "moon (1): 1.4.2\nsun (3): 1.1.1 1.4.1 2.1.2\ntop (1): 2.1.1\n" }
   })
 }
@@ -883,8 +907,11 @@ test "the longest labels and numbers fill their space, streamed or not" with sce
       + "page 8 as 999999999\n"
     numbers = "xxxviii xxxix xl 9999 10000 10000 mmmcmxcviii mmmcmxcix 999999999"
     references = numbers.words().map(number => " Supplement12.{number}.1").join("")
-    expect mapped(["o\u{c}o\u{c}o\u{c}o\u{c}o o\u{c}o\u{c}o\u{c}o ah\u{c}"], map, each("-m 8", ""))
-      == CommandResult { stdout: "ah (1): Supplement12.999999999.1\no (9):{references}\n" }
+    expect run_on(
+      ["o\u{c}o\u{c}o\u{c}o\u{c}o o\u{c}o\u{c}o\u{c}o ah\u{c}"],
+      each("-m 8", ""),
+      map: map,
+    ) == CommandResult { stdout: "ah (1): Supplement12.999999999.1\no (9):{references}\n" }
   })
 }
 
@@ -901,7 +928,7 @@ test "a map that's refused prints nothing, and leaves the old output" with scena
       ("volume 1\npage 1 as iiii\n", "map: line 2: {map_file.Mistake.bad_page_number.message}"),
     )
 
-    expect mapped(["one\u{c}two\u{c}three\n", "four\n"], map, each("", "-o out"))
+    expect run_on(["one\u{c}two\u{c}three\n", "four\n"], each("", "-o out"), map: map)
       == CommandResult { exit_code: 1, stderr: "concord: {message}\n" }
     expect read_file("out") == "last year's"
   })
@@ -926,35 +953,33 @@ test "text that isn't UTF-8 is refused where it's left out, with the file's own 
 test "without --join, no word is taken for a cue" with scenarios {
   with_tool(() => {
     volume = "a b c\nc b a\n"
-    expect mapped([volume], "volume 1\npage 1 {each("head 1", "foot 1")}")
+    expect run_on([volume], map: "volume 1\npage 1 {each("head 1", "foot 1")}")
       == CommandResult { stdout: "a (1): 1.1.1\nb (1): 1.1.1\nc (1): 1.1.1\n" }
   })
 }
 
 test "a headword is counted without its forms that are only left out" with scenarios {
   with_tool(() => {
-    write_file("table", "love: loue\nzeal: ardour")
-    expect mapped(
+    expect run_on(
       ["Loue ardour Élan\nlove\nélan loue"],
-      "volume 1\npage 1 head 1 foot 1",
-      "-s table",
+      spellings: "love: loue\nzeal: ardour",
+      map: "volume 1\npage 1 head 1 foot 1",
     ) == CommandResult { stdout: "love (1): 1.1.1\n" }
-    expect mapped(["a b"], "volume 1\npage 1 skip") == CommandResult {}
+    expect run_on(["a b"], map: "volume 1\npage 1 skip") == CommandResult {}
   })
 }
 
 test "a volume's last word may be one that's excluded or left out" with scenarios {
   with_tool(() => {
-    write_file("stop", "the")
     (volume, settings) = each(
       ("a\u{c}the", "page 2 as 1"),
       ("a\u{c}b", "page 2 as 1 head 1"),
       ("a\u{c}\u{c}b", "page 2 as 1\npage 3 skip"),
     )
 
-    expect mapped([volume], "volume 1\n{settings}", "-x stop")
+    expect run_on([volume], exclusions: "the", map: "volume 1\n{settings}")
       == CommandResult { exit_code: 1, stderr: "concord: two pages would both be 1.1\n" }
-    expect mapped(["a\u{c}* *\n\u{c}"], "volume 1\n{settings}")
+    expect run_on(["a\u{c}* *\n\u{c}"], map: "volume 1\n{settings}")
       == CommandResult { stdout: "a (1): 1.1.1\n" }
   })
 }
@@ -964,7 +989,7 @@ test "a line is counted once, even if it or its word is longer than a window" wi
     size = words.window_bytes + each(-2, 0, 1, words.window_bytes)
     (long, gap) = ("w".repeat(size), " ".repeat(size))
     volume = "{long}\n{gap}\n{long} a\nb{gap}{gap}\n{gap}c{gap}d\n{long}"
-    expect mapped([volume], "volume 1 as IV\npage 1 as iii head 1 foot 1") == CommandResult {
+    expect run_on([volume], map: "volume 1 as IV\npage 1 as iii head 1 foot 1") == CommandResult {
       stdout: "a (1): IV.iii.1\nb (1): IV.iii.2\nc (1): IV.iii.3\nd (1): IV.iii.3\n"
         + "{long} (1): IV.iii.1\n",
     }
@@ -1063,20 +1088,18 @@ fn line_text(line: [Word]) -> Text {
 }
 
 fn real_result(books: [Book], memory: Int) -> (Int, Text) {
-  write_file("table", sample_table)
-  write_file("stop", "the")
   volumes = books.map(book => book.pages.map(page => page.map(line_text).join("\n")).join("\u{c}"))
-  result = mapped(volumes.map(text => text[..]), map_of(books), "-s table -x stop -m {memory}")
+  result = run_on(volumes, "-m {memory}", sample_table, "the", map_of(books))
   (result.exit_code, result.stdout)
 }
 
-test "with a map, it matches a plain concordance" (books: Books, memory: SmallMemory)
+test "with a map, the concordance matches a plain one" (books: Books, memory: SmallMemory)
     with scenarios {
   with_tool(() => { expect real_result(books, memory) == plain_result(books) })
 }
 
 // The books are repeated without their labels, so that a core has several, and few of them clash.
-test "with a map, on several cores, in any order, it matches a plain concordance" (
+test "with a map, on several cores, in any order, the concordance matches a plain one" (
   drawn: Books,
   memory_each: SmallMemory,
   core_count: SeveralCores,
@@ -1084,7 +1107,7 @@ test "with a map, on several cores, in any order, it matches a plain concordance
   unlabelled = drawn.map(book => Book { ..book, label: none })
   books = unlabelled + unlabelled + drawn
   expected = plain_result(books)
-  simulate(only: [], () => scenarios.run(() => main_on_cores(core_count), autostart: false, () => {
+  simulate(only: [], () => with_cores(core_count, () => {
     expect real_result(books, core_count * memory_each) == expected
   }))
 }
@@ -1093,24 +1116,15 @@ test "with a map, on several cores, in any order, it matches a plain concordance
 test "with a map, whatever fails, only a run that prints the whole concordance exits with 0"
     with scenarios {
   with_tool(() => {
-    write_file("long", "head\nb\n" + "a ".repeat(20_000) + "\u{c}head\nc\nfoot")
-    write_file("map", "volume 1 as I\npage 1 head 1 foot 1")
-    whole = "b (1): I.1.1\nc (1): I.2.1\n"
-    result = simulate(() => run_command("long -p map"))
-    expect whole.starts_with(result.stdout)
-    expect result.exit_code != 0 or result.stdout == whole
+    volume = "head\nb\n" + "a ".repeat(20_000) + "\u{c}head\nc\nfoot"
+    arguments = write_inputs([volume], map: "volume 1 as I\npage 1 head 1 foot 1")
+    expect_whole_or_failed(arguments, "b (1): I.1.1\nc (1): I.2.1\n")
   })
 }
 
 // Returns what's printed for some volumes, with --join.
-fn rejoined(volumes: [Str], options: Str = "") -> Text {
-  var arguments = "--join {options}"
-  for index, volume in volumes {
-    write_file("v{index}", volume)
-    arguments.add(" v{index}")
-  }
-
-  result = run_command(arguments)
+fn rejoined(volumes: [Text], options: Str = "", map: Str? = none) -> Text {
+  result = run_on(volumes, "--join {options}", map: map)
   expect result.exit_code == 0 and result.stderr == ""
   result.stdout
 }
@@ -1174,8 +1188,7 @@ test "nothing is joined from one volume to the next" with scenarios {
 }
 
 fn rejoined_with_map(volume: Str, settings: Str) -> Text {
-  write_file("map", "volume 1\n{settings}")
-  rejoined([volume], "-p map")
+  rejoined([volume], map: "volume 1\n{settings}")
 }
 
 test "with a map, a word is joined across a foot, a skipped page and a head" with scenarios {
@@ -1188,10 +1201,9 @@ test "with a map, a word is joined across a foot, a skipped page and a head" wit
 
 test "with a map, a first part that's an excluded word is still joined" with scenarios {
   with_tool(() => {
-    write_file("x", "the\n")
     volume = "POEMS\nin the the-\n7\n\u{c}A plate\n* * *\n\u{c}POEMS\natre the end\n8\n"
     map = "volume 1 as II\npage 1 as 7 head 1 foot 1\npage 2 skip\npage 3 as 8\n"
-    expect mapped([volume], map, "-j -x x")
+    expect run_on([volume], "-j", exclusions: "the\n", map: map)
       == CommandResult { stdout: "end (1): II.8.1\nin (1): II.7.1\ntheatre (1): II.7.1\n" }
   })
 }
@@ -1204,7 +1216,7 @@ test "a word that the map leaves out is never a part" with scenarios {
   })
 }
 
-test "with a map too, a line that has no word keeps the parts apart, unless it's by a head or a foot"
+test "with a map, a line that has no word keeps the parts apart, unless it's by a head or a foot"
     with scenarios {
   with_tool(() => {
     expect rejoined_with_map("a-\n* * *\nb", "") == "a (1): 1.1.1\nb (1): 1.1.2\n"
@@ -1244,7 +1256,7 @@ test "a rule is only passed over at the end of a page that has a head or a foot 
 
 test "a page that has only a second part still has a word, and so can clash" with scenarios {
   with_tool(() => {
-    expect mapped(["con-\u{c}cordance"], "volume 1\npage 2 as 1", "-j")
+    expect run_on(["con-\u{c}cordance"], "-j", map: "volume 1\npage 2 as 1")
       == CommandResult { exit_code: 1, stderr: "concord: two pages would both be 1.1\n" }
   })
 }
@@ -1297,12 +1309,9 @@ test "text that isn't UTF-8 is refused at its own line, even in a second part" w
 test "with --join, whatever fails, only a run that prints the whole concordance exits with 0"
     with scenarios {
   with_tool(() => {
-    write_file("broken", "head\na con-\n\u{c}head\ncord-\nance")
-    write_file("map", "volume 1\npage 1 head 1")
-    whole = "a (1): 1.1.1\nconcordance (1): 1.1.1\n"
-    result = simulate(() => run_command("broken -j -p map"))
-    expect whole.starts_with(result.stdout)
-    expect result.exit_code != 0 or result.stdout == whole
+    volume = "head\na con-\n\u{c}head\ncord-\nance"
+    arguments = write_inputs([volume], map: "volume 1\npage 1 head 1")
+    expect_whole_or_failed("-j {arguments}", "a (1): 1.1.1\nconcordance (1): 1.1.1\n")
   })
 }
 
@@ -1330,11 +1339,11 @@ test "with --join, breaking words changes nothing, on any cores and in any order
   core_count: SeveralCores,
 ) with scenarios {
   edition = volumes + volumes
+  broken = edition.map(volume => with_broken_words(volume, cut))
   expected = plain_concordance(edition)
-  simulate(only: [], () => scenarios.run(() => main_on_cores(core_count), autostart: false, () => {
-    arguments = "{write_edition(edition)} -j -m {core_count * memory_each}"
-    for index, volume in edition { write_file("v{index}", with_broken_words(volume, cut)) }
-    expect run_command(arguments) == CommandResult { stdout: expected }
+  simulate(only: [], () => with_cores(core_count, () => {
+    expect run_on(broken, "-j -m {core_count * memory_each}", sample_table, "the")
+      == CommandResult { stdout: expected }
   }))
 }
 

@@ -112,7 +112,7 @@ fn text_of(indent: Indent, fragments: [Fragment]) -> Text {
   " ".repeat(indent) + fragments.map(fragment => fragment.text).join("")
 }
 
-test "it matches the plain version wherever the text is cut in two" (
+test "the scanner matches the plain version wherever the text is cut in two" (
   indent: Indent,
   fragments: List<Fragment>,
   cut: u16,
