@@ -4,7 +4,8 @@ import os
 import signal
 import subprocess
 
-PROGRAM = os.environ["PROGRAM"]
+from common import PROGRAM, read, write
+
 SPACING = b" " * 50_000_000
 
 # A mixture has the old text's first line and the new one's last, and gives a third concordance.
@@ -14,16 +15,6 @@ INPUTS = [
     (["volume", "-x", "input"], (b"one", b"two"), (b"six", b"ten")),
     (["volume", "-p", "input"], (b"volume 1 as A", b"page 1 as 5"), (b"volume 1 as B", b"page 1 as 7")),
 ]
-
-
-def write(name, contents, mode="wb"):
-    with open(name, mode) as file:
-        file.write(contents)
-
-
-def read(name):
-    with open(name, "rb") as file:
-        return file.read()
 
 
 def rename_over(text):

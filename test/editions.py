@@ -5,7 +5,8 @@ import re
 import subprocess
 import unicodedata
 
-PROGRAM = os.environ["PROGRAM"]
+from common import PROGRAM, read, write
+
 GAPS = [" "] * 30 + [", ", ". ", "—", " “", "” ", "-", "' ", " '"] + ["\n"] * 3 + ["\r\n"]
 APOSTROPHES = "'’‘\u02bc"
 INVISIBLE = "\u00ad\u034f\u200c\u200d\u2060"
@@ -61,11 +62,6 @@ def plain_concordance(volumes, headwords, excluded, lines_of=plain_lines):
     )
 
 
-def write(name, text):
-    with open(name, "w", encoding="utf-8", newline="") as file:
-        file.write(text)
-
-
 def make_edition(rng, page_odds_of_each):
     """Writes the table and the exclusions. Returns the volumes, the headwords and what's excluded."""
     words = list(dict.fromkeys(spelling(make_word(rng)) for _ in range(40_000)))
@@ -117,5 +113,4 @@ def check_on_several_cores(volumes, headwords, excluded, lines_of=plain_lines, o
         for out in ["out", "link"]:
             write("out", "old")
             subprocess.run([*command, "-o", out], env=env, check=True)
-            with open("out", "rb") as saved:
-                assert saved.read() == expected, f"{len(volumes)} volumes differ in {out}, on {cores} cores"
+            assert read("out") == expected, f"{len(volumes)} volumes differ in {out}, on {cores} cores"

@@ -6,7 +6,8 @@ import pty
 import socket
 import subprocess
 
-PROGRAM = os.environ["PROGRAM"]
+from common import read, write
+
 INPUTS = {"one": b"loue the\n", "two": b"love\n", "table": b"love: loue\n", "stop": b"the\n", "map": b"volume 1\n"}
 COMMAND = '"$PROGRAM" {one} {two} -s {table} -x {stop} -p {map}'
 LISTED = b"love (2): 1.1.1 2.1.1\n"
@@ -14,16 +15,6 @@ LISTED = b"love (2): 1.1.1 2.1.1\n"
 # Each of these leads to the file {}, which is also open as standard input.
 NAMES = ["{}", '"$PWD"/{}', "folder/../{}", "soft-{}", "hard-{}", "/dev/stdin"]
 WAYS_TO_WRITE = ["> {}", ">> {}", "1<> {}", "-o {}", "-o /dev/stdout >> {}"]
-
-
-def write(name, contents):
-    with open(name, "wb") as file:
-        file.write(contents)
-
-
-def read(name):
-    with open(name, "rb") as file:
-        return file.read()
 
 
 def run(command, **streams):

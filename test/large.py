@@ -4,7 +4,8 @@ import filecmp
 import random
 import subprocess
 
-from editions import PROGRAM, check_on_several_cores, draw_edition, make_edition, plain_concordance, write
+from common import PROGRAM, write
+from editions import check_on_several_cores, draw_edition, make_edition, plain_concordance
 
 
 def check_against_plain_concordance():

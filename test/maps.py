@@ -2,7 +2,8 @@
 import functools
 import itertools
 
-from editions import WORD, retyped, write
+from common import write
+from editions import WORD, retyped
 
 
 @functools.cache

@@ -5,13 +5,29 @@ between the parts of a broken word.
 
 This is apart from large.py, because a child's peak includes the memory of the process that starts it.
 """
+import contextlib
 import os
 import subprocess
 
-PROGRAM = os.environ["PROGRAM"]
+from common import PROGRAM, write
+
 MEMORY_MB = 32
 BESIDE_MB = 16  # the program itself, and about 2 MB for each core
 WORDS, PAGES, VOLUMES = 100, 2500, 60
+
+
+@contextlib.contextmanager
+def running_within(memory_mb, arguments, cores=None, stdin=None):
+    """Gives the running program, and then checks that it succeeded, and its peak."""
+    command = [PROGRAM, *arguments, "-m", f"{memory_mb}M"]
+    env = {**os.environ, "STET_CORES": str(cores)} if cores else None
+    with subprocess.Popen(command, stdin=stdin, stdout=subprocess.PIPE, env=env) as process:
+        yield process
+        _, status, usage = os.wait4(process.pid, 0)
+
+    assert status == 0, status
+    peak_mb = usage.ru_maxrss / 1024
+    assert peak_mb < memory_mb + BESIDE_MB, f"the peak was {peak_mb:.1f} MB, with {cores=} and {arguments[-3:]}"
 
 
 def expected_size():
@@ -23,17 +39,12 @@ def expected_size():
 
 def check_peak(cores, options):
     """The lists take 140 MB, which is enough to fill all of --memory on each of four cores."""
-    command = [PROGRAM, *["volume"] * VOLUMES, "-m", f"{MEMORY_MB}M", *options]
-    with subprocess.Popen(command, stdout=subprocess.PIPE, env={**os.environ, "STET_CORES": str(cores)}) as process:
+    with running_within(MEMORY_MB, ["volume"] * VOLUMES + options, cores) as process:
         size = 0
         while piece := process.stdout.read(1 << 16):
             size += len(piece)
-        _, status, usage = os.wait4(process.pid, 0)
 
-    assert status == 0, status
     assert (os.path.getsize("out") if options else size) == expected_size()
-    peak_mb = usage.ru_maxrss / 1024
-    assert peak_mb < MEMORY_MB + BESIDE_MB, f"with {cores} cores and {options}, the peak was {peak_mb:.0f} MB"
 
 
 def check_invisible_runs():
@@ -44,35 +55,23 @@ def check_invisible_runs():
             for _ in range(1000):
                 volume.write("\u00ad" * 10_000)
 
-    with subprocess.Popen([PROGRAM, "runs", "-m", "1M"], stdout=subprocess.PIPE) as process:
+    with running_within(1, ["runs"]) as process:
         assert process.stdout.read() == b"ab'c (1): 1.1.1\nd (1): 1.1.1\ne (1): 1.1.1\n"
-        _, status, usage = os.wait4(process.pid, 0)
-
-    assert status == 0, status
-    assert usage.ru_maxrss / 1024 < 1 + BESIDE_MB, f"the peak was {usage.ru_maxrss} KB"
 
 
 def check_long_page():
     """The page has 20 million lines, in a pipe. All but three are in its head or its foot."""
-    with open("map", "w") as pages:
-        pages.write("volume 1 as I\npage 1 as iv head 4999997 foot 15000000\n")
-
-    command = [PROGRAM, "/dev/stdin", "-p", "map", "-m", "1M"]
-    with subprocess.Popen(command, stdin=subprocess.PIPE, stdout=subprocess.PIPE) as process:
+    write("map", "volume 1 as I\npage 1 as iv head 4999997 foot 15000000\n")
+    with running_within(1, ["/dev/stdin", "-p", "map"], stdin=subprocess.PIPE) as process:
         for _ in range(1000):
             process.stdin.write(b"a\n\nb\n" * 10_000)
         process.stdin.close()
         assert process.stdout.read() == b"a (1): I.iv.2\nb (2): I.iv.1 I.iv.3\n"
-        _, status, usage = os.wait4(process.pid, 0)
-
-    assert status == 0, status
-    assert usage.ru_maxrss / 1024 < 1 + BESIDE_MB, f"the peak was {usage.ru_maxrss} KB"
 
 
 def check_far_parts(options, last_line):
     """Between the parts, in a pipe, are 20 MB of spaces, 10 million pages and 20 million lines."""
-    command = [PROGRAM, "/dev/stdin", "-j", "-m", "1M", *options]
-    with subprocess.Popen(command, stdin=subprocess.PIPE, stdout=subprocess.PIPE) as process:
+    with running_within(1, ["/dev/stdin", "-j", *options], stdin=subprocess.PIPE) as process:
         process.stdin.write(b"con-")
         for filler in [b" \t", b"\f", b"\n\n"]:
             for _ in range(1000):
@@ -80,15 +79,9 @@ def check_far_parts(options, last_line):
         process.stdin.write(b"cord ends")
         process.stdin.close()
         assert process.stdout.read() == f"concord (1): 1.1.1\nends (1): 1.10000001.{last_line}\n".encode()
-        _, status, usage = os.wait4(process.pid, 0)
-
-    assert status == 0, status
-    assert usage.ru_maxrss / 1024 < 1 + BESIDE_MB, f"the peak was {usage.ru_maxrss} KB"
 
 
-with open("volume", "w") as volume:
-    volume.write((" ".join(f"w{word}" for word in range(WORDS)) + "\f") * PAGES)
-
+write("volume", (" ".join(f"w{word}" for word in range(WORDS)) + "\f") * PAGES)
 for cores in [1, 2, 4]:
     check_peak(cores, [])
 check_peak(4, ["-o", "out"])
