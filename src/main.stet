@@ -135,10 +135,15 @@ fn prepare(
 
 fn build(options: Options, core_count: Size) {
   claim before output.save_or_print(out, _) {
-    if out is some(path) { input_guard.is_an_input(path, _) returned false }
+    if out is some(path) {
+      input_guard.is_an_input(path, options.inputs()) returned false
+    }
   }
 
-  claim before output.print(_) { input_guard.prints_into_an_input(_, :give_up) returned false }
+  claim before output.print(_) {
+    input_guard.prints_into_an_input(options.inputs(), :give_up) returned false
+  }
+
   claim never uses Stdout except [output.print, io.save_or_print]
   claim if succeeds { output.save_or_print returned _ }
 
