@@ -120,3 +120,20 @@ None.
   distributed, each load gets room for at least one, even if that's more than `--memory` in all.
 - An edition is refused if its largest volume, page and line numbers need more than 63 bits together.
   Those are the volume's place among the others and the file's own page, whatever the map calls them.
+- A change to an input is noticed by its size and its time of modification, before and after it's
+  read. So these aren't noticed, and may give a mixture of two texts:
+  - a change that keeps the size, and leaves the time as it was or puts it back. A write through a
+    memory mapping may do that, and so may one within a tick of the disk's clock after the last (a few
+    milliseconds, or 2 s on FAT). A network disk may be late to show another machine's change.
+  - a save that began before the file was opened, and is stalled or still in one long write until it
+    has been read.
+  - any change to a device, or to what's feeding a pipe.
+- Each volume is judged by itself, in its turn. One that's saved before then gives its new text. One
+  that's saved afterward, or replaced by renaming while it's read, gives its old.
+- The table, the exclusions or the map is read again if it's seen to change, unless it still begins
+  with what was read. So one that's still being written may be read short.
+- Standard output is known by /dev/stdout, so on a system that lacks that name, only `--out` is
+  compared with the inputs.
+- The map's numbers have at most nine digits and no leading zero, and its roman numerals are in their
+  usual form.
+- A word may be broken more than once.
