@@ -12,6 +12,8 @@ pub fn Snippet.new(text: [u8]) -> Snippet {
   padded = text.load_le64_padded()
   bits = padded | (u64(text.size) << 61)
   prove u8.wrap(padded >> 56) == 0
+
+  // The size is in the last byte, so it changes none of the text.
   prove every k in 0..7 { bits.le_bytes()[k] == u8.wrap(padded >> (8 * k)) }
   Snippet { bits }
 }
@@ -168,6 +170,8 @@ pub inline fn Lists.finish(edit self, write_heading: fn(Size, edit [u8])) {
 
     // A heading lies between two lists, so writing it undoes nothing.
     invariant every other in 0..@count() { @held(other) == (old self).held(other) }
+
+    // Each earlier line stays finished.
     invariant every done in 0..list { @is_finished(done) }
 
     start = @spaces[list].start

@@ -79,6 +79,8 @@ pub proof fn places_are_in_reading_order(layout: Layout, first: Reference, secon
 
   place_fits(layout, first)
   place_fits(layout, second)
+
+  // The volume is in the highest bits, so it decides first.
   packing.joined_keeps_order(
     first.volume,
     layout.place_in_volume(first),
